@@ -23,6 +23,10 @@ pub spec fn is_enclosed(wire: Wire, diameter: Mm) -> Bool {
   slack >= 0 and wire.at.x * wire.at.x + wire.at.y * wire.at.y <= slack * slack
 }
 
+pub fn Point.nearest(x: F64, y: F64) -> Point {
+  Point { x: x.round().to_int_clamped(), y: y.round().to_int_clamped() }
+}
+
 pub fn Wire.radius(self) -> Int { radius_in_microns(@diameter) }
 
 pub fn Wire.overlaps(self, other: Wire) -> Bool {
