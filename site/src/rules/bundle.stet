@@ -27,6 +27,10 @@ pub spec fn Bundle.is_made_of(self, diameters: [WireDiameter]) -> Bool {
   @wires.map(wire => wire.diameter) == diameters
 }
 
+pub spec fn Bundle.count_of(self, diameter: WireDiameter) -> Int {
+  @wires.map(wire => wire.diameter).count_of(diameter)
+}
+
 // Puts each wire at its center. Returns none if a center is missing, or if any two wires overlap.
 pub fn Bundle.at_centers(diameters: [WireDiameter], centers: [Point]) -> Bundle? {
   claim if result is some(bundle) { bundle.is_made_of(diameters) }

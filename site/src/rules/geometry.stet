@@ -1,5 +1,7 @@
 import ./units { Mm, WireDiameter, radius_in_microns }
 
+const kilometer = 1_000_000_000
+
 // A position in the cross-section, in microns from the bundle's center.
 pub data Point { x: Int, y: Int }
 
@@ -23,9 +25,10 @@ pub spec fn is_enclosed(wire: Wire, diameter: Mm) -> Bool {
   slack >= 0 and wire.at.x * wire.at.x + wire.at.y * wire.at.y <= slack * slack
 }
 
-pub fn Point.nearest(x: F64, y: F64) -> Point {
-  Point { x: x.round().to_int_clamped(), y: y.round().to_int_clamped() }
-}
+pub fn Point.nearest(x: F64, y: F64) -> Point { Point { x: whole_microns(x), y: whole_microns(y) } }
+
+// If a search goes astray, its layout should lose to a better one, and not overflow when measured.
+fn whole_microns(length: F64) -> Int { length.round().to_int_clamped(-kilometer, kilometer) }
 
 pub fn Wire.radius(self) -> Int { radius_in_microns(@diameter) }
 

@@ -53,7 +53,8 @@ fn suggest_step(gradient: [F64], steps: [Step]) -> List<F64> {
     add(edit way, step.turned, -weights[index])
   }
 
-  scale(edit way, steps.last().map(last => last.curvature / dot(last.turned, last.turned)) else 0.2)
+  stride = if steps is [.., last] { last.curvature / dot(last.turned, last.turned) } else { 0.2 }
+  scale(edit way, stride)
   for index, step in steps {
     add(edit way, step.moved, weights[index] - dot(step.turned, way) / step.curvature)
   }

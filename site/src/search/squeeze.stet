@@ -58,6 +58,16 @@ fn Layout.spread(self) -> F64 {
   squared.sqrt()
 }
 
+pub fn Layout.swap(edit self, i: Int, j: Int) {
+  @state.swap(2 * i, 2 * j)
+  @state.swap(2 * i + 1, 2 * j + 1)
+}
+
+pub fn Layout.nudge(edit self, i: Int, dx: F64, dy: F64) {
+  @state[2 * i] += dx
+  @state[2 * i + 1] += dy
+}
+
 // Lets the wires settle under this pressure. Returns a count of the work that it took.
 pub fn Layout.squeeze(edit self, pressure: F64, max_steps: Int) -> ignorable Int {
   radii = copy @radii
