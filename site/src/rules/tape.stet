@@ -1,0 +1,59 @@
+// Tape is wound on the wires in a spiral. Its overlap is measured along the branch.
+import ./geometry { hypotenuse }
+import ./units { Mm, microns }
+
+pub type Meters = Decimal(2)
+pub type BranchLength = Int where 1 <= it <= 100_000, "Enter a whole length from 1 to 100,000 mm."
+pub type TapeWidth = Mm where 1 <= it <= 200, "Enter a width from 1 to 200 mm."
+pub type Thickness = Mm where 0 <= it <= 5, "Enter a thickness from 0 to 5 mm."
+
+// A percentage of the tape's width. Below zero, it's the gap in an open spiral.
+pub type Overlap = Int where -300 <= it <= 90, "Enter a whole percentage from -300 to 90."
+
+pub data Tape { width: TapeWidth, thickness: Thickness, overlap: Overlap }
+
+pub data Wrap { turns: Int, length: Meters }
+
+// Returns how far each turn moves along the branch, in microns.
+pub fn Tape.pitch(self) -> Int {
+  claim result > 0
+
+  microns(@width) * (100 - @overlap) / 100
+}
+
+// Returns how many layers deep the tape lies where it's thickest.
+pub fn Tape.layers(self) -> Int {
+  claim result >= 1
+  claim (result - 1) * (100 - @overlap) < 100 <= result * (100 - @overlap)
+
+  100.ceil_div(100 - @overlap)
+}
+
+// Returns how much the tape adds to a bundle's diameter.
+pub fn Tape.build_up(self) -> Mm {
+  claim result >= 0
+
+  @thickness * (2 * @layers())
+}
+
+// Each turn is measured around the outside of the tape, and every step rounds up, so that a piece
+// that's cut to this length doesn't run out.
+pub fn Tape.wrap(self, taped_diameter: Mm, branch: BranchLength) -> Wrap {
+  require taped_diameter >= 0
+
+  // The turns reach the end of the branch, and one fewer wouldn't.
+  claim (result.turns - 1) * @pitch() < branch * 1000 <= result.turns * @pitch()
+
+  // The tape is at least as long as the branch, and as its turns would be if they were plain rings.
+  claim result.length.units * 10 >= branch
+  claim result.length.units * 100_000_000 >= result.turns * (taped_diameter.units * 314_159)
+
+  turns = (branch * 1000).ceil_div(@pitch())
+  each_turn = hypotenuse(circumference(taped_diameter), @pitch())
+  prove each_turn * 10_000 >= taped_diameter.units * 314_159
+  prove turns * (each_turn * 10_000) >= turns * (taped_diameter.units * 314_159)
+  Wrap { turns, length: Meters.units((turns * each_turn).ceil_div(10_000)) }
+}
+
+// The answer is in microns. 355/113 is just over π.
+fn circumference(diameter: Mm) -> Int { (microns(diameter) * 355).ceil_div(113) }

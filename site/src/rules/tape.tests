@@ -1,0 +1,24 @@
+fn vinyl(overlap: Overlap) -> Tape { Tape { width: 19, thickness: 0.13, overlap } }
+
+// 1000 / 9.5 is 105.3 turns, and each of 106 takes √((10π)² + 9.5²) = 32.821 mm.
+test "half-lapped tape on a meter of 10 mm bundle" {
+  expect vinyl(50).wrap(10, 1000) == Wrap { turns: 106, length: 3.48 }
+}
+
+// Each turn takes √((20π)² + 19²) = 65.642 mm.
+test "a branch that ends on a whole turn takes no extra one" {
+  expect vinyl(0).wrap(20, 190) == Wrap { turns: 10, length: 0.66 }
+  expect vinyl(0).wrap(20, 191) == Wrap { turns: 11, length: 0.73 }
+}
+
+// The pitch is 38 mm, and each turn takes 49.305 mm.
+test "an open spiral takes less" {
+  expect vinyl(-100).wrap(10, 1000) == Wrap { turns: 27, length: 1.34 }
+}
+
+test "any overlap makes a second layer, and more than half makes a third" {
+  (overlap, layers) = each((-300, 1), (0, 1), (1, 2), (50, 2), (51, 3), (67, 4), (90, 10))
+  expect vinyl(overlap).layers() == layers
+}
+
+test "the tape adds its layers to both sides of the bundle" { expect vinyl(50).build_up() == 0.52 }
