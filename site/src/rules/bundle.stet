@@ -22,6 +22,11 @@ pub fn Bundle.add(edit self, wire: Wire) -> Bool {
   true
 }
 
+// This is in proportion to the area of all the wires.
+pub fn Bundle.squared_diameters(self) -> Int {
+  @wires.sum(wire => wire.diameter.units * wire.diameter.units)
+}
+
 // The bundle has one wire for each of these diameters, and no others.
 pub spec fn Bundle.is_made_of(self, diameters: [WireDiameter]) -> Bool {
   @wires.map(wire => wire.diameter) == diameters

@@ -1,0 +1,54 @@
+import ./bundle { Bundle }
+import ./geometry { is_enclosed }
+import ./units { Bore, Mm, Thickness }
+
+pub type FillLimit = Int where 1 <= it <= 100, "Enter a whole percentage from 1 to 100."
+
+pub data Sleeve { key id: Int, name: Text, bore: Bore, wall: Thickness }
+
+pub type SleeveVerdict = fits | too_narrow | too_full
+
+// `tape` is how much the tape adds to the bundle's diameter.
+pub data Needs { tape: Mm, fill_limit: FillLimit } where tape >= 0
+
+pub fn Sleeve.outside(self) -> Mm { @bore + @wall * 2 }
+
+// Returns the share of the bore that the wires take, in tenths of a percent. It's rounded down, so
+// the figure is under a limit exactly when the true fill is.
+pub fn Sleeve.fill_permille(self, bundle: Bundle) -> Int {
+  bundle.squared_diameters() * 1000 / (@bore.units * @bore.units)
+}
+
+// A circle's area is π/4 of its diameter squared, and the π/4 cancels out.
+pub spec fn is_under_limit(bundle: Bundle, bore: Mm, limit: FillLimit) -> Bool {
+  100 * bundle.wires.sum(wire => wire.diameter.units * wire.diameter.units)
+    < limit * (bore.units * bore.units)
+}
+
+pub spec fn suits(sleeve: Sleeve, bundle: Bundle, needs: Needs) -> Bool {
+  sleeve.bore >= bundle.diameter + needs.tape
+    and is_under_limit(bundle, sleeve.bore, needs.fill_limit)
+}
+
+pub fn Sleeve.verdict(self, bundle: Bundle, needs: Needs) -> SleeveVerdict {
+  claim (result is :fits) == suits(self, bundle, needs)
+
+  // A sleeve that's said to fit never cuts through a wire or its tape.
+  claim if result is :fits {
+    every wire in bundle.wires { is_enclosed(wire, @bore - needs.tape) }
+  }
+
+  if @bore < bundle.diameter + needs.tape { return :too_narrow }
+  if @fill_permille(bundle) >= needs.fill_limit * 10 { return :too_full }
+  :fits
+}
+
+// Returns the narrowest sleeve that fits. If several tie, it's the first of them in the list.
+pub fn choose(sleeves: [Sleeve], bundle: Bundle, needs: Needs) -> Sleeve? {
+  claim if result is some(chosen) { sleeves.has(chosen) and suits(chosen, bundle, needs) }
+  claim every sleeve in sleeves {
+    if suits(sleeve, bundle, needs) { result is some(chosen) and chosen.bore <= sleeve.bore }
+  }
+
+  sleeves.filter(sleeve => sleeve.verdict(bundle, needs) is :fits).min_by(sleeve => sleeve.bore)
+}
