@@ -25,6 +25,12 @@ pub spec fn is_under_limit(bundle: Bundle, bore: Mm, limit: FillLimit) -> Bool {
     < limit * (bore.units * bore.units)
 }
 
+pub fn Sleeve.is_too_full(self, bundle: Bundle, limit: FillLimit) -> Bool {
+  claim result == not is_under_limit(bundle, @bore, limit)
+
+  @fill_permille(bundle) >= limit * 10
+}
+
 pub spec fn suits(sleeve: Sleeve, bundle: Bundle, needs: Needs) -> Bool {
   sleeve.bore >= bundle.diameter + needs.tape
     and is_under_limit(bundle, sleeve.bore, needs.fill_limit)
@@ -39,7 +45,7 @@ pub fn Sleeve.verdict(self, bundle: Bundle, needs: Needs) -> SleeveVerdict {
   }
 
   if @bore < bundle.diameter + needs.tape { return :too_narrow }
-  if @fill_permille(bundle) >= needs.fill_limit * 10 { return :too_full }
+  if @is_too_full(bundle, needs.fill_limit) { return :too_full }
   :fits
 }
 
