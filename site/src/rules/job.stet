@@ -1,0 +1,26 @@
+import ./estimate { Factor }
+import ./grommets { Grommet }
+import ./sleeves { FillLimit, Sleeve }
+import ./tape { BranchLength, Tape }
+import ./units { WireDiameter }
+import ./wires { WireRow }
+
+// What the grommet seals on.
+pub type Seat = on_sleeve | on_tape
+
+// Where spare wires may go.
+pub type SpareRoom = in_gaps | in_sleeve
+
+// All that the engineer enters.
+pub data Job {
+  wires: List<WireRow> = [],
+  sleeves: List<Sleeve> = [],
+  grommets: List<Grommet> = [],
+  factor: Factor = 1.2,
+  fill_limit: FillLimit = 70,
+  seat: Seat = :on_sleeve,
+  length: BranchLength = 1200,
+  tape: Tape = Tape { width: 19, thickness: 0.13, overlap: 50 },
+  spare_diameter: WireDiameter = 1.3,
+  spare_room: SpareRoom = :in_sleeve,
+}

@@ -1,0 +1,77 @@
+// From the inside out, a branch has its wires, their tape, a sleeve and a grommet.
+import ./bundle { Bundle }
+import ./estimate
+import ./geometry { is_enclosed }
+import ./grommets { Grommet }
+import ./job { Job }
+import ./sleeves { Needs, Sleeve, is_under_limit }
+import ./spares { Spares }
+import ./tape { Wrap }
+import ./units { Mm }
+
+// Every answer that the page shows.
+pub data Plan {
+  bundle: Bundle,
+  estimate: Mm,
+  taped_diameter: Mm,
+  wrap: Wrap,
+  needs: Needs,
+  sleeve: Sleeve?,
+  seat_diameter: Mm?,  // This is none if the grommet goes on a sleeve, and no sleeve fits.
+  grommet: Grommet?,
+  spares: Spares,
+}
+
+// The bundle is passed in so that it's only packed again when the wires change.
+pub fn Plan.of(job: Job, bundle: Bundle) -> Plan {
+  claim identical(result.bundle, bundle)
+  claim if result.sleeve is some(sleeve) {
+    (every wire in bundle.wires { is_enclosed(wire, sleeve.bore) })
+      and is_under_limit(bundle, sleeve.bore, job.fill_limit)
+  }
+
+  // Someone who adds every spare can still use the sleeve and the grommet that they were offered.
+  claim if result.sleeve is some(sleeve) {
+    result.spares.filled.diameter + job.tape.build_up() <= sleeve.bore
+      and is_under_limit(result.spares.filled, sleeve.bore, job.fill_limit)
+  }
+
+  claim if result.grommet is some(grommet) and job.seat is :on_tape {
+    result.spares.filled.diameter + job.tape.build_up() <= grommet.largest
+  }
+
+  claim if result.grommet is some(grommet) and job.seat is :on_sleeve {
+    result.sleeve is some(sleeve) and sleeve.bore + sleeve.wall * 2 <= grommet.largest
+  }
+
+  needs = Needs { tape: job.tape.build_up(), fill_limit: job.fill_limit }
+  taped_diameter = bundle.diameter + needs.tape
+  sleeve = sleeves.choose(job.sleeves, bundle, needs)
+  seat_diameter: Mm? = match job.seat {
+    :on_sleeve => sleeve?.outside()
+    :on_tape => taped_diameter
+  }
+
+  grommet = if seat_diameter is some(seat) { grommets.choose(job.grommets, seat) } else { none }
+  room = room_for_spares(job, bundle, sleeve, grommet)
+  Plan {
+    bundle,
+    estimate: estimate.diameter(bundle, job.factor),
+    taped_diameter,
+    wrap: job.tape.wrap(taped_diameter, job.length),
+    needs,
+    sleeve,
+    seat_diameter,
+    grommet,
+    spares: spares.find(bundle, job.spare_diameter, room, sleeve, job.fill_limit),
+  }
+}
+
+// Returns how wide the bundle may grow, before it's taped.
+fn room_for_spares(job: Job, bundle: Bundle, sleeve: Sleeve?, grommet: Grommet?) -> Mm {
+  if job.spare_room is :in_gaps { return bundle.diameter }
+
+  var tightest: Mm = sleeve?.bore else return bundle.diameter
+  if job.seat is :on_tape and grommet is some(seal) { tightest = min(tightest, seal.largest) }
+  tightest - job.tape.build_up()
+}

@@ -1,0 +1,45 @@
+import ./tape { Tape }
+
+// Two 6 mm wires are 12 mm across, and 12.52 mm once they're taped.
+fn plan_for(job: Job) -> Plan { Plan.of(job, Bundle.in_a_row([6, 6])) }
+
+fn stocked() -> Job {
+  Job {
+    sleeves: [
+      Sleeve { id: 1, name: "S12", bore: 12.5, wall: 1 },
+      Sleeve { id: 2, name: "S17", bore: 17, wall: 1.5 },
+    ],
+    grommets: [
+      Grommet { id: 1, name: "G14", smallest: 12.5, largest: 14 },
+      Grommet { id: 2, name: "G19", smallest: 14, largest: 19 },
+      Grommet { id: 3, name: "G22", smallest: 19, largest: 22 },
+    ],
+    spare_diameter: 6,
+  }
+}
+
+test "the sleeve goes over the tape, and the grommet over the sleeve" {
+  plan = plan_for(stocked())
+  expect plan.taped_diameter == 12.52
+  expect plan.sleeve?.name == "S17"
+  expect plan.seat_diameter == 20 and plan.grommet?.name == "G22"
+  expect plan.spares.wires.size == 2
+}
+
+test "a grommet on the tape is smaller, and leaves no room for the spares" {
+  plan = plan_for(Job { ..stocked(), seat: :on_tape })
+  expect plan.seat_diameter == 12.52 and plan.grommet?.name == "G14"
+  expect plan.spares.wires.is_empty()
+}
+
+// The spares need 16.39 mm, and this tape leaves 16.36.
+test "spares leave room for the tape" {
+  tape = Tape { width: 19, thickness: 0.16, overlap: 50 }
+  expect plan_for(Job { ..stocked(), tape }).spares.wires.is_empty()
+}
+
+test "with no sleeve there's no grommet to go on it, and spares keep to the gaps" {
+  plan = plan_for(Job { ..stocked(), sleeves: [], spare_diameter: 3.9 })
+  expect plan.sleeve is none and plan.seat_diameter is none and plan.grommet is none
+  expect plan.spares.wires.size == 2 and plan.spares.filled.diameter == 12
+}
