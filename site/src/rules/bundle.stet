@@ -27,6 +27,12 @@ pub fn Bundle.squared_diameters(self) -> Int {
   @wires.sum(wire => wire.diameter.units * wire.diameter.units)
 }
 
+// Returns how much of the bundle's circle is wire, to the nearest percent.
+pub fn Bundle.density(self) -> Int {
+  circle = @diameter.units * @diameter.units
+  if circle == 0 { 0 } else { (@squared_diameters() * 100 + circle / 2) / circle }
+}
+
 // The bundle has one wire for each of these diameters, and no others.
 pub spec fn Bundle.is_made_of(self, diameters: [WireDiameter]) -> Bool {
   @wires.map(wire => wire.diameter) == diameters

@@ -1,0 +1,29 @@
+.drawing { display: grid; align-content: center; gap: 0.25rem; padding: 1rem 0.75rem }
+.pair { display: grid; grid-template-columns: 1fr 1fr; justify-items: center; width: 100% }
+.pair :global(svg) { max-height: 23rem }
+.blank { padding: 6rem 1rem; color: var(--board-muted); text-align: center }
+
+.captions { margin: 0; gap: 0 0.5rem; text-align: center }
+.captions dt, .captions dd { margin: 0; color: var(--board-muted); font-size: 0.875rem }
+.captions .figure { color: var(--board-ink); font-size: 1.9rem; font-weight: 700; line-height: 1.2 }
+#estimate .figure { color: var(--estimate) }
+.captions .short { color: var(--copper); font-weight: 600 }
+
+.legend ul {
+  display: flex;
+  flex-wrap: wrap;
+  place-content: start center;
+  gap: 0.1rem 1rem;
+  margin: 0;
+  padding: 0;
+  color: var(--board-muted);
+  font-size: 0.8rem;
+}
+
+.legend li { display: flex; align-items: center; gap: 0.35rem; margin: 0 }
+.legend li::before { content: ""; width: 0.8rem; height: 0.8rem; border-radius: 50% }
+.key-sleeve::before { border: 3px solid var(--sleeve) }
+.key-tape::before { border: 2px solid var(--tape) }
+.key-spare::before { border: 1px solid var(--spare); background: color-mix(in srgb, var(--spare) 22%, transparent) }
+.key-area::before { background: var(--estimate); opacity: 0.55 }
+.key-outline::before { border: 2px dashed var(--copper) }
