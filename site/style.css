@@ -35,3 +35,35 @@ html, body { background: var(--muted) }
   background: var(--board);
   color: var(--board-ink);
 }
+
+.workbench { display: grid; grid-template-columns: 21rem minmax(0, 1fr); gap: 1rem }
+
+.card { display: flex; flex-direction: column; gap: 0.75rem; min-width: 0; padding: 1rem }
+.card > header { display: flex; flex-wrap: wrap; align-items: center; gap: 0.5rem }
+.card h2 { flex: 1; margin: 0; font-size: 1rem }
+.wires > label { margin-top: auto }
+.input > span { white-space: nowrap }
+input:invalid { color: var(--destructive) }
+
+/* These are tables whose cells are fields. */
+.entries { max-height: 26rem }
+.entries :is(td, th) { padding: 0.25rem 0.4rem }
+.entries input { width: 100%; min-width: 3.6rem; text-align: inherit }
+.wires .entries { max-height: 22.5rem }
+
+.swatched { display: flex; align-items: center; gap: 0.5rem }
+
+.swatched i {
+  flex: none;
+  width: 1.4rem;
+  height: 1.4rem;
+  border: 0.38rem solid;
+  border-radius: 50%;
+  outline: 1px solid var(--border);
+  background: #a8622c;
+}
+
+@media screen and (max-width: 56rem) {
+  .workbench { grid-template-columns: minmax(0, 1fr) }
+  .wires { order: 1 }
+}

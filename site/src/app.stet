@@ -1,5 +1,7 @@
 import site
+import widgets/toasts
 import ./views/drawing { Drawing }
+import ./views/wire_list { WireList }
 import ./words { say }
 
 const config = site.Config { base: "./", wasm: ["site/src/search/packer"] }
@@ -10,6 +12,7 @@ view Page() {
       <img src="icon.svg" alt="" width="44" height="44"/>
       <hgroup><h1>{say(:title)}</h1><p>{say(:tagline)}</p></hgroup>
     </header>
-    <Drawing/>
+    <div class="workbench"><WireList/><Drawing/></div>
+    <toasts.ToastList/>
   </main>
 }

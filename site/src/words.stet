@@ -19,6 +19,22 @@ pub table Say                             | text: Literal? {
   spares                                  | `Spare wires`
   no_wires                                | `Enter some wires, and their bundle is drawn here.`
   too_many_wires(wires: Int, most: Int)   | `That’s {wires, number} wires. This page packs up to {most, number} in one branch.`
+
+  wires_in_branch                         | `Wires in this branch`
+  outside_diameter                        | `Outside Ø (mm)`
+  quantity                                | `Quantity`
+  actions                                 | `Actions`
+  add_wire                                | `Add a size`
+  no_rows                                 | `Nothing is listed yet.`
+  factor                                  | `Factor for the area estimate`
+  wire_size(number: Int)                  | `wire size {number}`
+  diameter_of(row: Text)                  | `Diameter of {row}`
+  quantity_of(row: Text)                  | `Quantity of {row}`
+  remove(row: Text)                       | `Remove {row}`
+
+  not_changed(hint: Text)                 | `That wasn’t changed. {hint}`
+  decimal_from(least: Text, most: Text)   | `Enter a number from {least} to {most}, with up to two decimals.`
+  whole_from(least: Int, most: Int)       | `Enter a whole number from {least} to {most}.`
 }
 
 pub Say is translated

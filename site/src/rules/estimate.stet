@@ -3,7 +3,7 @@ import ./bundle { Bundle }
 import ./units { Mm }
 
 pub type Ratio = Decimal(2)
-pub type Factor = Ratio where 1 <= it <= 2, "Enter a factor from 1 to 2."
+pub type Factor = Ratio where 1 <= it <= 2
 
 // Returns factor × √Σd². With a factor of 1, that's the wires melted into one solid rod.
 pub fn diameter(bundle: Bundle, factor: Factor) -> Mm {

@@ -24,3 +24,9 @@ pub data Job {
   spare_diameter: WireDiameter = 1.3,
   spare_room: SpareRoom = :in_sleeve,
 }
+
+pub fn Job.add_wire_row(edit self) {
+  @wires.push(WireRow { id: id_after(@wires.map(row => row.id)), diameter: 2, count: 1 })
+}
+
+fn id_after(ids: [Int]) -> Int { (ids.max() else 0) + 1 }

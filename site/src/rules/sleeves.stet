@@ -2,7 +2,7 @@ import ./bundle { Bundle }
 import ./geometry { is_enclosed }
 import ./units { Bore, Mm, Thickness }
 
-pub type FillLimit = Int where 1 <= it <= 100, "Enter a whole percentage from 1 to 100."
+pub type FillLimit = Int where 1 <= it <= 100
 
 pub data Sleeve { key id: Int, name: Text, bore: Bore, wall: Thickness }
 

@@ -3,11 +3,11 @@ import ./geometry { hypotenuse }
 import ./units { Mm, Thickness, microns }
 
 pub type Meters = Decimal(2)
-pub type BranchLength = Int where 1 <= it <= 100_000, "Enter a whole length from 1 to 100,000 mm."
-pub type TapeWidth = Mm where 1 <= it <= 200, "Enter a width from 1 to 200 mm."
+pub type BranchLength = Int where 1 <= it <= 100_000
+pub type TapeWidth = Mm where 1 <= it <= 200
 
 // A percentage of the tape's width. Below zero, it's the gap in an open spiral.
-pub type Overlap = Int where -300 <= it <= 90, "Enter a whole percentage from -300 to 90."
+pub type Overlap = Int where -300 <= it <= 90
 
 pub data Tape { width: TapeWidth, thickness: Thickness, overlap: Overlap }
 

@@ -1,3 +1,4 @@
+import fields { Fields }
 import ./bundle { Bundle }
 import ./geometry { Point }
 import ./units { WireDiameter }
@@ -6,9 +7,10 @@ import ../search/packer
 // The packing is worked out while the person waits, which is what limits it.
 pub const max_wires = 500
 
-pub type WireCount = Int where 0 <= it <= max_wires, "Enter a whole number from 0 to 500."
+pub type WireCount = Int where 0 <= it <= max_wires
 
 pub data WireRow { key id: Int, diameter: WireDiameter, count: WireCount }
+pub WireRow is Fields
 
 pub fn total(rows: [WireRow]) -> Int { rows.sum(row => Int(row.count)) }
 

@@ -1,0 +1,40 @@
+// Steps that the page tests share.
+import test_tabs { BrowserTab, css, open_tab }
+
+pub fn enter(tab: BrowserTab, field: Str, text: Str) {
+  tab.type(field, text)
+  tab.press_in(field, "enter")
+}
+
+// Opens the page, and leaves it with only wires of this one size.
+pub fn open_with_wires(count: Int, diameter: Str) -> BrowserTab {
+  tab = open_tab("/")
+  for row in 2..=5 { tab.click("Remove wire size {row}") }
+  enter(tab, "Quantity of wire size 1", "{count}")
+  enter(tab, "Diameter of wire size 1", diameter)
+  tab
+}
+
+pub data Circle { x: Int, y: Int, radius: Int }
+
+// Reads a circle back from the drawing, in microns.
+pub fn circle(tab: BrowserTab, selector: Str) -> Circle {
+  parts = ["cx", "cy", "r"].map(name => {
+    (tab.attribute(css(selector), name) else "0").to_int() else panic("{name} isn't whole")
+  })
+
+  Circle { x: parts[0], y: parts[1], radius: parts[2] }
+}
+
+pub fn drawn_wires(tab: BrowserTab) -> List<Circle> {
+  List.filled_by(tab.count(css(".wire")), i => circle(tab, "g:nth-of-type({i + 1}) > .wire"))
+}
+
+pub fn expect_apart_and_inside(circles: [Circle], radius: Int) {
+  for index, a in circles {
+    expect a.radius <= radius and a.x.pow(2) + a.y.pow(2) <= (radius - a.radius).pow(2)
+    for b in circles[..index] {
+      expect (a.x - b.x).pow(2) + (a.y - b.y).pow(2) >= (a.radius + b.radius).pow(2)
+    }
+  }
+}

@@ -1,0 +1,34 @@
+// A field for a number, which says what it takes when it's given something else.
+import widgets/toasts
+import ../rules/estimate { Factor, Ratio }
+import ../rules/units { Mm, WireDiameter, read_decimal }
+import ../rules/wires { WireCount }
+import ../words { Say, say }
+
+pub data Kind<T> { read: fn(Str) -> T?, hint: Say }
+
+pub const wire_diameter = Kind<WireDiameter> {
+  read: read_wire_diameter,
+  hint: :decimal_from("0.1", "50"),
+}
+
+pub const wire_count = Kind<WireCount> { read: read_wire_count, hint: :whole_from(0, 500) }
+pub const factor = Kind<Factor> { read: read_factor, hint: :decimal_from("1", "2") }
+
+fn read_wire_diameter(text: Str) -> WireDiameter? { WireDiameter.of(try read_decimal<Mm>(text)) }
+fn read_wire_count(text: Str) -> WireCount? { WireCount.of(try text.trim().to_int()) }
+fn read_factor(text: Str) -> Factor? { Factor.of(try read_decimal<Ratio>(text)) }
+
+// An entry counts at Enter, or when the focus leaves. One that's refused is put back at once, so
+// the fields never disagree with the answers.
+pub view NumberInput<T: Shown + Owned + Copy>(kind: Kind<T>, number: T, on.entry: T, ...input) {
+  fn enter(text: Str) {
+    if kind.read(text) is some(entered) {
+      on.entry(entered)
+    } else {
+      toasts.show(say(:not_changed(say(kind.hint))), kind: :warning)
+    }
+  }
+
+  <input inputmode="decimal" autocomplete="off" value="{number}" on.change={enter(value)} .../>
+}

@@ -1,0 +1,82 @@
+import icons { Icon }
+import extra/data_table
+import ./colors
+import ./numbers { NumberInput }
+import ./parts { Field, RemoveButton }
+import ../rules/wires { WireRow, max_wires }
+import ../state
+import ../words { say }
+
+pub view WireList() {
+  live columns = [
+    data_table.column("diameter", say(:outside_diameter), sortable: false),
+    data_table.column("count", say(:quantity), sortable: false),
+    data_table.actions_column(say(:actions)),
+  ]
+  live table = data_table.table(state.inputs.wires, row => "{row.id}", @columns, is_paged: false)
+
+  <section class="card wires" id="wires">
+    <header>
+      <h2>{say(:wires_in_branch)}</h2>
+      <button class="small" on.click={add_row()}><Icon name={icons.plus}/>{say(:add_wire)}</button>
+    </header>
+    <data_table.Table
+      class="entries"
+      table={@table}
+      label={say(:wires_in_branch)}
+      empty={say(:no_rows)}
+      cards={false}
+    >
+      view cell(row, field) { <WireCell row={row} field={field}/> }
+    </data_table.Table>
+    <Field label={say(:factor)} unit="× √Σd²">
+      <NumberInput
+        kind={numbers.factor}
+        number={state.inputs.factor}
+        on.entry={state.change(job => job.factor = value)}
+      />
+    </Field>
+  </section>
+}
+
+view WireCell(row: WireRow, field: Str) {
+  name = say(:wire_size(row.id))
+
+  match field {
+    "diameter" => <span class="swatched">
+      <i style.border-color={colors.of(row.diameter, state.inputs.wires)}></i>
+      <NumberInput
+        id="wire-{row.id}"
+        kind={numbers.wire_diameter}
+        aria-label={say(:diameter_of(name))}
+        number={row.diameter}
+        on.entry={change_row(row.id, it => it.diameter = value)}
+      />
+    </span>
+    "count" => <NumberInput
+      kind={numbers.wire_count}
+      type="number"
+      min="0"
+      max={max_wires}
+      aria-label={say(:quantity_of(name))}
+      number={row.count}
+      on.entry={change_row(row.id, it => it.count = value)}
+    />
+    else => <RemoveButton name={name} on.remove={remove_row(row.id)}/>
+  }
+}
+
+fn add_row() {
+  state.change(job => job.add_wire_row())
+  if state.inputs.wires is [.., added] { Window.focus("wire-{added.id}") }
+}
+
+fn change_row(id: Int, make_change: pure fn(edit WireRow)) {
+  state.change(
+    job => for edit row in job.wires {
+      if row.id == id { make_change(edit row) }
+    }
+  )
+}
+
+fn remove_row(id: Int) { state.change(job => job.wires.retain(row => row.id != id)) }
