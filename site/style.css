@@ -29,6 +29,7 @@ html, body { background: var(--muted) }
 .masthead hgroup { flex: 1 1 15rem }
 .masthead h1 { font-size: 1.4rem }
 .masthead p { margin: 0 }
+.toolbar { --gap: 0.1rem }
 
 .board {
   border-radius: var(--radius);

@@ -1,6 +1,8 @@
 import site
 import widgets/toasts
+import ./state
 import ./views/drawing { Drawing }
+import ./views/toolbar { Toolbar }
 import ./views/wire_list { WireList }
 import ./words { say }
 
@@ -11,7 +13,11 @@ view Page() {
     <header class="masthead">
       <img src="icon.svg" alt="" width="44" height="44"/>
       <hgroup><h1>{say(:title)}</h1><p>{say(:tagline)}</p></hgroup>
+      <Toolbar/>
     </header>
+    if state.is_save_unreadable {
+      <p class="alert warning" role="alert">{say(:unreadable_save)}</p>
+    }
     <div class="workbench"><WireList/><Drawing/></div>
     <toasts.ToastList/>
   </main>

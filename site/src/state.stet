@@ -1,3 +1,5 @@
+import storage
+import extra/undo
 import ./example
 import ./rules/bundle { Bundle }
 import ./rules/geometry { Wire }
@@ -5,7 +7,15 @@ import ./rules/job { Job }
 import ./rules/plan { Plan }
 import ./rules/wires { max_wires }
 
-pub var inputs = example.branch()
+var history = undo.History<Job>.new()
+
+// Undo would erase another tab's work, so the history is dropped when that tab saves.
+live saved = storage.slot("job", example.branch(), on.outside_change: @history.clear())
+
+pub live inputs = @saved.value
+pub live is_save_unreadable = @saved.is_unreadable
+pub live can_undo = @history.can_undo()
+pub live can_redo = @history.can_redo()
 
 live rows = @inputs.wires
 pub live wire_count = wires.total(@rows)
@@ -18,4 +28,17 @@ pub live answers: Plan? = if @packed is some(packed) { Plan.of(@inputs, packed) 
 pub var shows_spares = false
 pub live drawn_spares: List<Wire> = if @shows_spares { @answers?.spares.wires else [] } else { [] }
 
-pub fn change(make_change: pure fn(edit Job)) { make_change(edit @inputs) }
+pub fn change(make_change: pure fn(edit Job)) {
+  save(job => @history.change(edit job, make_change))
+}
+
+pub fn go_back() { save(job => _ = @history.undo(edit job)) }
+
+pub fn go_forward() { save(job => _ = @history.redo(edit job)) }
+
+fn save(revise: fn(edit Job)) {
+  @saved.read_again()
+  var job = copy @saved.value
+  revise(edit job)
+  @saved.set(job)
+}

@@ -1,18 +1,26 @@
 // Steps that the page tests share.
-import test_tabs { BrowserTab, css, open_tab }
+import json
+import test_tabs { BrowserTab, css, open_blank_tab }
+import ./example
+import ./rules/job { Job }
+import ./rules/units { WireDiameter }
+import ./rules/wires { WireCount, WireRow }
 
 pub fn enter(tab: BrowserTab, field: Str, text: Str) {
   tab.type(field, text)
   tab.press_in(field, "enter")
 }
 
-// Opens the page, and leaves it with only wires of this one size.
-pub fn open_with_wires(count: Int, diameter: Str) -> BrowserTab {
-  tab = open_tab("/")
-  for row in 2..=5 { tab.click("Remove wire size {row}") }
-  enter(tab, "Quantity of wire size 1", "{count}")
-  enter(tab, "Diameter of wire size 1", diameter)
+pub fn open_with(saved: Job) -> BrowserTab {
+  tab = open_blank_tab()
+  tab.store(:local, "job", json.encode(saved))
+  tab.visit("/")
   tab
+}
+
+// Opens the page with the example's size lists, and wires of just one size.
+pub fn open_with_wires(count: WireCount, diameter: WireDiameter) -> BrowserTab {
+  open_with(Job { ..example.branch(), wires: [WireRow { id: 1, diameter, count }] })
 }
 
 pub data Circle { x: Int, y: Int, radius: Int }

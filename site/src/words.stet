@@ -35,6 +35,11 @@ pub table Say                             | text: Literal? {
   not_changed(hint: Text)                 | `That wasn’t changed. {hint}`
   decimal_from(least: Text, most: Text)   | `Enter a number from {least} to {most}, with up to two decimals.`
   whole_from(least: Int, most: Int)       | `Enter a whole number from {least} to {most}.`
+
+  undo                                    | `Undo`
+  redo                                    | `Redo`
+  clear_wires                             | `Clear wires`
+  unreadable_save                         | `What was saved in this browser couldn’t be read, so this is the example.`
 }
 
 pub Say is translated

@@ -1,3 +1,4 @@
+import json { Json }
 import ./estimate { Factor }
 import ./grommets { Grommet }
 import ./sleeves { FillLimit, Sleeve }
@@ -24,6 +25,8 @@ pub data Job {
   spare_diameter: WireDiameter = 1.3,
   spare_room: SpareRoom = :in_sleeve,
 }
+
+pub Job is Json
 
 pub fn Job.add_wire_row(edit self) {
   @wires.push(WireRow { id: id_after(@wires.map(row => row.id)), diameter: 2, count: 1 })

@@ -31,7 +31,7 @@ test "going back to the same wires brings back the same packing" {
 
 // √(2 × 6²) is 8.485 mm.
 test "the estimate is called out when it's too small, and follows its factor" {
-  tab = open_with_wires(2, "6")
+  tab = open_with_wires(2, 6)
   expect tab.texts(css("#packed dd")) == ["12.00 mm", "2 wires fill 50% of the circle"]
   expect tab.texts(css("#estimate dd")) == ["10.18 mm", "1.82 mm too small for this packing"]
   expect [".estimate", ".melted", ".outline"].map(it => circle(tab, it).radius)
@@ -44,7 +44,7 @@ test "the estimate is called out when it's too small, and follows its factor" {
 }
 
 test "with no wires, or too many, the page says so and draws none" {
-  tab = open_with_wires(500, "1")
+  tab = open_with_wires(500, 1)
   expect tab.count(css(".wire")) == 500
   tab.click("Add a size")
   expect tab.is_visible("That’s 501 wires. This page packs up to 500 in one branch.")
@@ -54,7 +54,7 @@ test "with no wires, or too many, the page says so and draws none" {
 }
 
 test "a diameter that can't be used is put back when the person moves on" {
-  tab = open_with_wires(1, "2")
+  tab = open_with_wires(1, 2)
   for text in ["0", "-1", "51", "1.234", "abc", ""] {
     tab.type("Diameter of wire size 1", text)
     tab.press("tab")
@@ -66,7 +66,7 @@ test "a diameter that can't be used is put back when the person moves on" {
 }
 
 test "the person is told what a quantity may be" {
-  tab = open_with_wires(3, "2")
+  tab = open_with_wires(3, 2)
   tab.type("Quantity of wire size 1", "600")
   tab.press("tab")
   expect tab.has_text(css("body"), "Enter a whole number from 0 to 500.")

@@ -1,0 +1,53 @@
+import test_tabs { css, open_blank_tab, open_tab, role }
+import ../steps { drawn_wires, enter, open_with_wires }
+
+with test_tabs
+
+test "a reload brings back the same wires in the same places" {
+  tab = open_with_wires(3, 2)
+  enter(tab, "Quantity of wire size 1", "9")
+  before = drawn_wires(tab)
+  tab.reload()
+  expect before.size == 9 and drawn_wires(tab) == before
+}
+
+test "each change can be undone and redone" {
+  tab = open_with_wires(3, 2)
+  expect tab.is_disabled("Undo") and tab.is_disabled("Redo")
+  enter(tab, "Quantity of wire size 1", "5")
+  tab.click("Clear wires")
+  expect tab.count(css(".wire")) == 0
+  tab.click("Undo")
+  expect tab.count(css(".wire")) == 5
+  tab.click("Undo")
+  expect tab.value("Quantity of wire size 1") == "3" and tab.is_disabled("Undo")
+  tab.click("Redo")
+  expect tab.count(css(".wire")) == 5
+}
+
+test "two tabs keep each other's changes, and Undo can't erase the other's" {
+  first = open_with_wires(3, 2)
+  second = open_tab("/")
+  first.type("Quantity of wire size 1", "2")
+  second.type("Diameter of wire size 1", "5")
+  first.press("enter")
+  second.press("enter")
+  expect first.texts(css("#packed .figure")) == ["10.00 mm"]
+  expect second.texts(css("#packed .figure")) == ["10.00 mm"]
+  expect first.is_disabled("Undo")
+}
+
+test "saved work that can't be read isn't passed off as the person's own" {
+  tab = open_blank_tab()
+  tab.store(:local, "job", `{"wires":[{"id":1,"diameter":-2,"count":3}]}`)
+  tab.visit("/")
+  expect tab.has_text(role(:alert), "so this is the example")
+}
+
+test "the page still calculates when the browser won't save" {
+  tab = open_with_wires(3, 2)
+  tab.set_storage_full(true)
+  enter(tab, "Quantity of wire size 1", "2")
+  enter(tab, "Diameter of wire size 1", "5")
+  expect tab.texts(css("#packed .figure")) == ["10.00 mm"]
+}
