@@ -46,6 +46,23 @@ html, body { background: var(--muted) }
 .input > span { white-space: nowrap }
 input:invalid { color: var(--destructive) }
 
+.answers { display: grid; grid-template-columns: repeat(auto-fit, minmax(14rem, 1fr)); gap: 1rem }
+.answer strong { font-size: 1.9rem; line-height: 1.15; overflow-wrap: anywhere }
+.answer p { margin: 0.2rem 0 0; color: var(--muted-foreground) }
+
+.settings {
+  display: grid;
+  grid-template-columns: repeat(auto-fit, minmax(8.5rem, 1fr));
+  align-items: end;
+  gap: 0.75rem;
+  margin-top: auto;
+}
+
+/* The bar is the fill, and the mark across it is the limit. */
+.gauge { position: relative; height: 0.5rem; border-radius: 1rem; background: var(--border) }
+.gauge span { display: block; height: 100%; border-radius: inherit; background: var(--primary) }
+.gauge i { position: absolute; inset-block: -0.25rem; border-left: 2px solid var(--foreground) }
+
 /* These are tables whose cells are fields. */
 .entries { max-height: 26rem }
 .entries :is(td, th) { padding: 0.25rem 0.4rem }

@@ -1,6 +1,7 @@
 import site
 import widgets/toasts
 import ./state
+import ./views/answers { Answers }
 import ./views/drawing { Drawing }
 import ./views/toolbar { Toolbar }
 import ./views/wire_list { WireList }
@@ -19,6 +20,7 @@ view Page() {
       <p class="alert warning" role="alert">{say(:unreadable_save)}</p>
     }
     <div class="workbench"><WireList/><Drawing/></div>
+    <Answers/>
     <toasts.ToastList/>
   </main>
 }

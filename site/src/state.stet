@@ -28,6 +28,8 @@ pub live answers: Plan? = if @packed is some(packed) { Plan.of(@inputs, packed) 
 pub var shows_spares = false
 pub live drawn_spares: List<Wire> = if @shows_spares { @answers?.spares.wires else [] } else { [] }
 
+pub fn show_spares(is_on: Bool) { @shows_spares = is_on }
+
 pub fn change(make_change: pure fn(edit Job)) {
   save(job => @history.change(edit job, make_change))
 }

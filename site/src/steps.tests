@@ -46,3 +46,6 @@ pub fn expect_apart_and_inside(circles: [Circle], radius: Int) {
     }
   }
 }
+
+// Returns a card's figure, and the sentence under it.
+pub fn answer(tab: BrowserTab, card: Str) -> List<Text> { tab.texts(css("{card} .answer > *")) }

@@ -40,6 +40,30 @@ pub table Say                             | text: Literal? {
   redo                                    | `Redo`
   clear_wires                             | `Clear wires`
   unreadable_save                         | `What was saved in this browser couldn’t be read, so this is the example.`
+
+  grommet                                 | `Grommet`
+  none_fits                               | `None fits`
+  fill_limit                              | `Fill limit`
+  sleeve_detail(bore: Text, taped: Text, fill: Text) | `Its {bore} mm bore takes the {taped} mm taped bundle, and is {fill}% full.`
+  sleeve_needed(bore: Text)               | `Add a sleeve with a bore of at least {bore} mm to your list.`
+  seat                                    | `It sits on`
+  on_sleeve                               | `The sleeve`
+  on_tape                                 | `The taped bundle`
+  grommet_detail(from: Text, to: Text, seat: Text) | `It seals on {from} to {to} mm, and sits on {seat} mm.`
+  grommet_needed(seat: Text)              | `Add a grommet that seals on {seat} mm to your list.`
+  grommet_waits                           | `It sits on the sleeve, so that has to be found first.`
+
+  show_spares                             | `Draw them`
+  spare_diameter                          | `Their outside Ø`
+  spare_room                              | `They may go`
+  in_sleeve                               | `Up to the sleeve`
+  in_gaps                                 | `In the gaps only`
+  spare_count(count: Int)                 | `{count, plural, =0 {No room} other {Room for #}}`
+  at_least(count: Int)                    | `At least {count}`
+  no_gap_left                             | `No gap is left for another.`
+  limit_reached                           | `Another would reach the fill limit.`
+  stopped_counting                        | `The count stops there.`
+  bundle_grows(diameter: Text)            | `With them the bundle is {diameter} mm, and takes more tape.`
 }
 
 pub Say is translated

@@ -2,6 +2,7 @@ import ./bundle { Bundle }
 import ./geometry { is_enclosed }
 import ./units { Bore, Mm, Thickness }
 
+pub type Percent = Decimal(1)
 pub type FillLimit = Int where 1 <= it <= 100
 
 pub data Sleeve { key id: Int, name: Text, bore: Bore, wall: Thickness }
@@ -13,10 +14,10 @@ pub data Needs { tape: Mm, fill_limit: FillLimit } where tape >= 0
 
 pub fn Sleeve.outside(self) -> Mm { @bore + @wall * 2 }
 
-// Returns the share of the bore that the wires take, in tenths of a percent. It's rounded down, so
+// Returns the share of the bore that the wires take, as a percentage. It's rounded down, so
 // the figure is under a limit exactly when the true fill is.
-pub fn Sleeve.fill_permille(self, bundle: Bundle) -> Int {
-  bundle.squared_diameters() * 1000 / (@bore.units * @bore.units)
+pub fn Sleeve.fill(self, bundle: Bundle) -> Percent {
+  Percent.units(bundle.squared_diameters() * 1000 / (@bore.units * @bore.units))
 }
 
 // A circle's area is π/4 of its diameter squared, and the π/4 cancels out.
@@ -28,7 +29,7 @@ pub spec fn is_under_limit(bundle: Bundle, bore: Mm, limit: FillLimit) -> Bool {
 pub fn Sleeve.is_too_full(self, bundle: Bundle, limit: FillLimit) -> Bool {
   claim result == not is_under_limit(bundle, @bore, limit)
 
-  @fill_permille(bundle) >= limit * 10
+  @fill(bundle) >= Percent(limit)
 }
 
 pub spec fn suits(sleeve: Sleeve, bundle: Bundle, needs: Needs) -> Bool {
@@ -57,4 +58,10 @@ pub fn choose(sleeves: [Sleeve], bundle: Bundle, needs: Needs) -> Sleeve? {
   }
 
   sleeves.filter(sleeve => sleeve.verdict(bundle, needs) is :fits).min_by(sleeve => sleeve.bore)
+}
+
+// Returns the narrowest bore that would fit, for when the list has none.
+pub fn least_bore(bundle: Bundle, needs: Needs) -> Mm {
+  too_full = (bundle.squared_diameters() * 100 / needs.fill_limit).isqrt()
+  max(bundle.diameter + needs.tape, Mm.units(too_full + 1))
 }

@@ -1,6 +1,7 @@
 // A field for a number, which says what it takes when it's given something else.
 import widgets/toasts
 import ../rules/estimate { Factor, Ratio }
+import ../rules/sleeves { FillLimit }
 import ../rules/units { Mm, WireDiameter, read_decimal }
 import ../rules/wires { WireCount }
 import ../words { Say, say }
@@ -13,10 +14,12 @@ pub const wire_diameter = Kind<WireDiameter> {
 }
 
 pub const wire_count = Kind<WireCount> { read: read_wire_count, hint: :whole_from(0, 500) }
+pub const fill_limit = Kind<FillLimit> { read: read_fill_limit, hint: :whole_from(1, 100) }
 pub const factor = Kind<Factor> { read: read_factor, hint: :decimal_from("1", "2") }
 
 fn read_wire_diameter(text: Str) -> WireDiameter? { WireDiameter.of(try read_decimal<Mm>(text)) }
 fn read_wire_count(text: Str) -> WireCount? { WireCount.of(try text.trim().to_int()) }
+fn read_fill_limit(text: Str) -> FillLimit? { FillLimit.of(try text.trim().to_int()) }
 fn read_factor(text: Str) -> Factor? { Factor.of(try read_decimal<Ratio>(text)) }
 
 // An entry counts at Enter, or when the focus leaves. One that's refused is put back at once, so

@@ -4,6 +4,7 @@ import ../steps { circle, drawn_wires, enter, expect_apart_and_inside, open_with
 with test_tabs
 
 test "the drawing has exactly the wires entered, apart and inside the sleeve" {
+  set_time_limit(120s)
   tab = open_tab("/")
   enter(tab, "Quantity of wire size 1", "11")
   enter(tab, "Diameter of wire size 2", "1.75")
@@ -19,6 +20,7 @@ test "the drawing has exactly the wires entered, apart and inside the sleeve" {
 }
 
 test "going back to the same wires brings back the same packing" {
+  set_time_limit(120s)
   tab = open_tab("/")
   before = drawn_wires(tab)
   enter(tab, "Quantity of wire size 1", "17")

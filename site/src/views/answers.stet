@@ -1,0 +1,122 @@
+// The sleeve, the grommet and the spares, each beside the settings that decide it.
+import ./numbers { NumberInput }
+import ./parts { Answer, Field }
+import ../rules/job { Seat, SpareRoom }
+import ../rules/plan { Plan }
+import ../state
+import ../words { say }
+import ../rules/sleeves
+
+pub view Answers() {
+  <div class="answers">
+    <section class="card" id="sleeve">
+      <h2>{say(:sleeve)}</h2>
+      if state.answers is some(plan) { <SleeveAnswer plan={plan}/> }
+      <div class="settings"><FillLimitField/></div>
+    </section>
+    <section class="card" id="grommet">
+      <h2>{say(:grommet)}</h2>
+      if state.answers is some(plan) { <GrommetAnswer plan={plan}/> }
+      <div class="settings"><SeatField/></div>
+    </section>
+    <section class="card" id="spares">
+      <header>
+        <h2>{say(:spares)}</h2>
+        <label>
+          <input
+            type="checkbox"
+            role="switch"
+            checked={state.shows_spares}
+            on.change={state.show_spares(checked)}
+          />
+          {say(:show_spares)}
+        </label>
+      </header>
+      if state.answers is some(plan) { <SparesAnswer plan={plan}/> }
+      <div class="settings"><SpareFields/></div>
+    </section>
+  </div>
+}
+
+view SleeveAnswer(plan: Plan) {
+  limit = plan.needs.fill_limit
+
+  if plan.sleeve is some(sleeve) {
+    fill = sleeve.fill(plan.bundle)
+    <Answer figure={parts.name_or(sleeve.name, sleeve.bore)}>
+      {say(:sleeve_detail("{sleeve.bore}", "{plan.taped_diameter}", "{fill}"))}
+    </Answer>
+    <div class="gauge" aria-hidden="true">
+      <span style.width="{F64(fill)}%"></span>
+      <i style.left="{limit}%"></i>
+    </div>
+  } else {
+    <Answer figure={say(:none_fits)} is_missing={true}>
+      {say(:sleeve_needed("{sleeves.least_bore(plan.bundle, plan.needs)}"))}
+    </Answer>
+  }
+}
+
+view GrommetAnswer(plan: Plan) {
+  match (plan.seat_diameter, plan.grommet) {
+    (some(seat), some(grommet)) => <Answer figure={parts.name_or(grommet.name, grommet.largest)}>
+      {say(:grommet_detail("{grommet.smallest}", "{grommet.largest}", "{seat}"))}
+    </Answer>
+    (some(seat), none) => <Answer figure={say(:none_fits)} is_missing={true}>
+      {say(:grommet_needed("{seat}"))}
+    </Answer>
+    (none, _) => <Answer figure="—">{say(:grommet_waits)}</Answer>
+  }
+}
+
+view SparesAnswer(plan: Plan) {
+  (count, grown) = (plan.spares.wires.size, plan.spares.filled.diameter)
+  (figure, reason) = match plan.spares.stop {
+    :no_gap => (say(:spare_count(count)), say(:no_gap_left))
+    :fill_limit => (say(:spare_count(count)), say(:limit_reached))
+    :stopped_counting => (say(:at_least(count)), say(:stopped_counting))
+  }
+
+  <Answer figure={figure}>
+    {reason}
+    if grown > plan.bundle.diameter { " {say(:bundle_grows("{grown}"))}" }
+  </Answer>
+}
+
+view FillLimitField() {
+  <Field label={say(:fill_limit)} unit="%">
+    <NumberInput
+      type="number"
+      kind={numbers.fill_limit}
+      number={state.inputs.fill_limit}
+      on.entry={state.change(it => it.fill_limit = value)}
+    />
+  </Field>
+}
+
+view SeatField() {
+  <label>
+    {say(:seat)}
+    <select value={state.inputs.seat} on.change={state.change(it => it.seat = value)}>
+      <option value={Seat.on_sleeve.name}>{say(:on_sleeve)}</option>
+      <option value={Seat.on_tape.name}>{say(:on_tape)}</option>
+    </select>
+  </label>
+}
+
+view SpareFields() {
+  <Field label={say(:spare_diameter)} unit="mm">
+    <NumberInput
+      kind={numbers.wire_diameter}
+      number={state.inputs.spare_diameter}
+      on.entry={state.change(it => it.spare_diameter = value)}
+    />
+  </Field>
+  <label>
+    {say(:spare_room)}
+    <select value={state.inputs.spare_room} on.change={state.change(it => it.spare_room = value)}>
+      <option value={SpareRoom.in_sleeve.name}>{say(:in_sleeve)}</option>
+      <option value={SpareRoom.in_gaps.name}>{say(:in_gaps)}</option>
+    </select>
+  </label>
+}

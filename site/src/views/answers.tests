@@ -1,0 +1,72 @@
+import test_tabs { css }
+import ../steps { answer, circle, drawn_wires, enter, expect_apart_and_inside, open_with_wires }
+
+with test_tabs
+
+// Two 6 mm wires have Σd² = 72, which is 44.6% of 12.7² and 30.3% of 15.4².
+test "a lower fill limit moves up to the next sleeve, and the grommet follows" {
+  tab = open_with_wires(2, 6)
+  expect answer(tab, "#sleeve")
+    == ["CT-13", "Its 12.70 mm bore takes the 12.52 mm taped bundle, and is 44.6% full."]
+  expect answer(tab, "#grommet")
+    == ["GR-18", "It seals on 14.00 to 18.00 mm, and sits on 15.30 mm."]
+  expect [".taped", ".bore", ".sleeve"].map(it => circle(tab, it).radius) == [6260, 6350, 7650]
+
+  enter(tab, "Fill limit", "44")
+  expect answer(tab, "#sleeve")[0] == "CT-15"
+  enter(tab, "Fill limit", "30")
+  expect answer(tab, "#sleeve")[0] == "CT-17" and answer(tab, "#grommet")[0] == "GR-22"
+
+  tab.type("It sits on", "The taped bundle")
+  expect answer(tab, "#grommet")
+    == ["GR-14", "It seals on 10.00 to 14.00 mm, and sits on 12.52 mm."]
+}
+
+// At 25%, Σd² = 450 needs a bore over √1800 = 42.426 mm.
+test "when nothing in a list fits, the page offers nothing and says what's needed" {
+  tab = open_with_wires(2, 15)
+  expect answer(tab, "#sleeve")
+    == ["None fits", "Add a sleeve with a bore of at least 30.52 mm to your list."]
+  expect answer(tab, "#grommet") == ["—", "It sits on the sleeve, so that has to be found first."]
+  expect tab.count(css(".bore")) == 0
+  enter(tab, "Fill limit", "25")
+  expect answer(tab, "#sleeve")[1] == "Add a sleeve with a bore of at least 42.43 mm to your list."
+
+  enter(tab, "Diameter of wire size 1", "20")
+  tab.type("It sits on", "The taped bundle")
+  expect answer(tab, "#grommet")
+    == ["None fits", "Add a grommet that seals on 40.52 mm to your list."]
+}
+
+test "spares are counted, and are only drawn when they're asked for" {
+  tab = open_with_wires(2, 6)
+  wires = drawn_wires(tab)
+  enter(tab, "Their outside Ø", "3.9")
+  expect answer(tab, "#spares") == ["Room for 2", "No gap is left for another."]
+  expect tab.count(css(".spare")) == 0
+
+  tab.click("Draw them")
+  expect tab.count(css(".spare")) == 2 and drawn_wires(tab) == wires
+  spares = [circle(tab, "g + .spare"), circle(tab, ".spare + .spare")]
+  expect spares.all(spare => spare.radius == 1950)
+  expect_apart_and_inside(wires + spares, 6000)
+
+  // One spare makes the sleeve 54.1% full, and two make it 63.5%.
+  enter(tab, "Fill limit", "63")
+  expect answer(tab, "#spares") == ["Room for 1", "Another would reach the fill limit."]
+  enter(tab, "Their outside Ø", "0.1")
+  expect answer(tab, "#spares") == ["At least 300", "The count stops there."]
+}
+
+test "spares that need the room in the sleeve say how much the bundle grows" {
+  tab = open_with_wires(2, 6)
+  enter(tab, "Their outside Ø", "4.05")
+
+  // Each is √(5.025² − 3²) = 4.031 mm from the middle.
+  expect answer(tab, "#spares") == [
+    "Room for 2",
+    "No gap is left for another. With them the bundle is 12.12 mm, and takes more tape.",
+  ]
+  tab.type("They may go", "In the gaps only")
+  expect answer(tab, "#spares") == ["No room", "No gap is left for another."]
+}
