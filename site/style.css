@@ -58,6 +58,11 @@ input:invalid { color: var(--destructive) }
   margin-top: auto;
 }
 
+.settings > small { grid-column: 1 / -1 }
+
+.taping { display: grid; grid-template-columns: repeat(3, minmax(0, 1fr)); gap: 1rem }
+.taping .board { display: grid; grid-column: span 2; align-items: center }
+
 /* The bar is the fill, and the mark across it is the limit. */
 .gauge { position: relative; height: 0.5rem; border-radius: 1rem; background: var(--border) }
 .gauge span { display: block; height: 100%; border-radius: inherit; background: var(--primary) }
@@ -82,6 +87,7 @@ input:invalid { color: var(--destructive) }
 }
 
 @media screen and (max-width: 56rem) {
-  .workbench { grid-template-columns: minmax(0, 1fr) }
+  .workbench, .taping { grid-template-columns: minmax(0, 1fr) }
+  .taping .board { grid-column: auto }
   .wires { order: 1 }
 }

@@ -3,6 +3,7 @@ import widgets/toasts
 import ./state
 import ./views/answers { Answers }
 import ./views/drawing { Drawing }
+import ./views/taping { Taping }
 import ./views/toolbar { Toolbar }
 import ./views/wire_list { WireList }
 import ./words { say }
@@ -21,6 +22,7 @@ view Page() {
     }
     <div class="workbench"><WireList/><Drawing/></div>
     <Answers/>
+    <Taping/>
     <toasts.ToastList/>
   </main>
 }

@@ -64,6 +64,16 @@ pub table Say                             | text: Literal? {
   limit_reached                           | `Another would reach the fill limit.`
   stopped_counting                        | `The count stops there.`
   bundle_grows(diameter: Text)            | `With them the bundle is {diameter} mm, and takes more tape.`
+
+  branch_length                           | `Branch length`
+  tape_width                              | `Tape width`
+  overlap                                 | `Overlap`
+  tape_thickness                          | `Tape thickness`
+  overlap_hint                            | `An overlap below zero makes an open spiral. Extra turns at the ends aren’t included.`
+  tape_detail(turns: Int, layers: Int, added: Text) | `It takes {turns, plural, one {# turn} other {# turns}}, and its {layers, plural, one {one layer adds} other {# layers add}} {added} mm to the diameter.`
+  side_view                               | `The first turns of tape, seen from the side`
+  pitch(size: Text)                       | `Pitch {size} mm`
+  width(size: Text)                       | `Width {size} mm`
 }
 
 pub Say is translated

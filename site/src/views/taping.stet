@@ -1,0 +1,63 @@
+import ./numbers { NumberInput }
+import ./parts { Answer, Field }
+import ./spiral { Spiral }
+import ../state
+import ../words { say }
+
+pub view Taping() {
+  tape = state.inputs.tape
+
+  <div class="taping" id="tape">
+    <section class="card">
+      <h2>{say(:tape)}</h2>
+      if state.answers is some(plan) {
+        <Answer figure="{plan.wrap.length} m">
+          {say(:tape_detail(plan.wrap.turns, tape.layers(), "{plan.needs.tape}"))}
+        </Answer>
+      }
+      <div class="settings"><TapeFields/></div>
+    </section>
+    <div class="board">
+      if state.answers is some(plan) {
+        <Spiral plan={plan} tape={tape} rows={state.inputs.wires}/>
+      }
+    </div>
+  </div>
+}
+
+view TapeFields() {
+  job = state.inputs
+
+  <Field label={say(:branch_length)} unit="mm">
+    <NumberInput
+      kind={numbers.length}
+      number={job.length}
+      on.entry={state.change(it => it.length = value)}
+    />
+  </Field>
+  <Field label={say(:tape_width)} unit="mm">
+    <NumberInput
+      kind={numbers.width}
+      number={job.tape.width}
+      on.entry={state.change(it => it.tape.width = value)}
+    />
+  </Field>
+  <Field label={say(:overlap)} unit="%">
+    // A phone's decimal keypad has no minus sign.
+    <NumberInput
+      type="number"
+      inputmode="text"
+      kind={numbers.overlap}
+      number={job.tape.overlap}
+      on.entry={state.change(it => it.tape.overlap = value)}
+    />
+  </Field>
+  <Field label={say(:tape_thickness)} unit="mm">
+    <NumberInput
+      kind={numbers.thickness}
+      number={job.tape.thickness}
+      on.entry={state.change(it => it.tape.thickness = value)}
+    />
+  </Field>
+  <small class="muted">{say(:overlap_hint)}</small>
+}
