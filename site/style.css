@@ -41,7 +41,7 @@ html, body { background: var(--muted) }
 
 .card { display: flex; flex-direction: column; gap: 0.75rem; min-width: 0; padding: 1rem }
 .card > header { display: flex; flex-wrap: wrap; align-items: center; gap: 0.5rem }
-.card h2 { flex: 1; margin: 0; font-size: 1rem }
+.card h2 { margin: 0 auto 0 0; font-size: 1rem }
 .wires > label { margin-top: auto }
 .input > span { white-space: nowrap }
 input:invalid { color: var(--destructive) }

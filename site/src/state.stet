@@ -2,7 +2,6 @@ import storage
 import extra/undo
 import ./example
 import ./rules/bundle { Bundle }
-import ./rules/geometry { Wire }
 import ./rules/job { Job }
 import ./rules/plan { Plan }
 import ./rules/wires { max_wires }
@@ -26,7 +25,6 @@ pub live answers: Plan? = if @packed is some(packed) { Plan.of(@inputs, packed) 
 
 // The drawing has only the wires that were entered, until someone asks to see the spares too.
 pub var shows_spares = false
-pub live drawn_spares: List<Wire> = if @shows_spares { @answers?.spares.wires else [] } else { [] }
 
 pub fn show_spares(is_on: Bool) { @shows_spares = is_on }
 

@@ -67,6 +67,8 @@ test "spares that need the room in the sleeve say how much the bundle grows" {
     "Room for 2",
     "No gap is left for another. With them the bundle is 12.12 mm, and takes more tape.",
   ]
+  tab.click("Draw them")
+  expect [".bundle", ".taped"].map(it => circle(tab, it).radius) == [6060, 6320]
   tab.type("They may go", "In the gaps only")
   expect answer(tab, "#spares") == ["No room", "No gap is left for another."]
 }

@@ -1,6 +1,6 @@
 .drawing { display: grid; align-content: center; gap: 0.25rem; padding: 1rem 0.75rem }
-.pair { display: grid; grid-template-columns: 1fr 1fr; justify-items: center; width: 100% }
-.pair :global(svg) { max-height: 23rem }
+.pair { display: grid; grid-template-columns: repeat(2, minmax(0, 1fr)); justify-items: center; width: 100% }
+.pair :global(svg) { width: 40rem; max-width: 100%; max-height: 24rem }
 .blank { padding: 6rem 1rem; color: var(--board-muted); text-align: center }
 
 .captions { margin: 0; gap: 0 0.5rem; text-align: center }

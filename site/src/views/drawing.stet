@@ -12,7 +12,7 @@ pub view Drawing() {
       <StrandPattern/>
       <Zoomable label={say(:cross_section)}>
         <div class="pair">
-          <PackedSection plan={plan} rows={state.inputs.wires} spares={state.drawn_spares}/>
+          <PackedSection plan={plan} rows={state.inputs.wires} shows_spares={state.shows_spares}/>
           <EstimateSection plan={plan}/>
         </div>
       </Zoomable>
@@ -55,7 +55,7 @@ view Legend(plan: Plan) {
     <ul>
       if plan.sleeve is not none { <li class="key-sleeve">{say(:sleeve)}</li> }
       if plan.needs.tape > 0 { <li class="key-tape">{say(:tape)}</li> }
-      if not state.drawn_spares.is_empty() { <li class="key-spare">{say(:spares)}</li> }
+      if state.shows_spares { <li class="key-spare">{say(:spares)}</li> }
     </ul>
     <ul>
       <li class="key-area">{say(:wire_area)}</li>

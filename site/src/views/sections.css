@@ -1,4 +1,4 @@
-svg { display: block; width: 100% }
+svg { display: block }
 circle { vector-effect: non-scaling-stroke }
 text { fill: var(--board-muted); font-size: 14px; text-anchor: middle }
 

@@ -17,19 +17,24 @@ fn scale_for(plan: Plan) -> F64 {
   widest_radius / F64(radius_in_microns(widest))
 }
 
-pub view PackedSection(plan: Plan, rows: [WireRow], spares: [Wire]) {
+pub view PackedSection(plan: Plan, rows: [WireRow], shows_spares: Bool) {
+  // If the spares are drawn, the tape goes around them too.
+  under_tape = if shows_spares { plan.spares.filled.diameter } else { plan.bundle.diameter }
+
   <Picture label={say(:packed_bundle)} scale={scale_for(plan)} measured={plan.bundle.diameter}>
     if plan.sleeve is some(sleeve) {
       <circle class="sleeve" r={radius_in_microns(sleeve.outside())}/>
       <circle class="bore" r={radius_in_microns(sleeve.bore)}/>
     }
-    <circle class="taped" r={radius_in_microns(plan.taped_diameter)}/>
-    <circle class="bundle" r={radius_in_microns(plan.bundle.diameter)}/>
+    <circle class="taped" r={radius_in_microns(under_tape + plan.needs.tape)}/>
+    <circle class="bundle" r={radius_in_microns(under_tape)}/>
     for index, wire in plan.bundle.wires key index {
       <CutWire wire={wire} color={colors.of(wire.diameter, rows)}/>
     }
-    for index, spare in spares key index {
-      <circle class="spare" cx={spare.at.x} cy={spare.at.y} r={spare.radius()}/>
+    if shows_spares {
+      for index, spare in plan.spares.wires key index {
+        <circle class="spare" cx={spare.at.x} cy={spare.at.y} r={spare.radius()}/>
+      }
     }
   </Picture>
 }
@@ -55,7 +60,7 @@ pub view EstimateSection(plan: Plan) {
 view Picture(label: Str, scale: F64, measured: Mm, children: view()) {
   half = F64(radius_in_microns(measured)) * scale
 
-  <svg viewBox="-200 -192 400 420" width="800" role="img" aria-label={label}>
+  <svg viewBox="-200 -192 400 420" role="img" aria-label={label}>
     <path class="center-line" d="M-190 0H190M0 -188V186"/>
     <g transform="scale({scale})">children()</g>
     <path class="extension" d="M{-half} 0V{dimension_y + 6.0}M{half} 0V{dimension_y + 6.0}"/>

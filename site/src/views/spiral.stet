@@ -11,12 +11,16 @@ const branch_length = 700.0
 const taped_length = 500.0
 const greatest_radius = 56.0
 
+const max_drawn_turns = 200
+
 pub view Spiral(plan: Plan, tape: Tape, rows: [WireRow]) {
   (radius, width, pitch) =
     (radius_in_microns(plan.taped_diameter), microns(tape.width), tape.pitch())
   scale = min(greatest_radius / F64(radius), taped_length / F64(width + 3 * pitch))
-  turns =
-    ((taped_length / scale - F64(width)) / F64(pitch)).round().to_int_clamped(1, plan.wrap.turns)
+  turns = ((taped_length / scale - F64(width)) / F64(pitch)).to_int_clamped(
+    1,
+    min(plan.wrap.turns, max_drawn_turns),
+  )
   last_turn = (turns - 1) * pitch
 
   <svg viewBox="-20 -105 740 210" role="img" aria-label={say(:side_view)}>
