@@ -68,6 +68,14 @@ input:invalid { color: var(--destructive) }
 .gauge span { display: block; height: 100%; border-radius: inherit; background: var(--primary) }
 .gauge i { position: absolute; inset-block: -0.25rem; border-left: 2px solid var(--foreground) }
 
+.size-lists {
+  display: grid;
+  grid-template-columns: repeat(auto-fit, minmax(min(33rem, 100%), 1fr));
+  gap: 1rem;
+}
+
+.badge.primary { background: var(--primary); color: var(--primary-foreground) }
+
 /* These are tables whose cells are fields. */
 .entries { max-height: 26rem }
 .entries :is(td, th) { padding: 0.25rem 0.4rem }

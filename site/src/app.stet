@@ -3,6 +3,8 @@ import widgets/toasts
 import ./state
 import ./views/answers { Answers }
 import ./views/drawing { Drawing }
+import ./views/grommet_list { GrommetList }
+import ./views/sleeve_list { SleeveList }
 import ./views/taping { Taping }
 import ./views/toolbar { Toolbar }
 import ./views/wire_list { WireList }
@@ -23,6 +25,7 @@ view Page() {
     <div class="workbench"><WireList/><Drawing/></div>
     <Answers/>
     <Taping/>
+    <div class="size-lists"><SleeveList/><GrommetList/></div>
     <toasts.ToastList/>
   </main>
 }

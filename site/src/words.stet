@@ -74,6 +74,31 @@ pub table Say                             | text: Literal? {
   side_view                               | `The first turns of tape, seen from the side`
   pitch(size: Text)                       | `Pitch {size} mm`
   width(size: Text)                       | `Width {size} mm`
+
+  sleeve_list                             | `Your sleeves`
+  grommet_list                            | `Your grommets`
+  add_sleeve                              | `Add a sleeve`
+  add_grommet                             | `Add a grommet`
+  part_number                             | `Part number`
+  bore                                    | `Bore (mm)`
+  wall                                    | `Wall (mm)`
+  seals_from                              | `From (mm)`
+  seals_to                                | `To (mm)`
+  sleeve_row(number: Int)                 | `sleeve {number}`
+  grommet_row(number: Int)                | `grommet {number}`
+  name_of(row: Text)                      | `Part number of {row}`
+  bore_of(row: Text)                      | `Bore of {row}`
+  wall_of(row: Text)                      | `Wall of {row}`
+  smallest_of(row: Text)                  | `Smallest diameter for {row}`
+  largest_of(row: Text)                   | `Largest diameter for {row}`
+  verdict                                 | `For this branch`
+  chosen                                  | `Chosen`
+  fits                                    | `Fits`
+  too_narrow                              | `Too narrow`
+  too_full                                | `Too full`
+  too_tight                               | `Too tight`
+  too_loose                               | `Too loose`
+  backward                                | `Range is backward`
 }
 
 pub Say is translated

@@ -1,7 +1,9 @@
+import fields { Fields }
 import ./units { Bore, Mm }
 
 // A grommet seals on anything from `smallest` to `largest` across.
 pub data Grommet { key id: Int, name: Text, smallest: Bore, largest: Bore }
+pub Grommet is Fields
 
 // A range is edited one end at a time, so it may be backward for a while.
 pub type GrommetVerdict = fits | too_tight | too_loose | backward

@@ -32,4 +32,14 @@ pub fn Job.add_wire_row(edit self) {
   @wires.push(WireRow { id: id_after(@wires.map(row => row.id)), diameter: 2, count: 1 })
 }
 
+// A new part starts as small as can be, so that it doesn't displace a real one until it's measured.
+pub fn Job.add_sleeve(edit self) {
+  @sleeves.push(Sleeve { id: id_after(@sleeves.map(row => row.id)), name: "", bore: 0.1, wall: 0 })
+}
+
+pub fn Job.add_grommet(edit self) {
+  id = id_after(@grommets.map(row => row.id))
+  @grommets.push(Grommet { id, name: "", smallest: 0.1, largest: 0.1 })
+}
+
 fn id_after(ids: [Int]) -> Int { (ids.max() else 0) + 1 }

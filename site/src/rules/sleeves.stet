@@ -1,3 +1,4 @@
+import fields { Fields }
 import ./bundle { Bundle }
 import ./geometry { is_enclosed }
 import ./units { Bore, Mm, Thickness }
@@ -6,6 +7,7 @@ pub type Percent = Decimal(1)
 pub type FillLimit = Int where 1 <= it <= 100
 
 pub data Sleeve { key id: Int, name: Text, bore: Bore, wall: Thickness }
+pub Sleeve is Fields
 
 pub type SleeveVerdict = fits | too_narrow | too_full
 

@@ -3,7 +3,7 @@ import widgets/toasts
 import ../rules/estimate { Factor, Ratio }
 import ../rules/sleeves { FillLimit }
 import ../rules/tape { BranchLength, Overlap, TapeWidth }
-import ../rules/units { Mm, Thickness, WireDiameter, read_decimal }
+import ../rules/units { Bore, Mm, Thickness, WireDiameter, read_decimal }
 import ../rules/wires { WireCount }
 import ../words { Say, say }
 
@@ -16,6 +16,7 @@ pub const wire_diameter = Kind<WireDiameter> {
 
 pub const wire_count = Kind<WireCount> { read: read_wire_count, hint: :whole_from(0, 500) }
 pub const fill_limit = Kind<FillLimit> { read: read_fill_limit, hint: :whole_from(1, 100) }
+pub const bore = Kind<Bore> { read: read_bore, hint: :decimal_from("0.1", "2000") }
 pub const factor = Kind<Factor> { read: read_factor, hint: :decimal_from("1", "2") }
 pub const length = Kind<BranchLength> { read: read_length, hint: :whole_from(1, 100_000) }
 pub const width = Kind<TapeWidth> { read: read_width, hint: :decimal_from("1", "200") }
@@ -25,6 +26,7 @@ pub const thickness = Kind<Thickness> { read: read_thickness, hint: :decimal_fro
 fn read_wire_diameter(text: Str) -> WireDiameter? { WireDiameter.of(try read_decimal<Mm>(text)) }
 fn read_wire_count(text: Str) -> WireCount? { WireCount.of(try text.trim().to_int()) }
 fn read_fill_limit(text: Str) -> FillLimit? { FillLimit.of(try text.trim().to_int()) }
+fn read_bore(text: Str) -> Bore? { Bore.of(try read_decimal<Mm>(text)) }
 fn read_factor(text: Str) -> Factor? { Factor.of(try read_decimal<Ratio>(text)) }
 fn read_length(text: Str) -> BranchLength? { BranchLength.of(try text.trim().to_int()) }
 fn read_width(text: Str) -> TapeWidth? { TapeWidth.of(try read_decimal<Mm>(text)) }

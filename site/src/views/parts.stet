@@ -1,4 +1,5 @@
 import icons { Icon }
+import extra/data_table
 import ../rules/units { Mm }
 import ../words { say }
 
@@ -27,4 +28,15 @@ pub view Answer(figure: Str, is_missing: Bool = false, children: view()) {
 // A part that has no number goes by its size.
 pub fn name_or(name: Str, diameter: Mm) -> Text {
   if name.is_blank() { "Ø {diameter} mm" } else { name }
+}
+
+// Each of a part's two measurements is given as its field and its heading.
+pub fn part_columns(first: (Str, Text), second: (Str, Text)) -> List<data_table.Column> {
+  [
+    data_table.column("name", say(:part_number)),
+    data_table.column(first.0, first.1),
+    data_table.column(second.0, second.1),
+    data_table.column("verdict", say(:verdict), has_data: false),
+    data_table.actions_column(say(:actions), width: 48),
+  ]
 }

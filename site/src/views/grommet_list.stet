@@ -1,0 +1,85 @@
+// The grommets that the plant stocks, and what the page makes of each one.
+import icons { Icon }
+import extra/data_table
+import ./numbers { NumberInput }
+import ./parts { RemoveButton, part_columns }
+import ../rules/grommets { Grommet }
+import ../rules/plan { Plan }
+import ../state
+import ../words { say }
+
+pub view GrommetList() {
+  live columns = part_columns(("smallest", say(:seals_from)), ("largest", say(:seals_to)))
+  live table = data_table.table(state.inputs.grommets, row => "{row.id}", @columns, is_paged: false)
+
+  <section class="card" id="grommet-list">
+    <header>
+      <h2>{say(:grommet_list)}</h2>
+      <button class="small" on.click={add_grommet()}>
+        <Icon name={icons.plus}/>{say(:add_grommet)}
+      </button>
+    </header>
+    <data_table.Table
+      class="entries"
+      table={@table}
+      label={say(:grommet_list)}
+      empty={say(:no_rows)}
+      cards={false}
+    >
+      view cell(grommet, field) { <GrommetCell grommet={grommet} field={field}/> }
+    </data_table.Table>
+  </section>
+}
+
+view GrommetCell(grommet: Grommet, field: Str) {
+  (id, row) = (grommet.id, say(:grommet_row(grommet.id)))
+
+  match field {
+    "name" => <input
+      id="grommet-{id}"
+      aria-label={say(:name_of(row))}
+      value={grommet.name}
+      on.change={change_grommet(id, it => it.name = value.trim())}
+    />
+    "smallest" => <NumberInput
+      kind={numbers.bore}
+      aria-label={say(:smallest_of(row))}
+      number={grommet.smallest}
+      on.entry={change_grommet(id, it => it.smallest = value)}
+    />
+    "largest" => <NumberInput
+      kind={numbers.bore}
+      aria-label={say(:largest_of(row))}
+      number={grommet.largest}
+      on.entry={change_grommet(id, it => it.largest = value)}
+    />
+    "verdict" => if state.answers is some(plan) { <GrommetBadge grommet={grommet} plan={plan}/> }
+    else => <RemoveButton
+      name={row}
+      on.remove={state.change(job => job.grommets.retain(it => it.id != id))}
+    />
+  }
+}
+
+view GrommetBadge(grommet: Grommet, plan: Plan) {
+  seat = plan.seat_diameter else return
+
+  match grommet.verdict(seat) {
+    :fits if plan.grommet == grommet => <b class="badge primary">{say(:chosen)}</b>
+    :fits => <span class="badge success">{say(:fits)}</span>
+    :too_tight => <span class="badge">{say(:too_tight)}</span>
+    :too_loose => <span class="badge">{say(:too_loose)}</span>
+    :backward => <span class="badge danger">{say(:backward)}</span>
+  }
+}
+
+fn add_grommet() {
+  state.change(job => job.add_grommet())
+  if state.inputs.grommets is [.., added] { Window.focus("grommet-{added.id}") }
+}
+
+fn change_grommet(id: Int, make_change: pure fn(edit Grommet)) {
+  state.change(job => if job.grommets.find_where(it => it.id == id) is some(at) {
+    make_change(edit job.grommets[at])
+  })
+}

@@ -1,0 +1,16 @@
+import test_tabs
+import ../steps { answer, enter, open_with_wires }
+
+with test_tabs
+
+test "a grommet whose range is half entered is flagged, and isn't chosen" {
+  tab = open_with_wires(2, 6)
+  tab.click("Add a grommet")
+  enter(tab, "Part number of grommet 8", "Snug")
+  enter(tab, "Smallest diameter for grommet 8", "15")
+  expect tab.is_visible("Range is backward") and answer(tab, "#grommet")[0] == "GR-18"
+  enter(tab, "Largest diameter for grommet 8", "16")
+  expect answer(tab, "#grommet")[0] == "Snug"
+  tab.click("Remove grommet 8")
+  expect answer(tab, "#grommet")[0] == "GR-18"
+}
