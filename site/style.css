@@ -74,6 +74,7 @@ input:invalid { color: var(--destructive) }
   gap: 1rem;
 }
 
+dialog textarea { min-height: 9rem; tab-size: 14 }
 .badge.primary { background: var(--primary); color: var(--primary-foreground) }
 
 /* These are tables whose cells are fields. */

@@ -99,6 +99,16 @@ pub table Say                             | text: Literal? {
   too_tight                               | `Too tight`
   too_loose                               | `Too loose`
   backward                                | `Range is backward`
+
+  paste_sleeves                           | `Paste sleeves`
+  paste_grommets                          | `Paste grommets`
+  sleeve_columns                          | `Copy three columns from a spreadsheet: part number, bore and wall, in mm.`
+  grommet_columns                         | `Copy three columns from a spreadsheet: part number, smallest and largest diameter, in mm.`
+  pasted_rows                             | `Rows from a spreadsheet`
+  nothing_pasted                          | `Paste at least one row.`
+  bad_line(line: Int)                     | `Line {line} needs a part number and two sizes in mm, with up to two decimals.`
+  cancel                                  | `Cancel`
+  replace_list                            | `Replace the list`
 }
 
 pub Say is translated

@@ -3,6 +3,7 @@ import icons { Icon }
 import extra/data_table
 import ./numbers { NumberInput }
 import ./parts { RemoveButton, part_columns }
+import ./paste { PasteButton }
 import ../rules/grommets { Grommet }
 import ../rules/plan { Plan }
 import ../state
@@ -15,6 +16,7 @@ pub view GrommetList() {
   <section class="card" id="grommet-list">
     <header>
       <h2>{say(:grommet_list)}</h2>
+      <PasteButton list={:grommets}/>
       <button class="small" on.click={add_grommet()}>
         <Icon name={icons.plus}/>{say(:add_grommet)}
       </button>

@@ -3,6 +3,7 @@ import icons { Icon }
 import extra/data_table
 import ./numbers { NumberInput }
 import ./parts { RemoveButton, part_columns }
+import ./paste { PasteButton }
 import ../rules/plan { Plan }
 import ../rules/sleeves { Sleeve }
 import ../state
@@ -15,6 +16,7 @@ pub view SleeveList() {
   <section class="card" id="sleeve-list">
     <header>
       <h2>{say(:sleeve_list)}</h2>
+      <PasteButton list={:sleeves}/>
       <button class="small" on.click={add_sleeve()}>
         <Icon name={icons.plus}/>{say(:add_sleeve)}
       </button>

@@ -1,0 +1,17 @@
+test "headings and blank lines are skipped, and either decimal mark will do" {
+  expect read_sleeves("Part\tBore\tWall\r\nA 1\t6.8\t1\r\n\r\n\t9,9\t0\r\n") == [
+    Sleeve { id: 1, name: "A 1", bore: 6.8, wall: 1 },
+    Sleeve { id: 2, name: "", bore: 9.9, wall: 0 },
+  ]
+  expect read_grommets("G\t3\t7") == [Grommet { id: 1, name: "G", smallest: 3, largest: 7 }]
+}
+
+test "a bad line is named, and isn't taken for a heading" {
+  bad = each("B\t0\t1", "B\t5", "B\t5\t1\t2", "B\t5 mm\t1 mm", "B\t\t", "B\t5\t-1")
+  expect read_sleeves("A\t5\t1\n\n{bad}") fails Problem.bad_line(3)
+  expect read_sleeves("{bad}\nA\t5\t1") fails Problem.bad_line(1)
+}
+
+test "an empty paste is refused" {
+  expect read_grommets(each("", "Part\tFrom\tTo")) fails Problem.no_rows
+}

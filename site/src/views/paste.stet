@@ -1,0 +1,68 @@
+import icons { Icon }
+import widgets/dialog
+import ../rules/pasted { Problem }
+import ../state
+import ../words { Say, say }
+
+pub table SizeList | title: Say      | columns: Say {
+  sleeves          | :paste_sleeves  | :sleeve_columns
+  grommets         | :paste_grommets | :grommet_columns
+}
+
+pub view PasteButton(list: SizeList) {
+  var is_open = false
+
+  <button class="ghost small" on.click={@is_open = true}>
+    <Icon name={icons.clipboard_paste}/>{say(list.title)}
+  </button>
+  if @is_open { <PasteDialog list={list} on.close={@is_open = false}/> }
+}
+
+view PasteDialog(list: SizeList, on.close) {
+  var text = ""
+  var problem: Problem? = none
+
+  fn submit() {
+    replace_list(list, @text) catch found {
+      @problem = found
+      return
+    }
+
+    on.close()
+  }
+
+  <dialog.Dialog aria-label={say(list.title)} on.close={on.close()}>
+    <form on.submit={submit()}>
+      <h2>{say(list.title)}</h2>
+      <p>{say(list.columns)}</p>
+      <textarea
+        aria-label={say(:pasted_rows)}
+        autofocus
+        value={edit @text}
+        on.input={@problem = none}
+      ></textarea>
+      match @problem {
+        some(:no_rows) => <p class="danger" role="alert">{say(:nothing_pasted)}</p>
+        some(:bad_line(line)) => <p class="danger" role="alert">{say(:bad_line(line))}</p>
+        none => {}
+      }
+      <footer>
+        <button type="button" on.click={on.close()}>{say(:cancel)}</button>
+        <button class="primary">{say(:replace_list)}</button>
+      </footer>
+    </form>
+  </dialog.Dialog>
+}
+
+fn replace_list(list: SizeList, text: Str) {
+  match list {
+    :sleeves => {
+      sleeves = pasted.read_sleeves(text)
+      state.change(job => job.sleeves = copy sleeves)
+    }
+    :grommets => {
+      grommets = pasted.read_grommets(text)
+      state.change(job => job.grommets = copy grommets)
+    }
+  }
+}
