@@ -30,6 +30,7 @@ html, body { background: var(--muted) }
 .masthead h1 { font-size: 1.4rem }
 .masthead p { margin: 0 }
 .toolbar { --gap: 0.1rem }
+.toolbar label:has(:focus-visible) { outline: 2px solid var(--ring) }
 
 .board {
   border-radius: var(--radius);
@@ -42,7 +43,7 @@ html, body { background: var(--muted) }
 .card { display: flex; flex-direction: column; gap: 0.75rem; min-width: 0; padding: 1rem }
 .card > header { display: flex; flex-wrap: wrap; align-items: center; gap: 0.5rem }
 .card h2 { margin: 0 auto 0 0; font-size: 1rem }
-.wires > label { margin-top: auto }
+.wires > label:last-child { margin-top: auto }
 .input > span { white-space: nowrap }
 input:invalid { color: var(--destructive) }
 
@@ -81,7 +82,7 @@ dialog textarea { min-height: 9rem; tab-size: 14 }
 .entries { max-height: 26rem }
 .entries :is(td, th) { padding: 0.25rem 0.4rem }
 .entries input { width: 100%; min-width: 3.6rem; text-align: inherit }
-.wires .entries { max-height: 22.5rem }
+.wires .entries { max-height: 19rem }
 
 .swatched { display: flex; align-items: center; gap: 0.5rem }
 
@@ -99,4 +100,20 @@ dialog textarea { min-height: 9rem; tab-size: 14 }
   .workbench, .taping { grid-template-columns: minmax(0, 1fr) }
   .taping .board { grid-column: auto }
   .wires { order: 1 }
+}
+
+/* A phone's toolbar has only the icons. Their words are still there for screen readers. */
+@media screen and (max-width: 40rem) {
+  .toolbar span { position: absolute; width: 1px; overflow: hidden; clip-path: inset(50%) }
+  .toolbar > * { padding-inline: 0.6rem }
+}
+
+/* A printout is one sheet with the branch, its drawings and its answers. */
+@media print {
+  html, body { background: none; font-size: 11px }
+  .page { padding: 0; print-color-adjust: exact }
+  .toolbar, .size-lists, .page button, #spares header label { display: none }
+  .workbench { grid-template-columns: 18rem minmax(0, 1fr) }
+  .wires .entries { max-height: none }
+  .answers, .taping { break-inside: avoid }
 }

@@ -109,6 +109,14 @@ pub table Say                             | text: Literal? {
   bad_line(line: Int)                     | `Line {line} needs a part number and two sizes in mm, with up to two decimals.`
   cancel                                  | `Cancel`
   replace_list                            | `Replace the list`
+
+  branch                                  | `Branch`
+  branch_example                          | `Name it, such as Left door`
+  open_file                               | `Open file`
+  save_file                               | `Save file`
+  print                                   | `Print`
+  file_opened                             | `The file’s branch and size lists are open. Undo brings yours back.`
+  file_refused                            | `That isn’t a branch that this page can read.`
 }
 
 pub Say is translated

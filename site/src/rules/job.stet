@@ -14,6 +14,7 @@ pub type SpareRoom = in_gaps | in_sleeve
 
 // All that the engineer enters.
 pub data Job {
+  name: Text = "",
   wires: List<WireRow> = [],
   sleeves: List<Sleeve> = [],
   grommets: List<Grommet> = [],

@@ -1,4 +1,7 @@
+import browser
 import icons { Icon }
+import widgets/toasts
+import ../rules/job_file
 import ../state
 import ../words { say }
 
@@ -17,5 +20,46 @@ pub view Toolbar() {
     >
       <Icon name={icons.eraser}/><span>{say(:clear_wires)}</span>
     </button>
+    <OpenButton/>
+    <button class="ghost" on.click={download()}>
+      <Icon name={icons.download}/><span>{say(:save_file)}</span>
+    </button>
+    <button class="ghost" on.click={Window.print()}>
+      <Icon name={icons.printer}/><span>{say(:print)}</span>
+    </button>
   </div>
+}
+
+view OpenButton() {
+  // A new key replaces the field, so that the same file can be chosen again.
+  var files_read = 0
+
+  action open(file: File) {
+    queue if running
+
+    if await Files.read_text(file) is some(text) and job_file.read(text) is some(opened) {
+      state.change(job => job = copy opened)
+      toasts.show(say(:file_opened), kind: :success)
+    } else {
+      toasts.show(say(:file_refused), kind: :error)
+    }
+
+    @files_read += 1
+  }
+
+  <label class="button ghost">
+    <Icon name={icons.folder_open}/><span>{say(:open_file)}</span>
+    <input
+      class="sr-only"
+      type="file"
+      accept=".json"
+      key={@files_read}
+      on.change={for file in event.files { open(file) }}
+    />
+  </label>
+}
+
+fn download() {
+  name = if state.inputs.name.is_blank() { say(:branch) } else { state.inputs.name }
+  Files.download(File([job_file.write(state.inputs)], "{name}.json"))
 }

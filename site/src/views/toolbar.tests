@@ -51,3 +51,25 @@ test "the page still calculates when the browser won't save" {
   enter(tab, "Diameter of wire size 1", "5")
   expect tab.texts(css("#packed .figure")) == ["10.00 mm"]
 }
+
+test "a colleague who opens a saved file sees the same packing" {
+  hers = open_with_wires(5, 2)
+  enter(hers, "Branch", "Left door")
+  hers.click("Save file")
+  file = hers.downloads()[0]
+  expect file.name == "Left door.json"
+
+  his = open_tab("/", browser: "another")
+  his.add_file(file.name, "application/json", file.body)
+  his.type("Open file", file.name)
+  expect his.value("Branch") == "Left door" and drawn_wires(his) == drawn_wires(hers)
+  his.click("Undo")
+  expect his.count(css(".wire")) == 46
+}
+
+test "the wrong file changes nothing" {
+  tab = open_with_wires(5, 2)
+  tab.add_file("other.json", "application/json", `{"name":"other"}`.bytes)
+  tab.type("Open file", "other.json")
+  expect tab.has_text(css(".toasts"), "That isn’t a branch") and tab.count(css(".wire")) == 5
+}

@@ -16,6 +16,14 @@ pub view WireList() {
   live table = data_table.table(state.inputs.wires, row => "{row.id}", @columns, is_paged: false)
 
   <section class="card wires" id="wires">
+    <label>
+      {say(:branch)}
+      <input
+        placeholder={say(:branch_example)}
+        value={state.inputs.name}
+        on.change={state.change(job => job.name = value.trim())}
+      />
+    </label>
     <header>
       <h2>{say(:wires_in_branch)}</h2>
       <button class="small" on.click={add_row()}><Icon name={icons.plus}/>{say(:add_wire)}</button>
