@@ -1,5 +1,6 @@
 import browser
 import icons { Icon }
+import locale
 import widgets/toasts
 import ../rules/job_file
 import ../state
@@ -27,7 +28,18 @@ pub view Toolbar() {
     <button class="ghost" on.click={Window.print()}>
       <Icon name={icons.printer}/><span>{say(:print)}</span>
     </button>
+    <LanguageLink/>
   </div>
+}
+
+// Each language is a document of its own. A static host goes by its name, and Stet's own server by
+// the query.
+view LanguageLink() {
+  if locale.language() == "en" {
+    <a class="button" href="index.es-MX.html?lang=es-MX" lang="es">"Español"</a>
+  } else {
+    <a class="button" href="index.html?lang=en" lang="en">"English"</a>
+  }
 }
 
 view OpenButton() {

@@ -73,3 +73,11 @@ test "the wrong file changes nothing" {
   tab.type("Open file", "other.json")
   expect tab.has_text(css(".toasts"), "That isn’t a branch") and tab.count(css(".wire")) == 5
 }
+
+test "the same work shows in Spanish" {
+  tab = open_with_wires(2, 6)
+  tab.click("Español")
+  expect tab.texts(css("#packed dd")) == ["12.00 mm", "2 cables ocupan el 50% del círculo"]
+  tab.click("English")
+  expect tab.is_visible("2 wires fill 50% of the circle")
+}
