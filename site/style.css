@@ -38,6 +38,8 @@ html, body { background: var(--muted) }
   color: var(--board-ink);
 }
 
+.blank { padding: 4rem 1rem; color: var(--board-muted); text-align: center }
+
 .workbench { display: grid; grid-template-columns: 21rem minmax(0, 1fr); gap: 1rem }
 
 .card { display: flex; flex-direction: column; gap: 0.75rem; min-width: 0; padding: 1rem }
@@ -48,6 +50,7 @@ html, body { background: var(--muted) }
 input:invalid { color: var(--destructive) }
 
 .answers { display: grid; grid-template-columns: repeat(auto-fit, minmax(14rem, 1fr)); gap: 1rem }
+.answers .card > :first-child { height: 1.5rem; margin-bottom: 0 }
 .answer strong { font-size: 1.9rem; line-height: 1.15; overflow-wrap: anywhere }
 .answer p { margin: 0.2rem 0 0; color: var(--muted-foreground) }
 
@@ -71,7 +74,7 @@ input:invalid { color: var(--destructive) }
 
 .size-lists {
   display: grid;
-  grid-template-columns: repeat(auto-fit, minmax(min(33rem, 100%), 1fr));
+  grid-template-columns: repeat(auto-fit, minmax(min(32rem, 100%), 1fr));
   gap: 1rem;
 }
 
@@ -115,5 +118,9 @@ dialog textarea { min-height: 9rem; tab-size: 14 }
   .toolbar, .size-lists, .page button, #spares header label { display: none }
   .workbench { grid-template-columns: 18rem minmax(0, 1fr) }
   .wires .entries { max-height: none }
+  .entries input { min-width: 5.5rem }
+  .answers .settings { grid-template-columns: 1fr }
+  input[type="number"] { appearance: textfield }
+  input::placeholder { color: transparent }
   .answers, .taping { break-inside: avoid }
 }

@@ -1,7 +1,6 @@
-.drawing { display: grid; align-content: center; gap: 0.25rem; padding: 1rem 0.75rem }
+.drawing { display: grid; align-content: center; gap: 0.25rem; padding: 1rem 0.5rem 0.25rem }
 .pair { display: grid; grid-template-columns: repeat(2, minmax(0, 1fr)); justify-items: center; width: 100% }
-.pair :global(svg) { width: 40rem; max-width: 100%; max-height: 24rem }
-.blank { padding: 6rem 1rem; color: var(--board-muted); text-align: center }
+.pair :global(svg) { width: 40rem; max-width: 100%; max-height: 23rem }
 
 .captions { margin: 0; gap: 0 0.5rem; text-align: center }
 .captions dt, .captions dd { margin: 0; color: var(--board-muted); font-size: 0.875rem }
@@ -9,13 +8,19 @@
 #estimate .figure { color: var(--estimate) }
 .captions .short { color: var(--copper); font-weight: 600 }
 
-.legend ul {
+/* The legend shares a strip under the pictures with the zoom buttons. */
+.pictures { padding-bottom: 2.4rem }
+
+.legend {
+  position: relative;
   display: flex;
   flex-wrap: wrap;
-  place-content: start center;
+  justify-self: start;
   gap: 0.1rem 1rem;
-  margin: 0;
-  padding: 0;
+  margin: -2.5rem 8.5rem 0 0;
+  padding: 0.25rem 0.5rem;
+  border-radius: var(--radius);
+  background: var(--board);
   color: var(--board-muted);
   font-size: 0.8rem;
 }

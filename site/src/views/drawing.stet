@@ -11,7 +11,7 @@ pub view Drawing() {
       <Captions plan={plan}/>
       <StrandPattern/>
       <Zoomable label={say(:cross_section)}>
-        <div class="pair">
+        <div class="pair pictures">
           <PackedSection plan={plan} rows={state.inputs.wires} shows_spares={state.shows_spares}/>
           <EstimateSection plan={plan}/>
         </div>
@@ -51,15 +51,11 @@ view Captions(plan: Plan) {
 }
 
 view Legend(plan: Plan) {
-  <div class="pair legend">
-    <ul>
-      if plan.sleeve is not none { <li class="key-sleeve">{say(:sleeve)}</li> }
-      if plan.needs.tape > 0 { <li class="key-tape">{say(:tape)}</li> }
-      if state.shows_spares { <li class="key-spare">{say(:spares)}</li> }
-    </ul>
-    <ul>
-      <li class="key-area">{say(:wire_area)}</li>
-      <li class="key-outline">{say(:packed_outline)}</li>
-    </ul>
-  </div>
+  <ul class="legend">
+    if plan.sleeve is not none { <li class="key-sleeve">{say(:sleeve)}</li> }
+    if plan.needs.tape > 0 { <li class="key-tape">{say(:tape)}</li> }
+    if state.shows_spares { <li class="key-spare">{say(:spares)}</li> }
+    <li class="key-area">{say(:wire_area)}</li>
+    <li class="key-outline">{say(:packed_outline)}</li>
+  </ul>
 }

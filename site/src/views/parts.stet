@@ -34,9 +34,9 @@ pub fn name_or(name: Str, diameter: Mm) -> Text {
 pub fn part_columns(first: (Str, Text), second: (Str, Text)) -> List<data_table.Column> {
   [
     data_table.column("name", say(:part_number)),
-    data_table.column(first.0, first.1),
-    data_table.column(second.0, second.1),
-    data_table.column("verdict", say(:verdict), has_data: false),
+    data_table.column("verdict", say(:verdict), width: 140, has_data: false),
+    data_table.column(first.0, first.1, width: 100),
+    data_table.column(second.0, second.1, width: 100),
     data_table.actions_column(say(:actions), width: 48),
   ]
 }

@@ -18,3 +18,7 @@ text { fill: var(--board-muted); font-size: 14px; text-anchor: middle }
 .center-line { stroke: var(--board-muted); stroke-opacity: 0.35; stroke-dasharray: 14 4 2 4 }
 .extension { stroke: var(--board-muted); stroke-opacity: 0.55; stroke-width: 0.75 }
 .dimension { stroke: var(--board-muted) }
+
+@media screen and (max-width: 34rem) {
+  text { font-size: 22px; translate: 0 4px }
+}

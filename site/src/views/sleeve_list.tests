@@ -1,5 +1,6 @@
-import test_tabs { css }
-import ../steps { answer, enter, open_with_wires }
+import test_tabs { becomes_true, css }
+import ../rules/job { Job }
+import ../steps { answer, enter, open_with, open_with_wires }
 
 with test_tabs
 
@@ -30,4 +31,12 @@ test "a new sleeve is only chosen once it's measured, and no longer when it's re
     == ["GR-14", "It seals on 10.00 to 14.00 mm, and sits on 13.52 mm."]
   tab.click("Remove sleeve 8")
   expect answer(tab, "#sleeve")[0] == "CT-13"
+}
+
+test "a sleeve that's added to a long list is brought into view" {
+  var saved = Job {}
+  for _ in 0..80 { saved.add_sleeve() }
+  tab = open_with(saved)
+  tab.click("Add a sleeve")
+  expect becomes_true(1s, () => tab.count(css("#sleeve-81:focus")) == 1)
 }

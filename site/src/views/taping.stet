@@ -20,6 +20,8 @@ pub view Taping() {
     <div class="board">
       if state.answers is some(plan) {
         <Spiral plan={plan} tape={tape} rows={state.inputs.wires}/>
+      } else {
+        <p class="blank">{say(:nothing_to_tape)}</p>
       }
     </div>
   </div>
