@@ -1,4 +1,6 @@
 import ./tape { Tape }
+import ./units { WireDiameter }
+import ./wires { WireRow, max_wires }
 
 // Two 6 mm wires are 12 mm across, and 12.52 mm once they're taped.
 fn plan_for(job: Job) -> Plan { Plan.of(job, Bundle.in_a_row([6, 6])) }
@@ -42,4 +44,16 @@ test "with no sleeve there's no grommet to go on it, and spares keep to the gaps
   plan = plan_for(Job { ..stocked(), sleeves: [], spare_diameter: 3.9 })
   expect plan.sleeve is none and plan.seat_diameter is none and plan.grommet is none
   expect plan.spares.wires.size == 2 and plan.spares.filled.diameter == 12
+}
+
+test "the largest and smallest jobs that can be entered have a plan" {
+  set_time_limit(120s)
+  diameter: WireDiameter = each(0.1, 50)
+  bundle = wires.pack([WireRow { id: 1, diameter, count: max_wires }])
+  tape = Tape { width: 1, thickness: 20, overlap: 90 }
+  sleeve = Sleeve { id: 1, name: "", bore: 2000, wall: 20 }
+  plan = Plan.of(Job { sleeves: [sleeve], length: 100_000, tape, spare_diameter: 50 }, bundle)
+  expect bundle.density() >= 80
+  expect plan.sleeve == sleeve and plan.wrap.turns == 1_000_000
+  expect not plan.spares.wires.is_empty()
 }
