@@ -21,3 +21,8 @@ test "clicking and typing at random breaks nothing" {
   set_time_limit(120s)
   open_with_wires(3, 2).run_random_steps(60)
 }
+
+test "a sleeve that's much wider than its bundle is still all in the picture" {
+  tab = open_with_wires(1, 1)
+  expect tab.bounding_box(css(".sleeve")).height < tab.bounding_box(css("svg:has(.sleeve)")).height
+}

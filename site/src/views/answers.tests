@@ -11,6 +11,8 @@ test "a lower fill limit moves up to the next sleeve, and the grommet follows" {
   expect answer(tab, "#grommet")
     == ["GR-18", "It seals on 14.00 to 18.00 mm, and sits on 15.30 mm."]
   expect [".taped", ".bore", ".sleeve"].map(it => circle(tab, it).radius) == [6260, 6350, 7650]
+  expect tab.attribute(css(".gauge span"), "style") == "width: 44.6%;"
+  expect tab.attribute(css(".gauge i"), "style") == "left: 70%;"
 
   enter(tab, "Fill limit", "44")
   expect answer(tab, "#sleeve")[0] == "CT-15"

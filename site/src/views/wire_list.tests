@@ -15,6 +15,7 @@ test "the drawing has exactly the wires entered, apart and inside the sleeve" {
   expect [650, 875, 1500, 2150].map(radius => drawn.count(it => it.radius == radius))
     == [11, 14, 4, 2]
   expect tab.count(css(".wire[r='875'][fill='#f2c230']")) == 14
+  expect tab.attribute(css("i:has(+ #wire-2)"), "style") == "border-color: rgb(242, 194, 48);"
   expect_apart_and_inside(drawn, circle(tab, ".bundle").radius)
   expect circle(tab, ".bundle").radius < circle(tab, ".taped").radius <= circle(tab, ".bore").radius
 }
