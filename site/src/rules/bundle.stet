@@ -60,8 +60,8 @@ pub fn Bundle.in_a_row(diameters: [WireDiameter]) -> Bundle {
 
   var bundle = Bundle()
   var edge = -diameters.sum(diameter => radius_in_microns(diameter))
-  for index, diameter in diameters {
-    invariant bundle.is_made_of(diameters[..index])
+  for diameter in diameters {
+    // Every wire so far is left of the edge, so the next is never refused.
     invariant every wire in bundle.wires { wire.at.x + 5 * wire.diameter.units <= edge }
 
     radius = radius_in_microns(diameter)

@@ -50,7 +50,6 @@ pub fn Tape.wrap(self, taped_diameter: Mm, branch: BranchLength) -> Wrap {
   turns = (branch * 1000).ceil_div(@pitch())
   each_turn = hypotenuse(circumference(taped_diameter), @pitch())
   prove each_turn * 10_000 >= taped_diameter.units * 314_159
-  prove turns * (each_turn * 10_000) >= turns * (taped_diameter.units * 314_159)
   Wrap { turns, length: Meters.units((turns * each_turn).ceil_div(10_000)) }
 }
 

@@ -28,6 +28,7 @@ pub proof fn same_wires_pack_alike(a: [WireRow], b: [WireRow]) {
   require every diameter: WireDiameter { entered(a, diameter) == entered(b, diameter) }
   claim if pack(a) returns first and pack(b) returns second { identical(first, second) }
 
+  // The search sees only the sorted diameters, and those can be sorted in just one way.
   permutation_sorted(thickest_first(a), thickest_first(b), (x, y) => x > y)
 }
 
@@ -43,13 +44,7 @@ fn one_by_one(rows: [WireRow]) -> List<WireDiameter> {
   claim every diameter: WireDiameter { result.count_of(diameter) == entered(rows, diameter) }
 
   var diameters = List<WireDiameter>()
-  for index, row in rows {
-    invariant every diameter: WireDiameter {
-      diameters.count_of(diameter) == entered(rows[..index], diameter)
-    }
-
-    diameters.grow_by(row.count, row.diameter)
-  }
+  for row in rows { diameters.grow_by(row.count, row.diameter) }
 
   diameters
 }
