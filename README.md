@@ -52,4 +52,4 @@ These are only tested:
 
 In site/src, rules/ has the calculations and their claims, search/ has the unproved search for layouts and gaps, and views/ draws the page from state.stet. The English is in words.stet, and the Spanish is in site/catalogs.
 
-The page uses Stet's look, data_table, zoomable, undo, dialog, toasts and icons. It leaves data_table's grid, since rows this short are quicker to edit as plain fields, and tabs, so that a change and its effects show together. It opens a file with a plain field and not uploads, since nothing is sent anywhere.
+The page uses Stet's look, data_table, zoomable, undo, dialog, toasts, uploads and icons. It leaves data_table's grid, since rows this short are quicker to edit as plain fields, and tabs, so that a change and its effects show together.

@@ -30,7 +30,6 @@ html, body { background: var(--muted) }
 .masthead h1 { font-size: 1.4rem }
 .masthead p { margin: 0 }
 .toolbar { --gap: 0.1rem }
-.toolbar label:has(:focus-visible) { outline: 2px solid var(--ring) }
 
 .board {
   border-radius: var(--radius);

@@ -1,6 +1,7 @@
 import browser
 import icons { Icon }
 import locale
+import uploads
 import widgets/toasts
 import ../rules/job_file
 import ../state
@@ -21,7 +22,14 @@ pub view Toolbar() {
     >
       <Icon name={icons.eraser}/><span>{say(:clear_wires)}</span>
     </button>
-    <OpenButton/>
+    <uploads.FileButton
+      class="ghost"
+      accept=".json"
+      multiple={false}
+      on.files={for file in value { open(file) }}
+    >
+      <Icon name={icons.folder_open}/><span>{say(:open_file)}</span>
+    </uploads.FileButton>
     <button class="ghost" on.click={download()}>
       <Icon name={icons.download}/><span>{say(:save_file)}</span>
     </button>
@@ -42,33 +50,15 @@ view LanguageLink() {
   }
 }
 
-view OpenButton() {
-  // A new key replaces the field, so that the same file can be chosen again.
-  var files_read = 0
+action open(file: File) {
+  queue if running
 
-  action open(file: File) {
-    queue if running
-
-    if await Files.read_text(file) is some(text) and job_file.read(text) is some(opened) {
-      state.change(job => job = copy opened)
-      toasts.show(say(:file_opened), kind: :success)
-    } else {
-      toasts.show(say(:file_refused), kind: :error)
-    }
-
-    @files_read += 1
+  if await Files.read_text(file) is some(text) and job_file.read(text) is some(opened) {
+    state.change(job => job = copy opened)
+    toasts.show(say(:file_opened), kind: :success)
+  } else {
+    toasts.show(say(:file_refused), kind: :error)
   }
-
-  <label class="button ghost">
-    <Icon name={icons.folder_open}/><span>{say(:open_file)}</span>
-    <input
-      class="sr-only"
-      type="file"
-      accept=".json"
-      key={@files_read}
-      on.change={for file in event.files { open(file) }}
-    />
-  </label>
 }
 
 fn download() {

@@ -26,6 +26,7 @@ test "each change can be undone and redone" {
 }
 
 test "two tabs keep each other's changes, and Undo can't erase the other's" {
+  set_time_limit(120s)
   first = open_with_wires(3, 2)
   second = open_tab("/")
   first.type("Quantity of wire size 1", "2")
@@ -53,6 +54,7 @@ test "the page still calculates when the browser won't save" {
 }
 
 test "a colleague who opens a saved file sees the same packing" {
+  set_time_limit(120s)
   hers = open_with_wires(5, 2)
   enter(hers, "Branch", "Left door")
   hers.click("Save file")

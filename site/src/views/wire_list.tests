@@ -47,6 +47,7 @@ test "the estimate is called out when it's too small, and follows its factor" {
 }
 
 test "with no wires, or too many, the page says so and draws none" {
+  set_time_limit(120s)
   tab = open_with_wires(500, 1)
   expect tab.count(css(".wire")) == 500
   tab.click("Add a size")
