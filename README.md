@@ -24,7 +24,7 @@ The brief leaves these open, and this is what the page does for now.
 
 These are proved, for any calculation that finishes:
 
-- The packing has exactly the wires entered, no two overlap, and all are inside the bundle's diameter. The search itself isn't proved. Each layout that it proposes is checked on every call, and if none passed, the wires would be laid in a row.
+- The packing has exactly the wires entered, no two overlap, and all are inside the bundle's diameter. A circle with the same center that's 0.01 mm smaller would cut one. The search itself isn't proved. Each layout that it proposes is checked on every call, and if none passed, the wires would be laid in a row.
 - The same wires give the same packing, however they're ordered or split into rows.
 - A sleeve is said to fit exactly when it encloses the bundle and the allowance for tape, and is under the fill limit. The narrowest that fits is chosen.
 - A grommet is chosen exactly when some grommet's range includes the diameter that it's given. Of those, it's one whose range ends lowest.

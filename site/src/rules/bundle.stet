@@ -5,6 +5,8 @@ import ./units { Mm, WireDiameter, radius_in_microns }
 pub type Bundle { pub readonly wires: List<Wire>, pub readonly diameter: Mm }
   claim none_overlap(@wires)
   claim every wire in @wires { is_enclosed(wire, @diameter) }
+  // The diameter isn't overstated, which would turn away a sleeve that fits.
+  claim @diameter == 0 or any wire in @wires { not is_enclosed(wire, @diameter - 0.01) }
   claim @diameter >= 0
 
 pub fn Bundle.new() -> Bundle { Bundle { wires: [], diameter: 0 } }
