@@ -1,6 +1,9 @@
 // Tape is wound on the wires in a spiral. Its overlap is measured along the branch.
 import ./geometry { hypotenuse }
-import ./units { Mm, Thickness, microns }
+import ./units { Mm, Thickness }
+
+// Millimeters, in tenths of a micron. A whole percentage of a tape's width is exact in these.
+pub type FineMm = Decimal(4)
 
 pub type Meters = Decimal(2)
 pub type BranchLength = Int where 1 <= it <= 100_000
@@ -13,11 +16,15 @@ pub data Tape { width: TapeWidth, thickness: Thickness, overlap: Overlap }
 
 pub data Wrap { turns: Int, length: Meters }
 
-// Returns how far each turn moves along the branch, in microns.
-pub fn Tape.pitch(self) -> Int {
+// Returns how far each turn moves along the branch.
+pub fn Tape.pitch(self) -> FineMm {
   claim result > 0
 
-  microns(@width) * (100 - @overlap) / 100
+  // What a turn shares with the next is exactly `overlap` percent of the width.
+  spec width = @width.units * 100
+  claim (width - result.units) * 100 == width * @overlap
+
+  FineMm.units(@width.units * (100 - @overlap))
 }
 
 // Returns how many layers deep the tape lies where it's thickest.
@@ -41,17 +48,19 @@ pub fn Tape.wrap(self, taped_diameter: Mm, branch: BranchLength) -> Wrap {
   require taped_diameter >= 0
 
   // The turns reach the end of the branch, and one fewer wouldn't.
-  claim (result.turns - 1) * @pitch() < branch * 1000 <= result.turns * @pitch()
+  claim (result.turns - 1) * @pitch().units < branch * 10_000 <= result.turns * @pitch().units
 
   // The tape is at least as long as the branch, and as its turns would be if they were plain rings.
   claim result.length.units * 10 >= branch
   claim result.length.units * 100_000_000 >= result.turns * (taped_diameter.units * 314_159)
 
-  turns = (branch * 1000).ceil_div(@pitch())
-  each_turn = hypotenuse(circumference(taped_diameter), @pitch())
-  prove each_turn * 10_000 >= taped_diameter.units * 314_159
-  Wrap { turns, length: Meters.units((turns * each_turn).ceil_div(10_000)) }
+  turns = (branch * 10_000).ceil_div(@pitch().units)
+  each_turn = hypotenuse(circumference(taped_diameter).units, @pitch().units)
+  prove each_turn * 1000 >= taped_diameter.units * 314_159
+  Wrap { turns, length: Meters.units((turns * each_turn).ceil_div(100_000)) }
 }
 
-// The answer is in microns. 355/113 is just over π.
-fn circumference(diameter: Mm) -> Int { (microns(diameter) * 355).ceil_div(113) }
+// 355/113 is just over π.
+fn circumference(diameter: Mm) -> FineMm {
+  FineMm.units((diameter.units * 100 * 355).ceil_div(113))
+}

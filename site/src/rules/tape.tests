@@ -11,6 +11,12 @@ test "a branch that ends on a whole turn takes no extra one" {
   expect vinyl(0).wrap(20, 191) == Wrap { turns: 11, length: 0.73 }
 }
 
+// The pitch is 12.7635 mm, so 38 turns go 485.013 mm. At 12.763 mm they'd fall short.
+test "a pitch that isn't a whole number of microns takes no extra turn" {
+  tape = Tape { width: 19.05, thickness: 0.13, overlap: 33 }
+  expect tape.wrap(10, 485) == Wrap { turns: 38, length: 1.29 }
+}
+
 // The pitch is 38 mm, and each turn takes 49.305 mm.
 test "an open spiral takes less" {
   expect vinyl(-100).wrap(10, 1000) == Wrap { turns: 27, length: 1.34 }

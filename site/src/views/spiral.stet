@@ -15,7 +15,7 @@ const max_drawn_turns = 200
 
 pub view Spiral(plan: Plan, tape: Tape, rows: [WireRow]) {
   (radius, width, pitch) =
-    (radius_in_microns(plan.taped_diameter), microns(tape.width), tape.pitch())
+    (radius_in_microns(plan.taped_diameter), microns(tape.width), tape.pitch().units / 10)
   scale = min(greatest_radius / F64(radius), taped_length / F64(width + 3 * pitch))
   turns = ((taped_length / scale - F64(width)) / F64(pitch)).to_int_clamped(
     1,
