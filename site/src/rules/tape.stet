@@ -38,8 +38,30 @@ pub fn Tape.layers(self) -> Int {
 // Returns how much the tape adds to a bundle's diameter.
 pub fn Tape.build_up(self) -> Mm {
   claim result >= 0
+  claim result.units == 2 * @layers() * @thickness.units
 
   @thickness * (2 * @layers())
+}
+
+// Turns are numbered from 0, and a spot is in tenths of a micron along the branch.
+spec fn Tape.covers(self, turn: Int, spot: Int) -> Bool {
+  0 <= spot - turn * @pitch().units < @width.units * 100
+}
+
+// However many turns lie on a spot, the build-up allows for them, on both sides of the bundle.
+pub proof fn build_up_is_enough(tape: Tape, spot: Int, first: Int, last: Int) {
+  require tape.covers(first, spot) and tape.covers(last, spot)
+  claim 2 * (last - first + 1) * tape.thickness.units <= tape.build_up().units
+
+  // Both turns reach the spot, so they start less than a width apart.
+  prove (last - first) * (100 - tape.overlap) < 100
+  prove last - first < tape.layers()
+}
+
+// It isn't overstated, which would turn away a sleeve that fits. All the layers meet on one spot.
+pub proof fn build_up_is_needed(tape: Tape) {
+  spec spot = (tape.layers() - 1) * tape.pitch().units
+  claim every turn in 0..tape.layers() { tape.covers(turn, spot) }
 }
 
 // Each turn is measured around the outside of the tape, and every step rounds up, so that a piece
