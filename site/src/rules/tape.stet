@@ -2,6 +2,8 @@
 import ./geometry { hypotenuse }
 import ./units { Mm, Thickness }
 
+part proofs/tape
+
 // Millimeters, in tenths of a micron. A whole percentage of a tape's width is exact in these.
 pub type FineMm = Decimal(4)
 
@@ -76,11 +78,42 @@ pub fn Tape.wrap(self, taped_diameter: Mm, branch: BranchLength) -> Wrap {
   claim result.length.units * 10 >= branch
   claim result.length.units * 100_000_000 >= result.turns * (taped_diameter.units * 314_159)
 
+  // It's enough for every turn of the spiral. Rounding adds less than a centimeter to the whole,
+  // and a fifth of a micron to each turn.
+  spec cut = result.length.units * 100_000
+  claim @is_enough(cut, result.turns, taped_diameter)
+  claim not @is_enough(cut - 100_000 - 2 * result.turns, result.turns, taped_diameter)
+
   turns = (branch * 10_000).ceil_div(@pitch().units)
-  each_turn = hypotenuse(circumference(taped_diameter).units, @pitch().units)
+  around = circumference(taped_diameter).units
+  each_turn = hypotenuse(around, @pitch().units)
+  length = Meters.units((turns * each_turn).ceil_div(100_000))
+
   prove each_turn * 1000 >= taped_diameter.units * 314_159
-  Wrap { turns, length: Meters.units((turns * each_turn).ceil_div(100_000)) }
+  spec exact = @turn_squared(taped_diameter)
+  proof turn_is_close(355 * 100 * taped_diameter.units, around, @pitch().units, each_turn)
+  proof enough_for_all(113 * each_turn, exact, turns, 113 * length.units * 100_000)
+  proof short_for_all(
+    113 * (each_turn - 2),
+    exact,
+    turns,
+    113 * (length.units * 100_000 - 100_000 - 2 * turns),
+  )
+
+  Wrap { turns, length }
 }
+
+// This says that length ≥ turns × √((πD)² + pitch²), in tenths of a micron and with π as 355/113.
+// To keep to whole numbers, both sides are multiplied by 113 and squared.
+spec fn Tape.is_enough(self, length: Int, turns: Int, diameter: Mm) -> Bool {
+  length >= 0 and square(113 * length) >= square(turns) * @turn_squared(diameter)
+}
+
+spec fn Tape.turn_squared(self, diameter: Mm) -> Int {
+  square(355 * 100 * diameter.units) + square(113 * @pitch().units)
+}
+
+spec fn square(n: Int) -> Int { n * n }
 
 // 355/113 is just over π.
 fn circumference(diameter: Mm) -> FineMm {

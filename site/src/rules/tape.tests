@@ -1,3 +1,5 @@
+import math
+
 fn vinyl(overlap: Overlap) -> Tape { Tape { width: 19, thickness: 0.13, overlap } }
 
 // 1000 / 9.5 is 105.3 turns, and each of 106 takes √((10π)² + 9.5²) = 32.821 mm.
@@ -28,3 +30,23 @@ test "any overlap makes a second layer, and more than half makes a third" {
 }
 
 test "the tape adds its layers to both sides of the bundle" { expect vinyl(50).build_up() == 0.52 }
+
+type Taped = Mm where 0.1 <= it <= 2000
+
+test "any tape agrees with the formula, worked in floats with the real π" (
+  tape: Tape,
+  diameter: Taped,
+  branch: BranchLength,
+) {
+  pitch = F64(tape.width) * (1.0 - F64(tape.overlap) / 100.0)
+
+  // A float may land a hair over a whole number of turns.
+  turns = (F64(branch) / pitch - 1e-8).ceil()
+  meters = turns * (math.pi * F64(diameter)).hypot(pitch) / 1000.0
+
+  wrap = tape.wrap(diameter, branch)
+  expect F64(wrap.turns) == turns
+
+  // This is the rounding that's claimed, and 355/113 is over π by 85 parts in a billion.
+  expect meters <= F64(wrap.length) < meters * (1.0 + 85e-9) + 0.01 + turns * 0.2e-6
+}
