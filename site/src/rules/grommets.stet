@@ -10,6 +10,8 @@ pub type GrommetVerdict = fits | too_tight | too_loose | backward
 
 pub fn Grommet.verdict(self, diameter: Mm) -> GrommetVerdict {
   claim (result is :fits) == (@smallest <= diameter <= @largest)
+  claim (result is :too_tight) == (@smallest <= @largest < diameter)
+  claim (result is :too_loose) == (diameter < @smallest <= @largest)
 
   if @smallest > @largest { return :backward }
   if diameter > @largest { return :too_tight }
@@ -17,8 +19,24 @@ pub fn Grommet.verdict(self, diameter: Mm) -> GrommetVerdict {
   :fits
 }
 
-// Of the grommets that seal on this diameter, returns the one whose range ends lowest.
+spec fn seals(grommet: Grommet, diameter: Mm) -> Bool {
+  grommet.smallest <= diameter <= grommet.largest
+}
+
+// Of the grommets that seal, the choice is the one whose range ends lowest, and the first of a tie.
+pub spec fn is_right_choice(choice: Grommet?, grommets: [Grommet], diameter: Mm) -> Bool {
+  chosen = choice else return every grommet in grommets { not seals(grommet, diameter) }
+  seals(chosen, diameter) and any at in 0..grommets.size {
+    grommets[at] == chosen and every index, other in grommets {
+      if seals(other, diameter) {
+        chosen.largest < other.largest or (chosen.largest == other.largest and at <= index)
+      }
+    }
+  }
+}
+
 pub fn choose(grommets: [Grommet], diameter: Mm) -> Grommet? {
+  claim is_right_choice(result, grommets, diameter)
   claim if result is some(chosen) {
     grommets.has(chosen) and chosen.smallest <= diameter <= chosen.largest
   }

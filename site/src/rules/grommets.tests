@@ -14,3 +14,11 @@ test "the smallest that seals is chosen, and none if the list skips that size" {
   expect choose(list, 10) == grommet(8, 12)
   expect choose(list, 7.5) is none
 }
+
+test "of two whose ranges end alike, the one that's listed first is chosen" {
+  (wide, narrow) = (grommet(6, 12), grommet(9, 12))
+  expect choose([grommet(9, 20), wide, narrow], 10) == wide
+  expect choose([grommet(9, 20), narrow, wide], 10) == narrow
+  expect choose([narrow, wide], 8) == wide
+  expect choose([], 10) is none
+}

@@ -41,6 +41,7 @@ pub spec fn suits(sleeve: Sleeve, bundle: Bundle, needs: Needs) -> Bool {
 
 pub fn Sleeve.verdict(self, bundle: Bundle, needs: Needs) -> SleeveVerdict {
   claim (result is :fits) == suits(self, bundle, needs)
+  claim (result is :too_narrow) == (@bore < bundle.diameter + needs.tape)
 
   // A sleeve that's said to fit never cuts through a wire or its tape.
   claim if result is :fits {
@@ -52,8 +53,25 @@ pub fn Sleeve.verdict(self, bundle: Bundle, needs: Needs) -> SleeveVerdict {
   :fits
 }
 
-// Returns the narrowest sleeve that fits. If several tie, it's the first of them in the list.
+// The choice is the narrowest sleeve that fits. If several tie, it's the first of them in the list.
+pub spec fn is_right_choice(
+  choice: Sleeve?,
+  sleeves: [Sleeve],
+  bundle: Bundle,
+  needs: Needs,
+) -> Bool {
+  chosen = choice else return every sleeve in sleeves { not suits(sleeve, bundle, needs) }
+  suits(chosen, bundle, needs) and any at in 0..sleeves.size {
+    sleeves[at] == chosen and every index, other in sleeves {
+      if suits(other, bundle, needs) {
+        chosen.bore < other.bore or (chosen.bore == other.bore and at <= index)
+      }
+    }
+  }
+}
+
 pub fn choose(sleeves: [Sleeve], bundle: Bundle, needs: Needs) -> Sleeve? {
+  claim is_right_choice(result, sleeves, bundle, needs)
   claim if result is some(chosen) { sleeves.has(chosen) and suits(chosen, bundle, needs) }
   claim every sleeve in sleeves {
     if suits(sleeve, bundle, needs) { result is some(chosen) and chosen.bore <= sleeve.bore }
