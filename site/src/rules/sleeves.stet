@@ -19,6 +19,9 @@ pub fn Sleeve.outside(self) -> Mm { @bore + @wall * 2 }
 // Returns the share of the bore that the wires take, as a percentage. It's rounded down, so
 // the figure is under a limit exactly when the true fill is.
 pub fn Sleeve.fill(self, bundle: Bundle) -> Percent {
+  spec circle = @bore.units * @bore.units
+  claim result.units * circle <= 1000 * bundle.squared_diameters() < (result.units + 1) * circle
+
   Percent.units(bundle.squared_diameters() * 1000 / (@bore.units * @bore.units))
 }
 
@@ -82,6 +85,8 @@ pub fn choose(sleeves: [Sleeve], bundle: Bundle, needs: Needs) -> Sleeve? {
 
 // Returns the narrowest bore that would fit, for when the list has none.
 pub fn least_bore(bundle: Bundle, needs: Needs) -> Mm {
+  claim every sleeve: Sleeve { suits(sleeve, bundle, needs) == (sleeve.bore >= result) }
+
   too_full = (bundle.squared_diameters() * 100 / needs.fill_limit).isqrt()
   max(bundle.diameter + needs.tape, Mm.units(too_full + 1))
 }
