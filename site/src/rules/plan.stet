@@ -25,9 +25,36 @@ pub data Plan {
 // The bundle is passed in so that it's only packed again when the wires change.
 pub fn Plan.of(job: Job, bundle: Bundle) -> Plan {
   claim identical(result.bundle, bundle)
+  claim result.estimate == estimate.diameter(bundle, job.factor)
+
+  // The tape is measured over its own layers.
+  claim result.taped_diameter == bundle.diameter + job.tape.build_up()
+  claim result.wrap == job.tape.wrap(result.taped_diameter, job.length)
+
+  // The sleeve is the right one from her list, for her tape and her fill limit.
+  claim result.needs.tape == job.tape.build_up() and result.needs.fill_limit == job.fill_limit
+  claim sleeves.is_right_choice(result.sleeve, job.sleeves, bundle, result.needs)
   claim if result.sleeve is some(sleeve) {
     (every wire in bundle.wires { is_enclosed(wire, sleeve.bore) })
       and is_under_limit(bundle, sleeve.bore, job.fill_limit)
+  }
+
+  // The grommet is the right one from her list, for what she said it sits on.
+  claim match (job.seat, result.sleeve) {
+    (:on_tape, _) => result.seat_diameter == result.taped_diameter
+    (:on_sleeve, some(sleeve)) => result.seat_diameter == sleeve.bore + sleeve.wall * 2
+    (:on_sleeve, none) => result.seat_diameter is none and result.grommet is none
+  }
+
+  claim if result.seat_diameter is some(seat) {
+    grommets.is_right_choice(result.grommet, job.grommets, seat)
+  }
+
+  // The spares are of the size that she asked for, and are added to this very packing.
+  claim result.spares.filled.wires == bundle.wires + result.spares.wires
+  claim every spare in result.spares.wires { spare.diameter == job.spare_diameter }
+  claim if job.spare_room is :in_gaps or result.sleeve is none {
+    result.spares.filled.diameter == bundle.diameter
   }
 
   // Someone who adds every spare can still use the sleeve and the grommet that they were offered.

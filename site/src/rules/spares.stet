@@ -23,7 +23,7 @@ pub fn find(
 ) -> Spares {
   claim result.filled.wires == bundle.wires + result.wires
   claim every spare in result.wires { spare.diameter == diameter }
-  claim result.filled.diameter <= max(bundle.diameter, room)
+  claim bundle.diameter <= result.filled.diameter <= max(bundle.diameter, room)
   claim if sleeve is some(tube) and is_under_limit(bundle, tube.bore, limit) {
     is_under_limit(result.filled, tube.bore, limit)
   }
