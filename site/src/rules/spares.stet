@@ -4,6 +4,8 @@ import ./sleeves { FillLimit, Sleeve, is_under_limit }
 import ./units { Mm, WireDiameter }
 import ../search/gaps
 
+part proofs/spares
+
 pub const max_spares = 300
 
 // Why there isn't one more spare.
@@ -28,12 +30,44 @@ pub fn find(
     is_under_limit(result.filled, tube.bore, limit)
   }
 
+  add_in_turn(bundle, places(bundle, diameter, room), Wanted { diameter, sleeve, limit }, room)
+}
+
+pub proof fn more_room_never_gives_fewer(
+  bundle: Bundle,
+  diameter: WireDiameter,
+  less: Mm,
+  more: Mm,
+  sleeve: Sleeve?,
+  limit: FillLimit,
+) {
+  require less <= more
+  require find(bundle, diameter, less, sleeve, limit) returns _
+  require find(bundle, diameter, more, sleeve, limit) returns _
+  claim find(bundle, diameter, less, sleeve, limit).wires.size
+    <= find(bundle, diameter, more, sleeve, limit).wires.size
+
+  places_only_grow(bundle, diameter, less, more)
+  adds_no_fewer(
+    bundle,
+    places(bundle, diameter, less),
+    places(bundle, diameter, more),
+    Wanted { diameter, sleeve, limit },
+    less,
+    more,
+  )
+}
+
+data Wanted { diameter: WireDiameter, sleeve: Sleeve?, limit: FillLimit }
+
+// Puts a spare at each center, until one is refused.
+fn add_in_turn(bundle: Bundle, centers: [Point], wanted: Wanted, room: Mm) -> Spares {
   var spares = Spares { wires: [], filled: bundle, stop: :no_gap }
-  for at in places(bundle, diameter, room) {
-    spare = Wire { diameter, at }
+  for at in centers {
+    spare = Wire { diameter: wanted.diameter, at }
     var filled = spares.filled
-    if not filled.add(spare) or filled.diameter > room { continue }
-    if sleeve is some(tube) and tube.is_too_full(filled, limit) {
+    if not filled.add(spare) or filled.diameter > room { break }
+    if wanted.sleeve is some(tube) and tube.is_too_full(filled, wanted.limit) {
       return Spares { ..spares, stop: :fill_limit }
     }
 
@@ -45,11 +79,15 @@ pub fn find(
   spares
 }
 
-// The gaps inside the bundle are used up first, so more room never gives fewer spares.
+// The gaps inside the bundle come first. The room only decides where the list ends.
 fn places(bundle: Bundle, diameter: WireDiameter, room: Mm) -> List<Point> {
   inside = gaps.find(bundle.wires, diameter, max_spares, wall: bundle.diameter)
   if room <= bundle.diameter { return inside }
 
-  taken = bundle.wires + inside.map(at => Wire { diameter, at })
-  inside + gaps.find(taken, diameter, max_spares - inside.size, wall: room)
+  taken = with_spares(bundle, inside, diameter)
+  inside + gaps.outward(taken, diameter, max_spares - inside.size, room)
+}
+
+fn with_spares(bundle: Bundle, centers: [Point], diameter: WireDiameter) -> List<Wire> {
+  bundle.wires + centers.map(at => Wire { diameter, at })
 }

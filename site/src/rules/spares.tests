@@ -1,3 +1,5 @@
+import ./wires { WireRow }
+
 // Two 6 mm wires leave a gap of 4 mm on each side.
 fn pair() -> Bundle { Bundle.in_a_row([6, 6]) }
 
@@ -26,4 +28,13 @@ test "more room takes a spare that no gap does" {
 test "the count stops at 300, and says so" {
   spares = find(pair(), 0.1, each(12, 20), none, 100)
   expect (spares.wires.size, spares.stop) == (300, :stopped_counting)
+}
+
+// When spares could rest against the edge of their room, 5.47 mm took 12 and 5.48 mm took 11.
+test "a hundredth more room doesn't cost a spare" {
+  bundle = wires.pack([
+    WireRow { id: 1, diameter: 3.52, count: 1 },
+    WireRow { id: 2, diameter: 0.54, count: 4 },
+  ])
+  expect find(bundle, 0.77, each(5.47, 5.48), none, 100).wires.size == 11
 }

@@ -3,6 +3,8 @@
 import ../rules/geometry { Point, Wire }
 import ../rules/units { Mm, WireDiameter, radius_in_microns }
 
+part proofs/gaps
+
 // Rounding a center to whole microns moves it by up to 0.71, so aim a little clear of each
 // neighbor.
 const clearance = 0.75
@@ -16,13 +18,53 @@ type Search { diameter: WireDiameter, wall: Mm?, wires: List<Wire>, open: List<W
 // Returns centers for up to `count` more wires, each as near to the middle as it can go. They stay
 // within a circle of the diameter `wall`, if there is one.
 pub fn find(wires: [Wire], diameter: WireDiameter, count: Int, wall: Mm? = none) -> List<Point> {
+  take_places(Search.among(wires, diameter, wall), count, none)
+}
+
+// Returns centers for up to `count` more wires, from the middle outward, until one would reach past
+// a circle of the diameter `room`. No wire rests on that circle, so it has no say in where they go.
+pub fn outward(wires: [Wire], diameter: WireDiameter, count: Int, room: Mm) -> List<Point> {
+  take_places(Search.unwalled(wires, diameter), count, room)
+}
+
+pub proof fn more_room_only_adds_places(
+  wires: [Wire],
+  diameter: WireDiameter,
+  count: Int,
+  less: Mm,
+  more: Mm,
+) {
+  require less <= more
+  require outward(wires, diameter, count, less) returns _
+  require outward(wires, diameter, count, more) returns _
+  claim is_start_of(outward(wires, diameter, count, less), outward(wires, diameter, count, more))
+
+  takes_the_same_places(Search.unwalled(wires, diameter), count, less, more)
+}
+
+pub spec fn is_start_of(few: [Point], many: [Point]) -> Bool {
+  few.size <= many.size and few == many[..few.size]
+}
+
+fn Search.among(wires: [Wire], diameter: WireDiameter, wall: Mm?) -> Search {
   var search = Search { diameter, wall, wires }
   search.consider(0.0, 0.0)
   for index in 0..wires.size { search.look_around(index) }
+  search
+}
 
-  var centers = List<Point>()
-  while centers.size < count {
+// With no wall to make corners, a gap's innermost place may touch just one wire.
+fn Search.unwalled(wires: [Wire], diameter: WireDiameter) -> Search {
+  var search = Search.among(wires, diameter, none)
+  for wire in wires { search.consider_inner_side(search.track_around(wire)) }
+  search
+}
+
+fn take_places(take start: Search, count: Int, room: Mm?) -> List<Point> {
+  var search = start, centers = List<Point>()
+  for _ in 0..count {
     next = search.innermost() else break
+    if room is some(widest) and next.enclosing_diameter() > widest { break }
     centers.push(next.at)
     search.place(next)
   }
@@ -72,6 +114,14 @@ fn Search.consider_crossings(edit self, a: Track, b: Track) {
   (x, y, across) = (a.x + along * dx, a.y + along * dy, across_squared.sqrt())
   @consider(x - across * dy, y + across * dx)
   @consider(x + across * dy, y - across * dx)
+}
+
+fn Search.consider_inner_side(edit self, track: Track) {
+  distance = (track.x * track.x + track.y * track.y).sqrt()
+  if distance == 0.0 { return }
+
+  scale = 1.0 - track.radius / distance
+  @consider(track.x * scale, track.y * scale)
 }
 
 fn Search.consider(edit self, x: F64, y: F64) {

@@ -18,6 +18,13 @@ test "wires are found around one that's alone in the middle of a tube" {
   expect find(Bundle.in_a_row([2]).wires, 2, 10, wall: 6.05).size == 6
 }
 
+// The 10 mm wire is 1 mm off center, so a 2 mm one on its inner side needs 12 mm of room.
+test "going outward finds a gap that has no corners, and stops at the edge of its room" {
+  cable = Wire { diameter: 10, at: Point { x: 0, y: 1000 } }
+  expect outward([cable], 2, 10, 12.01) == [Point { x: 0, y: -5001 }]
+  expect outward([cable], 2, 10, 11.99).is_empty()
+}
+
 type Ordinary = Mm where 1 <= it <= 4
 
 test "no place overlaps, and a scan of the tube finds none left" (
