@@ -1,3 +1,6 @@
+import ../example
+import ./job { Seat }
+import ./sleeves { FillLimit }
 import ./tape { Tape }
 import ./units { WireDiameter }
 import ./wires { WireRow, max_wires }
@@ -56,4 +59,25 @@ test "the largest and smallest jobs that can be entered have a plan" {
   expect bundle.density() >= 80
   expect plan.sleeve == sleeve and plan.wrap.turns == 1_000_000
   expect not plan.spares.wires.is_empty()
+}
+
+type Few = Int where 1 <= it <= 3
+type Ordinary = Mm where 1 <= it <= 6
+
+// The claims would allow a search that found nothing, and always said "At least 0".
+test "the count of spares never stops early, and the sleeve takes no fewer than the gaps" (
+  entries: [(Few, Ordinary); 2],
+  spare_diameter: Ordinary,
+  fill_limit: FillLimit,
+  seat: Seat,
+) {
+  set_time_limit(120s)
+  bundle = wires.pack(entries.map(((count, diameter)) => WireRow { id: 0, count, diameter }))
+  entered = Job { ..example.branch(), spare_diameter, fill_limit, seat }
+  in_gaps = Plan.of(Job { ..entered, spare_room: :in_gaps }, bundle).spares
+  in_sleeve = Plan.of(Job { ..entered, spare_room: :in_sleeve }, bundle).spares
+  expect in_gaps.wires.size <= in_sleeve.wires.size
+  for found in [in_gaps, in_sleeve] {
+    expect (found.stop is :stopped_counting) == (found.wires.size == 300)
+  }
 }

@@ -2,6 +2,7 @@ import ./bundle { Bundle }
 import ./geometry { Point, Wire }
 import ./sleeves { FillLimit, Sleeve, is_under_limit }
 import ./units { Mm, WireDiameter }
+import ./vacancy
 import ../search/gaps
 
 part proofs/spares
@@ -30,7 +31,39 @@ pub fn find(
     is_under_limit(result.filled, tube.bore, limit)
   }
 
-  add_in_turn(bundle, places(bundle, diameter, room), Wanted { diameter, sleeve, limit }, room)
+  // The reason for having no more is true.
+  claim if result.stop is :no_gap { result.leave_no_gap(diameter, room) }
+  claim if result.stop is :fill_limit {
+    sleeve is some(tube) and result.one_more_reaches(limit, diameter, tube.bore)
+  }
+
+  claim result.wires.size <= max_spares
+  claim if result.wires.size == max_spares { result.stop is :stopped_counting }
+
+  centers = places(bundle, diameter, room)
+  var spares = add_in_turn(bundle, centers, Wanted { diameter, sleeve, limit }, room)
+
+  // If the search ever misses a gap, the page says "At least", and not that there's none.
+  if spares.stop is :no_gap and vacancy.has_gap(spares.filled.wires, diameter + 0.01, room) {
+    spares.stop = :stopped_counting
+  }
+
+  spares
+}
+
+// A place that fits only to the micron may be missed, so a gap has to have 0.01 mm to spare.
+pub spec fn Spares.leave_no_gap(self, diameter: WireDiameter, room: Mm) -> Bool {
+  every at: Point { not vacancy.is_gap(at, diameter + 0.01, @filled.wires, room) }
+}
+
+pub spec fn Spares.one_more_reaches(
+  self,
+  limit: FillLimit,
+  diameter: WireDiameter,
+  bore: Mm,
+) -> Bool {
+  so_far = @filled.wires.sum(wire => wire.diameter.units * wire.diameter.units)
+  100 * (so_far + diameter.units * diameter.units) >= limit * (bore.units * bore.units)
 }
 
 pub proof fn more_room_never_gives_fewer(
