@@ -82,6 +82,7 @@
   "site/src/words.Say.spare_count: {count, plural, =0 {No room} other {Room for #}}": "{count, plural, =0 {No hay lugar} one {Cabe #} other {Caben #}}",
   "site/src/words.Say.at_least: At least {count}": "Al menos {count}",
   "site/src/words.Say.no_gap_left: No gap is left for another.": "No queda hueco para otro.",
+  "site/src/words.Say.grommet_is_full: The grommet has no room for another.": "En el pasamuros no cabe otro.",
   "site/src/words.Say.limit_reached: Another would reach the fill limit.": "Con otro se llegaría al límite de llenado.",
   "site/src/words.Say.stopped_counting: The count stops there.": "La cuenta se detiene ahí.",
   "site/src/words.Say.bundle_grows: With them the bundle is {diameter} mm, and takes more tape.": "Con ellos el mazo mide {diameter} mm y lleva más cinta.",

@@ -61,6 +61,7 @@ pub table Say                             | text: Literal? {
   spare_count(count: Int)                 | `{count, plural, =0 {No room} other {Room for #}}`
   at_least(count: Int)                    | `At least {count}`
   no_gap_left                             | `No gap is left for another.`
+  grommet_is_full                         | `The grommet has no room for another.`
   limit_reached                           | `Another would reach the fill limit.`
   stopped_counting                        | `The count stops there.`
   bundle_grows(diameter: Text)            | `With them the bundle is {diameter} mm, and takes more tape.`

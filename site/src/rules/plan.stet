@@ -20,6 +20,7 @@ pub data Plan {
   seat_diameter: Mm?,  // This is none if the grommet goes on a sleeve, and no sleeve fits.
   grommet: Grommet?,
   spares: Spares,
+  grommet_limits_spares: Bool,  // They may go up to the sleeve, but the grommet is tighter.
 }
 
 // The bundle is passed in so that it's only packed again when the wires change.
@@ -57,6 +58,29 @@ pub fn Plan.of(job: Job, bundle: Bundle) -> Plan {
     result.spares.filled.diameter == bundle.diameter
   }
 
+  // The reason for having no more spares is true of her sleeve, grommet and settings.
+  claim if result.spares.stop is :fill_limit {
+    result.sleeve is some(sleeve)
+      and result.spares.one_more_reaches(job.fill_limit, job.spare_diameter, sleeve.bore)
+  }
+
+  claim result.grommet_limits_spares
+    == (job.spare_room is :in_sleeve
+      and job.seat is :on_tape
+      and result.sleeve is some(sleeve)
+      and result.grommet is some(grommet)
+      and grommet.largest < sleeve.bore)
+
+  spec widest = match (job.spare_room, result.sleeve, result.grommet) {
+    (_, _, some(grommet)) if result.grommet_limits_spares => grommet.largest
+    (:in_sleeve, some(sleeve), _) => sleeve.bore
+    else => result.taped_diameter
+  }
+
+  claim if result.spares.stop is :no_gap {
+    result.spares.leave_no_gap(job.spare_diameter, widest - job.tape.build_up())
+  }
+
   // Someone who adds every spare can still use the sleeve and the grommet that they were offered.
   claim if result.sleeve is some(sleeve) {
     result.spares.filled.diameter + job.tape.build_up() <= sleeve.bore
@@ -91,7 +115,27 @@ pub fn Plan.of(job: Job, bundle: Bundle) -> Plan {
     seat_diameter,
     grommet,
     spares: spares.find(bundle, job.spare_diameter, room, sleeve, job.fill_limit),
+    grommet_limits_spares: room < room_for_spares(job, bundle, sleeve, none),
   }
+}
+
+// "Up to the sleeve" never gives fewer spares than "In the gaps only".
+pub proof fn the_gaps_take_fewest(job: Job, bundle: Bundle) {
+  spec cramped = Job { ..job, spare_room: :in_gaps }
+
+  require Plan.of(job, bundle) returns _ and Plan.of(cramped, bundle) returns _
+
+  spec plan = Plan.of(job, bundle)
+  claim Plan.of(cramped, bundle).spares.wires.size <= plan.spares.wires.size
+
+  spares.more_room_never_gives_fewer(
+    bundle,
+    job.spare_diameter,
+    bundle.diameter,
+    room_for_spares(job, bundle, plan.sleeve, plan.grommet),
+    plan.sleeve,
+    job.fill_limit,
+  )
 }
 
 // Returns how wide the bundle may grow, before it's taped.

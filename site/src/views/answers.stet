@@ -72,6 +72,7 @@ view GrommetAnswer(plan: Plan) {
 view SparesAnswer(plan: Plan) {
   (count, grown) = (plan.spares.wires.size, plan.spares.filled.diameter)
   (figure, reason) = match plan.spares.stop {
+    :no_gap if plan.grommet_limits_spares => (say(:spare_count(count)), say(:grommet_is_full))
     :no_gap => (say(:spare_count(count)), say(:no_gap_left))
     :fill_limit => (say(:spare_count(count)), say(:limit_reached))
     :stopped_counting => (say(:at_least(count)), say(:stopped_counting))

@@ -74,3 +74,16 @@ test "spares that need the room in the sleeve say how much the bundle grows" {
   tab.type("They may go", "In the gaps only")
   expect answer(tab, "#spares") == ["No room", "No gap is left for another."]
 }
+
+// Two more 6 mm wires need 16.92 mm with the tape. CT-17 has that, and GR-14 doesn't.
+test "when the sleeve has gaps that the grommet rules out, the grommet is given as the reason" {
+  tab = open_with_wires(2, 6)
+  enter(tab, "Bore of sleeve 3", "1")
+  enter(tab, "Bore of sleeve 4", "1")
+  enter(tab, "Their outside Ø", "6")
+  expect answer(tab, "#spares")[0] == "Room for 2"
+  tab.type("It sits on", "The taped bundle")
+  expect answer(tab, "#spares") == ["No room", "The grommet has no room for another."]
+  tab.type("They may go", "In the gaps only")
+  expect answer(tab, "#spares") == ["No room", "No gap is left for another."]
+}
