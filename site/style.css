@@ -117,6 +117,7 @@ dialog textarea { min-height: 9rem; tab-size: 14 }
   .toolbar, .size-lists, .page button, #spares header label { display: none }
   .workbench { grid-template-columns: 18rem minmax(0, 1fr) }
   .wires .entries { max-height: none }
+  .zoomable-picture { scale: none !important; translate: none !important; transition: none !important }
   .entries input { min-width: 5.5rem }
   .answers .settings { grid-template-columns: 1fr }
   input[type="number"] { appearance: textfield }

@@ -1,5 +1,8 @@
-import test_tabs { css, open_tab }
-import ./steps { open_with_wires }
+import test_tabs { BoundingBox, BrowserTab, css, open_tab }
+import ./example
+import ./rules/job { Job }
+import ./rules/wires { WireRow }
+import ./steps { enter, open_with, open_with_wires }
 
 with test_tabs
 
@@ -25,4 +28,82 @@ test "clicking and typing at random breaks nothing" {
 test "a sleeve that's much wider than its bundle is still all in the picture" {
   tab = open_with_wires(1, 1)
   expect tab.bounding_box(css(".sleeve")).height < tab.bounding_box(css("svg:has(.sleeve)")).height
+}
+
+// This is as narrow as A4 and as short as US Letter, less margins of 1 cm, in CSS pixels.
+const sheet_width = 718
+const sheet_height = 980
+
+fn print_preview(tab: BrowserTab) {
+  tab.resize(sheet_width, sheet_height)
+  tab.set_printing(true)
+}
+
+fn expect_inside(inner: BoundingBox, outer: BoundingBox) {
+  expect outer.x <= inner.x < inner.x + inner.width <= outer.x + outer.width
+  expect outer.y <= inner.y < inner.y + inner.height <= outer.y + outer.height
+}
+
+test "the printout has the answers and what they rest on, and no buttons or size lists" {
+  tab = open_with_wires(2, 6)
+  enter(tab, "Branch", "Left door")
+  enter(tab, "Their outside Ø", "3.9")
+  screen_only = ["Print", "Add a size", "Zoom in", "Draw them", "Your sleeves", "Your grommets"]
+  for label in screen_only { expect tab.is_visible(label) }
+
+  print_preview(tab)
+  for label in screen_only { expect not tab.is_visible(label) }
+  for figure in ["12.00 mm", "10.18 mm", "CT-13", "GR-18", "Room for 2", "5.14 m"] {
+    expect tab.is_visible(figure)
+  }
+
+  for card in ["#sleeve", "#grommet", "#spares", "#tape"] {
+    expect tab.is_visible(css("{card} .answer p"))
+  }
+
+  fields = [
+    ("Branch", "Left door"),
+    ("Diameter of wire size 1", "6.00"),
+    ("Quantity of wire size 1", "2"),
+    ("Factor for the area estimate", "1.20"),
+    ("Fill limit", "70"),
+    ("It sits on", "on_sleeve"),
+    ("Their outside Ø", "3.90"),
+    ("They may go", "in_sleeve"),
+    ("Branch length", "1200"),
+    ("Tape width", "19.00"),
+    ("Overlap", "50"),
+    ("Tape thickness", "0.13"),
+  ]
+  for (field, value) in fields { expect tab.is_visible(field) and tab.value(field) == value }
+}
+
+test "the example prints on one sheet, in either language" {
+  tab = open_tab("/")
+  if each(false, true) { tab.click("Español") }
+  print_preview(tab)
+  expect not tab.overflows_horizontally(css("html"))
+  expect not tab.overflows_horizontally(css(".wires .entries"))
+  expect tab.bounding_box(css(".page")).height <= F64(sheet_height)
+}
+
+test "a drawing that's zoomed in still prints with all its wires" {
+  tab = open_with_wires(7, 2)
+  for _ in 0..2 { tab.click("Zoom in") }
+  print_preview(tab)
+  drawn = tab.bounding_boxes(css(".wire"))
+  expect drawn.size == 7
+  for wire in drawn {
+    expect_inside(wire, tab.bounding_box(css(".zoomable-frame")))
+  }
+}
+
+test "a list of wires that scrolls on the screen is printed in full" {
+  set_time_limit(120s)
+  rows = List.filled_by(80, index => WireRow { id: index + 1, diameter: 1, count: 1 })
+  tab = open_with(Job { ..example.branch(), wires: rows })
+  print_preview(tab)
+  printed = tab.bounding_boxes(css(".swatched"))
+  expect printed.size == 80
+  expect_inside(printed[79], tab.bounding_box(css(".wires .entries")))
 }
