@@ -57,7 +57,6 @@ pub proof fn build_up_is_enough(tape: Tape, spot: Int, first: Int, last: Int) {
 
   // Both turns reach the spot, so they start less than a width apart.
   prove (last - first) * (100 - tape.overlap) < 100
-  prove last - first < tape.layers()
 }
 
 // It isn't overstated, which would turn away a sleeve that fits. All the layers meet on one spot.
@@ -90,8 +89,9 @@ pub fn Tape.wrap(self, taped_diameter: Mm, branch: BranchLength) -> Wrap {
   length = Meters.units((turns * each_turn).ceil_div(100_000))
 
   prove each_turn * 1000 >= taped_diameter.units * 314_159
+
+  // Each turn is rounded up twice, by less than a unit each time, and that adds up over the turns.
   spec exact = @turn_squared(taped_diameter)
-  proof turn_is_close(355 * 100 * taped_diameter.units, around, @pitch().units, each_turn)
   proof enough_for_all(113 * each_turn, exact, turns, 113 * length.units * 100_000)
   proof short_for_all(
     113 * (each_turn - 2),

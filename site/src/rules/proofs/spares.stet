@@ -29,15 +29,10 @@ proof fn adds_no_fewer(
 
   spec steps = add_in_turn.given(bundle, many, wanted, more).passes()
   spec last = add_in_turn.given(bundle, few, wanted, less).passes()
-  prove steps <= many.size
   runs_agree(bundle, few, many, wanted, less, more, steps)
-  prove add_in_turn(bundle, many, wanted, more).wires
-    == add_in_turn.given(bundle, many, wanted, more).after(steps).spares.wires
-  prove add_in_turn(bundle, few, wanted, less).wires
-    == add_in_turn.given(bundle, few, wanted, less).after(last).spares.wires
-  prove not add_in_turn.given(bundle, many, wanted, more).reaches(steps + 1)
+
+  // If the run with less room gets as far as the other, it ends there too.
   if add_in_turn.given(bundle, few, wanted, less).reaches(steps) {
-    prove not add_in_turn.given(bundle, few, wanted, less).reaches(steps + 1)
     prove every n in steps + 1..last + 1 {
       not add_in_turn.given(bundle, few, wanted, less).reaches(n)
     }
@@ -45,11 +40,10 @@ proof fn adds_no_fewer(
     prove every n in last + 1..steps + 1 {
       not add_in_turn.given(bundle, few, wanted, less).reaches(n)
     }
-
-    prove last == steps
   }
 }
 
+// Two runs add the same spares until the one with less room stops.
 proof fn runs_agree(
   bundle: Bundle,
   few: [Point],

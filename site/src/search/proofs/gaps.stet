@@ -7,17 +7,12 @@ proof fn takes_the_same_places(start: Search, count: Int, less: Mm, more: Mm) {
 
   spec steps = take_places.given(start, count, more).passes()
   searches_agree(start, count, less, more, steps)
-  prove take_places(start, count, more)
-    == take_places.given(start, count, more).after(steps).centers
-  prove not take_places.given(start, count, more).reaches(steps + 1)
+
+  // If the run with less room gets as far as the other, it ends there too.
   if take_places.given(start, count, less).reaches(steps) {
-    prove not take_places.given(start, count, less).reaches(steps + 1)
     spec last = take_places.given(start, count, less).passes()
     prove every n in steps + 1..last + 1 { not take_places.given(start, count, less).reaches(n) }
     prove every n in last + 1..steps + 1 { not take_places.given(start, count, less).reaches(n) }
-    prove last == steps
-    prove take_places(start, count, less)
-      == take_places.given(start, count, less).after(steps).centers
   }
 }
 
