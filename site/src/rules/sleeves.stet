@@ -20,7 +20,8 @@ pub fn Sleeve.outside(self) -> Mm { @bore + @wall * 2 }
 // the figure is under a limit exactly when the true fill is.
 pub fn Sleeve.fill(self, bundle: Bundle) -> Percent {
   spec circle = @bore.units * @bore.units
-  claim result.units * circle <= 1000 * bundle.squared_diameters() < (result.units + 1) * circle
+  spec area = bundle.wires.sum(wire => wire.diameter.units * wire.diameter.units)
+  claim result.units * circle <= 1000 * area < (result.units + 1) * circle
 
   Percent.units(bundle.squared_diameters() * 1000 / (@bore.units * @bore.units))
 }
