@@ -1,5 +1,6 @@
 import test_tabs { css, open_tab }
-import ../steps { circle, drawn_wires, enter, expect_apart_and_inside, open_with_wires }
+import ../example
+import ../steps { Circle, circle, drawn_wires, enter, expect_apart_and_inside, open_with_wires }
 
 with test_tabs
 
@@ -18,6 +19,14 @@ test "the drawing has exactly the wires entered, apart and inside the sleeve" {
   expect tab.attribute(css("i:has(+ #wire-2)"), "style") == "border-color: rgb(242, 194, 48);"
   expect_apart_and_inside(drawn, circle(tab, ".bundle").radius)
   expect circle(tab, ".bundle").radius < circle(tab, ".taped").radius <= circle(tab, ".bore").radius
+}
+
+// The search uses floats and ships as Wasm, which no proof reads.
+test "the browser draws each wire to the micron where native code packs it" {
+  set_time_limit(120s)
+  packed = wires.pack(example.branch().wires).wires
+  expect drawn_wires(open_tab("/"))
+    == packed.map(wire => Circle { x: wire.at.x, y: wire.at.y, radius: wire.diameter.units * 5 })
 }
 
 test "going back to the same wires brings back the same packing" {
