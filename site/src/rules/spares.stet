@@ -95,6 +95,8 @@ data Wanted { diameter: WireDiameter, sleeve: Sleeve?, limit: FillLimit }
 
 // Puts a spare at each center, until one is refused.
 fn add_in_turn(bundle: Bundle, centers: [Point], wanted: Wanted, room: Mm) -> Spares {
+  claim result.wires.size <= centers.size
+
   var spares = Spares { wires: [], filled: bundle, stop: :no_gap }
   for at in centers {
     spare = Wire { diameter: wanted.diameter, at }
@@ -114,6 +116,8 @@ fn add_in_turn(bundle: Bundle, centers: [Point], wanted: Wanted, room: Mm) -> Sp
 
 // The gaps inside the bundle come first. The room only decides where the list ends.
 fn places(bundle: Bundle, diameter: WireDiameter, room: Mm) -> List<Point> {
+  claim result.size <= max_spares
+
   inside = gaps.find(bundle.wires, diameter, max_spares, wall: bundle.diameter)
   if room <= bundle.diameter { return inside }
 

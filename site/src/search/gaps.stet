@@ -61,6 +61,8 @@ fn Search.unwalled(wires: [Wire], diameter: WireDiameter) -> Search {
 }
 
 fn take_places(take start: Search, count: Int, room: Mm?) -> List<Point> {
+  claim result.size <= max(count, 0)
+
   var search = start, centers = List<Point>()
   for _ in 0..count {
     next = search.innermost() else break
