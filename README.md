@@ -26,18 +26,27 @@ These are proved, for any calculation that finishes:
 
 - The packing has exactly the wires entered, no two overlap, and all are inside the bundle's diameter. A circle with the same center that's 0.01 mm smaller would cut one. The search itself isn't proved. Each layout that it proposes is checked on every call, and if none passed, the wires would be laid in a row.
 - The same wires give the same packing, however they're ordered or split into rows.
-- A sleeve is said to fit exactly when it encloses the bundle and the allowance for tape, and is under the fill limit. The narrowest that fits is chosen.
-- A grommet is chosen exactly when some grommet's range includes the diameter that it's given. Of those, it's one whose range ends lowest.
-- Spares move no wire, and overlap no wire or each other. With all of them added, the chosen sleeve still fits, and the chosen grommet isn't too tight.
-- At the tape's pitch, its turns reach the end of the branch, and one fewer wouldn't. Its length is at least that of the branch, and of that many rings around the bundle, with π as 3.14159.
+- A sleeve is said to fit exactly when it encloses the bundle and its tape, and is under the fill limit. The narrowest in your list that fits is chosen, and "None fits" means that none does. The bore that's then suggested is the least that would. A sleeve's fill is the true one, rounded down to 0.1%.
+- A grommet is chosen exactly when one in your list has a range that includes what it sits on: the chosen sleeve's outside, or the taped bundle. Of those, it's the one whose range ends lowest.
+- If two parts tie, the one that was listed first is chosen. The reason given for refusing a part is true.
+- The allowance for tape covers every layer that can lie on one spot, on both sides of the bundle. It's no more than that, given a branch that's long enough for all the layers.
+- The tape's pitch is exactly as in the formula below. Its turns reach the end of the branch, and one fewer wouldn't. Its length is at least what the formula gives for them, with π as 355/113, and is over by less than 1 cm plus 0.2 microns a turn.
+- Spares are of the diameter that you entered, move no wire, and overlap no wire or each other. With "In the gaps only", or with no sleeve, the bundle doesn't grow. With all of them added, the chosen sleeve still fits, and the chosen grommet still seals.
+- More room never gives fewer spares, while the fill limit and the bore that it applies to stay the same. So "Up to the sleeve" never gives fewer than "In the gaps only".
+- "Another would reach the fill limit" is true whenever it's given as the reason.
+
+This is checked on every call, by a check that's proved:
+
+- "No gap is left for another" and "The grommet has no room for another" are only given if no wire 0.01 mm thicker than a spare could be centered on any micron of the space allowed. A tighter gap may be missed. If the search missed a wider one, the page would say "At least" instead.
 
 These are only tested:
 
 - That the packing is compact. It's within 3% of the best known diameter in seven cases, and isn't always the tightest possible.
-- That the search finishes without a panic, and that it finds the gaps. The count of spares is one that can be reached, and a cleverer placing may fit more.
-- The tape's pitch, its layers' thickness and its exact length, the estimate, the percentages shown, and the bore that's suggested when no sleeve fits.
-- That the right lists and settings reach those rules, and that the page shows their answers. Page tests read the figures and the drawn circles back.
-- Entering, pasting, saving, opening and undoing. The printout has only been looked at.
+- That the calculation finishes without a panic, and that the search finds the gaps, so that "At least" only shows at 300. The count of spares is one that can be reached, and a cleverer placing may fit more.
+- The estimate's formula, and the percentage of its circle that the bundle fills.
+- That the page hands what you entered to `wires.pack` and `Plan.of`, and shows their answers in the right words. No proof covers state.stet or the views. Page tests read the figures and the drawn circles back, and compare the browser's packing of the example with one made outside it.
+- Entering, pasting, saving, opening and undoing.
+- That the printout has the answers, their settings, every row of wires and the whole drawing, and that the example fits one sheet. The tests apply the print styles, and don't see page breaks.
 
 ## Other things that you'd notice
 
@@ -45,11 +54,11 @@ These are only tested:
 - The bundle's diameter is rounded up, and wires are kept about a micron apart. So seven 2 mm wires are 6.01 mm across.
 - Tape moves along by *pitch* = width × (1 − overlap) at each turn, which takes √((πD)² + pitch²). D is measured over the tape, and the turns and the total are rounded up.
 - Spares are drawn only if you ask. Counting stops at 300. If no sleeve fits, they're counted in the bundle's own gaps, with no fill limit.
-- If two parts tie, the one that was listed first is chosen.
+- A printout has the whole drawing, even if you've zoomed in.
 - Opening a file replaces the size lists too. Undo's history is lost at a reload, or when another tab saves.
 
 ## The code
 
-In site/src, rules/ has the calculations and their claims, search/ has the unproved search for layouts and gaps, and views/ draws the page from state.stet. The English is in words.stet, and the Spanish is in site/catalogs.
+In site/src, rules/ has the calculations and their claims, search/ proposes layouts and gaps for the rules to check, and views/ draws the page from state.stet. The lemmas that the claims need are in rules/proofs/ and search/proofs/. The English is in words.stet, and the Spanish is in site/catalogs.
 
 The page uses Stet's look, data_table, zoomable, undo, dialog, toasts, uploads and icons. It leaves data_table's grid, since rows this short are quicker to edit as plain fields, and tabs, so that a change and its effects show together.
