@@ -107,3 +107,18 @@ test "a list of wires that scrolls on the screen is printed in full" {
   expect printed.size == 80
   expect_inside(printed[79], tab.bounding_box(css(".wires .entries")))
 }
+
+test "a quantity that's still being typed is counted before it's printed" {
+  tab = open_with_wires(2, 6)
+  tab.type("Quantity of wire size 1", "7")
+  print_preview(tab)
+  expect tab.value("Quantity of wire size 1") == "7"
+  expect tab.count(css(".wire")) == 7
+}
+
+test "a name that's still being typed is there after a reload" {
+  tab = open_with_wires(2, 6)
+  tab.type("Branch", "Left door")
+  tab.reload()
+  expect tab.value("Branch") == "Left door"
+}
