@@ -2,7 +2,7 @@ import test_tabs { BoundingBox, BrowserTab, css, open_tab }
 import ./example
 import ./rules/job { Job }
 import ./rules/wires { WireRow }
-import ./steps { enter, open_with, open_with_wires }
+import ./steps { enter, name_fields, number_fields, one_of_each, open_with, open_with_wires }
 
 with test_tabs
 
@@ -121,4 +121,35 @@ test "a name that's still being typed is there after a reload" {
   tab.type("Branch", "Left door")
   tab.reload()
   expect tab.value("Branch") == "Left door"
+}
+
+// A field that's added to the page has to be added to these lists, and so to the tests of them all.
+test "the tests know of every field that can be typed in" {
+  typed_in = css("input:not([type=checkbox], [type=file])")
+  expect open_with(one_of_each()).count(typed_in) == name_fields.size + number_fields.size
+}
+
+type Interruption = print | reload
+
+test "in any field, printing or leaving the page does what Enter would have done" {
+  set_time_limit(240s)
+  interruption = each(Interruption.print, Interruption.reload)
+  (hasty, careful) = (open_with(one_of_each()), open_with(one_of_each(), browser: "another"))
+  for field in name_fields + number_fields {
+    before = careful.stored(:local, "job")
+    enter(careful, field, "1")
+    expect careful.stored(:local, "job") != before
+
+    hasty.type(field, "1")
+    match interruption {
+      :print => {
+        for tab in [hasty, careful] { tab.set_printing(true) }
+        expect hasty.screen() == careful.screen()
+        for tab in [hasty, careful] { tab.set_printing(false) }
+      }
+      :reload => hasty.reload()
+    }
+
+    expect hasty.stored(:local, "job") == careful.stored(:local, "job")
+  }
 }

@@ -11,8 +11,8 @@ pub fn enter(tab: BrowserTab, field: Str, text: Str) {
   tab.press_in(field, "enter")
 }
 
-pub fn open_with(saved: Job) -> BrowserTab {
-  tab = open_blank_tab()
+pub fn open_with(saved: Job, browser: Str = "tab") -> BrowserTab {
+  tab = open_blank_tab(browser: browser)
   tab.store(:local, "job", json.encode(saved))
   tab.visit("/")
   tab
@@ -22,6 +22,25 @@ pub fn open_with(saved: Job) -> BrowserTab {
 pub fn open_with_wires(count: WireCount, diameter: WireDiameter) -> BrowserTab {
   open_with(Job { ..example.branch(), wires: [WireRow { id: 1, diameter, count }] })
 }
+
+// A job with one row in each list, so that the page has one field of every kind.
+pub fn one_of_each() -> Job {
+  stock = example.branch()
+  Job {
+    wires: [WireRow { id: 1, diameter: 6, count: 2 }],
+    sleeves: [stock.sleeves[5]],
+    grommets: [stock.grommets[5]],
+  }
+}
+
+pub const name_fields: List<Text> = ["Branch", "Part number of sleeve 6", "Part number of grommet 6"]
+
+pub const number_fields: List<Text> = [
+  "Diameter of wire size 1", "Quantity of wire size 1", "Factor for the area estimate",
+  "Fill limit", "Their outside Ø", "Branch length", "Tape width", "Overlap", "Tape thickness",
+  "Bore of sleeve 6", "Wall of sleeve 6", "Smallest diameter for grommet 6",
+  "Largest diameter for grommet 6",
+]
 
 pub data Circle { x: Int, y: Int, radius: Int }
 
