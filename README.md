@@ -2,7 +2,7 @@
 
 A wire harness calculator that runs in the browser, in English and Mexican Spanish. Enter how many wires of each outside diameter run through a branch. The page packs them into a round bundle, and draws it beside the usual estimate from area alone. It then chooses a sleeve and a grommet from your size lists, works out the spiral tape, and counts the spare wires that would fit.
 
-An entry counts when you press Enter or leave its field. The size lists start as made-up examples, so edit them or paste your own from a spreadsheet. Your work stays in the browser, and you can undo a change, save the branch as a file, or print it.
+An entry counts when you press Enter, leave its field or the page, or print. The size lists start as made-up examples, so edit them or paste your own from a spreadsheet. Your work stays in the browser, and you can undo a change, save the branch as a file, or print it.
 
     stet run --watch    # serves it at http://127.0.0.1:8080
     stet prove          # proves the claims

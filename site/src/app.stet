@@ -1,3 +1,4 @@
+import browser
 import site
 import widgets/toasts
 import ./state
@@ -13,7 +14,7 @@ import ./words { say }
 const config = site.Config { base: "./", wasm: ["site/src/search/packer"] }
 
 view Page() {
-  <main class="page">
+  <main class="page" on.mount={finish_entries_in_time()}>
     <header class="masthead">
       <img src="icon.svg" alt="" width="44" height="44"/>
       <hgroup><h1>{say(:title)}</h1><p>{say(:tagline)}</p></hgroup>
@@ -28,4 +29,15 @@ view Page() {
     <div class="size-lists"><SleeveList/><GrommetList/></div>
     <toasts.ToastList/>
   </main>
+}
+
+// An entry counts when the focus leaves its field, but Ctrl+P, a reload and closing the tab don't
+// move the focus.
+fn finish_entries_in_time() {
+  window.on_beforeprint(_ => leave_field())
+  window.on_pagehide(_ => leave_field())
+}
+
+fn leave_field() {
+  if document.active_element?.as<HTMLInputElement>() is some(field) { field.blur() }
 }
