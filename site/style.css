@@ -46,7 +46,6 @@ html, body { background: var(--muted) }
 .card h2 { margin: 0 auto 0 0; font-size: 1rem }
 .wires > label:last-child { margin-top: auto }
 .input > span { white-space: nowrap }
-input:invalid { color: var(--destructive) }
 
 .answers { display: grid; grid-template-columns: repeat(auto-fit, minmax(14rem, 1fr)); gap: 1rem }
 .answers .card > :first-child { height: 1.5rem; margin-bottom: 0 }
@@ -120,7 +119,6 @@ dialog textarea { min-height: 9rem; tab-size: 14 }
   .zoomable-picture { scale: none !important; translate: none !important; transition: none !important }
   .entries input { min-width: 5.5rem }
   .answers .settings { grid-template-columns: 1fr }
-  input[type="number"] { appearance: textfield }
   input::placeholder { color: transparent }
   .answers, .taping { break-inside: avoid }
 }

@@ -87,7 +87,6 @@ view SparesAnswer(plan: Plan) {
 view FillLimitField() {
   <Field label={say(:fill_limit)} unit="%">
     <NumberInput
-      type="number"
       kind={numbers.fill_limit}
       number={state.inputs.fill_limit}
       on.entry={state.change(it => it.fill_limit = value)}

@@ -34,7 +34,8 @@ fn read_overlap(text: Str) -> Overlap? { Overlap.of(try text.trim().to_int()) }
 fn read_thickness(text: Str) -> Thickness? { Thickness.of(try read_decimal<Mm>(text)) }
 
 // An entry counts at Enter, or when the focus leaves. One that's refused is put back at once, so
-// the fields never disagree with the answers.
+// the fields never disagree with the answers. Don't pass type="number", since the browser then
+// drops a comma as it's typed, and 7,5 arrives as 75.
 pub view NumberInput<T: Shown + Owned + Copy>(kind: Kind<T>, number: T, on.entry: T, ...input) {
   fn enter(text: Str) {
     if kind.read(text) is some(entered) {

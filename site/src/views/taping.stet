@@ -47,7 +47,6 @@ view TapeFields() {
   <Field label={say(:overlap)} unit="%">
     // A phone's decimal keypad has no minus sign.
     <NumberInput
-      type="number"
       inputmode="text"
       kind={numbers.overlap}
       number={job.tape.overlap}

@@ -3,7 +3,7 @@ import extra/data_table
 import ./colors
 import ./numbers { NumberInput }
 import ./parts { Field, RemoveButton }
-import ../rules/wires { WireRow, max_wires }
+import ../rules/wires { WireRow }
 import ../state
 import ../words { say }
 
@@ -63,9 +63,6 @@ view WireCell(row: WireRow, field: Str) {
     </span>
     "count" => <NumberInput
       kind={numbers.wire_count}
-      type="number"
-      min="0"
-      max={max_wires}
       aria-label={say(:quantity_of(name))}
       number={row.count}
       on.entry={change_row(row.id, it => it.count = value)}
