@@ -153,3 +153,11 @@ test "in any field, printing or leaving the page does what Enter would have done
     expect hasty.stored(:local, "job") == careful.stored(:local, "job")
   }
 }
+
+test "a long name is printed in full" {
+  name = "Arnés puerta delantera izquierda 971-120-AB rev. C"
+  tab = open_with(Job { ..one_of_each(), name })
+  print_preview(tab)
+  expect not tab.overflows_horizontally(css("#wires > label > *"))
+  expect tab.screen().contains(name)
+}
