@@ -1,6 +1,7 @@
 import test_tabs { BoundingBox, BrowserTab, css, open_tab }
 import ./example
 import ./rules/job { Job }
+import ./rules/tape { Tape }
 import ./rules/wires { WireRow }
 import ./steps { enter, name_fields, number_fields, one_of_each, open_with, open_with_wires }
 
@@ -160,4 +161,32 @@ test "a long name is printed in full" {
   print_preview(tab)
   expect not tab.overflows_horizontally(css("#wires > label > *"))
   expect tab.screen().contains(name)
+}
+
+// Paper can't be scrolled, so whatever is wider than its box is lost.
+test "nothing is cut off on paper, with the longest entry in every field" {
+  set_time_limit(120s)
+  name = each("Puerta ".repeat(20), "W".repeat(120))
+  var job = Job {
+    ..one_of_each(),
+    name,
+    wires: [
+      WireRow { id: 1, diameter: 0.1, count: 100 },
+      WireRow { id: 2, diameter: 50, count: 1 },
+    ],
+    fill_limit: 100,
+    seat: :on_tape,
+    length: 100_000,
+    tape: Tape { width: 200, thickness: 20, overlap: -300 },
+    spare_diameter: 50,
+  }
+
+  (job.sleeves[0].name, job.sleeves[0].bore) = (name, 2000)
+  (job.grommets[0].name, job.grommets[0].largest) = (name, 2000)
+
+  tab = open_with(job)
+  tab.click("Español")
+  print_preview(tab)
+  expect tab.texts(css(".answers strong"))[..2] == [name.trim(), name.trim()]
+  expect not tab.overflows_horizontally(css("html, .card, .board, .card :is(input, select, p)"))
 }
