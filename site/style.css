@@ -45,6 +45,10 @@ html, body { background: var(--muted) }
 .card > header { display: flex; flex-wrap: wrap; align-items: center; gap: 0.5rem }
 .card h2 { margin: 0 auto 0 0; font-size: 1rem }
 .wires > label:last-child { margin-top: auto }
+
+/* A field can't wrap, so on paper the branch's name is plain text. */
+.printed-name { display: none; margin: -0.5rem 0 0; font-weight: 600; overflow-wrap: anywhere }
+
 .input > span { white-space: nowrap }
 
 .answers { display: grid; grid-template-columns: repeat(auto-fit, minmax(14rem, 1fr)); gap: 1rem }
@@ -113,12 +117,12 @@ dialog textarea { min-height: 9rem; tab-size: 14 }
 @media print {
   html, body { background: none; font-size: 11px }
   .page { padding: 0; print-color-adjust: exact }
-  .toolbar, .size-lists, .page button, #spares header label { display: none }
+  .toolbar, .size-lists, .page button, #spares header label, .name-field { display: none }
+  .printed-name { display: block }
   .workbench { grid-template-columns: 18rem minmax(0, 1fr) }
   .wires .entries { max-height: none }
   .zoomable-picture { scale: none !important; translate: none !important; transition: none !important }
   .entries input { min-width: 5.5rem }
   .answers .settings { grid-template-columns: 1fr }
-  input::placeholder { color: transparent }
   .answers, .taping { break-inside: avoid }
 }

@@ -54,6 +54,7 @@ test "the printout has the answers and what they rest on, and no buttons or size
 
   print_preview(tab)
   for label in screen_only { expect not tab.is_visible(label) }
+  expect tab.is_visible("Left door")
   for figure in ["12.00 mm", "10.18 mm", "CT-13", "GR-18", "Room for 2", "5.14 m"] {
     expect tab.is_visible(figure)
   }
@@ -63,7 +64,6 @@ test "the printout has the answers and what they rest on, and no buttons or size
   }
 
   fields = [
-    ("Branch", "Left door"),
     ("Diameter of wire size 1", "6.00"),
     ("Quantity of wire size 1", "2"),
     ("Factor for the area estimate", "1.20"),
@@ -159,8 +159,8 @@ test "a long name is printed in full" {
   name = "Arnés puerta delantera izquierda 971-120-AB rev. C"
   tab = open_with(Job { ..one_of_each(), name })
   print_preview(tab)
-  expect not tab.overflows_horizontally(css("#wires > label > *"))
-  expect tab.screen().contains(name)
+  expect not tab.overflows_horizontally(css("#wires > p"))
+  expect tab.is_visible(name)
 }
 
 // Paper can't be scrolled, so whatever is wider than its box is lost.

@@ -19,11 +19,13 @@ pub view WireList() {
     <label>
       {say(:branch)}
       <input
+        class="name-field"
         placeholder={say(:branch_example)}
         value={state.inputs.name}
         on.change={state.change(job => job.name = value.trim())}
       />
     </label>
+    <p class="printed-name">{state.inputs.name}</p>
     <header>
       <h2>{say(:wires_in_branch)}</h2>
       <button class="small" on.click={add_row()}><Icon name={icons.plus}/>{say(:add_wire)}</button>
