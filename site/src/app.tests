@@ -190,3 +190,22 @@ test "nothing is cut off on paper, with the longest entry in every field" {
   expect tab.texts(css(".answers strong"))[..2] == [name.trim(), name.trim()]
   expect not tab.overflows_horizontally(css("html, .card, .board, .card :is(input, select, p)"))
 }
+
+fn print_rows(count: Int) -> BrowserTab {
+  rows = List.filled_by(count, index => WireRow { id: index + 1, diameter: 1, count: 1 })
+  tab = open_with(Job { ..one_of_each(), wires: rows })
+  print_preview(tab)
+  tab
+}
+
+const first_sheet = BoundingBox {
+  x: 0.0,
+  y: 0.0,
+  width: F64(sheet_width),
+  height: F64(sheet_height),
+}
+
+test "with 55 rows of wires, the drawing is still on the first sheet" {
+  set_time_limit(120s)
+  expect_inside(print_rows(55).bounding_box(css(".pictures")), first_sheet)
+}
