@@ -209,3 +209,13 @@ test "with 55 rows of wires, the drawing is still on the first sheet" {
   set_time_limit(120s)
   expect_inside(print_rows(55).bounding_box(css(".pictures")), first_sheet)
 }
+
+// The tests can't see page breaks, but there's none within the first sheet.
+test "however long the list is, the drawing prints in the same place and at the same size" {
+  set_time_limit(120s)
+  usual = print_rows(1).bounding_box(css(".drawing"))
+  expect_inside(usual, first_sheet)
+  for count in [12, 30, 130] {
+    expect print_rows(count).bounding_box(css(".drawing")) == usual
+  }
+}
