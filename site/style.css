@@ -121,6 +121,7 @@ dialog textarea { min-height: 9rem; tab-size: 14 }
   .printed-name { display: block }
   .workbench { grid-template-columns: 18rem minmax(0, 1fr) }
   .wires .entries { max-height: none }
+  .drawing { align-self: start }
   .zoomable-picture { scale: none !important; translate: none !important; transition: none !important }
   .entries input { min-width: 5.5rem }
   .answers .settings { grid-template-columns: 1fr }
