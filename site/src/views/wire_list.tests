@@ -1,6 +1,9 @@
 import test_tabs { css, open_tab }
 import ../example
-import ../steps { Circle, circle, drawn_wires, enter, expect_apart_and_inside, open_with_wires }
+import ../rules/job { Job }
+import ../steps {
+  Circle, circle, drawn_wires, enter, expect_apart_and_inside, open_with, open_with_wires,
+}
 
 with test_tabs
 
@@ -84,4 +87,13 @@ test "the person is told what a quantity may be" {
   tab.press("tab")
   expect tab.has_text(css("body"), "Enter a whole number from 0 to 500.")
   expect tab.value("Quantity of wire size 1") == "3" and tab.count(css(".wire")) == 3
+}
+
+// Rows are numbered as they're added, so a list that's been in use for a while has numbers like
+// these.
+test "two sizes are told apart by color, after other rows have come and gone" {
+  rows = [WireRow { id: 1, diameter: 1.3, count: 1 }, WireRow { id: 13, diameter: 1.4, count: 1 }]
+  tab = open_with(Job { wires: rows })
+  expect tab.attribute(css(".wire[r='650']"), "fill")
+    != tab.attribute(css(".wire[r='700']"), "fill")
 }
