@@ -6,8 +6,14 @@ const insulation: List<Literal> = [
   "#f58fc0", "#27c2d6", "#ff8a2a", "#b5d43c", "#8f6244", "#8b93a1",
 ]
 
-// Wires of one diameter are alike to the packing, so they all get the color of its first row.
+// Each diameter takes the next color, in the order that they're listed. Wires of one diameter are
+// alike to the packing, so their rows share a color.
 pub fn of(diameter: WireDiameter, rows: [WireRow]) -> Literal {
-  id = rows.first_where(row => row.diameter == diameter)?.id else 0
-  insulation[(id - 1).floor_mod(insulation.size)]
+  var earlier = Set<WireDiameter>()
+  for row in rows {
+    if row.diameter == diameter { break }
+    earlier.add(row.diameter)
+  }
+
+  insulation[earlier.size % insulation.size]
 }
