@@ -15,3 +15,7 @@ test "a bad line is named, and isn't taken for a heading" {
 test "an empty paste is refused" {
   expect read_grommets(each("", "Part\tFrom\tTo")) fails Problem.no_rows
 }
+
+test "a first part whose sizes didn't come through isn't dropped as a heading" {
+  expect read_sleeves("CT-07\t#N/A\t#N/A\nCT-10\t9.9\t1.2") fails Problem.bad_line(1)
+}
