@@ -19,3 +19,22 @@ test "an empty paste is refused" {
 test "a first part whose sizes didn't come through isn't dropped as a heading" {
   expect read_sleeves("CT-07\t#N/A\t#N/A\nCT-10\t9.9\t1.2") fails Problem.bad_line(1)
 }
+
+test "every numbered part is either in the list or named as a bad line, wherever it comes" {
+  cells = ["5", "6,5", "", "TBD", "#N/A", "-", "½"]
+  for first in cells {
+    for second in cells {
+      for at in 0..3 {
+        var lines: List<Text> = ["CT-10\t9.9\t1.2", "CT-13\t12.7\t1.3"]
+        lines.insert(at, "CT-07\t{first}\t{second}")
+        if cells[..2].has(first) and cells[..2].has(second) {
+          expect read_sleeves(lines.join("\n"))[at].name == "CT-07"
+          expect read_grommets(lines.join("\n"))[at].name == "CT-07"
+        } else {
+          expect read_sleeves(lines.join("\n")) fails Problem.bad_line(line) and line == at + 1
+          expect read_grommets(lines.join("\n")) fails Problem.bad_line(line) and line == at + 1
+        }
+      }
+    }
+  }
+}
