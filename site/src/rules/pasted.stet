@@ -49,7 +49,9 @@ fn read_line(cells: [Text], id: Int) -> Line? {
   }
 }
 
+// A line with a digit anywhere may be a part, such as "CT-07" with "TBD" for its sizes.
 fn is_heading(cells: [Text]) -> Bool {
   cells.size == 3
-    and cells[1..].all(cell => not cell.is_blank() and not cell.bytes.any(byte => byte.is_digit()))
+    and cells[1..].all(cell => not cell.is_blank())
+    and cells.all(cell => not cell.bytes.any(byte => byte.is_digit()))
 }
