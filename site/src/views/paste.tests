@@ -28,3 +28,15 @@ test "a paste with a bad line changes nothing, and stays to be mended" {
   tab.click("Cancel")
   expect answer(tab, "#sleeve")[0] == "CT-13" and tab.is_disabled("Undo")
 }
+
+test "a stray click beside the dialog doesn't throw away the rows in it" {
+  tab = open_with_wires(2, 6)
+  tab.click("Paste sleeves")
+  tab.paste("Rows from a spreadsheet", "Big\t30\t2")
+  tab.point_at(css("dialog"), 10.0, -40.0)
+  tab.pointer_down()
+  tab.pointer_up()
+  expect tab.count(css("dialog")) == 1
+  tab.click("Replace the list")
+  expect answer(tab, "#sleeve")[0] == "Big"
+}
