@@ -31,7 +31,7 @@ view PasteDialog(list: SizeList, on.close) {
     on.close()
   }
 
-  <dialog.Dialog aria-label={say(list.title)} on.close={on.close()}>
+  <dialog.AlertDialog aria-label={say(list.title)} on.close={on.close()}>
     <form on.submit={submit()}>
       <h2>{say(list.title)}</h2>
       <p>{say(list.columns)}</p>
@@ -51,7 +51,7 @@ view PasteDialog(list: SizeList, on.close) {
         <button class="primary">{say(:replace_list)}</button>
       </footer>
     </form>
-  </dialog.Dialog>
+  </dialog.AlertDialog>
 }
 
 fn replace_list(list: SizeList, text: Str) {

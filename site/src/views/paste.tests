@@ -40,3 +40,11 @@ test "a stray click beside the dialog doesn't throw away the rows in it" {
   tab.click("Replace the list")
   expect answer(tab, "#sleeve")[0] == "Big"
 }
+
+test "Escape closes the dialog, and changes nothing" {
+  tab = open_with_wires(2, 6)
+  tab.click("Paste sleeves")
+  tab.paste("Rows from a spreadsheet", "Big\t30\t2")
+  tab.press("escape")
+  expect tab.count(css("dialog")) == 0 and answer(tab, "#sleeve")[0] == "CT-13"
+}
