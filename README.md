@@ -15,6 +15,9 @@ It's written in Stet, whose pages are experimental. It has only been tried in Ch
 
 The brief leaves these open, and this is what the page does for now.
 
+- **May the wires move to make room for a spare?** No. They stay as drawn, in the middle of the sleeve, so the count is low, and "No room" doesn't mean that a larger sleeve is needed. The example has "No room" for a 2.1 mm spare, yet with seven more such wires entered it keeps its sleeve. One 4 mm wire in CT-07 has "No room" for a 1.3 mm spare, though one fits if the wire lies to one side. The alternative is to count how many can be entered before the sleeve changes.
+- **Is the tape's width measured along the branch?** Yes. Real tape lies at a slant, so it covers a little more of the branch than its width: 19.37 mm for the example's 19 mm. At exactly 50% overlap, that leaves a thin strip with a third layer, which the sleeve doesn't allow for. Measuring across the tape would instead lengthen the pitch, and cut the example's 6.17 m to about 6.01 m.
+- **Do the size lists belong to a branch?** Yes, so opening a file replaces them. Only Undo brings hers back, and its history doesn't outlast a reload or a change of language. The alternative is to keep her lists, or to ask.
 - **What is fill?** It's the area of the wires, with their insulation and without the tape, over the area of the sleeve's bore. A fill that's exactly at the limit isn't under it, and is refused.
 - **What goes over what?** The tape is on the wires, and the sleeve has to clear the tape. The grommet sits on the sleeve, or on the tape if you say so.
 - **Which estimate is the usual one?** It's 1.2 × √Σd², and you can change the factor.
@@ -26,10 +29,10 @@ These are proved, for any calculation that finishes:
 
 - The packing has exactly the wires entered, no two overlap, and all are inside the bundle's diameter. A circle with the same center that's 0.01 mm smaller would cut one. The search itself isn't proved. Each layout that it proposes is checked on every call, and if none passed, the wires would be laid in a row.
 - The same wires give the same packing, however they're ordered or split into rows.
-- A sleeve is said to fit exactly when it encloses the bundle and its tape, and is under the fill limit. The narrowest in your list that fits is chosen, and "None fits" means that none does. The bore that's then suggested is the least that would. A sleeve's fill is the true one, rounded down to 0.1%.
+- A sleeve is said to fit exactly when it encloses the bundle and its tape, and is under the fill limit. The narrowest in your list that fits is chosen, and "None fits" means that none does. The bore that's then suggested is the least that would, if that's within the 2000 mm that can be entered. A sleeve's fill is the true one, rounded down to 0.1%.
 - A grommet is chosen exactly when one in your list has a range that includes what it sits on: the chosen sleeve's outside, or the taped bundle. Of those, it's the one whose range ends lowest.
 - If two parts tie, the one that was listed first is chosen. The reason given for refusing a part is true.
-- The allowance for tape covers every layer that can lie on one spot, on both sides of the bundle. It's no more than that, given a branch that's long enough for all the layers.
+- With the tape's width taken along the branch, its allowance covers every layer that can lie on one spot, on both sides of the bundle. It's no more than that, given a branch that's long enough for all the layers.
 - The tape's pitch is exactly as in the formula below. Its turns reach the end of the branch, and one fewer wouldn't. Its length is at least what the formula gives for them, with π as 355/113, and is over by less than 1 cm plus 0.2 microns a turn.
 - Spares are of the diameter that you entered, move no wire, and overlap no wire or each other. With "In the gaps only", or with no sleeve, the bundle doesn't grow. With all of them added, the chosen sleeve still fits, and the chosen grommet still seals.
 - More room never gives fewer spares, while the fill limit and the bore that it applies to stay the same. So "Up to the sleeve" never gives fewer than "In the gaps only".
@@ -37,16 +40,16 @@ These are proved, for any calculation that finishes:
 
 This is checked on every call, by a check that's proved:
 
-- "No gap is left for another" and "The grommet has no room for another" are only given if no wire 0.01 mm thicker than a spare could be centered on any micron of the space allowed. A tighter gap may be missed. If the search missed a wider one, the page would say "At least" instead.
+- "No gap is left for another" and "The grommet has no room for another" are only given if no wire 0.01 mm thicker than a spare could be centered on any micron of the space allowed, which is a circle around the bundle's center. A tighter gap may be missed, such as the one of exactly 4 mm beside two 6 mm wires. If the search missed a wider one, the page would say "At least" instead.
 
 These are only tested:
 
-- That the packing is compact. It's within 3% of the best known diameter in seven cases, and isn't always the tightest possible.
+- That the packing is compact. It's within 3% of the best known diameter in seven cases, and isn't always the tightest possible. So one wire fewer can come out about 1% wider: ninety 2 mm wires are 21.37 mm, and ninety-one are 21.15 mm.
 - That the calculation finishes without a panic, and that the search finds the gaps, so that "At least" only shows at 300. The count of spares is one that can be reached, and a cleverer placing may fit more.
 - The estimate's formula, and the percentage of its circle that the bundle fills.
 - That the page hands what you entered to `wires.pack` and `Plan.of`, and shows their answers in the right words. No proof covers state.stet or the views. Page tests read the figures and the drawn circles back, and compare the browser's packing of the example with one made outside it.
-- Entering, pasting, saving, opening and undoing.
-- That the printout has the answers, their settings, every row of wires and the whole drawing, and that the example fits one sheet. The tests apply the print styles, and don't see page breaks.
+- Entering, pasting, saving, opening and undoing, and that up to twelve wire sizes each get a color of their own.
+- That the printout has the answers, their settings, every row of wires and the whole drawing, with no entry cut off. The drawing is on the first sheet, and the example fits on that. The tests apply the print styles, and don't see page breaks.
 
 ## Other things that you'd notice
 
@@ -55,7 +58,9 @@ These are only tested:
 - Tape moves along by *pitch* = width × (1 − overlap) at each turn, which takes √((πD)² + pitch²). D is measured over the tape, and the turns and the total are rounded up.
 - Spares are drawn only if you ask. Counting stops at 300. If no sleeve fits, they're counted in the bundle's own gaps, with no fill limit.
 - A printout has the whole drawing, even if you've zoomed in.
-- Opening a file replaces the size lists too. Undo's history is lost at a reload, or when another tab saves.
+- A pasted list's first line is skipped as a heading if it has no digits. Any other line that can't be read refuses the whole list.
+- If a file was edited by hand, a setting that's missing or misspelled gets its default, with no warning.
+- Undo's history is lost at a reload, at a change of language, or when another tab saves.
 
 ## The code
 

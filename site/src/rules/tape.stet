@@ -1,4 +1,5 @@
-// Tape is wound on the wires in a spiral. Its overlap is measured along the branch.
+// Tape is wound on the wires in a spiral. Its width and overlap are measured along the branch, so
+// the little extra that a slanting turn covers is left out.
 import ./geometry { hypotenuse }
 import ./units { Mm, Thickness }
 
