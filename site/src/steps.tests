@@ -33,7 +33,11 @@ pub fn one_of_each() -> Job {
   }
 }
 
-pub const name_fields: List<Text> = ["Branch", "Part number of sleeve 6", "Part number of grommet 6"]
+pub const name_fields: List<Text> = [
+  "Branch",
+  "Part number of sleeve 6",
+  "Part number of grommet 6",
+]
 
 pub const number_fields: List<Text> = [
   "Diameter of wire size 1", "Quantity of wire size 1", "Factor for the area estimate",
