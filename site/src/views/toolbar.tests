@@ -1,5 +1,5 @@
-import test_tabs { css, open_blank_tab, open_tab, role }
-import ../steps { drawn_wires, enter, open_with_wires }
+import test_tabs { BrowserTab, css, open_blank_tab, open_tab, role }
+import ../steps { answer, drawn_wires, enter, open_with_wires }
 
 with test_tabs
 
@@ -74,6 +74,37 @@ test "the wrong file changes nothing" {
   tab.add_file("other.json", "application/json", `{"name":"other"}`.bytes)
   tab.type("Open file", "other.json")
   expect tab.has_text(css(".toasts"), "That isn’t a branch") and tab.count(css(".wire")) == 5
+}
+
+fn open_file(tab: BrowserTab, text: Str, button: Str = "Open file") {
+  tab.add_file("branch.json", "application/json", text.bytes)
+  tab.type(button, "branch.json")
+}
+
+test "a file with a misspelled or missing setting is refused by name, and changes nothing" {
+  set_time_limit(120s)
+  hers = open_tab("/", browser: "another")
+  enter(hers, "Fill limit", "40")
+  hers.click("Save file")
+  saved = hers.downloads()[0].text()
+
+  tab = open_with_wires(5, 2)
+  before = tab.stored(:local, "job")
+  slips = [
+    (`"fill_limit"`, `"fill_limt"`, "“fill_limt”"),
+    (`"fill_limit":40,`, "", "“fill_limit”"),
+    (`"bore":9.90`, `"bore":9.90,"bor": 20`, "“bor”"),
+  ]
+  for (written, edited, name) in slips {
+    open_file(tab, saved.replace(written, edited))
+    expect tab.has_text(css(".toasts"), name)
+    expect tab.stored(:local, "job") == before and tab.is_disabled("Undo")
+    tab.click("Dismiss")
+  }
+
+  open_file(tab, saved)
+  expect answer(tab, "#sleeve")
+    == ["CT-22", "Its 21.80 mm bore takes the 15.15 mm taped bundle, and is 36.7% full."]
 }
 
 test "the same work shows in Spanish" {
