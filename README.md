@@ -59,7 +59,7 @@ These are only tested:
 - Spares are drawn only if you ask. Counting stops at 300. If no sleeve fits, they're counted in the bundle's own gaps, with no fill limit.
 - A printout has the whole drawing, even if you've zoomed in.
 - A pasted list's first line is skipped as a heading if it has no digits. Any other line that can't be read refuses the whole list.
-- If a file was edited by hand, a setting that's missing or misspelled gets its default, with no warning.
+- A file is refused, and changes nothing, if it lacks anything that "Save file" writes or has a name that it never writes there. The message gives one such name, an unknown one before a missing one. A `null` counts as missing.
 - Undo's history is lost at a reload, at a change of language, or when another tab saves.
 
 ## The code

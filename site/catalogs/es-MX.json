@@ -136,6 +136,8 @@
   "site/src/words.Say.print: Print": "Imprimir",
   "site/src/words.Say.file_opened: The file’s branch and size lists are open. Undo brings yours back.": "Se abrieron el ramal y las listas del archivo. Con Deshacer recuperas los tuyos.",
   "site/src/words.Say.file_refused: That isn’t a branch that this page can read.": "Ese archivo no es un ramal que esta página pueda leer.",
+  "site/src/words.Say.unknown_name: It has “{name}”, which “Save file” never writes there.": "Trae “{name}”, que “Guardar” nunca escribe ahí.",
+  "site/src/words.Say.missing_name: It lacks “{name}”.": "Le falta “{name}”.",
   "document: How Thick Is the Bundle": "Qué tan grueso es el mazo",
   "text: Your changes couldn't be saved on this device.": "No se pudieron guardar tus cambios en este equipo.",
   "text: A change wasn't kept, because its item has been closed, replaced or removed.": "No se guardó un cambio porque su elemento se cerró, se reemplazó o se quitó.",

@@ -119,6 +119,8 @@ pub table Say                             | text: Literal? {
   print                                   | `Print`
   file_opened                             | `The file’s branch and size lists are open. Undo brings yours back.`
   file_refused                            | `That isn’t a branch that this page can read.`
+  unknown_name(name: Text)                | `It has “{name}”, which “Save file” never writes there.`
+  missing_name(name: Text)                | `It lacks “{name}”.`
 }
 
 pub Say is translated

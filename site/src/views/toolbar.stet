@@ -3,7 +3,7 @@ import icons { Icon }
 import locale
 import uploads
 import widgets/toasts
-import ../rules/job_file
+import ../rules/job_file { Refusal }
 import ../state
 import ../words { say }
 
@@ -53,12 +53,20 @@ view LanguageLink() {
 action open(file: File) {
   queue if running
 
-  if await Files.read_text(file) is some(text) and job_file.read(text) is some(opened) {
-    state.change(job => job = copy opened)
-    toasts.show(say(:file_opened), kind: :success)
-  } else {
-    toasts.show(say(:file_refused), kind: :error)
+  text = await Files.read_text(file) else return refuse(:unreadable)
+  opened = job_file.read(text) catch refusal { return refuse(refusal) }
+  state.change(job => job = copy opened)
+  toasts.show(say(:file_opened), kind: :success)
+}
+
+fn refuse(refusal: Refusal) {
+  message = match refusal {
+    :unknown(name) => "{say(:file_refused)} {say(:unknown_name(name))}"
+    :missing(name) => "{say(:file_refused)} {say(:missing_name(name))}"
+    :unreadable => say(:file_refused)
   }
+
+  toasts.show(message, kind: :error)
 }
 
 fn download() {

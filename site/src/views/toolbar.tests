@@ -45,6 +45,13 @@ test "saved work that can't be read isn't passed off as the person's own" {
   expect tab.has_text(role(:alert), "so this is the example")
 }
 
+test "work that the browser kept before branches had names still opens" {
+  tab = open_blank_tab()
+  tab.store(:local, "job", `{"wires":[{"id":1,"diameter":6,"count":2}],"fill_limit":40}`)
+  tab.visit("/")
+  expect tab.count(css(".wire")) == 2 and tab.value("Fill limit") == "40"
+}
+
 test "the page still calculates when the browser won't save" {
   tab = open_with_wires(3, 2)
   tab.set_storage_full(true)
