@@ -1,5 +1,9 @@
 import test_tabs { BrowserTab, css, open_blank_tab, open_tab, role }
-import ../steps { answer, drawn_wires, enter, open_with_wires }
+import ../example
+import ../rules/job { Job }
+import ../rules/sleeves { Sleeve }
+import ../rules/wires { WireRow }
+import ../steps { answer, drawn_wires, enter, open_with, open_with_wires }
 
 with test_tabs
 
@@ -112,6 +116,25 @@ test "a file with a misspelled or missing setting is refused by name, and change
   open_file(tab, saved)
   expect answer(tab, "#sleeve")
     == ["CT-22", "Its 21.80 mm bore takes the 15.15 mm taped bundle, and is 36.7% full."]
+}
+
+fn my_job() -> Job {
+  Job { ..example.branch(), sleeves: [Sleeve { id: 1, name: "P-18", bore: 18, wall: 1 }] }
+}
+
+fn his_job() -> Job {
+  Job {
+    ..example.branch(),
+    wires: [WireRow { id: 1, diameter: 6, count: 2 }],
+    sleeves: [Sleeve { id: 1, name: "Q-25", bore: 25, wall: 1.5 }],
+  }
+}
+
+test "opening his file and reloading doesn't lose my lists" {
+  tab = open_with(my_job())
+  open_file(tab, job_file.write(his_job()))
+  tab.reload()
+  expect answer(tab, "#sleeve")[0] == "P-18" and tab.count(css(".wire")) == 46
 }
 
 test "the same work shows in Spanish" {
