@@ -4,6 +4,7 @@ import locale
 import uploads
 import widgets/toasts
 import ../rules/job_file { Refusal }
+import ../rules/opening
 import ../state
 import ../words { say }
 
@@ -55,7 +56,7 @@ action open(file: File) {
 
   text = await Files.read_text(file) else return refuse(:unreadable)
   opened = job_file.read(text) catch refusal { return refuse(refusal) }
-  state.change(job => job = copy opened)
+  state.change(job => job = opening.open(job, opened))
   toasts.show(say(:file_opened), kind: :success)
 }
 
