@@ -17,7 +17,6 @@ The brief leaves these open, and this is what the page does for now.
 
 - **May the wires move to make room for a spare?** No. They stay as drawn, in the middle of the sleeve, so the count is low, and "No room" doesn't mean that a larger sleeve is needed. The example has "No room" for a 2.1 mm spare, yet with seven more such wires entered it keeps its sleeve. One 4 mm wire in CT-07 has "No room" for a 1.3 mm spare, though one fits if the wire lies to one side. The alternative is to count how many can be entered before the sleeve changes.
 - **Is the tape's width measured along the branch?** Yes. Real tape lies at a slant, so it covers a little more of the branch than its width: 19.37 mm for the example's 19 mm. At exactly 50% overlap, that leaves a thin strip with a third layer, which the sleeve doesn't allow for. Measuring across the tape would instead lengthen the pitch, and cut the example's 6.17 m to about 6.01 m.
-- **Do the size lists belong to a branch?** Yes, so opening a file replaces them. Only Undo brings hers back, and its history doesn't outlast a reload or a change of language. The alternative is to keep her lists, or to ask.
 - **What is fill?** It's the area of the wires, with their insulation and without the tape, over the area of the sleeve's bore. A fill that's exactly at the limit isn't under it, and is refused.
 - **What goes over what?** The tape is on the wires, and the sleeve has to clear the tape. The grommet sits on the sleeve, or on the tape if you say so.
 - **Which estimate is the usual one?** It's 1.2 × √Σd², and you can change the factor.
@@ -37,6 +36,7 @@ These are proved, for any calculation that finishes:
 - Spares are of the diameter that you entered, move no wire, and overlap no wire or each other. With "In the gaps only", or with no sleeve, the bundle doesn't grow. With all of them added, the chosen sleeve still fits, and the chosen grommet still seals.
 - More room never gives fewer spares, while the fill limit and the bore that it applies to stay the same. So "Up to the sleeve" never gives fewer than "In the gaps only".
 - "Another would reach the fill limit" is true whenever it's given as the reason.
+- Opening a file never replaces size lists that you've edited, unless you choose that. You're asked exactly when the file's lists differ from yours in a part number, a size or the order, and yours aren't both still the example's. Both lists go together, and all else comes from the file. Reading the file and asking the question are only tested.
 
 This is checked on every call, by a check that's proved:
 
@@ -59,7 +59,8 @@ These are only tested:
 - Spares are drawn only if you ask. Counting stops at 300. If no sleeve fits, they're counted in the bundle's own gaps, with no fill limit.
 - A printout has the whole drawing, even if you've zoomed in.
 - A pasted list's first line is skipped as a heading if it has no digits. Any other line that can't be read refuses the whole list.
-- A file is refused, and changes nothing, if it lacks anything that "Save file" writes or has a name that it never writes there. The message gives one such name, an unknown one before a missing one. A `null` counts as missing.
+- When you're asked whose size lists to use, Cancel, Escape or a reload changes nothing. One Undo reverses either choice, even one that left everything as it was.
+- A file is refused before that question, and changes nothing, if it lacks anything that "Save file" writes or has a name that it never writes there. The message gives one such name, an unknown one before a missing one. A `null` counts as missing.
 - Undo's history is lost at a reload, at a change of language, or when another tab saves.
 
 ## The code

@@ -7,7 +7,7 @@ import ./views/drawing { Drawing }
 import ./views/grommet_list { GrommetList }
 import ./views/sleeve_list { SleeveList }
 import ./views/taping { Taping }
-import ./views/toolbar { Toolbar }
+import ./views/toolbar { ListsQuestion, Toolbar }
 import ./views/wire_list { WireList }
 import ./words { say }
 
@@ -27,6 +27,7 @@ view Page() {
     <Answers/>
     <Taping/>
     <div class="size-lists"><SleeveList/><GrommetList/></div>
+    <ListsQuestion/>
     <toasts.ToastList/>
   </main>
 }

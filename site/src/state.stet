@@ -3,6 +3,7 @@ import extra/undo
 import ./example
 import ./rules/bundle { Bundle }
 import ./rules/job { Job }
+import ./rules/opening { Choice }
 import ./rules/plan { Plan }
 import ./rules/wires { max_wires }
 
@@ -30,6 +31,18 @@ pub fn show_spares(is_on: Bool) { @shows_spares = is_on }
 
 pub fn change(make_change: pure fn(edit Job)) {
   save(job => @history.change(edit job, make_change))
+}
+
+// Returns false, and changes nothing, if she has to choose whose size lists to use first.
+pub fn open(file: Job, choice: Choice?) -> Bool {
+  @saved.read_again()
+  opened = opening.open(@saved.value, file, choice) else return false
+
+  // A choice is a step even if it changes nothing, or the Undo that's offered would take back her
+  // last edit instead.
+  if choice is not none or opened != @saved.value { @history.record(@saved.value) }
+  @saved.set(opened)
+  true
 }
 
 pub fn go_back() { save(job => _ = @history.undo(edit job)) }

@@ -118,6 +118,11 @@ pub table Say                             | text: Literal? {
   save_file                               | `Save file`
   print                                   | `Print`
   file_opened                             | `The file’s branch and size lists are open. Undo brings yours back.`
+  lists_kept                              | `The file’s branch is open, and your size lists are still in use. Undo brings your branch back.`
+  whose_lists                             | `Whose size lists do you want?`
+  lists_differ                            | `This file’s sleeves or grommets differ from yours. Your choice covers both lists, and the wires and settings come from the file either way.`
+  keep_my_lists                           | `Keep my lists`
+  use_files_lists                         | `Use the file’s lists`
   file_refused                            | `That isn’t a branch that this page can read.`
   unknown_name(name: Text)                | `It has “{name}”, which “Save file” never writes there.`
   missing_name(name: Text)                | `It lacks “{name}”.`

@@ -2,11 +2,16 @@ import browser
 import icons { Icon }
 import locale
 import uploads
+import widgets/dialog
 import widgets/toasts
+import ../rules/job { Job }
 import ../rules/job_file { Refusal }
-import ../rules/opening
+import ../rules/opening { Choice }
 import ../state
 import ../words { say }
+
+// A file that has been read, and is waiting for her to choose whose size lists to use.
+var waiting: Job? = none
 
 pub view Toolbar() {
   <div class="row toolbar">
@@ -51,13 +56,37 @@ view LanguageLink() {
   }
 }
 
+pub view ListsQuestion() {
+  file = @waiting else return
+
+  <dialog.AlertDialog aria-label={say(:whose_lists)} on.close={@waiting = none}>
+    <h2>{say(:whose_lists)}</h2>
+    <p>{say(:lists_differ)}</p>
+    <footer>
+      <button class="primary" autofocus on.click={open_or_ask(file, :my_lists)}>
+        {say(:keep_my_lists)}
+      </button>
+      <button on.click={open_or_ask(file, :files_lists)}>{say(:use_files_lists)}</button>
+      <button on.click={@waiting = none}>{say(:cancel)}</button>
+    </footer>
+  </dialog.AlertDialog>
+}
+
 action open(file: File) {
   queue if running
 
   text = await Files.read_text(file) else return refuse(:unreadable)
   opened = job_file.read(text) catch refusal { return refuse(refusal) }
-  state.change(job => job = opening.open(job, opened))
-  toasts.show(say(:file_opened), kind: :success)
+  open_or_ask(opened, none)
+}
+
+fn open_or_ask(file: Job, choice: Choice?) {
+  if state.open(file, choice) {
+    @waiting = none
+    toasts.show(say(if choice == :my_lists { :lists_kept } else { :file_opened }), kind: :success)
+  } else {
+    @waiting = file
+  }
 }
 
 fn refuse(refusal: Refusal) {
