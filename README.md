@@ -36,6 +36,7 @@ These are proved, for any calculation that finishes:
 - Spares are of the diameter that you entered, move no wire, and overlap no wire or each other. With "In the gaps only", or with no sleeve, the bundle doesn't grow. With all of them added, the chosen sleeve still fits, and the chosen grommet still seals.
 - More room never gives fewer spares, while the fill limit and the bore that it applies to stay the same. So "Up to the sleeve" never gives fewer than "In the gaps only".
 - "Another would reach the fill limit" is true whenever it's given as the reason.
+- "More may fit this sleeve if you enter them" is added exactly when a sleeve is chosen, and one more spare than the count would be under its fill limit. It's no promise that one does fit.
 - Opening a file never replaces size lists that you've edited, unless you choose that. You're asked exactly when the file's lists differ from yours in a part number, a size or the order, and yours aren't both still the example's. Both lists go together, and all else comes from the file. Reading the file and asking the question are only tested.
 
 This is checked on every call, by a check that's proved:

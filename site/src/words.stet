@@ -65,6 +65,7 @@ pub table Say                             | text: Literal? {
   limit_reached                           | `Another would reach the fill limit.`
   stopped_counting                        | `The count stops there.`
   bundle_grows(diameter: Text)            | `With them the bundle is {diameter} mm, and takes more tape.`
+  more_may_fit                            | `The wires stay as drawn. More may fit this sleeve if you enter them.`
 
   branch_length                           | `Branch length`
   tape_width                              | `Tape width`

@@ -21,6 +21,7 @@ pub data Plan {
   grommet: Grommet?,
   spares: Spares,
   grommet_limits_spares: Bool,  // They may go up to the sleeve, but the grommet is tighter.
+  more_may_fit: Bool,  // The sleeve's fill limit would allow one more spare than was counted.
 }
 
 // The bundle is passed in so that it's only packed again when the wires change.
@@ -81,6 +82,14 @@ pub fn Plan.of(job: Job, bundle: Bundle) -> Plan {
     result.spares.leave_no_gap(job.spare_diameter, widest - job.tape.build_up())
   }
 
+  // She's told that more may fit exactly when one more would be under her sleeve's fill limit.
+  claim result.more_may_fit
+    == (result.sleeve is some(sleeve)
+      and not result.spares.one_more_reaches(job.fill_limit, job.spare_diameter, sleeve.bore))
+
+  // She's never told that, and also that another would reach the limit.
+  claim not (result.more_may_fit and result.spares.stop is :fill_limit)
+
   // Someone who adds every spare can still use the sleeve and the grommet that they were offered.
   claim if result.sleeve is some(sleeve) {
     result.spares.filled.diameter + job.tape.build_up() <= sleeve.bore
@@ -105,6 +114,7 @@ pub fn Plan.of(job: Job, bundle: Bundle) -> Plan {
 
   grommet = if seat_diameter is some(seat) { grommets.choose(job.grommets, seat) } else { none }
   room = room_for_spares(job, bundle, sleeve, grommet)
+  found = spares.find(bundle, job.spare_diameter, room, sleeve, job.fill_limit)
   Plan {
     bundle,
     estimate: estimate.diameter(bundle, job.factor),
@@ -114,8 +124,10 @@ pub fn Plan.of(job: Job, bundle: Bundle) -> Plan {
     sleeve,
     seat_diameter,
     grommet,
-    spares: spares.find(bundle, job.spare_diameter, room, sleeve, job.fill_limit),
+    spares: found,
     grommet_limits_spares: room < room_for_spares(job, bundle, sleeve, none),
+    more_may_fit: sleeve is some(tube)
+      and tube.has_fill_for(job.spare_diameter, found.filled, job.fill_limit),
   }
 }
 

@@ -81,3 +81,11 @@ test "the count of spares never stops early, and the sleeve takes no fewer than 
     expect (found.stop is :stopped_counting) == (found.wires.size == 300)
   }
 }
+
+// Three 6 mm wires are exactly 48% of a 15 mm bore, which has no gap for the third.
+test "more may fit only if one more would be under the limit, and not at it" {
+  job = Job { ..stocked(), sleeves: [Sleeve { id: 1, name: "S15", bore: 15, wall: 1 }] }
+  at_limit = plan_for(Job { ..job, fill_limit: 48 })
+  expect at_limit.spares.stop is :no_gap and not at_limit.more_may_fit
+  expect plan_for(Job { ..job, fill_limit: 49 }).more_may_fit
+}

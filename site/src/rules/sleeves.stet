@@ -1,7 +1,7 @@
 import fields { Fields }
 import ./bundle { Bundle }
 import ./geometry { is_enclosed }
-import ./units { Bore, Mm, Thickness }
+import ./units { Bore, Mm, Thickness, WireDiameter }
 
 pub type Percent = Decimal(1)
 pub type FillLimit = Int where 1 <= it <= 100
@@ -36,6 +36,12 @@ pub fn Sleeve.is_too_full(self, bundle: Bundle, limit: FillLimit) -> Bool {
   claim result == not is_under_limit(bundle, @bore, limit)
 
   @fill(bundle) >= Percent(limit)
+}
+
+// Returns whether it would still be under the limit with one more wire, wherever that went.
+pub fn Sleeve.has_fill_for(self, extra: WireDiameter, bundle: Bundle, limit: FillLimit) -> Bool {
+  100 * (bundle.squared_diameters() + extra.units * extra.units)
+    < limit * (@bore.units * @bore.units)
 }
 
 pub spec fn suits(sleeve: Sleeve, bundle: Bundle, needs: Needs) -> Bool {

@@ -81,6 +81,7 @@ view SparesAnswer(plan: Plan) {
   <Answer figure={figure}>
     {reason}
     if grown > plan.bundle.diameter { " {say(:bundle_grows("{grown}"))}" }
+    if plan.more_may_fit { " {say(:more_may_fit)}" }
   </Answer>
 }
 

@@ -1,7 +1,13 @@
-import test_tabs { css }
-import ../steps { answer, circle, drawn_wires, enter, expect_apart_and_inside, open_with_wires }
+import test_tabs { css, open_tab }
+import ../example
+import ../rules/job { Job }
+import ../steps {
+  answer, circle, drawn_wires, enter, expect_apart_and_inside, open_with, open_with_wires,
+}
 
 with test_tabs
+
+const more_may_fit = "The wires stay as drawn. More may fit this sleeve if you enter them."
 
 // Two 6 mm wires have Σd² = 72, which is 44.6% of 12.7² and 30.3% of 15.4².
 test "a lower fill limit moves up to the next sleeve, and the grommet follows" {
@@ -57,7 +63,7 @@ test "spares are counted, and are only drawn when they're asked for" {
   enter(tab, "Fill limit", "63")
   expect answer(tab, "#spares") == ["Room for 1", "Another would reach the fill limit."]
   enter(tab, "Their outside Ø", "0.1")
-  expect answer(tab, "#spares") == ["At least 300", "The count stops there."]
+  expect answer(tab, "#spares") == ["At least 300", "The count stops there. {more_may_fit}"]
 }
 
 test "spares that need the room in the sleeve say how much the bundle grows" {
@@ -72,7 +78,7 @@ test "spares that need the room in the sleeve say how much the bundle grows" {
   tab.click("Draw them")
   expect [".bundle", ".taped"].map(it => circle(tab, it).radius) == [6060, 6320]
   tab.type("They may go", "In the gaps only")
-  expect answer(tab, "#spares") == ["No room", "No gap is left for another."]
+  expect answer(tab, "#spares") == ["No room", "No gap is left for another. {more_may_fit}"]
 }
 
 // Two more 6 mm wires need 16.92 mm with the tape. CT-17 has that, and GR-14 doesn't.
@@ -83,7 +89,35 @@ test "when the sleeve has gaps that the grommet rules out, the grommet is given 
   enter(tab, "Their outside Ø", "6")
   expect answer(tab, "#spares")[0] == "Room for 2"
   tab.type("It sits on", "The taped bundle")
-  expect answer(tab, "#spares") == ["No room", "The grommet has no room for another."]
+  expect answer(tab, "#spares")
+    == ["No room", "The grommet has no room for another. {more_may_fit}"]
   tab.type("They may go", "In the gaps only")
+  expect answer(tab, "#spares") == ["No room", "No gap is left for another. {more_may_fit}"]
+}
+
+test "the example's “No room” says that more may fit, until one more would pass the limit" {
+  set_time_limit(120s)
+  tab = open_tab("/")
+  enter(tab, "Their outside Ø", "2.1")
+  expect answer(tab, "#spares") == ["No room", "No gap is left for another. {more_may_fit}"]
+
+  // One more would make it 70.9% full.
+  enter(tab, "Quantity of wire size 3", "15")
+  expect answer(tab, "#sleeve")[0] == "CT-17" and tab.has_text(css("#sleeve"), "is 69.4% full")
   expect answer(tab, "#spares") == ["No room", "No gap is left for another."]
+}
+
+test "it isn't said that more may fit if the spares fill the sleeve, or there's no sleeve" {
+  set_time_limit(120s)
+  full = open_with(Job { ..example.branch(), fill_limit: 40 })
+  expect answer(full, "#spares")[0] == "Room for 9"
+  expect not full.has_text(css("#spares"), more_may_fit)
+  bare = open_with(Job { ..example.branch(), sleeves: [] }, browser: "another")
+  expect answer(bare, "#spares")[1] == "No gap is left for another."
+}
+
+test "that more may fit is said in Spanish too" {
+  tab = open_tab("/")
+  tab.click("Español")
+  expect tab.has_text(css("#spares"), "Si capturas más, puede que quepan en esta funda.")
 }
