@@ -11,18 +11,17 @@ An entry counts when you press Enter, leave its field or the page, or print. The
 
 It's written in Stet, whose pages are experimental. It has only been tried in Chromium.
 
-## Open questions
-
-The brief leaves these open, and this is what the page does for now.
-
-- **May the wires move to make room for a spare?** No. They stay as drawn, in the middle of the sleeve, so the count is low, and "No room" doesn't mean that a larger sleeve is needed. The example has "No room" for a 2.1 mm spare, yet with seven more such wires entered it keeps its sleeve. One 4 mm wire in CT-07 has "No room" for a 1.3 mm spare, though one fits if the wire lies to one side. The alternative is to count how many can be entered before the sleeve changes.
-- **Is the tape's width measured along the branch?** Yes. Real tape lies at a slant, so it covers a little more of the branch than its width: 19.37 mm for the example's 19 mm. At exactly 50% overlap, that leaves a thin strip with a third layer, which the sleeve doesn't allow for. Measuring across the tape would instead lengthen the pitch, and cut the example's 6.17 m to about 6.01 m.
-- **What is fill?** It's the area of the wires, with their insulation and without the tape, over the area of the sleeve's bore. A fill that's exactly at the limit isn't under it, and is refused.
-- **What goes over what?** The tape is on the wires, and the sleeve has to clear the tape. The grommet sits on the sleeve, or on the tape if you say so.
-- **Which estimate is the usual one?** It's 1.2 × √Σd², and you can change the factor.
-- **Is there an allowance for loose assembly?** No. The drawing is of straight, round wires pulled tight, and a real bundle is looser. The fill limit is the only margin.
-
 ## The rules
+
+The owner has settled these:
+
+- **Spares move no wire.** The wires stay as drawn, in the middle of the sleeve, so the count is low, and "No room" doesn't mean that a larger sleeve is needed. The example has "No room" for a 2.1 mm spare, yet with seven more such wires entered it keeps its sleeve.
+- **The tape's width and overlap are measured along the branch,** as its card says. Real tape lies at a slant, so it covers a little more of the branch than its width: 19.37 mm for the example's 19 mm. At exactly 50% overlap, that leaves a thin strip with a third layer, which the sleeve makes no allowance for.
+- **The size lists go with a branch's file,** but you're asked before they replace lists that you've edited.
+- **Fill** is the area of the wires, with their insulation and without the tape, over the area of the sleeve's bore. A fill that's exactly at the limit isn't under it, and is refused.
+- **The tape is on the wires,** and the sleeve has to clear the tape. The grommet sits on the sleeve, or on the tape if you say so.
+- **The estimate** is 1.2 × √Σd², and you can change the factor.
+- **The fill limit is the only margin.** The drawing is of straight, round wires pulled tight, and a real bundle is looser.
 
 These are proved, for any calculation that finishes:
 

@@ -91,6 +91,7 @@
   "site/src/words.Say.tape_width: Tape width": "Ancho de la cinta",
   "site/src/words.Say.overlap: Overlap": "Traslape",
   "site/src/words.Say.tape_thickness: Tape thickness": "Espesor de la cinta",
+  "site/src/words.Say.tape_measured: Width and overlap are measured along the branch.": "El ancho y el traslape se miden a lo largo del ramal.",
   "site/src/words.Say.overlap_hint: An overlap below zero makes an open spiral. Extra turns at the ends aren’t included.": "Un traslape negativo da una espiral abierta. No incluye vueltas de remate.",
   "site/src/words.Say.tape_detail: It takes {turns, plural, one {# turn} other {# turns}}, and its {layers, plural, one {one layer adds} other {# layers add}} {added} mm to the diameter.": "Lleva {turns, plural, one {# vuelta} other {# vueltas}}, y {layers, plural, one {su única capa suma} other {sus # capas suman}} {added} mm al diámetro.",
   "site/src/words.Say.nothing_to_tape: There’s no bundle to tape yet.": "Aún no hay mazo que encintar.",

@@ -71,6 +71,7 @@ pub table Say                             | text: Literal? {
   tape_width                              | `Tape width`
   overlap                                 | `Overlap`
   tape_thickness                          | `Tape thickness`
+  tape_measured                           | `Width and overlap are measured along the branch.`
   overlap_hint                            | `An overlap below zero makes an open spiral. Extra turns at the ends aren’t included.`
   tape_detail(turns: Int, layers: Int, added: Text) | `It takes {turns, plural, one {# turn} other {# turns}}, and its {layers, plural, one {one layer adds} other {# layers add}} {added} mm to the diameter.`
   nothing_to_tape                         | `There’s no bundle to tape yet.`

@@ -60,5 +60,5 @@ view TapeFields() {
       on.entry={state.change(it => it.tape.thickness = value)}
     />
   </Field>
-  <small class="muted">{say(:overlap_hint)}</small>
+  <small class="muted">"{say(:tape_measured)} {say(:overlap_hint)}"</small>
 }

@@ -37,3 +37,10 @@ test "an overlap that would never move along the branch is refused" {
   expect tab.has_text(css(".toasts"), "Enter a whole number from -300 to 90.")
   expect tab.value("Overlap") == "50" and answer(tab, "#tape")[0] == "5.14 m"
 }
+
+test "the card says how width and overlap are measured, in either language" {
+  tab = open_with_wires(2, 6)
+  expect tab.has_text(css("#tape"), "Width and overlap are measured along the branch.")
+  tab.click("Español")
+  expect tab.has_text(css("#tape"), "El ancho y el traslape se miden a lo largo del ramal.")
+}
