@@ -1,4 +1,5 @@
-import test_tabs { BoundingBox, BrowserTab, css, open_tab }
+import json
+import test_tabs { BoundingBox, BrowserTab, css, open_blank_tab, open_tab }
 import ./example
 import ./rules/job { Job }
 import ./rules/tape { Tape }
@@ -19,6 +20,34 @@ test "the page fits a phone" {
   tab = open_with_wires(3, 2)
   tab.resize(360, 740)
   expect not tab.overflows_horizontally(css("html"))
+}
+
+fn open_on_phone(job: Job, is_spanish: Bool) -> BrowserTab {
+  tab = open_blank_tab()
+  tab.add_touch_screen()
+  tab.store(:local, "job", json.encode(job))
+  tab.resize(390, 800)
+  tab.visit("/")
+  if is_spanish { tab.click("Español") }
+  tab
+}
+
+test "on a phone, CT-15's row shows its number, verdict, figures and remove button" {
+  set_time_limit(120s)
+  (is_spanish, verdict) = each((false, "Too full · 73.5%"), (true, "Muy llena · 73.5%"))
+  tab = open_on_phone(example.branch(), is_spanish)
+  row = "#sleeve-list tr:has(#sleeve-4)"
+  expect [1, 3, 4].map(cell => tab.value(css("{row} td:nth-child({cell}) input")))
+    == ["CT-15", "15.40", "1.30"]
+  expect tab.texts(css("{row} .badge")) == [verdict]
+
+  parts = tab.bounding_boxes(css("{row} :is(input, .badge, button)"))
+  expect parts.size == 5
+  for part in parts {
+    expect_inside(part, tab.bounding_box(css("#sleeve-list .entries")))
+  }
+
+  expect not tab.overflows_horizontally(css("html, .entries, {row} :is(input, .badge)"))
 }
 
 test "clicking and typing at random breaks nothing" {
