@@ -1,7 +1,9 @@
 import json
 import test_tabs { BoundingBox, BrowserTab, css, open_blank_tab, open_tab }
 import ./example
+import ./rules/grommets { Grommet }
 import ./rules/job { Job }
+import ./rules/sleeves { Sleeve }
 import ./rules/tape { Tape }
 import ./rules/wires { WireRow }
 import ./steps { enter, name_fields, number_fields, one_of_each, open_with, open_with_wires }
@@ -48,6 +50,27 @@ test "on a phone, CT-15's row shows its number, verdict, figures and remove butt
   }
 
   expect not tab.overflows_horizontally(css("html, .entries, {row} :is(input, .badge)"))
+}
+
+const screen_widths = [320, 360, 390, 600, 768, 769, 900, 1100, 1200, 1280]
+
+test "no list is cut off at any width, with the longest figures and verdicts" {
+  set_time_limit(120s)
+  var job = one_of_each()
+  job.sleeves = [
+    Sleeve { id: 1, name: "CT-2000-PA6-BLACK", bore: 2000, wall: 20 },
+    Sleeve { id: 2, name: "CT-13", bore: 12.7, wall: 1.3 },
+  ]
+  job.grommets = [Grommet { id: 1, name: "GR-2000-EPDM", smallest: 2000, largest: 1999.99 }]
+  job.fill_limit = 40
+  tab = open_on_phone(job, each(false, true))
+  for width in screen_widths {
+    tab.resize(width, 800)
+    expect not tab.overflows_horizontally(css("html, .entries, .entries :is(td, input, .badge)"))
+    parts = tab.bounding_boxes(css(".size-lists td :is(input, .badge, button)"))
+    expect parts.size == 15
+    for index, part in parts { expect not parts[..index].any(other => other.overlaps(part)) }
+  }
 }
 
 test "clicking and typing at random breaks nothing" {
