@@ -57,6 +57,7 @@ These are only tested:
 - The bundle's diameter is rounded up, and wires are kept about a micron apart. So seven 2 mm wires are 6.01 mm across.
 - Tape moves along by *pitch* = width × (1 − overlap) at each turn, which takes √((πD)² + pitch²). D is measured over the tape, and the turns and the total are rounded up.
 - Spares are drawn only if you ask. Counting stops at 300. If no sleeve fits, they're counted in the bundle's own gaps, with no fill limit.
+- On a screen up to 768 pixels wide, each sleeve and grommet is a card, with its figures under its part number.
 - A printout has the whole drawing, even if you've zoomed in.
 - A pasted list's first line is skipped as a heading if it has no digits. Any other line that can't be read refuses the whole list.
 - When you're asked whose size lists to use, Cancel, Escape or a reload changes nothing. One Undo reverses either choice, even one that left everything as it was.

@@ -76,7 +76,7 @@ html, body { background: var(--muted) }
 
 .size-lists {
   display: grid;
-  grid-template-columns: repeat(auto-fit, minmax(min(32rem, 100%), 1fr));
+  grid-template-columns: repeat(auto-fit, minmax(min(37rem, 100%), 1fr));
   gap: 1rem;
 }
 
@@ -88,6 +88,7 @@ dialog textarea { min-height: 9rem; tab-size: 14 }
 .entries :is(td, th) { padding: 0.25rem 0.4rem }
 .entries input { width: 100%; min-width: 3.6rem; text-align: inherit }
 .wires .entries { max-height: 19rem }
+.wires .entries table { min-width: 0 }
 
 .swatched { display: flex; align-items: center; gap: 0.5rem }
 
@@ -105,6 +106,21 @@ dialog textarea { min-height: 9rem; tab-size: 14 }
   .workbench, .taping { grid-template-columns: minmax(0, 1fr) }
   .taping .board { grid-column: auto }
   .wires { order: 1 }
+}
+
+/* At this width data_table makes each row a card. A part's number and its remove button share the
+   first line, and its verdict and its labeled figures share the second. */
+@media screen and (max-width: 48rem) {
+  .size-lists .entries { max-height: 72rem }
+  .size-lists tr { gap: 0 0.5rem; padding: 0.6rem 0 }
+  .size-lists .entries td { align-self: end; margin: 0; padding: 0.2rem 0 }
+  .size-lists td::before { float: none; width: auto; margin: 0 }
+  .size-lists td:not(.numeric)::before { display: none }
+  .size-lists td.numeric { flex: 1 1 5.5rem }
+  .size-lists td:has(.badge) { flex: 0 0 8.25rem }
+  .size-lists .entries td.table-actions { align-self: center }
+  .size-lists td :is(input, button) { font-size: 1rem; margin: 0 }
+  .size-lists .badge { margin: 0 0 0.6rem }
 }
 
 /* A phone's toolbar has only the icons. Their words are still there for screen readers. */

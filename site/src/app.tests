@@ -66,7 +66,10 @@ test "no list is cut off at any width, with the longest figures and verdicts" {
   tab = open_on_phone(job, each(false, true))
   for width in screen_widths {
     tab.resize(width, 800)
-    expect not tab.overflows_horizontally(css("html, .entries, .entries :is(td, input, .badge)"))
+    expect not tab.overflows_horizontally(css("html, .entries, td, .numeric input, .badge"))
+
+    // In a card, a long part number has a line to itself. In a table, it scrolls within its field.
+    if width <= 768 { expect not tab.overflows_horizontally(css(".entries input")) }
     parts = tab.bounding_boxes(css(".size-lists td :is(input, .badge, button)"))
     expect parts.size == 15
     for index, part in parts { expect not parts[..index].any(other => other.overlaps(part)) }

@@ -26,7 +26,6 @@ pub view GrommetList() {
       table={@table}
       label={say(:grommet_list)}
       empty={say(:no_rows)}
-      cards={false}
     >
       view cell(grommet, field) { <GrommetCell grommet={grommet} field={field}/> }
     </data_table.Table>

@@ -37,6 +37,6 @@ pub fn part_columns(first: (Str, Text), second: (Str, Text)) -> List<data_table.
     data_table.column("verdict", say(:verdict), width: 140, has_data: false),
     data_table.column(first.0, first.1, width: 116),
     data_table.column(second.0, second.1, width: 116),
-    data_table.actions_column(say(:actions), width: 48),
+    data_table.actions_column(say(:actions), width: 52),
   ]
 }

@@ -26,7 +26,6 @@ pub view SleeveList() {
       table={@table}
       label={say(:sleeve_list)}
       empty={say(:no_rows)}
-      cards={false}
     >
       view cell(sleeve, field) { <SleeveCell sleeve={sleeve} field={field}/> }
     </data_table.Table>

@@ -37,6 +37,7 @@ test "a sleeve that's added to a long list is brought into view" {
   var saved = Job {}
   for _ in 0..80 { saved.add_sleeve() }
   tab = open_with(saved)
+  if each(false, true) { tab.resize(390, 800) }
   tab.click("Add a sleeve")
   expect becomes_true(1s, () => tab.count(css("#sleeve-81:focus")) == 1)
 }
