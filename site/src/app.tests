@@ -76,6 +76,17 @@ test "no list is cut off at any width, with the longest figures and verdicts" {
   }
 }
 
+// The box, and 6 pixels all around it.
+fn with_margin(box: BoundingBox) -> BoundingBox {
+  BoundingBox { x: box.x - 6.0, y: box.y - 6.0, width: box.width + 12.0, height: box.height + 12.0 }
+}
+
+test "on a phone, the zoom buttons leave room around the estimate's dimension" {
+  tab = open_on_phone(example.branch(), false)
+  dimension = tab.bounding_box(css("svg:has(.estimate) text"))
+  expect not with_margin(tab.bounding_box(css(".zoomable-buttons"))).overlaps(dimension)
+}
+
 test "clicking and typing at random breaks nothing" {
   set_time_limit(120s)
   open_with_wires(3, 2).run_random_steps(60)
