@@ -87,6 +87,22 @@ test "on a phone, the zoom buttons leave room around the estimate's dimension" {
   expect not with_margin(tab.bounding_box(css(".zoomable-buttons"))).overlaps(dimension)
 }
 
+// However it's zoomed or dragged, the drawing stays within its frame.
+test "at any width, the zoom buttons, the drawing's frame and its key keep clear of each other" {
+  set_time_limit(120s)
+  is_spanish = each(false, true)
+  tab = open_on_phone(one_of_each(), is_spanish)
+  tab.click(if is_spanish { "Dibujarlos" } else { "Draw them" })
+  for width in screen_widths {
+    tab.resize(width, 800)
+    buttons = with_margin(tab.bounding_box(css(".zoomable-buttons")))
+    (frame, legend) = (tab.bounding_box(css(".zoomable-frame")), tab.bounding_box(css(".legend")))
+    expect not buttons.overlaps(frame) and not buttons.overlaps(legend)
+    expect not legend.overlaps(frame)
+    expect_inside(buttons, tab.bounding_box(css(".drawing")))
+  }
+}
+
 test "clicking and typing at random breaks nothing" {
   set_time_limit(120s)
   open_with_wires(3, 2).run_random_steps(60)
