@@ -8,8 +8,8 @@
 #estimate .figure { color: var(--estimate) }
 .captions .short { color: var(--copper); font-weight: 600 }
 
-/* The legend shares a strip under the pictures with the zoom buttons. */
-.pictures { padding-bottom: 2.4rem }
+/* The legend and the zoom buttons share a strip under the frame, where no zoom can reach. */
+.drawing :global(.zoomable) { padding-bottom: 3rem }
 
 .legend {
   position: relative;
@@ -19,8 +19,6 @@
   gap: 0.1rem 1rem;
   margin: -2.5rem 8.5rem 0 0;
   padding: 0.25rem 0.5rem;
-  border-radius: var(--radius);
-  background: var(--board);
   color: var(--board-muted);
   font-size: 0.8rem;
 }
