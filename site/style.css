@@ -80,6 +80,7 @@ html, body { background: var(--muted) }
   gap: 1rem;
 }
 
+.toast { overflow-wrap: anywhere }
 dialog textarea { min-height: 9rem; tab-size: 14 }
 .badge.primary { background: var(--primary); color: var(--primary-foreground) }
 

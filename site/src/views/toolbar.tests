@@ -119,6 +119,13 @@ test "a file with a misspelled or missing setting is refused by name, and change
     == ["CT-22", "Its 21.80 mm bore takes the 15.15 mm taped bundle, and is 36.7% full."]
 }
 
+test "a long unknown name stays inside its message" {
+  tab = open_with_wires(5, 2)
+  name = "fill_limit".repeat(10)
+  open_file(tab, json.object().put(name, 40).finish())
+  expect tab.has_text(css(".toast"), name) and not tab.overflows_horizontally(css(".toast"))
+}
+
 fn my_job() -> Job {
   Job { ..example.branch(), sleeves: [Sleeve { id: 1, name: "P-18", bore: 18, wall: 1 }] }
 }
