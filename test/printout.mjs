@@ -10,6 +10,46 @@ function boardColors() {
   return [...document.querySelectorAll(".board")].map((it) => getComputedStyle(it).backgroundColor);
 }
 
+// Lists whatever wastes ink, or would be hard to see on white paper, by WCAG's ratios of contrast.
+function inkFaults() {
+  const canvas = new OffscreenCanvas(1, 1).getContext("2d", { willReadFrequently: true });
+  function contrast(color, opacity = 1) {
+    if (!CSS.supports("color", color)) return 1;
+    for (const [fillStyle, globalAlpha] of [["white", 1], [color, opacity]]) {
+      Object.assign(canvas, { fillStyle, globalAlpha }).fillRect(0, 0, 1, 1);
+    }
+
+    const [red, green, blue] = [...canvas.getImageData(0, 0, 1, 1).data].map(
+      (level) => ((level / 255 + 0.055) / 1.055) ** 2.4,
+    );
+    return 1.05 / (0.2126 * red + 0.7152 * green + 0.0722 * blue + 0.05);
+  }
+
+  const faults = new Set();
+  for (const element of document.querySelectorAll("html, body, body :not(pattern *)")) {
+    const { width, height } = element.getBoundingClientRect();
+    if (!element.checkVisibility()) continue;
+
+    const style = getComputedStyle(element);
+    const isShape = element instanceof SVGGeometryElement;
+    const fill = isShape ? contrast(style.fill, style.fillOpacity) : contrast(style.backgroundColor);
+    const line = contrast(style.stroke, style.strokeOpacity);
+    const hasText = [...element.childNodes].some((node) => node instanceof Text && node.data.trim());
+    const text = contrast(element instanceof SVGElement ? style.fill : style.color);
+
+    const name = `${element.localName}.${element.classList}`;
+    if (Math.min(width, height) > 100 && fill > 3) faults.add(`${name} is a large dark area`);
+    if (hasText && text < 4.5) faults.add(`${name} has faint text`);
+
+    // The strands lie on a wire, and the wires' area lies inside the estimate's outline.
+    if (isShape && !element.matches(".strands, .melted") && line < 3) {
+      faults.add(`${name} has no dark outline`);
+    }
+  }
+
+  return [...faults];
+}
+
 await withChromium(async ({ send, run, visit }) => {
   for (const [address, theme] of [["index.html", "light"], ["index.es-MX.html", "dark"]]) {
     const features = [{ name: "prefers-color-scheme", value: theme }];
@@ -24,5 +64,8 @@ await withChromium(async ({ send, run, visit }) => {
 
     await send("Emulation.setEmulatedMedia", { media: "print", features });
     assert.deepEqual(await run(boardColors), [white, white]);
+    await run(() => document.querySelector("#spares [role=switch]").click());
+    assert.equal(await run(() => document.querySelectorAll(".spare").length), 15);
+    assert.deepEqual(await run(inkFaults), []);
   }
 });
