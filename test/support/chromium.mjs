@@ -30,7 +30,7 @@ export async function withChromium(steps) {
   const flags = ["--headless", "--remote-debugging-pipe", `--user-data-dir=${profile}`];
   if (process.getuid?.() === 0) flags.push("--no-sandbox"); // It won't start as root otherwise.
   const chromium = spawn(CHROME ?? CHROME_PATH ?? "chromium", flags, {
-    stdio: ["ignore", "ignore", "ignore", "pipe", "pipe"],
+    stdio: ["ignore", "ignore", "pipe", "pipe", "pipe"],
     timeout: 120_000,
   });
 
@@ -43,7 +43,9 @@ export async function withChromium(steps) {
     for (const message of messages.map((it) => JSON.parse(it))) listeners[message.id]?.(message);
   });
 
-  const ended = once(chromium, "exit").then(() => ({ error: "Chromium ended" }));
+  // Its helper processes share its stderr, so that closes once none can write to the profile.
+  chromium.stderr.resume();
+  const ended = once(chromium, "close").then(() => ({ error: "Chromium ended" }));
   async function send(method, params = {}) {
     const id = listeners.length;
     const answered = new Promise((resolve) => listeners.push(resolve));
@@ -74,6 +76,6 @@ export async function withChromium(steps) {
     chromium.kill();
     await ended;
     server.close();
-    fs.rmSync(profile, { recursive: true, force: true, maxRetries: 10 });
+    fs.rmSync(profile, { recursive: true });
   }
 }
