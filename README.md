@@ -7,6 +7,7 @@ An entry counts when you press Enter, leave its field or the page, or print. The
     stet run --watch    # serves it at http://127.0.0.1:8080
     stet prove          # proves the claims
     stet test           # runs the tests, which need Node 22.15 or later and Chromium
+                        # with --scripts, it checks the printout's ink too
     stet release        # writes a static site to site/dist
 
 It's written in Stet, whose pages are experimental. It has only been tried in Chromium.
@@ -49,7 +50,7 @@ These are only tested:
 - The estimate's formula, and the percentage of its circle that the bundle fills.
 - That the page hands what you entered to `wires.pack` and `Plan.of`, and shows their answers in the right words. No proof covers state.stet or the views. Page tests read the figures and the drawn circles back, and compare the browser's packing of the example with one made outside it.
 - Entering, pasting, saving, opening and undoing, and that up to twelve wire sizes each get a color of their own.
-- That the printout has the answers, their settings, every row of wires and the whole drawing, with no entry cut off. The drawing is on the first sheet, and the example fits on that. The tests apply the print styles, and don't see page breaks.
+- That the printout has the answers, their settings, every row of wires and the whole drawing, with no entry cut off. The drawing is on the first sheet, and the example fits on that. Its drawings are on white, with dark figures and outlines. test/printout.mjs checks the example's colors, and counts its sheets in a real PDF. The other tests apply the print styles, and don't see page breaks.
 
 ## Other things that you'd notice
 

@@ -2,7 +2,7 @@
 
 @palette { color: #b4531a; gray: cool }
 
-/* The drawings are on a dark board in both themes, so their colors don't change. */
+/* On a screen the drawings are on a dark board in both themes. Paper has its own colors, below. */
 :root {
   --board: #14202e;
   --board-ink: #eef3f8;
@@ -132,6 +132,20 @@ dialog textarea { min-height: 9rem; tab-size: 14 }
 
 /* A printout is one sheet with the branch, its drawings and its answers. */
 @media print {
+  :root {
+    color-scheme: light;
+    --board: #fff;
+    --board-ink: #14202e;
+    --board-muted: #3f4e60;
+    --copper: #9a4510;
+    --sleeve: #c3ccd7;
+    --tape: #8d9bab;
+    --spare: #0a7350;
+    --estimate: #1a5fa8;
+  }
+
+  .board { border: 1px solid #dde1e6 }
+  .swatched i { outline-color: var(--board-ink) }
   html, body { background: none; font-size: 11px }
   .page { padding: 0; print-color-adjust: exact }
   .toolbar, .size-lists, .page button, #spares header label, .name-field { display: none }
@@ -141,6 +155,8 @@ dialog textarea { min-height: 9rem; tab-size: 14 }
   .drawing { align-self: start }
   .zoomable-picture { scale: none !important; translate: none !important; transition: none !important }
   .entries input { min-width: 5.5rem }
+  .answers { grid-template-columns: minmax(0, 2fr) minmax(0, 2fr) minmax(0, 3fr) }
+  .taping { grid-template-columns: minmax(0, 4fr) repeat(2, minmax(0, 3fr)) }
   .answers .settings { grid-template-columns: 1fr }
   .answers, .taping { break-inside: avoid }
 }

@@ -30,3 +30,7 @@
 .key-spare::before { border: 1px solid var(--spare); background: color-mix(in srgb, var(--spare) 22%, transparent) }
 .key-area::before { background: var(--estimate); opacity: 0.55 }
 .key-outline::before { border: 2px dashed var(--copper) }
+
+@media print {
+  .key-area::before { opacity: 0.3 }
+}

@@ -1,10 +1,11 @@
 svg { display: block }
+path { fill: none }
 circle { vector-effect: non-scaling-stroke }
 text { fill: var(--board-muted); font-size: 14px; text-anchor: middle }
 
 .patterns { position: absolute; width: 0; height: 0 }
 .strands { fill: url(#strands) }
-.strand { fill: var(--copper) }
+.strand { fill: #e59a5c }
 
 .sleeve { fill: var(--sleeve) }
 .bore, .bundle { fill: var(--board) }
@@ -21,4 +22,12 @@ text { fill: var(--board-muted); font-size: 14px; text-anchor: middle }
 
 @media screen and (max-width: 34rem) {
   text { font-size: 22px; translate: 0 4px }
+}
+
+/* On white paper, a pale shape such as a white wire needs an outline. */
+@media print {
+  .wire, .sleeve, .bore, .taped, .bundle { stroke: var(--board-ink); stroke-width: 0.75 }
+  .center-line, .extension { stroke-opacity: 0.7; stroke-width: 0.75 }
+  .estimate { fill-opacity: 0.06 }
+  .melted { fill-opacity: 0.25 }
 }

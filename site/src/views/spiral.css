@@ -7,3 +7,8 @@ text { fill: var(--board-muted); font-size: 12px }
 @media screen and (max-width: 34rem) {
   text { font-size: 21px }
 }
+
+@media print {
+  rect, .turn { stroke: var(--board-ink); stroke-width: 0.75 }
+  text { font-size: 15px }
+}
