@@ -48,8 +48,10 @@ These are only tested:
 - That the packing is compact. It's within 3% of the best known diameter in seven cases, and isn't always the tightest possible. So one wire fewer can come out about 1% wider: ninety 2 mm wires are 21.37 mm, and ninety-one are 21.15 mm.
 - That the calculation finishes without a panic, and that the search finds the gaps, so that "At least" only shows at 300. The count of spares is one that can be reached, and a cleverer placing may fit more.
 - The estimate's formula, and the percentage of its circle that the bundle fills.
-- That the page hands what you entered to `wires.pack` and `Plan.of`, and shows their answers in the right words. No proof covers state.stet or the views. Page tests read the figures and the drawn circles back, and compare the browser's packing of the example with one made outside it.
-- Entering, pasting, saving, opening and undoing, and that up to twelve wire sizes each get a color of their own.
+- That the page hands what you entered to `wires.pack`, `Plan.of` and `opening.open`, and shows their answers in the right words. No proof covers state.stet or the views. Page tests read the figures and the drawn circles back, and compare the browser's packing of the example with one made outside it.
+- That a file either opens with every setting that's written in it, or is refused and changes nothing. The tests save generated branches, and delete, blank or add a name at every place in them.
+- Entering, pasting, saving and undoing, and that up to twelve wire sizes each get a color of their own.
+- That from 320 pixels wide, no list scrolls sideways or cuts off a figure, and the zoom buttons keep clear of the drawing and its key. A part number that's longer than its field scrolls within it.
 - That the printout has the answers, their settings, every row of wires and the whole drawing, with no entry cut off. The drawing is on the first sheet, and the example fits on that. Its drawings are on white, with dark figures and outlines. test/printout.mjs checks the example's colors, and counts its sheets in a real PDF. The other tests apply the print styles, and don't see page breaks.
 
 ## Other things that you'd notice
@@ -62,7 +64,7 @@ These are only tested:
 - A printout has the whole drawing, even if you've zoomed in.
 - A pasted list's first line is skipped as a heading if it has no digits. Any other line that can't be read refuses the whole list.
 - When you're asked whose size lists to use, Cancel, Escape or a reload changes nothing. One Undo reverses either choice, even one that left everything as it was.
-- A file is refused before that question, and changes nothing, if it lacks anything that "Save file" writes or has a name that it never writes there. The message gives one such name, an unknown one before a missing one. A `null` counts as missing.
+- A file is refused before that question, and changes nothing, if it lacks anything that "Save file" writes or has a name that it never writes there. The message gives one such name, an unknown one before a missing one. A `null` counts as missing. Work that's kept in the browser isn't held to that.
 - Undo's history is lost at a reload, at a change of language, or when another tab saves.
 
 ## The code
