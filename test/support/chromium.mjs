@@ -8,7 +8,7 @@ import os from "node:os";
 import path from "node:path";
 import { setTimeout as sleep } from "node:timers/promises";
 
-const { SITE, PORT, CHROME, CHROME_PATH } = process.env;
+const { SITE, CHROME, CHROME_PATH } = process.env;
 const types = {
   ".html": "text/html",
   ".js": "text/javascript",
@@ -25,7 +25,8 @@ function serve(request, response) {
 }
 
 export async function withChromium(steps) {
-  const server = http.createServer(serve).listen(PORT, "127.0.0.1");
+  const server = http.createServer(serve).listen(0, "127.0.0.1");
+  await once(server, "listening");
   const profile = fs.mkdtempSync(path.join(os.tmpdir(), "chromium-"));
   const flags = ["--headless", "--remote-debugging-pipe", `--user-data-dir=${profile}`];
   if (process.getuid?.() === 0) flags.push("--no-sandbox"); // It won't start as root otherwise.
@@ -64,7 +65,7 @@ export async function withChromium(steps) {
   }
 
   async function visit(address) {
-    await send("Page.navigate", { url: `http://127.0.0.1:${PORT}/${address}` });
+    await send("Page.navigate", { url: `http://127.0.0.1:${server.address().port}/${address}` });
     while (!(await run(() => document.querySelector(".wire") !== null))) await sleep(50);
   }
 
