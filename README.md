@@ -18,7 +18,14 @@ The owner has settled these:
 
 - **Spares move no wire.** The wires stay as drawn, in the middle of the sleeve, so the count is low, and "No room" doesn't mean that a larger sleeve is needed. The example has "No room" for a 2.1 mm spare, yet with seven more such wires entered it keeps its sleeve.
 - **The tape's width and overlap are measured along the branch,** as its card says. Real tape lies at a slant, so it covers a little more of the branch than its width: 19.37 mm for the example's 19 mm. At exactly 50% overlap, that leaves a thin strip with a third layer, which the sleeve makes no allowance for.
-- **The size lists go with a branch's file,** but you're asked before they replace lists that you've edited.
+- **A harness has 1 to 40 branches.** The first is the trunk, and every other leaves from the far end of another, never in a loop. The size lists are shared, and all else belongs to one branch. A new branch has the length and settings of the one that it leaves from, but no name, wires or grommet.
+- **A branch is removed with its own rows,** unless it's the trunk, another leaves from it, or another's row goes to it.
+- **A row's wires run through the branch where it's entered, the one that it goes to, and every one between.** Two branches that leave from the same one meet directly, so a wire between them doesn't enter that one. A row is only edited or cleared where it was entered.
+- **A branch's bundle is all the wires that run through it.** One of over 500 wires has no answers, and the others keep theirs. Spares are counted for one branch alone.
+- **A sleeve or a grommet that's switched off** isn't chosen, drawn or ordered, and doesn't limit the spares. Without a sleeve, the grommet sits on the tape, and spares are counted as when none fits. Its settings are kept.
+- **The parts to order are the sum of the branches' answers.** The list says that it's incomplete, and names the branches, if any has too many wires, or needs a part and gets none. Their other answers still count. A branch with no wires adds nothing.
+- **A file has the whole harness,** and is refused if it has a loop or a route to a missing branch. An older file, or older work that's kept in the browser, opens as the only branch, with both parts on.
+- **The size lists go with a harness's file,** but you're asked before they replace lists that you've edited.
 - **Fill** is the area of the wires, with their insulation and without the tape, over the area of the sleeve's bore. A fill that's exactly at the limit isn't under it, and is refused.
 - **The tape is on the wires,** and the sleeve has to clear the tape. The grommet sits on the sleeve, or on the tape if you say so.
 - **The estimate** is 1.2 × √Σd², and you can change the factor.
