@@ -1,0 +1,81 @@
+// Harnesses that the tests share.
+import ./example
+import ./rules/branch { Branch, BranchId, RoutedRow, Settings }
+import ./rules/harness { Harness }
+import ./rules/tape { BranchLength }
+import ./rules/units { Mm, WireDiameter }
+import ./rules/wires { WireCount }
+
+pub const trunk: BranchId = 1
+pub const left: BranchId = 2
+pub const right: BranchId = 3
+pub const mirror: BranchId = 4
+
+// A branch with the example's settings. Only a trunk has a grommet.
+pub fn branch_of(
+  id: BranchId,
+  name: Str,
+  leaves_from: BranchId?,
+  length: BranchLength,
+  rows: [(WireCount, WireDiameter, BranchId)],
+) -> Branch {
+  usual = Harness.of(example.branch()).trunk().settings
+  wires = List.filled_by(rows.size, at => {
+    RoutedRow { id: at + 1, count: rows[at].0, diameter: rows[at].1, goes_to: rows[at].2 }
+  })
+
+  settings = Settings { ..usual, length, has_grommet: leaves_from is none }
+  Branch { id, name, leaves_from, wires, settings }
+}
+
+pub fn with_example_lists(branches: List<Branch>) -> Harness {
+  Harness(branches, Harness.of(example.branch()).lists) catch _ { panic("that isn't a harness") }
+}
+
+pub fn doors() -> Harness {
+  trunk_rows: List<(WireCount, WireDiameter, BranchId)> = [
+    (15, 1.3, left), (2, 4.3, left), (3, 1.3, mirror),
+    (14, 1.6, right), (8, 2.1, right), (4, 3, right),
+  ]
+  with_example_lists([
+    branch_of(trunk, "Trunk", none, 1200, trunk_rows),
+    branch_of(left, "Left", trunk, 605, []),
+    branch_of(right, "Right", trunk, 400, []),
+    branch_of(mirror, "Mirror", left, 300, [(1, 4, right)]),
+  ])
+}
+
+// Few ids, so that steps often name the same branch.
+pub type SomeBranch = Int where 1 <= it <= 6
+pub type Few = Int where 0 <= it <= 2
+pub type Thin = Int where 1 <= it <= 3
+
+pub type Step =
+  | add(from: SomeBranch)
+  | rejoin(SomeBranch, from: SomeBranch)
+  | remove(SomeBranch)
+  | route(from: SomeBranch, to: SomeBranch, count: Few, diameter: Thin)
+
+// Any harness can be made by steps like these.
+pub fn after(steps: [Step]) -> Harness {
+  var made = with_example_lists([
+    branch_of(trunk, "", none, 1200, []),
+    branch_of(left, "", trunk, 605, []),
+    branch_of(right, "", trunk, 400, []),
+    branch_of(mirror, "", left, 300, []),
+    branch_of(5, "", right, 1, []),
+  ])
+
+  for index, step in steps {
+    match step {
+      :add(from) => _ = made.add_branch(from)
+      :rejoin(id, from) => made.change_branch(id, it => it.leaves_from = from)
+      :remove(id) => _ = made.remove_branch(id)
+      :route(from, goes_to, count, diameter) => made.change_branch(from, it => {
+        it.wires.push(RoutedRow { id: index + 1, count, diameter: Mm(diameter), goes_to })
+      })
+    }
+  }
+
+  made
+}

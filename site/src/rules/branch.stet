@@ -1,0 +1,37 @@
+import json { Json }
+import ./estimate { Factor }
+import ./job { Seat, SpareRoom }
+import ./sleeves { FillLimit }
+import ./tape { BranchLength, Tape }
+import ./units { WireDiameter }
+import ./wires { WireCount }
+
+pub const max_branches = 40
+
+// An unnamed branch goes by this number. Routes use it too, so renaming changes none of them.
+pub type BranchId = Int where 1 <= it <= max_branches
+
+pub data Branch {
+  key id: BranchId,
+  name: Text,
+  leaves_from: BranchId?,  // This is none for the trunk.
+  wires: List<RoutedRow>,  // These are only the rows that were entered here.
+  settings: Settings,
+}
+
+pub Branch is Json
+
+pub data RoutedRow { key id: Int, diameter: WireDiameter, count: WireCount, goes_to: BranchId }
+
+// All that decides a branch's answers, besides its wires and the size lists.
+pub data Settings {
+  has_sleeve: Bool,
+  has_grommet: Bool,
+  factor: Factor,
+  fill_limit: FillLimit,
+  seat: Seat,
+  length: BranchLength,
+  tape: Tape,
+  spare_diameter: WireDiameter,
+  spare_room: SpareRoom,
+}

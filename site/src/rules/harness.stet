@@ -1,0 +1,139 @@
+import ./branch { Branch, BranchId, RoutedRow, Settings, max_branches }
+import ./job { Job }
+import ./size_lists { SizeLists }
+import ./tree { is_sound }
+
+// All that the engineer enters. Only this file can change the branches, so they always form a tree.
+pub type Harness { pub readonly branches: List<Branch>, pub lists: SizeLists }
+  claim is_sound(@branches)
+
+// Why a branch can't be removed. The id is of a branch that needs it.
+pub type Needed = as_trunk | by_branch(BranchId) | by_row_in(BranchId)
+
+// Fails with a `tree.Flaw` if the branches don't make a harness.
+pub fn Harness.new(take branches: List<Branch>, take lists: SizeLists) -> Harness {
+  claim succeeds == is_sound(old branches)
+  claim if succeeds {
+    result.branches == old branches and result.lists == old lists
+  }
+
+  tree.check(branches)
+  Harness { branches, lists }
+}
+
+// The job is the only branch, and has both parts.
+pub fn Harness.of(job: Job) -> Harness {
+  trunk = Branch {
+    id: 1,
+    name: job.name,
+    leaves_from: none,
+    wires: job.wires.map(row => {
+      RoutedRow { id: row.id, diameter: row.diameter, count: row.count, goes_to: 1 }
+    }),
+    settings: Settings {
+      has_sleeve: true,
+      has_grommet: true,
+      factor: job.factor,
+      fill_limit: job.fill_limit,
+      seat: job.seat,
+      length: job.length,
+      tape: job.tape,
+      spare_diameter: job.spare_diameter,
+      spare_room: job.spare_room,
+    },
+  }
+
+  Harness { branches: [trunk], lists: SizeLists { sleeves: job.sleeves, grommets: job.grommets } }
+}
+
+pub fn Harness.trunk(self) -> read Branch { @branches[0] }
+
+pub fn Harness.branch(self, id: BranchId) -> read Branch? {
+  @branches.first_where(branch => branch.id == id)
+}
+
+// Returns the new branch's id, which is the lowest that's free. It's none if the harness is full,
+// or has no branch `from`.
+pub fn Harness.add_branch(edit self, from: BranchId) -> BranchId? {
+  claim @lists == old @lists
+  claim if result is some(id) {
+    (old self).branch(from) is some(parent)
+      and @branches.size == old @branches.size + 1
+      and @branches[..@branches.size - 1] == old @branches
+      and @branches[@branches.size - 1] == Branch {
+        id,
+        name: "",
+        leaves_from: from,
+        wires: [],
+        settings: Settings { ..parent.settings, has_grommet: false },
+      }
+  } else {
+    @branches == old @branches
+  }
+
+  settings = Settings { ..(try @branch(from)).settings, has_grommet: false }
+  id = try free_id(@branches)
+  branches = @branches + [Branch { id, name: "", leaves_from: from, wires: [], settings }]
+  tree.check(branches) catch _ {
+    panic("a new branch has a free id, and nothing leaves from it")
+  }
+
+  @branches = branches
+  id
+}
+
+fn free_id(branches: [Branch]) -> BranchId? {
+  for id in 1..=max_branches {
+    if not tree.has(branches, id) { return id }
+  }
+
+  none
+}
+
+// Returns false, and changes nothing, if the branch has gone, or if the change would make a loop or
+// name a branch that has gone. Another tab can bring about any of those.
+pub fn Harness.change_branch(
+  edit self,
+  id: BranchId,
+  make_change: pure fn(edit Branch),
+) -> ignorable Bool {
+  claim @lists == old @lists and @branches.size == old @branches.size
+  claim result or @branches == old @branches
+  claim every at, branch in old @branches { branch.id == id or @branches[at] == branch }
+
+  at = @branches.find_where(branch => branch.id == id) else return false
+  var branches = copy @branches
+  make_change(edit branches[at])
+  tree.check(branches) catch _ { return false }
+  @branches = branches
+  true
+}
+
+// Removes a branch along with its own rows, or returns why it has to stay.
+pub fn Harness.remove_branch(edit self, id: BranchId) -> Needed? {
+  claim @lists == old @lists
+  claim @branches
+    == if result is none { (old @branches).filter(it => it.id != id) } else { old @branches }
+
+  // It stays only for a reason that's true.
+  claim match result {
+    some(:as_trunk) => @branches[0].id == id
+    some(:by_branch(other)) => any it in @branches { it.id == other and it.leaves_from == id }
+    some(:by_row_in(other)) => other != id and any it in @branches {
+      it.id == other and any row in it.wires { row.goes_to == id }
+    }
+    none => true
+  }
+
+  if @trunk().id == id { return :as_trunk }
+
+  others = @branches.filter(it => it.id != id)
+  if others.first_where(it => it.leaves_from == id) is some(other) { return :by_branch(other.id) }
+  if others.first_where(it => it.wires.any(row => row.goes_to == id)) is some(other) {
+    return :by_row_in(other.id)
+  }
+
+  tree.check(others) catch _ { panic("nothing needed the branch that was removed") }
+  @branches = others
+  none
+}

@@ -1,0 +1,68 @@
+// How the branches join.
+import ./branch { Branch, BranchId, max_branches }
+
+pub type Flaw = no_trunk | too_many | same_id | loop_back | missing_branch
+
+// The first branch is the trunk, every other leads back to it, and every row goes to a branch.
+pub spec fn is_sound(branches: [Branch]) -> Bool {
+  1 <= branches.size <= max_branches
+    and branches[0].leaves_from is none
+    and (every later in 0..branches.size {
+      every earlier in 0..later { branches[earlier].id != branches[later].id }
+    })
+    and (every branch in branches {
+      (every row in branch.wires { any other in branches { other.id == row.goes_to } })
+        and (if branch.leaves_from is some(id) { any other in branches { other.id == id } })
+    })
+    and every branch in branches { is_beyond(branches, branch.id, branches[0].id) }
+}
+
+// Going toward the trunk from the branch `id` comes to `top`, if that isn't the branch itself.
+pub spec fn is_beyond(branches: [Branch], id: BranchId, top: BranchId) -> Bool {
+  reaches(branches, id, top, max_branches)
+}
+
+spec fn reaches(branches: [Branch], id: BranchId, top: BranchId, steps: Int) -> Bool {
+  id == top
+    or (steps > 0
+      and branches.first_where(it => it.id == id) is some(branch)
+      and branch.leaves_from is some(next)
+      and reaches(branches, next, top, steps - 1))
+}
+
+// A way that has more steps than there can be branches is going round a loop.
+pub fn leads_back(branches: [Branch], id: BranchId, top: BranchId) -> Bool {
+  claim result == is_beyond(branches, id, top)
+
+  var here = id
+  for step in 0..max_branches {
+    invariant is_beyond(branches, id, top) == reaches(branches, here, top, max_branches - step)
+
+    if here == top { return true }
+    branch = branches.first_where(it => it.id == here) else return false
+    here = branch.leaves_from else return false
+  }
+
+  here == top
+}
+
+pub fn check(branches: [Branch]) {
+  claim succeeds == is_sound(branches)
+
+  trunk = branches.first() else fail Flaw.no_trunk
+  if branches.size > max_branches { fail Flaw.too_many }
+  for at, branch in branches {
+    if has(branches[..at], branch.id) { fail Flaw.same_id }
+  }
+
+  if branches.any(branch => is_cut_off(branch, branches)) { fail Flaw.missing_branch }
+  if trunk.leaves_from is not none { fail Flaw.loop_back }
+  if not branches.all(branch => leads_back(branches, branch.id, trunk.id)) { fail Flaw.loop_back }
+}
+
+fn is_cut_off(branch: Branch, branches: [Branch]) -> Bool {
+  (branch.leaves_from is some(id) and not has(branches, id))
+    or branch.wires.any(row => not has(branches, row.goes_to))
+}
+
+pub fn has(branches: [Branch], id: BranchId) -> Bool { branches.any(branch => branch.id == id) }
