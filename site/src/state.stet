@@ -2,6 +2,7 @@ import storage
 import extra/undo
 import ./example
 import ./rules/bundle { Bundle }
+import ./rules/harness { Harness }
 import ./rules/job { Job }
 import ./rules/opening { Choice }
 import ./rules/plan { Plan }
@@ -22,7 +23,12 @@ pub live wire_count = wires.total(@rows)
 live packed: Bundle? = if 0 < @wire_count <= max_wires { wires.pack(@rows) } else { none }
 
 // This is none while there are no wires, or too many to pack.
-pub live answers: Plan? = if @packed is some(packed) { Plan.of(@inputs, packed) } else { none }
+pub live answers: Plan? = if @packed is some(packed) {
+  whole = Harness.of(@inputs)
+  Plan.of(whole.trunk().settings, whole.lists, packed)
+} else {
+  none
+}
 
 // The drawing has only the wires that were entered, until someone asks to see the spares too.
 pub var shows_spares = false

@@ -35,3 +35,8 @@ pub data Settings {
   spare_diameter: WireDiameter,
   spare_room: SpareRoom,
 }
+
+// Without a sleeve the grommet sits on the tape, and her choice is kept for when there's one again.
+pub fn Settings.grommet_seat(self) -> Seat {
+  if @has_sleeve { @seat } else { :on_tape }
+}

@@ -1,12 +1,18 @@
 import ../example
-import ./job { Seat }
+import ./harness { Harness }
+import ./job { Job, Seat }
 import ./sleeves { FillLimit }
 import ./tape { Tape }
 import ./units { WireDiameter }
 import ./wires { WireRow, max_wires }
 
+fn plan_of(job: Job, bundle: Bundle, has_sleeve: Bool = true, has_grommet: Bool = true) -> Plan {
+  lone = Harness.of(job)
+  Plan.of(Settings { ..lone.trunk().settings, has_sleeve, has_grommet }, lone.lists, bundle)
+}
+
 // Two 6 mm wires are 12 mm across, and 12.52 mm once they're taped.
-fn plan_for(job: Job) -> Plan { Plan.of(job, Bundle.in_a_row([6, 6])) }
+fn plan_for(job: Job) -> Plan { plan_of(job, Bundle.in_a_row([6, 6])) }
 
 fn stocked() -> Job {
   Job {
@@ -55,7 +61,7 @@ test "the largest and smallest jobs that can be entered have a plan" {
   bundle = wires.pack([WireRow { id: 1, diameter, count: max_wires }])
   tape = Tape { width: 1, thickness: 20, overlap: 90 }
   sleeve = Sleeve { id: 1, name: "", bore: 2000, wall: 20 }
-  plan = Plan.of(Job { sleeves: [sleeve], length: 100_000, tape, spare_diameter: 50 }, bundle)
+  plan = plan_of(Job { sleeves: [sleeve], length: 100_000, tape, spare_diameter: 50 }, bundle)
   expect bundle.density() >= 80
   expect plan.sleeve == sleeve and plan.wrap.turns == 1_000_000
   expect not plan.spares.wires.is_empty()
@@ -74,8 +80,8 @@ test "the count of spares never stops early, and the sleeve takes no fewer than 
   set_time_limit(120s)
   bundle = wires.pack(entries.map(((count, diameter)) => WireRow { id: 0, count, diameter }))
   entered = Job { ..example.branch(), spare_diameter, fill_limit, seat }
-  in_gaps = Plan.of(Job { ..entered, spare_room: :in_gaps }, bundle).spares
-  in_sleeve = Plan.of(Job { ..entered, spare_room: :in_sleeve }, bundle).spares
+  in_gaps = plan_of(Job { ..entered, spare_room: :in_gaps }, bundle).spares
+  in_sleeve = plan_of(Job { ..entered, spare_room: :in_sleeve }, bundle).spares
   expect in_gaps.wires.size <= in_sleeve.wires.size
   for found in [in_gaps, in_sleeve] {
     expect (found.stop is :stopped_counting) == (found.wires.size == 300)
@@ -88,4 +94,17 @@ test "more may fit only if one more would be under the limit, and not at it" {
   at_limit = plan_for(Job { ..job, fill_limit: 48 })
   expect at_limit.spares.stop is :no_gap and not at_limit.more_may_fit
   expect plan_for(Job { ..job, fill_limit: 49 }).more_may_fit
+}
+
+test "without a sleeve, the grommet sits on the tape, and spares are as when none fits" {
+  job = Job { ..stocked(), spare_diameter: 3.9, fill_limit: 30 }
+  plan = plan_of(job, Bundle.in_a_row([6, 6]), has_sleeve: false)
+  expect plan.sleeve is none and plan.seat_diameter == 12.52 and plan.grommet?.name == "G14"
+  expect plan.spares == plan_for(Job { ..job, sleeves: [] }).spares and not plan.more_may_fit
+}
+
+test "a grommet that's switched off isn't chosen, and doesn't limit the spares" {
+  plan = plan_of(Job { ..stocked(), seat: :on_tape }, Bundle.in_a_row([6, 6]), has_grommet: false)
+  expect plan.grommet is none and plan.seat_diameter is none
+  expect plan.spares.wires.size == 2 and not plan.grommet_limits_spares
 }

@@ -11,8 +11,12 @@ pub spec fn is_sound(branches: [Branch]) -> Bool {
       every earlier in 0..later { branches[earlier].id != branches[later].id }
     })
     and (every branch in branches {
-      (every row in branch.wires { any other in branches { other.id == row.goes_to } })
-        and (if branch.leaves_from is some(id) { any other in branches { other.id == id } })
+      (every row in branch.wires {
+        any other in branches { other.id == row.goes_to }
+      })
+        and (if branch.leaves_from is some(id) {
+          any other in branches { other.id == id }
+        })
     })
     and every branch in branches { is_beyond(branches, branch.id, branches[0].id) }
 }
