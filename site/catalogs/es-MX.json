@@ -132,19 +132,22 @@
   "site/src/words.Say.cancel: Cancel": "Cancelar",
   "site/src/words.Say.replace_list: Replace the list": "Reemplazar la lista",
   "site/src/words.Say.branch: Branch": "Ramal",
+  "site/src/words.Say.harness: Harness": "Arnés",
   "site/src/words.Say.branch_example: Name it, such as Left door": "Ponle nombre, como Puerta izquierda",
   "site/src/words.Say.open_file: Open file": "Abrir",
   "site/src/words.Say.save_file: Save file": "Guardar",
   "site/src/words.Say.print: Print": "Imprimir",
-  "site/src/words.Say.file_opened: The file’s branch and size lists are open. Undo brings yours back.": "Se abrieron el ramal y las listas del archivo. Con Deshacer recuperas los tuyos.",
-  "site/src/words.Say.lists_kept: The file’s branch is open, and your size lists are still in use. Undo brings your branch back.": "Se abrió el ramal del archivo y sigues usando tus listas. Con Deshacer recuperas tu ramal.",
+  "site/src/words.Say.file_opened: The file’s harness and size lists are open. Undo brings yours back.": "Se abrieron el arnés y las listas del archivo. Con Deshacer recuperas los tuyos.",
+  "site/src/words.Say.lists_kept: The file’s harness is open, and your size lists are still in use. Undo brings your harness back.": "Se abrió el arnés del archivo y sigues usando tus listas. Con Deshacer recuperas tu arnés.",
   "site/src/words.Say.whose_lists: Whose size lists do you want?": "¿Qué listas de medidas quieres usar?",
   "site/src/words.Say.lists_differ: This file’s sleeves or grommets differ from yours. Your choice covers both lists, and the wires and settings come from the file either way.": "Las fundas o los pasamuros de este archivo son distintos de los tuyos. Lo que elijas vale para las dos listas; los cables y los ajustes se toman del archivo en ambos casos.",
   "site/src/words.Say.keep_my_lists: Keep my lists": "Conservar mis listas",
   "site/src/words.Say.use_files_lists: Use the file’s lists": "Usar las listas del archivo",
-  "site/src/words.Say.file_refused: That isn’t a branch that this page can read.": "Ese archivo no es un ramal que esta página pueda leer.",
+  "site/src/words.Say.file_refused: That isn’t a harness that this page can read.": "Ese archivo no es un arnés que esta página pueda leer.",
   "site/src/words.Say.unknown_name: It has “{name}”, which “Save file” never writes there.": "Trae “{name}”, que “Guardar” nunca escribe ahí.",
   "site/src/words.Say.missing_name: It lacks “{name}”.": "Le falta “{name}”.",
+  "site/src/words.Say.has_loop: Its branches leave from each other in a loop.": "Sus ramales salen unos de otros en círculo.",
+  "site/src/words.Say.lacks_branch: It leads to a branch that it doesn’t have.": "Remite a un ramal que no trae.",
   "document: How Thick Is the Bundle": "Qué tan grueso es el mazo",
   "text: Your changes couldn't be saved on this device.": "No se pudieron guardar tus cambios en este equipo.",
   "text: A change wasn't kept, because its item has been closed, replaced or removed.": "No se guardó un cambio porque su elemento se cerró, se reemplazó o se quitó.",

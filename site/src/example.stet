@@ -1,8 +1,11 @@
 // What a first visit starts with. The sizes are typical, and aren't from any maker's catalog.
 import ./rules/grommets { Grommet }
+import ./rules/harness { Harness }
 import ./rules/job { Job }
 import ./rules/sleeves { Sleeve }
 import ./rules/wires { WireRow }
+
+pub fn harness() -> Harness { Harness.of(branch()) }
 
 pub fn branch() -> Job {
   Job {

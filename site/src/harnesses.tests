@@ -1,7 +1,9 @@
 // Harnesses that the tests share.
+import json
 import ./example
 import ./rules/branch { Branch, BranchId, RoutedRow, Settings }
 import ./rules/harness { Harness }
+import ./rules/job { Job }
 import ./rules/tape { BranchLength }
 import ./rules/units { Mm, WireDiameter }
 import ./rules/wires { WireCount }
@@ -19,7 +21,7 @@ pub fn branch_of(
   length: BranchLength,
   rows: [(WireCount, WireDiameter, BranchId)],
 ) -> Branch {
-  usual = Harness.of(example.branch()).trunk().settings
+  usual = example.harness().trunk().settings
   wires = List.filled_by(rows.size, at => {
     RoutedRow { id: at + 1, count: rows[at].0, diameter: rows[at].1, goes_to: rows[at].2 }
   })
@@ -29,7 +31,7 @@ pub fn branch_of(
 }
 
 pub fn with_example_lists(branches: List<Branch>) -> Harness {
-  Harness(branches, Harness.of(example.branch()).lists) catch _ { panic("that isn't a harness") }
+  Harness(branches, example.harness().lists) catch _ { panic("that isn't a harness") }
 }
 
 pub fn doors() -> Harness {
@@ -44,6 +46,9 @@ pub fn doors() -> Harness {
     branch_of(mirror, "Mirror", left, 300, [(1, 4, right)]),
   ])
 }
+
+// A file as the page saved it before it had harnesses.
+pub fn old_file(job: Job) -> Text { "\{\"harness_branch\":{json.encode(job)}}" }
 
 // Few ids, so that steps often name the same branch.
 pub type SomeBranch = Int where 1 <= it <= 6

@@ -1,31 +1,34 @@
 import storage
 import extra/undo
 import ./example
+import ./rules/branch { Branch, Settings }
 import ./rules/bundle { Bundle }
 import ./rules/harness { Harness }
-import ./rules/job { Job }
 import ./rules/opening { Choice }
 import ./rules/plan { Plan }
+import ./rules/size_lists { SizeLists }
 import ./rules/wires { max_wires }
 
-var history = undo.History<Job>.new()
+var history = undo.History<Harness>.new()
 
 // Undo would erase another tab's work, so the history is dropped when that tab saves.
-live saved = storage.slot("job", example.branch(), on.outside_change: @history.clear())
+live saved = storage.slot("job", example.harness(), on.outside_change: @history.clear())
 
 pub live inputs = @saved.value
 pub live is_save_unreadable = @saved.is_unreadable
 pub live can_undo = @history.can_undo()
 pub live can_redo = @history.can_redo()
 
-live rows = @inputs.wires
+pub live selected = @inputs.trunk()
+pub live settings = @selected.settings
+
+pub live rows = @selected.wires.map(row => row.wires())
 pub live wire_count = wires.total(@rows)
 live packed: Bundle? = if 0 < @wire_count <= max_wires { wires.pack(@rows) } else { none }
 
 // This is none while there are no wires, or too many to pack.
 pub live answers: Plan? = if @packed is some(packed) {
-  whole = Harness.of(@inputs)
-  Plan.of(whole.trunk().settings, whole.lists, packed)
+  Plan.of(@settings, @inputs.lists, packed)
 } else {
   none
 }
@@ -35,12 +38,25 @@ pub var shows_spares = false
 
 pub fn show_spares(is_on: Bool) { @shows_spares = is_on }
 
-pub fn change(make_change: pure fn(edit Job)) {
-  save(job => @history.change(edit job, make_change))
+pub fn change_lists(make_change: pure fn(edit SizeLists)) {
+  change(harness => make_change(edit harness.lists))
+}
+
+pub fn change_branch(make_change: pure fn(edit Branch)) {
+  id = @selected.id
+  change(harness => harness.change_branch(id, make_change))
+}
+
+pub fn change_settings(make_change: pure fn(edit Settings)) {
+  change_branch(branch => make_change(edit branch.settings))
+}
+
+fn change(make_change: fn(edit Harness)) {
+  save(harness => @history.change(edit harness, make_change))
 }
 
 // Returns false, and changes nothing, if she has to choose whose size lists to use first.
-pub fn open(file: Job, choice: Choice?) -> Bool {
+pub fn open(file: Harness, choice: Choice?) -> Bool {
   @saved.read_again()
   opened = opening.open(@saved.value, file, choice) else return false
 
@@ -51,13 +67,13 @@ pub fn open(file: Job, choice: Choice?) -> Bool {
   true
 }
 
-pub fn go_back() { save(job => _ = @history.undo(edit job)) }
+pub fn go_back() { save(harness => _ = @history.undo(edit harness)) }
 
-pub fn go_forward() { save(job => _ = @history.redo(edit job)) }
+pub fn go_forward() { save(harness => _ = @history.redo(edit harness)) }
 
-fn save(revise: fn(edit Job)) {
+fn save(revise: fn(edit Harness)) {
   @saved.read_again()
-  var job = copy @saved.value
-  revise(edit job)
-  @saved.set(job)
+  var harness = copy @saved.value
+  revise(edit harness)
+  @saved.set(harness)
 }

@@ -115,19 +115,22 @@ pub table Say                             | text: Literal? {
   replace_list                            | `Replace the list`
 
   branch                                  | `Branch`
+  harness                                 | `Harness`
   branch_example                          | `Name it, such as Left door`
   open_file                               | `Open file`
   save_file                               | `Save file`
   print                                   | `Print`
-  file_opened                             | `The file’s branch and size lists are open. Undo brings yours back.`
-  lists_kept                              | `The file’s branch is open, and your size lists are still in use. Undo brings your branch back.`
+  file_opened                             | `The file’s harness and size lists are open. Undo brings yours back.`
+  lists_kept                              | `The file’s harness is open, and your size lists are still in use. Undo brings your harness back.`
   whose_lists                             | `Whose size lists do you want?`
   lists_differ                            | `This file’s sleeves or grommets differ from yours. Your choice covers both lists, and the wires and settings come from the file either way.`
   keep_my_lists                           | `Keep my lists`
   use_files_lists                         | `Use the file’s lists`
-  file_refused                            | `That isn’t a branch that this page can read.`
+  file_refused                            | `That isn’t a harness that this page can read.`
   unknown_name(name: Text)                | `It has “{name}”, which “Save file” never writes there.`
   missing_name(name: Text)                | `It lacks “{name}”.`
+  has_loop                                | `Its branches leave from each other in a loop.`
+  lacks_branch                            | `It leads to a branch that it doesn’t have.`
 }
 
 pub Say is translated

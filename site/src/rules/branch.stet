@@ -1,10 +1,12 @@
+import fields { Fields }
 import json { Json }
 import ./estimate { Factor }
 import ./job { Seat, SpareRoom }
+import ./size_lists { id_after }
 import ./sleeves { FillLimit }
 import ./tape { BranchLength, Tape }
 import ./units { WireDiameter }
-import ./wires { WireCount }
+import ./wires { WireCount, WireRow }
 
 pub const max_branches = 40
 
@@ -21,7 +23,15 @@ pub data Branch {
 
 pub Branch is Json
 
+pub fn Branch.add_wire_row(edit self) {
+  id = id_after(@wires.map(row => row.id))
+  @wires.push(RoutedRow { id, diameter: 2, count: 1, goes_to: @id })
+}
+
 pub data RoutedRow { key id: Int, diameter: WireDiameter, count: WireCount, goes_to: BranchId }
+pub RoutedRow is Fields
+
+pub fn RoutedRow.wires(self) -> WireRow { WireRow { id: @id, diameter: @diameter, count: @count } }
 
 // All that decides a branch's answers, besides its wires and the size lists.
 pub data Settings {

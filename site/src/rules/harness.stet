@@ -1,3 +1,4 @@
+import json { Json }
 import ./branch { Branch, BranchId, RoutedRow, Settings, max_branches }
 import ./job { Job }
 import ./size_lists { SizeLists }
@@ -6,6 +7,12 @@ import ./tree { is_sound }
 // All that the engineer enters. Only this file can change the branches, so they always form a tree.
 pub type Harness { pub readonly branches: List<Branch>, pub lists: SizeLists }
   claim is_sound(@branches)
+
+pub Harness is Json {
+  is_saved = true
+  version = 2
+  fn upgrade(take old: Job) -> Harness { Harness.of(old) }
+}
 
 // Why a branch can't be removed. The id is of a branch that needs it.
 pub type Needed = as_trunk | by_branch(BranchId) | by_row_in(BranchId)
@@ -45,6 +52,8 @@ pub fn Harness.of(job: Job) -> Harness {
 
   Harness { branches: [trunk], lists: SizeLists { sleeves: job.sleeves, grommets: job.grommets } }
 }
+
+pub fn Harness.with_lists(self, lists: SizeLists) -> Harness { Harness { ..self, lists } }
 
 pub fn Harness.trunk(self) -> read Branch { @branches[0] }
 

@@ -12,7 +12,7 @@ test "a new branch has its parent's length and settings, but no name, wires or g
 }
 
 test "a harness takes 40 branches, even in one chain, and a removed one's number is free again" {
-  var made = Harness.of(example.branch())
+  var made = example.harness()
   for id in 2..=40 { expect made.add_branch(id - 1) == id }
   expect made.add_branch(trunk) is none and made.branches.size == 40
   expect not made.change_branch(2, it => it.leaves_from = 40)

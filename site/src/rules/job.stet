@@ -12,7 +12,7 @@ pub type Seat = on_sleeve | on_tape
 // Where spare wires may go.
 pub type SpareRoom = in_gaps | in_sleeve
 
-// All that the engineer enters.
+// A lone branch with its size lists, which is what the page kept and saved before it had harnesses.
 pub data Job {
   name: Text = "",
   wires: List<WireRow> = [],
@@ -28,19 +28,3 @@ pub data Job {
 }
 
 pub Job is Json
-
-pub fn Job.add_wire_row(edit self) {
-  @wires.push(WireRow { id: id_after(@wires.map(row => row.id)), diameter: 2, count: 1 })
-}
-
-// A new part starts as small as can be, so that it doesn't displace a real one until it's measured.
-pub fn Job.add_sleeve(edit self) {
-  @sleeves.push(Sleeve { id: id_after(@sleeves.map(row => row.id)), name: "", bore: 0.1, wall: 0 })
-}
-
-pub fn Job.add_grommet(edit self) {
-  id = id_after(@grommets.map(row => row.id))
-  @grommets.push(Grommet { id, name: "", smallest: 0.1, largest: 0.1 })
-}
-
-fn id_after(ids: [Int]) -> Int { (ids.max() else 0) + 1 }

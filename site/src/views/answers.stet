@@ -89,8 +89,8 @@ view FillLimitField() {
   <Field label={say(:fill_limit)} unit="%">
     <NumberInput
       kind={numbers.fill_limit}
-      number={state.inputs.fill_limit}
-      on.entry={state.change(it => it.fill_limit = value)}
+      number={state.settings.fill_limit}
+      on.entry={state.change_settings(it => it.fill_limit = value)}
     />
   </Field>
 }
@@ -98,7 +98,7 @@ view FillLimitField() {
 view SeatField() {
   <label>
     {say(:seat)}
-    <select value={state.inputs.seat} on.change={state.change(it => it.seat = value)}>
+    <select value={state.settings.seat} on.change={state.change_settings(it => it.seat = value)}>
       <option value={Seat.on_sleeve.name}>{say(:on_sleeve)}</option>
       <option value={Seat.on_tape.name}>{say(:on_tape)}</option>
     </select>
@@ -109,13 +109,16 @@ view SpareFields() {
   <Field label={say(:spare_diameter)} unit="mm">
     <NumberInput
       kind={numbers.wire_diameter}
-      number={state.inputs.spare_diameter}
-      on.entry={state.change(it => it.spare_diameter = value)}
+      number={state.settings.spare_diameter}
+      on.entry={state.change_settings(it => it.spare_diameter = value)}
     />
   </Field>
   <label>
     {say(:spare_room)}
-    <select value={state.inputs.spare_room} on.change={state.change(it => it.spare_room = value)}>
+    <select
+      value={state.settings.spare_room}
+      on.change={state.change_settings(it => it.spare_room = value)}
+    >
       <option value={SpareRoom.in_sleeve.name}>{say(:in_sleeve)}</option>
       <option value={SpareRoom.in_gaps.name}>{say(:in_gaps)}</option>
     </select>

@@ -11,7 +11,8 @@ import ../words { say }
 
 pub view GrommetList() {
   live columns = part_columns(("smallest", say(:seals_from)), ("largest", say(:seals_to)))
-  live table = data_table.table(state.inputs.grommets, row => "{row.id}", @columns, is_paged: false)
+  live table =
+    data_table.table(state.inputs.lists.grommets, row => "{row.id}", @columns, is_paged: false)
 
   <section class="card" id="grommet-list">
     <header>
@@ -57,7 +58,7 @@ view GrommetCell(grommet: Grommet, field: Str) {
     "verdict" => if state.answers is some(plan) { <GrommetBadge grommet={grommet} plan={plan}/> }
     else => <RemoveButton
       name={row}
-      on.remove={state.change(job => job.grommets.retain(it => it.id != id))}
+      on.remove={state.change_lists(lists => lists.grommets.retain(it => it.id != id))}
     />
   }
 }
@@ -75,12 +76,12 @@ view GrommetBadge(grommet: Grommet, plan: Plan) {
 }
 
 fn add_grommet() {
-  state.change(job => job.add_grommet())
-  if state.inputs.grommets is [.., added] { Window.focus("grommet-{added.id}") }
+  state.change_lists(lists => lists.add_grommet())
+  if state.inputs.lists.grommets is [.., added] { Window.focus("grommet-{added.id}") }
 }
 
 fn change_grommet(id: Int, make_change: pure fn(edit Grommet)) {
-  state.change(job => if job.grommets.find_where(it => it.id == id) is some(at) {
-    make_change(edit job.grommets[at])
+  state.change_lists(lists => if lists.grommets.find_where(it => it.id == id) is some(at) {
+    make_change(edit lists.grommets[at])
   })
 }

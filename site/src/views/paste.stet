@@ -58,11 +58,11 @@ fn replace_list(list: SizeList, text: Str) {
   match list {
     :sleeves => {
       sleeves = pasted.read_sleeves(text)
-      state.change(job => job.sleeves = copy sleeves)
+      state.change_lists(lists => lists.sleeves = copy sleeves)
     }
     :grommets => {
       grommets = pasted.read_grommets(text)
-      state.change(job => job.grommets = copy grommets)
+      state.change_lists(lists => lists.grommets = copy grommets)
     }
   }
 }

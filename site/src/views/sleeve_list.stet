@@ -11,7 +11,8 @@ import ../words { say }
 
 pub view SleeveList() {
   live columns = part_columns(("bore", say(:bore)), ("wall", say(:wall)))
-  live table = data_table.table(state.inputs.sleeves, row => "{row.id}", @columns, is_paged: false)
+  live table =
+    data_table.table(state.inputs.lists.sleeves, row => "{row.id}", @columns, is_paged: false)
 
   <section class="card" id="sleeve-list">
     <header>
@@ -57,7 +58,7 @@ view SleeveCell(sleeve: Sleeve, field: Str) {
     "verdict" => if state.answers is some(plan) { <SleeveBadge sleeve={sleeve} plan={plan}/> }
     else => <RemoveButton
       name={row}
-      on.remove={state.change(job => job.sleeves.retain(it => it.id != id))}
+      on.remove={state.change_lists(lists => lists.sleeves.retain(it => it.id != id))}
     />
   }
 }
@@ -74,12 +75,12 @@ view SleeveBadge(sleeve: Sleeve, plan: Plan) {
 }
 
 fn add_sleeve() {
-  state.change(job => job.add_sleeve())
-  if state.inputs.sleeves is [.., added] { Window.focus("sleeve-{added.id}") }
+  state.change_lists(lists => lists.add_sleeve())
+  if state.inputs.lists.sleeves is [.., added] { Window.focus("sleeve-{added.id}") }
 }
 
 fn change_sleeve(id: Int, make_change: pure fn(edit Sleeve)) {
-  state.change(job => if job.sleeves.find_where(it => it.id == id) is some(at) {
-    make_change(edit job.sleeves[at])
+  state.change_lists(lists => if lists.sleeves.find_where(it => it.id == id) is some(at) {
+    make_change(edit lists.sleeves[at])
   })
 }

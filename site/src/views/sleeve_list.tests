@@ -34,9 +34,8 @@ test "a new sleeve is only chosen once it's measured, and no longer when it's re
 }
 
 test "a sleeve that's added to a long list is brought into view" {
-  var saved = Job {}
-  for _ in 0..80 { saved.add_sleeve() }
-  tab = open_with(saved)
+  sleeves = List.filled_by(80, index => Sleeve { id: index + 1, name: "", bore: 0.1, wall: 0 })
+  tab = open_with(Job { sleeves })
   if each(false, true) { tab.resize(390, 800) }
   tab.click("Add a sleeve")
   expect becomes_true(1s, () => tab.count(css("#sleeve-81:focus")) == 1)

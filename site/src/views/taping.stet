@@ -5,7 +5,7 @@ import ../state
 import ../words { say }
 
 pub view Taping() {
-  tape = state.inputs.tape
+  tape = state.settings.tape
 
   <div class="taping" id="tape">
     <section class="card">
@@ -19,7 +19,7 @@ pub view Taping() {
     </section>
     <div class="board">
       if state.answers is some(plan) {
-        <Spiral plan={plan} tape={tape} rows={state.inputs.wires}/>
+        <Spiral plan={plan} tape={tape} rows={state.rows}/>
       } else {
         <p class="blank">{say(:nothing_to_tape)}</p>
       }
@@ -28,20 +28,20 @@ pub view Taping() {
 }
 
 view TapeFields() {
-  job = state.inputs
+  settings = state.settings
 
   <Field label={say(:branch_length)} unit="mm">
     <NumberInput
       kind={numbers.length}
-      number={job.length}
-      on.entry={state.change(it => it.length = value)}
+      number={settings.length}
+      on.entry={state.change_settings(it => it.length = value)}
     />
   </Field>
   <Field label={say(:tape_width)} unit="mm">
     <NumberInput
       kind={numbers.width}
-      number={job.tape.width}
-      on.entry={state.change(it => it.tape.width = value)}
+      number={settings.tape.width}
+      on.entry={state.change_settings(it => it.tape.width = value)}
     />
   </Field>
   <Field label={say(:overlap)} unit="%">
@@ -49,15 +49,15 @@ view TapeFields() {
     <NumberInput
       inputmode="text"
       kind={numbers.overlap}
-      number={job.tape.overlap}
-      on.entry={state.change(it => it.tape.overlap = value)}
+      number={settings.tape.overlap}
+      on.entry={state.change_settings(it => it.tape.overlap = value)}
     />
   </Field>
   <Field label={say(:tape_thickness)} unit="mm">
     <NumberInput
       kind={numbers.thickness}
-      number={job.tape.thickness}
-      on.entry={state.change(it => it.tape.thickness = value)}
+      number={settings.tape.thickness}
+      on.entry={state.change_settings(it => it.tape.thickness = value)}
     />
   </Field>
   <small class="muted">"{say(:tape_measured)} {say(:overlap_hint)}"</small>

@@ -4,14 +4,14 @@ import locale
 import uploads
 import widgets/dialog
 import widgets/toasts
-import ../rules/job { Job }
-import ../rules/job_file { Refusal }
+import ../rules/harness { Harness }
+import ../rules/harness_file { Refusal }
 import ../rules/opening { Choice }
 import ../state
 import ../words { say }
 
 // A file that has been read, and is waiting for her to choose whose size lists to use.
-var waiting: Job? = none
+var waiting: Harness? = none
 
 pub view Toolbar() {
   <div class="row toolbar">
@@ -23,8 +23,8 @@ pub view Toolbar() {
     </button>
     <button
       class="ghost"
-      disabled={state.inputs.wires.is_empty()}
-      on.click={state.change(job => job.wires.clear())}
+      disabled={state.selected.wires.is_empty()}
+      on.click={state.change_branch(branch => branch.wires.clear())}
     >
       <Icon name={icons.eraser}/><span>{say(:clear_wires)}</span>
     </button>
@@ -76,11 +76,11 @@ action open(file: File) {
   queue if running
 
   text = await Files.read_text(file) else return refuse(:unreadable)
-  opened = job_file.read(text) catch refusal { return refuse(refusal) }
+  opened = harness_file.read(text) catch refusal { return refuse(refusal) }
   open_or_ask(opened, none)
 }
 
-fn open_or_ask(file: Job, choice: Choice?) {
+fn open_or_ask(file: Harness, choice: Choice?) {
   if state.open(file, choice) {
     @waiting = none
     toasts.show(say(if choice == :my_lists { :lists_kept } else { :file_opened }), kind: :success)
@@ -93,13 +93,16 @@ fn refuse(refusal: Refusal) {
   message = match refusal {
     :unknown(name) => "{say(:file_refused)} {say(:unknown_name(name))}"
     :missing(name) => "{say(:file_refused)} {say(:missing_name(name))}"
-    :unreadable => say(:file_refused)
+    :flawed(:loop_back) => "{say(:file_refused)} {say(:has_loop)}"
+    :flawed(:missing_branch) => "{say(:file_refused)} {say(:lacks_branch)}"
+    :flawed(_) | :unreadable => say(:file_refused)
   }
 
   toasts.show(message, kind: :error)
 }
 
 fn download() {
-  name = if state.inputs.name.is_blank() { say(:branch) } else { state.inputs.name }
-  Files.download(File([job_file.write(state.inputs)], "{name}.json"))
+  trunk = state.inputs.trunk()
+  name = if trunk.name.is_blank() { say(:harness) } else { trunk.name }
+  Files.download(File([harness_file.write(state.inputs)], "{name}.json"))
 }

@@ -1,6 +1,7 @@
 import json
 import test_tabs { BrowserTab, css, open_blank_tab, open_tab, role }
 import ../example
+import ../harnesses { old_file }
 import ../rules/job { Job }
 import ../rules/sleeves { Sleeve }
 import ../rules/wires { WireRow }
@@ -85,7 +86,7 @@ test "the wrong file changes nothing" {
   tab = open_with_wires(5, 2)
   tab.add_file("other.json", "application/json", `{"name":"other"}`.bytes)
   tab.type("Open file", "other.json")
-  expect tab.has_text(css(".toasts"), "That isn’t a branch") and tab.count(css(".wire")) == 5
+  expect tab.has_text(css(".toasts"), "That isn’t a harness") and tab.count(css(".wire")) == 5
 }
 
 fn open_file(tab: BrowserTab, text: Str, button: Str = "Open file") {
@@ -140,14 +141,14 @@ fn his_job() -> Job {
 
 test "opening his file and reloading doesn't lose my lists" {
   tab = open_with(my_job())
-  open_file(tab, job_file.write(his_job()))
+  open_file(tab, old_file(his_job()))
   tab.reload()
   expect answer(tab, "#sleeve")[0] == "P-18" and tab.count(css(".wire")) == 46
 }
 
 test "with my lists kept, his branch gets my sleeve, and that outlasts a reload" {
   tab = open_with(my_job())
-  open_file(tab, job_file.write(his_job()))
+  open_file(tab, old_file(his_job()))
   expect tab.is_focused("Keep my lists")
   tab.click("Keep my lists")
   expect tab.has_text(css(".toasts"), "your size lists are still in use")
@@ -161,31 +162,31 @@ test "with my lists kept, his branch gets my sleeve, and that outlasts a reload"
 
 test "with the file's lists, his branch gets his sleeve" {
   tab = open_with(my_job())
-  open_file(tab, job_file.write(his_job()))
+  open_file(tab, old_file(his_job()))
   tab.click("Use the file’s lists")
-  expect tab.has_text(css(".toasts"), "The file’s branch and size lists are open.")
+  expect tab.has_text(css(".toasts"), "The file’s harness and size lists are open.")
   expect answer(tab, "#sleeve")
     == ["Q-25", "Its 25.00 mm bore takes the 12.52 mm taped bundle, and is 11.5% full."]
   expect answer(tab, "#grommet")[0] == "GR-28"
 }
 
-fn kept_job(tab: BrowserTab) -> Job? { json.try_decode<Job>(try tab.stored(:local, "job")) }
+fn kept(tab: BrowserTab) -> Harness? { json.try_decode<Harness>(try tab.stored(:local, "job")) }
 
 test "one Undo reverses either choice" {
   set_time_limit(120s)
   tab = open_with(my_job())
-  open_file(tab, job_file.write(Job { ..his_job(), name: "His", grommets: [], fill_limit: 40 }))
+  open_file(tab, old_file(Job { ..his_job(), name: "His", grommets: [], fill_limit: 40 }))
   tab.click(each("Keep my lists", "Use the file’s lists"))
   expect tab.value("Branch") == "His" and tab.value("Fill limit") == "40"
   tab.click("Undo")
   expect tab.count(css(".wire")) == 46 and answer(tab, "#sleeve")[0] == "P-18"
-  expect kept_job(tab) == my_job() and tab.is_disabled("Undo")
+  expect kept(tab) == Harness.of(my_job()) and tab.is_disabled("Undo")
 }
 
 test "if keeping my lists changes nothing, its Undo doesn't take back my last edit" {
   tab = open_with(his_job())
   enter(tab, "Part number of sleeve 1", "Mine")
-  open_file(tab, job_file.write(his_job()))
+  open_file(tab, old_file(his_job()))
   tab.click("Keep my lists")
   tab.click("Undo")
   expect answer(tab, "#sleeve")[0] == "Mine"
@@ -196,41 +197,43 @@ type WayOut = cancel | escape | reload
 test "leaving the question changes nothing, and the same file asks again" {
   set_time_limit(120s)
   tab = open_with(my_job())
-  open_file(tab, job_file.write(his_job()))
-  expect tab.is_visible("Keep my lists") and kept_job(tab) == my_job()
+  open_file(tab, old_file(his_job()))
+  expect tab.is_visible("Keep my lists") and kept(tab) == Harness.of(my_job())
   match each(WayOut.cancel, WayOut.escape, WayOut.reload) {
     :cancel => tab.click("Cancel")
     :escape => tab.press("escape")
     :reload => tab.reload()
   }
 
-  expect tab.count(css("dialog")) == 0 and kept_job(tab) == my_job() and tab.is_disabled("Undo")
+  expect tab.count(css("dialog")) == 0
+    and kept(tab) == Harness.of(my_job())
+    and tab.is_disabled("Undo")
   expect tab.count(css(".wire")) == 46 and answer(tab, "#sleeve")[0] == "P-18"
-  open_file(tab, job_file.write(his_job()))
+  open_file(tab, old_file(his_job()))
   expect tab.is_visible("Keep my lists")
 }
 
 test "there's no question on a first visit, or if the file's lists are exactly mine" {
   set_time_limit(120s)
   tab = open_tab("/")
-  open_file(tab, job_file.write(his_job()))
+  open_file(tab, old_file(his_job()))
   expect tab.count(css("dialog")) == 0 and answer(tab, "#sleeve")[0] == "Q-25"
-  open_file(tab, job_file.write(Job { ..my_job(), sleeves: his_job().sleeves }))
+  open_file(tab, old_file(Job { ..my_job(), sleeves: his_job().sleeves }))
   expect tab.count(css("dialog")) == 0 and tab.count(css(".wire")) == 46
 }
 
 test "a file is refused before any question about its lists" {
   tab = open_with(my_job())
-  open_file(tab, job_file.write(his_job()).replace("fill_limit", "fill_limt"))
+  open_file(tab, old_file(his_job()).replace("fill_limit", "fill_limt"))
   expect tab.has_text(css(".toasts"), "“fill_limt”") and tab.count(css("dialog")) == 0
-  expect kept_job(tab) == my_job()
+  expect kept(tab) == Harness.of(my_job())
 }
 
 test "lists that are edited in another tab are mine too, before the question or during it" {
   set_time_limit(120s)
   tab = open_with_wires(3, 2)
   tab.store(:local, "job", json.encode(my_job()), is_heard: false)
-  open_file(tab, job_file.write(his_job()))
+  open_file(tab, old_file(his_job()))
   expect tab.is_visible("Keep my lists")
 
   enter(open_tab("/"), "Part number of sleeve 1", "P-18B")
@@ -242,7 +245,7 @@ test "the question and the refusals are in Spanish too" {
   set_time_limit(120s)
   tab = open_with(my_job())
   tab.click("Español")
-  his = job_file.write(his_job())
+  his = old_file(his_job())
   open_file(tab, his.replace("fill_limit", "fill_limt"), button: "Abrir")
   expect tab.has_text(css(".toasts"), "Trae “fill_limt”")
   open_file(tab, his.replace(`"fill_limit":70,`, ""), button: "Abrir")

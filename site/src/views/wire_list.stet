@@ -3,7 +3,7 @@ import extra/data_table
 import ./colors
 import ./numbers { NumberInput }
 import ./parts { Field, RemoveButton }
-import ../rules/wires { WireRow }
+import ../rules/branch { RoutedRow }
 import ../state
 import ../words { say }
 
@@ -13,7 +13,7 @@ pub view WireList() {
     data_table.column("count", say(:quantity), sortable: false),
     data_table.actions_column(say(:actions)),
   ]
-  live table = data_table.table(state.inputs.wires, row => "{row.id}", @columns, is_paged: false)
+  live table = data_table.table(state.selected.wires, row => "{row.id}", @columns, is_paged: false)
 
   <section class="card wires" id="wires">
     <label>
@@ -21,11 +21,11 @@ pub view WireList() {
       <input
         class="name-field"
         placeholder={say(:branch_example)}
-        value={state.inputs.name}
-        on.change={state.change(job => job.name = value.trim())}
+        value={state.selected.name}
+        on.change={state.change_branch(branch => branch.name = value.trim())}
       />
     </label>
-    <p class="printed-name">{state.inputs.name}</p>
+    <p class="printed-name">{state.selected.name}</p>
     <header>
       <h2>{say(:wires_in_branch)}</h2>
       <button class="small" on.click={add_row()}><Icon name={icons.plus}/>{say(:add_wire)}</button>
@@ -42,19 +42,19 @@ pub view WireList() {
     <Field label={say(:factor)} unit="× √Σd²">
       <NumberInput
         kind={numbers.factor}
-        number={state.inputs.factor}
-        on.entry={state.change(job => job.factor = value)}
+        number={state.settings.factor}
+        on.entry={state.change_settings(it => it.factor = value)}
       />
     </Field>
   </section>
 }
 
-view WireCell(row: WireRow, field: Str) {
+view WireCell(row: RoutedRow, field: Str) {
   name = say(:wire_size(row.id))
 
   match field {
     "diameter" => <span class="swatched">
-      <i style.border-color={colors.of(row.diameter, state.inputs.wires)}></i>
+      <i style.border-color={colors.of(row.diameter, state.rows)}></i>
       <NumberInput
         id="wire-{row.id}"
         kind={numbers.wire_diameter}
@@ -74,16 +74,18 @@ view WireCell(row: WireRow, field: Str) {
 }
 
 fn add_row() {
-  state.change(job => job.add_wire_row())
-  if state.inputs.wires is [.., added] { Window.focus("wire-{added.id}") }
+  state.change_branch(branch => branch.add_wire_row())
+  if state.selected.wires is [.., added] { Window.focus("wire-{added.id}") }
 }
 
-fn change_row(id: Int, make_change: pure fn(edit WireRow)) {
-  state.change(
-    job => for edit row in job.wires {
+fn change_row(id: Int, make_change: pure fn(edit RoutedRow)) {
+  state.change_branch(
+    branch => for edit row in branch.wires {
       if row.id == id { make_change(edit row) }
     }
   )
 }
 
-fn remove_row(id: Int) { state.change(job => job.wires.retain(row => row.id != id)) }
+fn remove_row(id: Int) {
+  state.change_branch(branch => branch.wires.retain(row => row.id != id))
+}

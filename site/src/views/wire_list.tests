@@ -1,6 +1,7 @@
 import test_tabs { css, open_tab }
 import ../example
 import ../rules/job { Job }
+import ../rules/wires { WireRow }
 import ../steps {
   Circle, circle, drawn_wires, enter, expect_apart_and_inside, open_with, open_with_wires,
 }

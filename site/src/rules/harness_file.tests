@@ -1,0 +1,156 @@
+import ../harnesses { Step, doors, old_file }
+import ./branch { Settings }
+
+test "an older file opens as the only branch" {
+  written = Job { ..example.branch(), name: "Puerta “A”", seat: :on_tape, fill_limit: 55 }
+  expect read(old_file(written)) == Harness.of(written)
+}
+
+test "other files are refused, and so is a size that couldn't have been entered" {
+  expect read("") fails Refusal.unreadable
+  expect read(`{}`) fails Refusal.missing("harness")
+  expect read(`{"name":"x"}`) fails Refusal.unknown("name")
+  expect read(`{"harness_branch":{"fill_limit":0}}`) fails Refusal.missing("name")
+
+  limit = each(`"fill_limit":0`, `"fill_limit":40,"fill_limit":70`, `"fill_limit":[40]`)
+  expect read(old_file(Job {}).replace(`"fill_limit":70`, limit)) fails Refusal.unreadable
+}
+
+// If a harness gets another field, `read` will have to allow for its absence from files like these.
+test "a file in either form that the page has saved still opens" {
+  saved = """
+    \{"harness_branch":\{"name":"Door","wires":[\{"id":1,"diameter":1.30,"count":18}],
+    "sleeves":[\{"id":1,"name":"CT-07","bore":6.80,"wall":1.20}],
+    "grommets":[\{"id":1,"name":"GR-07","smallest":3.00,"largest":7.00}],"factor":1.25,
+    "fill_limit":40,"seat":"on_tape","length":900,"tape":\{"width":25.00,"thickness":0.15,
+    "overlap":-20},"spare_diameter":2.10,"spare_room":"in_gaps"}}
+    """
+  saved_now = """
+    \{"harness":\{"branches":[\{"id":1,"name":"Door","wires":[\{"id":1,"diameter":1.30,"count":18,
+    "goes_to":1}],"settings":\{"has_sleeve":true,"has_grommet":true,"factor":1.25,"fill_limit":40,
+    "seat":"on_tape","length":900,"tape":\{"width":25.00,"thickness":0.15,"overlap":-20},
+    "spare_diameter":2.10,"spare_room":"in_gaps"}}],
+    "lists":\{"sleeves":[\{"id":1,"name":"CT-07","bore":6.80,"wall":1.20}],
+    "grommets":[\{"id":1,"name":"GR-07","smallest":3.00,"largest":7.00}]}}}
+    """
+  expect write(read(each(saved, saved_now))) == saved_now.replace("\n", "")
+}
+
+test "any job that's saved opens with all that was written, and only its rows are renumbered" (
+  job: Job,
+) {
+  expect_renumbered(read(old_file(job)), Harness.of(job))
+}
+
+test "so does any harness" (steps: List<Step>, name: Text, settings: Settings, lists: SizeLists) {
+  var saved = harnesses.after(steps).with_lists(lists)
+  saved.change_branch(2, it => (it.name, it.settings) = (copy name, settings))
+  expect_renumbered(read(write(saved)), saved)
+}
+
+fn expect_renumbered(opened: Harness, saved: Harness) {
+  var branches = copy opened.branches, lists = copy opened.lists
+  for at, branch in saved.branches {
+    for index, row in branch.wires { branches[at].wires[index].id = row.id }
+  }
+
+  for index, row in saved.lists.sleeves { lists.sleeves[index].id = row.id }
+  for index, row in saved.lists.grommets { lists.grommets[index].id = row.id }
+  expect branches == saved.branches and lists == saved.lists
+}
+
+test "a file is refused for a loop, a missing branch, or two branches with one id" {
+  (written, slip, flaw) = each(
+    (`"Left","leaves_from":1`, `"Left","leaves_from":4`, Flaw.loop_back),
+    (`"Left","leaves_from":1`, `"Left","leaves_from":2`, Flaw.loop_back),
+    (`"Left","leaves_from":1`, `"Left","leaves_from":5`, Flaw.missing_branch),
+    (`"goes_to":4`, `"goes_to":5`, Flaw.missing_branch),
+    (`"id":4,"name":"Mirror"`, `"id":3,"name":"Mirror"`, Flaw.same_id),
+  )
+  expect read(write(doors()).replace(written, slip)) fails Refusal.flawed(flaw)
+}
+
+test "an older file can't have a harness's names, and a trunk can't leave from a branch" {
+  older = old_file(example.branch())
+  for (name, beside) in [
+    ("has_sleeve", `"seat"`),
+    ("goes_to", `"count"`),
+    ("harness", `"harness_branch"`),
+  ] {
+    expect read(older.replace(beside, "\"{name}\":1,{beside}")) fails Refusal.unknown(name)
+  }
+
+  looped = write(doors()).replace(`"Trunk"`, `"Trunk","leaves_from":2`)
+  expect read(looped) fails Refusal.unknown("leaves_from")
+}
+
+test "a name is unknown if it's in the wrong place, however deep that is" {
+  saved = old_file(example.branch())
+  expect read(saved.replace(`"smallest":28.00`, `"bore":28.00`)) fails Refusal.unknown("bore")
+  expect read(saved.replace(`"length":1200`, `"length":[{"mm":1200}]`)) fails Refusal.unknown("mm")
+  expect read("[".repeat(100_000) + "]".repeat(100_000)) fails Refusal.missing("harness")
+}
+
+test "an unknown name is given before a missing one, wherever each comes" {
+  saved = old_file(example.branch())
+  expect read(saved.replace(`"name":"",`, "").replace("overlap", "lap")) fails Refusal.unknown(
+    "lap"
+  )
+  expect read(saved.replace(`,"overlap":50`, "").replace("count", "n")) fails Refusal.unknown("n")
+}
+
+test "rows that share an id are told apart" {
+  twice = old_file(Job { wires: List.filled(2, example.branch().wires[0]) })
+  expect read(twice).trunk().wires.map(row => row.id) == [1, 2]
+}
+
+// Where a name is in a file. `within` has the names and the row numbers that lead to it.
+data Place { within: List<Text>, name: Text }
+
+fn places_in(node: json.Node, within: List<Text> = []) -> List<Place> {
+  var places = List<Place>()
+  for member in node.as_object() else json.no_members {
+    places.push(Place { within, name: member.name })
+    places.append(places_in(member.value, within + [Text(member.name)]))
+  }
+
+  for index, row in node.as_list() else json.no_items {
+    places.append(places_in(row, within + ["{index}"]))
+  }
+
+  places
+}
+
+// Returns the file with this value at the place, or with the name deleted if that's none.
+fn edited(text: Str, place: Place, value: json.Tree?) -> Text {
+  var tree = json.parse(text).tree()
+  path = place.within.map(step => step[..]) + [place.name[..]]
+  if value is some(written) {
+    expect tree.put_at(path, written)
+  } else {
+    expect tree.remove_at(path) is not none
+  }
+
+  tree.json()
+}
+
+type SmallJob = Job where it.wires.size + it.sleeves.size + it.grommets.size <= 9
+
+test "wherever a name is deleted, left blank or added, the file is refused by that name" (
+  job: SmallJob,
+) {
+  expect_strict(old_file(job))
+}
+
+test "and so is a harness's file" { expect_strict(write(doors())) }
+
+fn expect_strict(saved: Str) {
+  for place in places_in(json.parse(saved).root()) {
+    // Without its wrapper, nothing says that a file is an older one.
+    deleted = if place.within.is_empty() { "harness" } else { place.name }
+    expect read(edited(saved, place, none)) fails Refusal.missing(deleted)
+    expect read(edited(saved, place, some(:null))) fails Refusal.missing(place.name)
+    stray = Place { ..place, name: "{place.name}s" }
+    expect read(edited(saved, stray, json.from_int(1))) fails Refusal.unknown(stray.name)
+  }
+}
