@@ -148,7 +148,7 @@ dialog textarea { min-height: 9rem; tab-size: 14 }
   .swatched i { outline-color: var(--board-ink) }
   html, body { background: none; font-size: 11px }
   .page { padding: 0; print-color-adjust: exact }
-  .toolbar, .size-lists, .page button, #spares header label, .name-field { display: none }
+  .toolbar, .size-lists, .page button, .answers header label, .name-field { display: none }
   .printed-name { display: block }
   .workbench { grid-template-columns: 18rem minmax(0, 1fr) }
   .wires .entries { max-height: none }

@@ -74,6 +74,12 @@
   "site/src/words.Say.grommet_detail: It seals on {from} to {to} mm, and sits on {seat} mm.": "Sella de {from} a {to} mm y va sobre {seat} mm.",
   "site/src/words.Say.grommet_needed: Add a grommet that seals on {seat} mm to your list.": "Agrega a tu lista un pasamuros que selle sobre {seat} mm.",
   "site/src/words.Say.grommet_waits: It sits on the sleeve, so that has to be found first.": "Va sobre la funda, así que primero hay que encontrarla.",
+  "site/src/words.Say.in_use: In use": "Se usa",
+  "site/src/words.Say.sleeve_in_use: Sleeve in use": "Se usa funda",
+  "site/src/words.Say.grommet_in_use: Grommet in use": "Se usa pasamuros",
+  "site/src/words.Say.switched_off: Not used": "No lleva",
+  "site/src/words.Say.has_no_sleeve: This branch has no sleeve.": "Este ramal va sin funda.",
+  "site/src/words.Say.has_no_grommet: This branch has no grommet.": "Este ramal va sin pasamuros.",
   "site/src/words.Say.show_spares: Draw them": "Dibujarlos",
   "site/src/words.Say.spare_diameter: Their outside Ø": "Su Ø exterior",
   "site/src/words.Say.spare_room: They may go": "Pueden ir",

@@ -52,6 +52,12 @@ pub table Say                             | text: Literal? {
   grommet_detail(from: Text, to: Text, seat: Text) | `It seals on {from} to {to} mm, and sits on {seat} mm.`
   grommet_needed(seat: Text)              | `Add a grommet that seals on {seat} mm to your list.`
   grommet_waits                           | `It sits on the sleeve, so that has to be found first.`
+  in_use                                  | `In use`
+  sleeve_in_use                           | `Sleeve in use`
+  grommet_in_use                          | `Grommet in use`
+  switched_off                            | `Not used`
+  has_no_sleeve                           | `This branch has no sleeve.`
+  has_no_grommet                          | `This branch has no grommet.`
 
   show_spares                             | `Draw them`
   spare_diameter                          | `Their outside Ø`

@@ -10,14 +10,32 @@ import ../rules/sleeves
 pub view Answers() {
   <div class="answers">
     <section class="card" id="sleeve">
-      <h2>{say(:sleeve)}</h2>
-      if state.answers is some(plan) { <SleeveAnswer plan={plan}/> }
-      <div class="settings"><FillLimitField/></div>
+      <PartHeader
+        title={say(:sleeve)}
+        label={say(:sleeve_in_use)}
+        is_on={state.settings.has_sleeve}
+        on.switch={state.change_settings(it => it.has_sleeve = value)}
+      />
+      if state.settings.has_sleeve {
+        if state.answers is some(plan) { <SleeveAnswer plan={plan}/> }
+        <div class="settings"><FillLimitField/></div>
+      } else {
+        <Answer figure={say(:switched_off)}>{say(:has_no_sleeve)}</Answer>
+      }
     </section>
     <section class="card" id="grommet">
-      <h2>{say(:grommet)}</h2>
-      if state.answers is some(plan) { <GrommetAnswer plan={plan}/> }
-      <div class="settings"><SeatField/></div>
+      <PartHeader
+        title={say(:grommet)}
+        label={say(:grommet_in_use)}
+        is_on={state.settings.has_grommet}
+        on.switch={state.change_settings(it => it.has_grommet = value)}
+      />
+      if state.settings.has_grommet {
+        if state.answers is some(plan) { <GrommetAnswer plan={plan}/> }
+        <div class="settings"><SeatField/></div>
+      } else {
+        <Answer figure={say(:switched_off)}>{say(:has_no_grommet)}</Answer>
+      }
     </section>
     <section class="card" id="spares">
       <header>
@@ -36,6 +54,22 @@ pub view Answers() {
       <div class="settings"><SpareFields/></div>
     </section>
   </div>
+}
+
+view PartHeader(title: Str, label: Str, is_on: Bool, on.switch: Bool) {
+  <header>
+    <h2>{title}</h2>
+    <label>
+      <input
+        type="checkbox"
+        role="switch"
+        aria-label={label}
+        checked={is_on}
+        on.change={on.switch(checked)}
+      />
+      {say(:in_use)}
+    </label>
+  </header>
 }
 
 view SleeveAnswer(plan: Plan) {
@@ -98,7 +132,11 @@ view FillLimitField() {
 view SeatField() {
   <label>
     {say(:seat)}
-    <select value={state.settings.seat} on.change={state.change_settings(it => it.seat = value)}>
+    <select
+      value={state.settings.grommet_seat()}
+      disabled={not state.settings.has_sleeve}
+      on.change={state.change_settings(it => it.seat = value)}
+    >
       <option value={Seat.on_sleeve.name}>{say(:on_sleeve)}</option>
       <option value={Seat.on_tape.name}>{say(:on_tape)}</option>
     </select>

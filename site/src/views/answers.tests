@@ -121,3 +121,36 @@ test "that more may fit is said in Spanish too" {
   tab.click("Español")
   expect tab.has_text(css("#spares"), "Si capturas más, puede que quepan en esta funda.")
 }
+
+test "without its sleeve, a branch's grommet sits on the tape, and all comes back with the sleeve" {
+  set_time_limit(120s)
+  tab = open_tab("/")
+  enter(tab, "Fill limit", "69")
+  expect tab.count(css(".sleeve, .key-sleeve")) == 2 and tab.count(css("#sleeve-list .badge")) == 7
+  tab.click("Sleeve in use")
+  expect answer(tab, "#sleeve") == ["Not used", "This branch has no sleeve."]
+  expect answer(tab, "#grommet")
+    == ["GR-18", "It seals on 14.00 to 18.00 mm, and sits on 15.15 mm."]
+  expect tab.value("It sits on") == "on_tape" and tab.is_disabled("It sits on")
+  expect answer(tab, "#spares") == ["No room", "No gap is left for another."]
+  expect tab.count(css(".sleeve, .key-sleeve, #sleeve-list .badge")) == 0
+
+  tab.reload()
+  tab.click("Sleeve in use")
+  expect tab.value("Fill limit") == "69" and tab.value("It sits on") == "on_sleeve"
+  expect answer(tab, "#grommet")[0] == "GR-22" and answer(tab, "#spares")[0] == "Room for 15"
+}
+
+test "a grommet that's switched off has no verdicts, and no longer limits the spares" {
+  tab = open_with_wires(2, 6)
+  for sleeve in [3, 4] { enter(tab, "Bore of sleeve {sleeve}", "1") }
+  enter(tab, "Their outside Ø", "6")
+  tab.type("It sits on", "The taped bundle")
+  expect answer(tab, "#spares")[0] == "No room" and tab.count(css("#grommet-list .badge")) == 7
+
+  tab.click("Grommet in use")
+  expect answer(tab, "#grommet") == ["Not used", "This branch has no grommet."]
+  expect answer(tab, "#spares")[0] == "Room for 2" and tab.count(css("#grommet-list .badge")) == 0
+  tab.click("Undo")
+  expect tab.value("It sits on") == "on_tape" and answer(tab, "#grommet")[0] == "GR-14"
+}
