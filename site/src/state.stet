@@ -5,9 +5,11 @@ import ./rules/branch { Branch, Settings }
 import ./rules/bundle { Bundle }
 import ./rules/harness { Harness }
 import ./rules/opening { Choice }
+import ./rules/packings { Packings }
 import ./rules/plan { Plan }
+import ./rules/routes
 import ./rules/size_lists { SizeLists }
-import ./rules/wires { max_wires }
+import ./rules/survey
 
 var history = undo.History<Harness>.new()
 
@@ -19,12 +21,23 @@ pub live is_save_unreadable = @saved.is_unreadable
 pub live can_undo = @history.can_undo()
 pub live can_redo = @history.can_redo()
 
-pub live selected = @inputs.trunk()
-pub live settings = @selected.settings
+var packings = Packings()
 
-pub live rows = @selected.wires.map(row => row.wires())
-pub live wire_count = wires.total(@rows)
-live packed: Bundle? = if 0 < @wire_count <= max_wires { wires.pack(@rows) } else { none }
+// This runs before the page is drawn, so only a bundle whose wires have changed is packed again.
+task remember_packings {
+  restart on @inputs
+
+  @packings.follow(@inputs.branches)
+}
+
+pub live surveyed = survey.of(@inputs, @packings)
+
+live shown = @surveyed[0]
+pub live selected = @shown.branch
+pub live settings = @selected.settings
+pub live rows = routes.rows_of(@shown.runs)
+pub live wire_count = @shown.wire_count
+live packed: Bundle? = @shown.sizing?.bundle
 
 // This is none while there are no wires, or too many to pack.
 pub live answers: Plan? = if @packed is some(packed) {

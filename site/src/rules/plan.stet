@@ -5,6 +5,7 @@ import ./estimate
 import ./geometry { is_enclosed }
 import ./grommets { Grommet }
 import ./size_lists { SizeLists }
+import ./sizing { Sizing }
 import ./sleeves { Needs, Sleeve, is_under_limit }
 import ./spares { Spares }
 import ./tape { Wrap }
@@ -116,23 +117,21 @@ pub fn Plan.of(settings: Settings, lists: SizeLists, bundle: Bundle) -> Plan {
     result.sleeve is some(sleeve) and sleeve.bore + sleeve.wall * 2 <= grommet.largest
   }
 
-  needs = Needs { tape: settings.tape.build_up(), fill_limit: settings.fill_limit }
-  taped_diameter = bundle.diameter + needs.tape
-  sleeve = if settings.has_sleeve { sleeves.choose(lists.sleeves, bundle, needs) } else { none }
-  seat_diameter: Mm? = match settings.grommet_seat() {
-    _ if not settings.has_grommet => none
-    :on_sleeve => sleeve?.outside()
-    :on_tape => taped_diameter
-  }
+  // The overview and the parts to order have these same answers.
+  spec sized = Sizing.of(settings, lists, bundle)
+  claim result.sleeve == sized.sleeve
+    and result.grommet == sized.grommet
+    and result.wrap == sized.wrap
 
-  grommet = if seat_diameter is some(seat) { grommets.choose(lists.grommets, seat) } else { none }
+  Sizing { taped_diameter, wrap, needs, sleeve, seat_diameter, grommet, .. } =
+    Sizing.of(settings, lists, bundle)
   room = room_for_spares(settings, bundle, sleeve, grommet)
   found = spares.find(bundle, settings.spare_diameter, room, sleeve, settings.fill_limit)
   Plan {
     bundle,
     estimate: estimate.diameter(bundle, settings.factor),
     taped_diameter,
-    wrap: settings.tape.wrap(taped_diameter, settings.length),
+    wrap,
     needs,
     sleeve,
     seat_diameter,

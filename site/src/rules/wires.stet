@@ -14,12 +14,17 @@ pub WireRow is Fields
 
 pub fn total(rows: [WireRow]) -> Int { rows.sum(row => Int(row.count)) }
 
+pub fn can_pack(rows: [WireRow]) -> Bool { 0 < total(rows) <= max_wires }
+
 // Packs the wires into a round bundle.
 pub fn pack(rows: [WireRow]) -> Bundle {
   // Of each diameter, the bundle has just as many wires as were entered.
   claim every diameter: WireDiameter { result.count_of(diameter) == entered(rows, diameter) }
 
-  diameters = thickest_first(rows)
+  pack_in_order(thickest_first(rows))
+}
+
+pub fn pack_in_order(diameters: [WireDiameter]) -> Bundle {
   tightest(diameters, packer.propose(diameters))
 }
 
@@ -36,7 +41,7 @@ pub spec fn entered(rows: [WireRow], diameter: WireDiameter) -> Int {
   rows.sum(row => if row.diameter == diameter { Int(row.count) } else { 0 })
 }
 
-fn thickest_first(rows: [WireRow]) -> List<WireDiameter> {
+pub fn thickest_first(rows: [WireRow]) -> List<WireDiameter> {
   one_by_one(rows).sorted_by(diameter => -diameter.units)
 }
 

@@ -1,0 +1,34 @@
+// The part of a plan that's quick to work out, which the overview needs for every branch. `Plan.of`
+// takes these answers as they are, and claims that they're right.
+import ./branch { Settings }
+import ./bundle { Bundle }
+import ./grommets { Grommet }
+import ./size_lists { SizeLists }
+import ./sleeves { Needs, Sleeve }
+import ./tape { Wrap }
+import ./units { Mm }
+
+pub data Sizing {
+  bundle: Bundle,
+  taped_diameter: Mm,
+  wrap: Wrap,
+  needs: Needs,
+  sleeve: Sleeve?,
+  seat_diameter: Mm?,
+  grommet: Grommet?,
+}
+
+pub fn Sizing.of(settings: Settings, lists: SizeLists, bundle: Bundle) -> Sizing {
+  needs = Needs { tape: settings.tape.build_up(), fill_limit: settings.fill_limit }
+  taped_diameter = bundle.diameter + needs.tape
+  sleeve = if settings.has_sleeve { sleeves.choose(lists.sleeves, bundle, needs) } else { none }
+  seat_diameter: Mm? = match settings.grommet_seat() {
+    _ if not settings.has_grommet => none
+    :on_sleeve => sleeve?.outside()
+    :on_tape => taped_diameter
+  }
+
+  grommet = if seat_diameter is some(seat) { grommets.choose(lists.grommets, seat) } else { none }
+  wrap = settings.tape.wrap(taped_diameter, settings.length)
+  Sizing { bundle, taped_diameter, wrap, needs, sleeve, seat_diameter, grommet }
+}
