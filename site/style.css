@@ -84,6 +84,13 @@ html, body { background: var(--muted) }
 dialog textarea { min-height: 9rem; tab-size: 14 }
 .badge.primary { background: var(--primary); color: var(--primary-foreground) }
 
+/* These are tables that are only read. */
+.figures :is(td, th) { padding: 0.35rem 0.5rem }
+.figures td.wrap { overflow-wrap: anywhere }
+#overview .figures { max-height: 19rem }
+#overview td button { font-weight: 600; text-align: start }
+#overview .joined::before { content: "└ " / ""; color: var(--muted-foreground) }
+
 /* These are tables whose cells are fields. */
 .entries { max-height: 26rem }
 .entries :is(td, th) { padding: 0.25rem 0.4rem }
@@ -150,6 +157,7 @@ dialog textarea { min-height: 9rem; tab-size: 14 }
   .page { padding: 0; print-color-adjust: exact }
   .toolbar, .size-lists, .page button, .answers header label, .name-field { display: none }
   .printed-name { display: block }
+  #overview, .leaves-from { display: none }
   .workbench { grid-template-columns: 18rem minmax(0, 1fr) }
   .wires .entries { max-height: none }
   .drawing { align-self: start }

@@ -31,6 +31,17 @@
   "deps/extra/zoomable/buttons.Say.zoom_fit: Show all": "Ver todo",
   "site/src/words.Say.title: How Thick Is the Bundle": "Qué tan grueso es el mazo",
   "site/src/words.Say.tagline: Pack a branch’s wires, then size its sleeve, grommet and tape.": "Acomoda los cables de un ramal y calcula su funda, pasamuros y cinta.",
+  "site/src/words.Say.branches: Branches": "Ramales",
+  "site/src/words.Say.branch_number: Branch {number}": "Ramal {number}",
+  "site/src/words.Say.leaves_from: Leaves from": "Sale de",
+  "site/src/words.Say.wire_count: Wires": "Cables",
+  "site/src/words.Say.diameter: Diameter": "Diámetro",
+  "site/src/words.Say.fill: Fill": "Llenado",
+  "site/src/words.Say.too_many: Too many": "Demasiados",
+  "site/src/words.Say.add_branch: Add a branch": "Agregar ramal",
+  "site/src/words.Say.remove_branch: Remove this branch": "Quitar este ramal",
+  "site/src/words.Say.kept_by_branch: {name} can’t be removed, because {other} leaves from it.": "No se puede quitar {name}, porque de ahí sale {other}.",
+  "site/src/words.Say.kept_by_row: {name} can’t be removed, because a row in {other} goes to it.": "No se puede quitar {name}, porque ahí llega una fila de {other}.",
   "site/src/words.Say.cross_section: Cross-section": "Sección transversal",
   "site/src/words.Say.packed_bundle: Packed bundle": "Mazo acomodado",
   "site/src/words.Say.packed_detail: {wires, plural, one {# wire fills} other {# wires fill}} {density}% of the circle": "{wires, plural, one {# cable ocupa} other {# cables ocupan}} el {density}% del círculo",

@@ -5,6 +5,7 @@ import ./state
 import ./views/answers { Answers }
 import ./views/drawing { Drawing }
 import ./views/grommet_list { GrommetList }
+import ./views/overview { Overview }
 import ./views/sleeve_list { SleeveList }
 import ./views/taping { Taping }
 import ./views/toolbar { ListsQuestion, Toolbar }
@@ -23,13 +24,19 @@ view Page() {
     if state.is_save_unreadable {
       <p class="alert warning" role="alert">{say(:unreadable_save)}</p>
     }
-    <div class="workbench"><WireList/><Drawing/></div>
-    <Answers/>
-    <Taping/>
+    <Overview/>
+    // With the key, nothing that's half typed or zoomed is carried over to another branch.
+    <SelectedBranch key={state.selected.id}/>
     <div class="size-lists"><SleeveList/><GrommetList/></div>
     <ListsQuestion/>
     <toasts.ToastList/>
   </main>
+}
+
+view SelectedBranch() {
+  <div class="workbench"><WireList/><Drawing/></div>
+  <Answers/>
+  <Taping/>
 }
 
 // An entry counts when the focus leaves its field, but Ctrl+P, a reload and closing the tab don't

@@ -1,9 +1,9 @@
 import storage
 import extra/undo
 import ./example
-import ./rules/branch { Branch, Settings }
+import ./rules/branch { Branch, BranchId, Settings }
 import ./rules/bundle { Bundle }
-import ./rules/harness { Harness }
+import ./rules/harness { Harness, Needed }
 import ./rules/opening { Choice }
 import ./rules/packings { Packings }
 import ./rules/plan { Plan }
@@ -32,7 +32,12 @@ task remember_packings {
 
 pub live surveyed = survey.of(@inputs, @packings)
 
-live shown = @surveyed[0]
+// Selecting isn't a change, so it's neither saved nor undone. If the branch goes, the trunk shows.
+var chosen: BranchId? = none
+
+pub fn select(id: BranchId) { @chosen = id }
+
+live shown = @surveyed.first_where(it => @chosen == it.branch.id) else @surveyed[0]
 pub live selected = @shown.branch
 pub live settings = @selected.settings
 pub live rows = routes.rows_of(@shown.runs)
@@ -64,6 +69,22 @@ pub fn change_settings(make_change: pure fn(edit Settings)) {
   change_branch(branch => make_change(edit branch.settings))
 }
 
+pub fn add_branch() {
+  from = @selected.id
+  var added: BranchId? = none
+  change(harness => added = harness.add_branch(from))
+  if added is some(id) { select(id) }
+}
+
+// Removes the selected branch and selects the one that it left from, or returns why it has to stay.
+pub fn remove_branch() -> Needed? {
+  (id, from) = (@selected.id, @selected.leaves_from)
+  var needed: Needed? = none
+  change(harness => needed = harness.remove_branch(id))
+  if needed is none { @chosen = from }
+  needed
+}
+
 fn change(make_change: fn(edit Harness)) {
   save(harness => @history.change(edit harness, make_change))
 }
@@ -77,6 +98,7 @@ pub fn open(file: Harness, choice: Choice?) -> Bool {
   // last edit instead.
   if choice is not none or opened != @saved.value { @history.record(@saved.value) }
   @saved.set(opened)
+  @chosen = none
   true
 }
 

@@ -2,6 +2,7 @@
 import json
 import test_tabs { BrowserTab, css, open_blank_tab }
 import ./example
+import ./rules/harness { Harness }
 import ./rules/job { Job }
 import ./rules/units { WireDiameter }
 import ./rules/wires { WireCount, WireRow }
@@ -11,12 +12,30 @@ pub fn enter(tab: BrowserTab, field: Str, text: Str) {
   tab.press_in(field, "enter")
 }
 
+// Opens the page on a lone branch, which an older page kept.
 pub fn open_with(saved: Job, browser: Str = "tab") -> BrowserTab {
+  open_stored(json.encode(saved), browser)
+}
+
+pub fn open_harness(saved: Harness) -> BrowserTab { open_stored(json.encode(saved), "tab") }
+
+fn open_stored(text: Str, browser: Str) -> BrowserTab {
   tab = open_blank_tab(browser: browser)
-  tab.store(:local, "job", json.encode(saved))
+  tab.store(:local, "job", text)
   tab.visit("/")
   tab
 }
+
+pub fn kept(tab: BrowserTab) -> Harness? { json.try_decode<Harness>(try tab.stored(:local, "job")) }
+
+pub fn select(tab: BrowserTab, branch: Str) { tab.click(css("#overview td button", text: branch)) }
+
+// Returns each of a table's rows, as its cells with bars between them.
+pub fn table_rows(tab: BrowserTab, within: Str, columns: Int) -> List<Text> {
+  tab.texts(css("{within} td")).chunks(columns).map(cells => cells.join(" | "))
+}
+
+pub fn overview(tab: BrowserTab) -> List<Text> { table_rows(tab, "#overview", 8) }
 
 // Opens the page with the example's size lists, and wires of just one size.
 pub fn open_with_wires(count: WireCount, diameter: WireDiameter) -> BrowserTab {

@@ -5,6 +5,18 @@ pub table Say                             | text: Literal? {
   title                                   | `How Thick Is the Bundle`
   tagline                                 | `Pack a branch’s wires, then size its sleeve, grommet and tape.`
 
+  branches                                | `Branches`
+  branch_number(number: Int)              | `Branch {number}`
+  leaves_from                             | `Leaves from`
+  wire_count                              | `Wires`
+  diameter                                | `Diameter`
+  fill                                    | `Fill`
+  too_many                                | `Too many`
+  add_branch                              | `Add a branch`
+  remove_branch                           | `Remove this branch`
+  kept_by_branch(name: Text, other: Text) | `{name} can’t be removed, because {other} leaves from it.`
+  kept_by_row(name: Text, other: Text)    | `{name} can’t be removed, because a row in {other} goes to it.`
+
   cross_section                           | `Cross-section`
   packed_bundle                           | `Packed bundle`
   packed_detail(wires: Int, density: Int) | `{wires, plural, one {# wire fills} other {# wires fill}} {density}% of the circle`

@@ -1,6 +1,8 @@
 import icons { Icon }
 import extra/data_table
+import ../rules/branch { Branch, BranchId }
 import ../rules/units { Mm }
+import ../state
 import ../words { say }
 
 // A labeled input, with its unit after it.
@@ -28,6 +30,15 @@ pub view Answer(figure: Str, is_missing: Bool = false, children: view()) {
 // A part that has no number goes by its size.
 pub fn name_or(name: Str, diameter: Mm) -> Text {
   if name.is_blank() { "Ø {diameter} mm" } else { name }
+}
+
+pub fn branch_name(branch: Branch) -> Text {
+  if branch.name.is_blank() { say(:branch_number(branch.id)) } else { branch.name }
+}
+
+// A branch that has just been removed may be asked for while its rows are being taken down.
+pub fn name_of_branch(id: BranchId) -> Text {
+  branch_name(state.inputs.branch(id) else return say(:branch_number(id)))
 }
 
 // Each of a part's two measurements is given as its field and its heading.

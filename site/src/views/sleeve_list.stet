@@ -55,7 +55,9 @@ view SleeveCell(sleeve: Sleeve, field: Str) {
       number={sleeve.wall}
       on.entry={change_sleeve(id, it => it.wall = value)}
     />
-    "verdict" => if state.settings.has_sleeve and state.answers is some(plan) { <SleeveBadge sleeve={sleeve} plan={plan}/> }
+    "verdict" => if state.settings.has_sleeve and state.answers is some(plan) {
+      <SleeveBadge sleeve={sleeve} plan={plan}/>
+    }
     else => <RemoveButton
       name={row}
       on.remove={state.change_lists(lists => lists.sleeves.retain(it => it.id != id))}

@@ -5,7 +5,7 @@ import ../harnesses { old_file }
 import ../rules/job { Job }
 import ../rules/sleeves { Sleeve }
 import ../rules/wires { WireRow }
-import ../steps { answer, drawn_wires, enter, open_with, open_with_wires }
+import ../steps { answer, drawn_wires, enter, kept, open_with, open_with_wires }
 
 with test_tabs
 
@@ -169,8 +169,6 @@ test "with the file's lists, his branch gets his sleeve" {
     == ["Q-25", "Its 25.00 mm bore takes the 12.52 mm taped bundle, and is 11.5% full."]
   expect answer(tab, "#grommet")[0] == "GR-28"
 }
-
-fn kept(tab: BrowserTab) -> Harness? { json.try_decode<Harness>(try tab.stored(:local, "job")) }
 
 test "one Undo reverses either choice" {
   set_time_limit(120s)

@@ -2,8 +2,9 @@ import icons { Icon }
 import extra/data_table
 import ./colors
 import ./numbers { NumberInput }
-import ./parts { Field, RemoveButton }
+import ./parts { Field, RemoveButton, branch_name }
 import ../rules/branch { RoutedRow }
+import ../rules/tree
 import ../state
 import ../words { say }
 
@@ -19,13 +20,21 @@ pub view WireList() {
     <label>
       {say(:branch)}
       <input
+        id="branch-name"
         class="name-field"
         placeholder={say(:branch_example)}
         value={state.selected.name}
         on.change={state.change_branch(branch => branch.name = value.trim())}
       />
     </label>
-    <p class="printed-name">{state.selected.name}</p>
+    <p class="printed-name">
+      if state.inputs.branches.size > 1 {
+        {branch_name(state.selected)}
+      } else {
+        {state.selected.name}
+      }
+    </p>
+    <LeavesFromField/>
     <header>
       <h2>{say(:wires_in_branch)}</h2>
       <button class="small" on.click={add_row()}><Icon name={icons.plus}/>{say(:add_wire)}</button>
@@ -47,6 +56,26 @@ pub view WireList() {
       />
     </Field>
   </section>
+}
+
+// A branch that's beyond this one would make a loop, so it isn't offered.
+view LeavesFromField() {
+  from = state.selected.leaves_from else return
+  branches = state.inputs.branches
+
+  <label class="leaves-from">
+    {say(:leaves_from)}
+    <select
+      id="leaves-from"
+      value={from}
+      on.change={state.change_branch(it => it.leaves_from = value)}
+    >
+      for branch in branches {
+        if tree.leads_back(branches, branch.id, state.selected.id) { continue }
+        <option value={branch.id}>{branch_name(branch)}</option>
+      }
+    </select>
+  </label>
 }
 
 view WireCell(row: RoutedRow, field: Str) {
