@@ -39,7 +39,7 @@ html, body { background: var(--muted) }
 
 .blank { padding: 4rem 1rem; color: var(--board-muted); text-align: center }
 
-.workbench { display: grid; grid-template-columns: 21rem minmax(0, 1fr); gap: 1rem }
+.workbench { display: grid; grid-template-columns: 29rem minmax(0, 1fr); gap: 1rem }
 
 .card { display: flex; flex-direction: column; gap: 0.75rem; min-width: 0; padding: 1rem }
 .card > header { display: flex; flex-wrap: wrap; align-items: center; gap: 0.5rem }
@@ -86,8 +86,10 @@ dialog textarea { min-height: 9rem; tab-size: 14 }
 
 /* These are tables that are only read. */
 .figures :is(td, th) { padding: 0.35rem 0.5rem }
-.figures td.wrap { overflow-wrap: anywhere }
+.figures td.wrap { min-width: 4.5rem; overflow-wrap: anywhere }
 #overview .figures { max-height: 19rem }
+#overview table { min-width: 0 }
+.figures .numeric + :not(.numeric) { padding-left: 1.25rem }
 #overview td button { font-weight: 600; text-align: start }
 #overview .joined::before { content: "└ " / ""; color: var(--muted-foreground) }
 
@@ -95,8 +97,16 @@ dialog textarea { min-height: 9rem; tab-size: 14 }
 .entries { max-height: 26rem }
 .entries :is(td, th) { padding: 0.25rem 0.4rem }
 .entries input { width: 100%; min-width: 3.6rem; text-align: inherit }
-.wires .entries { max-height: 19rem }
-.wires .entries table { min-width: 0 }
+.entries select { width: 100%; min-width: 0; text-overflow: ellipsis }
+.wires :is(.entries, .figures) { max-height: 19rem }
+.wires table { min-width: 0 }
+.wires .entries th:nth-child(1) { width: 8rem }
+.wires .entries th:nth-child(2) { width: 5.25rem }
+#passing th.numeric { width: 4.6rem }
+#passing :is(td, th) { padding-inline: 0.25rem }
+#passing tr > :nth-child(3) { padding-left: 0.75rem }
+.wires h3 { margin: 0; font-size: 0.9rem }
+.figures .swatched { justify-content: space-between; gap: 0 }
 
 .swatched { display: flex; align-items: center; gap: 0.5rem }
 
@@ -110,10 +120,14 @@ dialog textarea { min-height: 9rem; tab-size: 14 }
   background: #a8622c;
 }
 
-@media screen and (max-width: 56rem) {
-  .workbench, .taping { grid-template-columns: minmax(0, 1fr) }
-  .taping .board { grid-column: auto }
+@media screen and (max-width: 63rem) {
+  .workbench { grid-template-columns: minmax(0, 1fr) }
   .wires { order: 1 }
+}
+
+@media screen and (max-width: 56rem) {
+  .taping { grid-template-columns: minmax(0, 1fr) }
+  .taping .board { grid-column: auto }
 }
 
 /* At this width data_table makes each row a card. A part's number and its remove button share the
@@ -127,8 +141,26 @@ dialog textarea { min-height: 9rem; tab-size: 14 }
   .size-lists td.numeric { flex: 1 1 5.5rem }
   .size-lists td:has(.badge) { flex: 0 0 8.25rem }
   .size-lists .entries td.table-actions { align-self: center }
-  .size-lists td :is(input, button) { font-size: 1rem; margin: 0 }
+  .entries td :is(input, select, button) { font-size: 1rem; margin: 0 }
   .size-lists .badge { margin: 0 0 0.6rem }
+
+  :is(.wires, #overview) tr::before { display: none }
+
+  /* A row of wires has its figures on one line, and where it goes on the next. */
+  .wires .entries { max-height: 48rem }
+  .wires .entries tbody tr { display: grid; grid-template-columns: 4fr 3fr auto; gap: 0 0.5rem; padding: 0.5rem 0 }
+  .wires .entries td { order: 0; align-self: end; margin: 0; padding: 0.2rem 0 }
+  .wires .entries td::before { flex: none; float: none; width: auto; margin: 0 }
+  .wires .entries td:first-child::before { content: attr(data-label) / ""; display: block; color: var(--muted-foreground); font-size: 0.75rem; font-weight: 400 }
+  .wires .entries td:has(select) { display: flex; grid-area: 2 / 1 / auto / -1; align-items: center; gap: 0.5rem }
+
+  /* A branch has its name on one line, and its labeled figures under that. */
+  #overview .figures { max-height: 44rem }
+  #overview tbody tr { display: grid; grid-template-columns: repeat(auto-fit, minmax(4.6rem, 1fr)); gap: 0.2rem 0.3rem; padding: 0.6rem 0.3rem }
+  #overview td:nth-child(n) { margin: 0; padding: 0; text-align: start }
+  #overview td:first-child { grid-column: 1 / -1 }
+  #overview td:nth-child(2) { grid-column: span 2 }
+  #overview td::before { display: block; float: none; width: auto; margin: 0 }
 }
 
 /* A phone's toolbar has only the icons. Their words are still there for screen readers. */
@@ -157,7 +189,8 @@ dialog textarea { min-height: 9rem; tab-size: 14 }
   .page { padding: 0; print-color-adjust: exact }
   .toolbar, .size-lists, .page button, .answers header label, .name-field { display: none }
   .printed-name { display: block }
-  #overview, .leaves-from { display: none }
+  #overview, .leaves-from, .wires .entries tr > :nth-child(n + 3) { display: none }
+  .wires .entries th:nth-child(n) { width: auto }
   .workbench { grid-template-columns: 18rem minmax(0, 1fr) }
   .wires .entries { max-height: none }
   .drawing { align-self: start }

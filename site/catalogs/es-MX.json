@@ -58,7 +58,11 @@
   "site/src/words.Say.too_many_wires: That’s {wires, number} wires. This page packs up to {most, number} in one branch.": "Son {wires, number} cables. Esta página acomoda hasta {most, number} por ramal.",
   "site/src/words.Say.wires_in_branch: Wires in this branch": "Cables del ramal",
   "site/src/words.Say.outside_diameter: Outside Ø (mm)": "Ø exterior (mm)",
+  "site/src/words.Say.short_diameter: Ø (mm)": "Ø (mm)",
   "site/src/words.Say.quantity: Quantity": "Cantidad",
+  "site/src/words.Say.goes_to: Goes to": "Va a",
+  "site/src/words.Say.entered_in: From": "Viene de",
+  "site/src/words.Say.passing_rows: Entered in other branches": "Capturados en otros ramales",
   "site/src/words.Say.actions: Actions": "Acciones",
   "site/src/words.Say.add_wire: Add a size": "Agregar medida",
   "site/src/words.Say.no_rows: Nothing is listed yet.": "La lista está vacía.",
@@ -66,6 +70,7 @@
   "site/src/words.Say.wire_size: wire size {number}": "medida de cable {number}",
   "site/src/words.Say.diameter_of: Diameter of {row}": "Diámetro de {row}",
   "site/src/words.Say.quantity_of: Quantity of {row}": "Cantidad de {row}",
+  "site/src/words.Say.end_of: Branch that {row} goes to": "Ramal al que va {row}",
   "site/src/words.Say.remove: Remove {row}": "Quitar {row}",
   "site/src/words.Say.not_changed: That wasn’t changed. {hint}": "No se hizo el cambio. {hint}",
   "site/src/words.Say.decimal_from: Enter a number from {least} to {most}, with up to two decimals.": "Escribe un número de {least} a {most}, con hasta dos decimales.",
@@ -168,6 +173,7 @@
   "document: How Thick Is the Bundle": "Qué tan grueso es el mazo",
   "text: Your changes couldn't be saved on this device.": "No se pudieron guardar tus cambios en este equipo.",
   "text: A change wasn't kept, because its item has been closed, replaced or removed.": "No se guardó un cambio porque su elemento se cerró, se reemplazó o se quitó.",
+  "text: That could be two numbers. Write {whole} or {decimal}.": "Eso podría ser dos números. Escribe {whole} o {decimal}.",
   "text: Dismiss": "Cerrar",
   "text: This isn't valid.": "Esto no es válido.",
   "text: This page has changed, and your text may not have been saved. You had typed: “{text}”": "La página cambió y puede que tu texto no se haya guardado. Habías escrito: “{text}”",

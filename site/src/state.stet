@@ -40,7 +40,8 @@ pub fn select(id: BranchId) { @chosen = id }
 live shown = @surveyed.first_where(it => @chosen == it.branch.id) else @surveyed[0]
 pub live selected = @shown.branch
 pub live settings = @selected.settings
-pub live rows = routes.rows_of(@shown.runs)
+pub live runs = @shown.runs
+pub live rows = routes.rows_of(@runs)
 pub live wire_count = @shown.wire_count
 live packed: Bundle? = @shown.sizing?.bundle
 

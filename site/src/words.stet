@@ -34,7 +34,11 @@ pub table Say                             | text: Literal? {
 
   wires_in_branch                         | `Wires in this branch`
   outside_diameter                        | `Outside Ø (mm)`
+  short_diameter                          | `Ø (mm)`
   quantity                                | `Quantity`
+  goes_to                                 | `Goes to`
+  entered_in                              | `From`
+  passing_rows                            | `Entered in other branches`
   actions                                 | `Actions`
   add_wire                                | `Add a size`
   no_rows                                 | `Nothing is listed yet.`
@@ -42,6 +46,7 @@ pub table Say                             | text: Literal? {
   wire_size(number: Int)                  | `wire size {number}`
   diameter_of(row: Text)                  | `Diameter of {row}`
   quantity_of(row: Text)                  | `Quantity of {row}`
+  end_of(row: Text)                       | `Branch that {row} goes to`
   remove(row: Text)                       | `Remove {row}`
 
   not_changed(hint: Text)                 | `That wasn’t changed. {hint}`

@@ -14,6 +14,9 @@ import ../words { say }
 // A long chain of branches would otherwise push its names out of their column.
 const deepest_indent = 6
 
+// Unlike one long list, a page draws all its rows, and fits each column to what's in it.
+const one_page = data_table.Query { page_size: max_branches }
+
 data Line { id: BranchId, depth: Int }
 Line is Fields
 
@@ -29,25 +32,27 @@ pub view Overview() {
     data_table.column("tape", say(:tape), numeric: true, has_data: false),
   ]
   live lines = in_tree_order()
-  live table = data_table.table(@lines, line => "{line.id}", @columns, is_paged: false)
+  live table = data_table.table(@lines, line => "{line.id}", @columns, one_page)
 
   <section class="card" id="overview">
     <header>
       <h2>{say(:branches)}</h2>
-      <button
-        class="ghost small"
-        disabled={state.selected.leaves_from is none}
-        on.click={remove_branch()}
-      >
-        <Icon name={icons.x}/>{say(:remove_branch)}
-      </button>
-      <button
-        class="small"
-        disabled={state.inputs.branches.size == max_branches}
-        on.click={add_branch()}
-      >
-        <Icon name={icons.plus}/>{say(:add_branch)}
-      </button>
+      <div class="row">
+        <button
+          class="ghost small"
+          disabled={state.selected.leaves_from is none}
+          on.click={remove_branch()}
+        >
+          <Icon name={icons.x}/>{say(:remove_branch)}
+        </button>
+        <button
+          class="small"
+          disabled={state.inputs.branches.size == max_branches}
+          on.click={add_branch()}
+        >
+          <Icon name={icons.plus}/>{say(:add_branch)}
+        </button>
+      </div>
     </header>
     <data_table.Table class="figures" table={@table} label={say(:branches)}>
       view cell(line, field) {

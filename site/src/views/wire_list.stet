@@ -2,9 +2,10 @@ import icons { Icon }
 import extra/data_table
 import ./colors
 import ./numbers { NumberInput }
-import ./parts { Field, RemoveButton, branch_name }
+import ./parts { Field, RemoveButton, branch_name, name_of_branch }
 import ../rules/branch { RoutedRow }
 import ../rules/tree
+import ../rules/units { WireDiameter }
 import ../state
 import ../words { say }
 
@@ -12,6 +13,7 @@ pub view WireList() {
   live columns = [
     data_table.column("diameter", say(:outside_diameter), sortable: false),
     data_table.column("count", say(:quantity), sortable: false),
+    data_table.column("goes_to", say(:goes_to), sortable: false, has_data: false),
     data_table.actions_column(say(:actions)),
   ]
   live table = data_table.table(state.selected.wires, row => "{row.id}", @columns, is_paged: false)
@@ -44,10 +46,10 @@ pub view WireList() {
       table={@table}
       label={say(:wires_in_branch)}
       empty={say(:no_rows)}
-      cards={false}
     >
       view cell(row, field) { <WireCell row={row} field={field}/> }
     </data_table.Table>
+    <PassingRows/>
     <Field label={say(:factor)} unit="× √Σd²">
       <NumberInput
         kind={numbers.factor}
@@ -82,8 +84,7 @@ view WireCell(row: RoutedRow, field: Str) {
   name = say(:wire_size(row.id))
 
   match field {
-    "diameter" => <span class="swatched">
-      <i style.border-color={colors.of(row.diameter, state.rows)}></i>
+    "diameter" => <Swatched diameter={row.diameter}>
       <NumberInput
         id="wire-{row.id}"
         kind={numbers.wire_diameter}
@@ -91,15 +92,65 @@ view WireCell(row: RoutedRow, field: Str) {
         number={row.diameter}
         on.entry={change_row(row.id, it => it.diameter = value)}
       />
-    </span>
+    </Swatched>
     "count" => <NumberInput
       kind={numbers.wire_count}
       aria-label={say(:quantity_of(name))}
       number={row.count}
       on.entry={change_row(row.id, it => it.count = value)}
     />
+    "goes_to" => {
+      <select
+        aria-label={say(:end_of(name))}
+        value={row.goes_to}
+        on.change={change_row(row.id, it => it.goes_to = value)}
+      >
+        for branch in state.inputs.branches {
+          <option value={branch.id}>{branch_name(branch)}</option>
+        }
+      </select>
+    }
     else => <RemoveButton name={name} on.remove={remove_row(row.id)}/>
   }
+}
+
+// These are part of the bundle too, but are only edited where they were entered.
+view PassingRows() {
+  live columns = [
+    data_table.column("diameter", say(:short_diameter), numeric: true, has_data: false),
+    data_table.column("count", say(:quantity), numeric: true, has_data: false),
+    data_table.column("from", say(:entered_in), cell_class: "wrap", has_data: false),
+    data_table.column("goes_to", say(:goes_to), cell_class: "wrap", has_data: false),
+  ]
+  live passing = state.runs.filter(run => run.from != state.selected.id)
+  live table =
+    data_table.table(@passing, run => "{run.from}-{run.row.id}", @columns, is_paged: false)
+
+  if @passing.is_empty() { return }
+
+  <h3>{say(:passing_rows)}</h3>
+  <data_table.Table
+    id="passing"
+    class="figures"
+    table={@table}
+    label={say(:passing_rows)}
+    cards={false}
+  >
+    view cell(run, field) {
+      match field {
+        "diameter" => <Swatched diameter={run.row.diameter}>"{run.row.diameter}"</Swatched>
+        "count" => "{run.row.count}"
+        "from" => "{name_of_branch(run.from)}"
+        else => "{name_of_branch(run.row.goes_to)}"
+      }
+    }
+  </data_table.Table>
+}
+
+view Swatched(diameter: WireDiameter, children: view()) {
+  <span class="swatched">
+    <i style.border-color={colors.of(diameter, state.rows)}></i>children()
+  </span>
 }
 
 fn add_row() {

@@ -1,9 +1,12 @@
+import json
 import test_tabs { css, open_tab }
 import ../example
+import ../harnesses { doors }
 import ../rules/job { Job }
 import ../rules/wires { WireRow }
 import ../steps {
-  Circle, circle, drawn_wires, enter, expect_apart_and_inside, open_with, open_with_wires,
+  Circle, circle, drawn_wires, enter, expect_apart_and_inside, kept, open_harness, open_with,
+  open_with_wires, overview, select, table_rows,
 }
 
 with test_tabs
@@ -97,4 +100,86 @@ test "two sizes are told apart by color, after other rows have come and gone" {
   tab = open_with(Job { wires: rows })
   expect tab.attribute(css(".wire[r='650']"), "fill")
     != tab.attribute(css(".wire[r='700']"), "fill")
+}
+
+test "rows that were entered elsewhere are listed with their ends, and can't be changed here" {
+  set_time_limit(120s)
+  tab = open_harness(doors())
+  expect tab.count(css("#passing")) == 0
+  select(tab, "Left")
+  passing: List<Text> = [
+    "1.30 | 15 | Trunk | Left",
+    "4.30 | 2 | Trunk | Left",
+    "1.30 | 3 | Trunk | Mirror",
+    "4.00 | 1 | Mirror | Right",
+  ]
+  expect table_rows(tab, "#passing", 4) == passing
+  expect tab.count(css("#passing :is(input, select, button)")) == 0
+    and tab.is_disabled("Clear wires")
+  expect tab.attribute(css("#passing tr:last-of-type i"), "style")
+    == "border-color: rgb(53, 179, 107);"
+  expect tab.attribute(css(".wire[r='2000']"), "fill") == "#35b36b"
+
+  tab.click("Add a size")
+  expect tab.value("Branch that wire size 1 goes to") == "2" and tab.count(css(".wire")) == 22
+  expect table_rows(tab, "#passing", 4) == passing
+  tab.click("Clear wires")
+  expect kept(tab) == doors()
+}
+
+test "once Trunk's wires go to Left, Mirror can be removed, and one Undo brings it back" {
+  set_time_limit(120s)
+  tab = open_harness(doors())
+  tab.type("Branch that wire size 3 goes to", "Left")
+  before = overview(tab)
+  expect before[2].starts_with("Mirror | Left | 1 | 4.00 mm")
+
+  select(tab, "Mirror")
+  tab.click("Remove this branch")
+  expect tab.value("Branch") == "Left" and overview(tab).size == 3
+  expect overview(tab)[1].starts_with("Left | Trunk | 20 | 9.19 mm | CT-10")
+  expect overview(tab)[2].starts_with("Right | Trunk | 26 | 11.57 mm | CT-13")
+
+  tab.click("Undo")
+  select(tab, "Mirror")
+  expect overview(tab) == before and tab.count(css(".wire[r='2000']")) == 1
+}
+
+test "renaming a branch changes no route, even to another's name or number" {
+  set_time_limit(120s)
+  tab = open_harness(doors())
+  select(tab, "Right")
+  enter(tab, "Branch", each("Left", "Branch 2", ""))
+  expect tab.count(css(".wire")) == 27 and kept(tab)?.trunk().wires == doors().trunk().wires
+}
+
+test "two tabs at once can't make a loop, or a route to a branch that's gone" {
+  set_time_limit(120s)
+  var spare = doors()
+  _ = spare.add_branch(harnesses.trunk)
+  tab = open_harness(spare)
+
+  // The other tab's saves are made just before this one's, and haven't been heard of yet.
+  expect spare.remove_branch(5) is none
+  tab.store(:local, "job", json.encode(spare), is_heard: false)
+  tab.type("Branch that wire size 1 goes to", "Branch 5")
+  expect kept(tab) == spare and tab.value("Branch that wire size 1 goes to") == "2"
+
+  select(tab, "Left")
+  expect spare.change_branch(harnesses.right, it => it.leaves_from = harnesses.left)
+  tab.store(:local, "job", json.encode(spare), is_heard: false)
+  tab.type("Leaves from", "Right")
+  expect kept(tab) == spare and tab.value("Leaves from") == "1"
+}
+
+test "an entry in a branch that another tab has just removed doesn't land in the trunk" {
+  set_time_limit(120s)
+  var spare = doors()
+  _ = spare.add_branch(harnesses.trunk)
+  tab = open_harness(spare)
+  select(tab, "Branch 5")
+  tab.type("Fill limit", "20")
+  tab.store(:local, "job", json.encode(doors()), is_heard: false)
+  tab.press("enter")
+  expect kept(tab) == doors() and tab.value("Branch") == "Trunk" and tab.value("Fill limit") == "70"
 }
