@@ -6,6 +6,7 @@ import ./tree { is_sound }
 
 // All that the engineer enters. Only this file can change the branches, so they always form a tree.
 pub type Harness { pub readonly branches: List<Branch>, pub lists: SizeLists }
+  // allow(slow-guard): it stops at once if there are over 40 branches.
   claim is_sound(@branches)
 
 pub Harness is Json {

@@ -7,8 +7,13 @@ import ./sizing { Sizing }
 import ./units { WireDiameter }
 import ./wires { WireRow, max_wires }
 
-// `sizing` is none while the branch has no wires, or too many to pack.
-pub data Surveyed { branch: Branch, runs: List<Run>, wire_count: Int, sizing: Sizing? }
+pub type Surveyed {
+  pub readonly branch: Branch,
+  pub readonly runs: List<Run>,
+  pub readonly wire_count: Int,
+  pub readonly sizing: Sizing?,
+}
+  claim (@sizing is none) == (@wire_count == 0 or @wire_count > max_wires)
 
 pub fn of(harness: Harness, packings: Packings) -> List<Surveyed> {
   claim result.size == harness.branches.size
@@ -25,7 +30,6 @@ pub spec fn is_right(found: Surveyed, harness: Harness, branch: Branch) -> Bool 
     and (every diameter: WireDiameter {
       routes.carried(found.runs, diameter) == routed(harness.branches, branch.id, diameter)
     })
-    and (found.sizing is none) == (found.wire_count == 0 or found.wire_count > max_wires)
     and if found.sizing is some(sizing) {
       sizing == Sizing.of(branch.settings, harness.lists, sizing.bundle)
         and (if wires.pack(routes.rows_of(found.runs)) returns alone { sizing.bundle == alone })

@@ -18,7 +18,7 @@ pub spec fn is_sound(branches: [Branch]) -> Bool {
           any other in branches { other.id == id }
         })
     })
-    and every branch in branches { is_beyond(branches, branch.id, branches[0].id) }
+    and every branch in branches { leads_back(branches, branch.id, branches[0].id) }
 }
 
 // Going toward the trunk from the branch `id` comes to `top`, if that isn't the branch itself.
