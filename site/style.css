@@ -88,7 +88,8 @@ dialog textarea { min-height: 9rem; tab-size: 14 }
 .figures :is(td, th) { padding: 0.35rem 0.5rem }
 .figures td.wrap { min-width: 4.5rem; overflow-wrap: anywhere }
 #overview .figures { max-height: 19rem }
-#overview table { min-width: 0 }
+.figures table { min-width: 0 }
+#order .alert { margin: 0; overflow-wrap: anywhere }
 .figures .numeric + :not(.numeric) { padding-left: 1.25rem }
 #overview td button { font-weight: 600; text-align: start }
 #overview .joined::before { content: "└ " / ""; color: var(--muted-foreground) }
@@ -189,7 +190,7 @@ dialog textarea { min-height: 9rem; tab-size: 14 }
   .page { padding: 0; print-color-adjust: exact }
   .toolbar, .size-lists, .page button, .answers header label, .name-field { display: none }
   .printed-name { display: block }
-  #overview, .leaves-from, .wires .entries tr > :nth-child(n + 3) { display: none }
+  #overview, #order, .leaves-from, .wires .entries tr > :nth-child(n + 3) { display: none }
   .wires .entries th:nth-child(n) { width: auto }
   .workbench { grid-template-columns: 18rem minmax(0, 1fr) }
   .wires .entries { max-height: none }

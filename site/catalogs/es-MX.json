@@ -120,6 +120,10 @@
   "site/src/words.Say.side_view: The first turns of tape, seen from the side": "Las primeras vueltas de cinta, vistas de lado",
   "site/src/words.Say.pitch: Pitch {size} mm": "Paso {size} mm",
   "site/src/words.Say.width: Width {size} mm": "Ancho {size} mm",
+  "site/src/words.Say.parts_to_order: Parts to order": "Partes por pedir",
+  "site/src/words.Say.part: Part": "Parte",
+  "site/src/words.Say.size: Size": "Medida",
+  "site/src/words.Say.incomplete: This list is incomplete. {count, plural, one {This branch has too many wires, or lacks} other {These branches have too many wires, or lack}} a part that fits: {names}.": "Esta lista está incompleta. {count, plural, one {Este ramal tiene demasiados cables o le falta una parte que le sirva} other {Estos ramales tienen demasiados cables o les falta una parte que les sirva}}: {names}.",
   "site/src/words.Say.sleeve_list: Your sleeves": "Tus fundas",
   "site/src/words.Say.grommet_list: Your grommets": "Tus pasamuros",
   "site/src/words.Say.add_sleeve: Add a sleeve": "Agregar funda",

@@ -5,6 +5,7 @@ import ./state
 import ./views/answers { Answers }
 import ./views/drawing { Drawing }
 import ./views/grommet_list { GrommetList }
+import ./views/order_list { OrderList }
 import ./views/overview { Overview }
 import ./views/sleeve_list { SleeveList }
 import ./views/taping { Taping }
@@ -27,6 +28,7 @@ view Page() {
     <Overview/>
     // With the key, nothing that's half typed or zoomed is carried over to another branch.
     <SelectedBranch key={state.selected.id}/>
+    <OrderList/>
     <div class="size-lists"><SleeveList/><GrommetList/></div>
     <ListsQuestion/>
     <toasts.ToastList/>

@@ -5,6 +5,7 @@ import ./rules/branch { Branch, BranchId, Settings }
 import ./rules/bundle { Bundle }
 import ./rules/harness { Harness, Needed }
 import ./rules/opening { Choice }
+import ./rules/order { Order }
 import ./rules/packings { Packings }
 import ./rules/plan { Plan }
 import ./rules/routes
@@ -31,6 +32,7 @@ task remember_packings {
 }
 
 pub live surveyed = survey.of(@inputs, @packings)
+pub live order = Order.of(@surveyed, @inputs.lists)
 
 // Selecting isn't a change, so it's neither saved nor undone. If the branch goes, the trunk shows.
 var chosen: BranchId? = none

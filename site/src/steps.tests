@@ -37,6 +37,8 @@ pub fn table_rows(tab: BrowserTab, within: Str, columns: Int) -> List<Text> {
 
 pub fn overview(tab: BrowserTab) -> List<Text> { table_rows(tab, "#overview", 8) }
 
+pub fn order(tab: BrowserTab) -> List<Text> { table_rows(tab, "#order", 3) }
+
 // Opens the page with the example's size lists, and wires of just one size.
 pub fn open_with_wires(count: WireCount, diameter: WireDiameter) -> BrowserTab {
   open_with(Job { ..example.branch(), wires: [WireRow { id: 1, diameter, count }] })

@@ -102,6 +102,11 @@ pub table Say                             | text: Literal? {
   pitch(size: Text)                       | `Pitch {size} mm`
   width(size: Text)                       | `Width {size} mm`
 
+  parts_to_order                          | `Parts to order`
+  part                                    | `Part`
+  size                                    | `Size`
+  incomplete(count: Int, names: Text)     | `This list is incomplete. {count, plural, one {This branch has too many wires, or lacks} other {These branches have too many wires, or lack}} a part that fits: {names}.`
+
   sleeve_list                             | `Your sleeves`
   grommet_list                            | `Your grommets`
   add_sleeve                              | `Add a sleeve`
