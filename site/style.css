@@ -46,7 +46,8 @@ html, body { background: var(--muted) }
 .card h2 { margin: 0 auto 0 0; font-size: 1rem }
 .wires > label:last-child { margin-top: auto }
 
-/* A field can't wrap, so on paper the branch's name is plain text. */
+/* A field can't wrap, so on paper a branch's name is plain text. */
+.printed-end { display: none; white-space: normal; overflow-wrap: anywhere }
 .printed-name { display: none; margin: -0.5rem 0 0; font-weight: 600; overflow-wrap: anywhere }
 
 .input > span { white-space: nowrap }
@@ -170,7 +171,7 @@ dialog textarea { min-height: 9rem; tab-size: 14 }
   .toolbar > * { padding-inline: 0.6rem }
 }
 
-/* A printout is one sheet with the branch, its drawings and its answers. */
+/* A branch prints on one sheet, with its drawings and its answers. */
 @media print {
   :root {
     color-scheme: light;
@@ -190,15 +191,27 @@ dialog textarea { min-height: 9rem; tab-size: 14 }
   .page { padding: 0; print-color-adjust: exact }
   .toolbar, .size-lists, .page button, .answers header label, .name-field { display: none }
   .printed-name { display: block }
-  #overview, #order, .leaves-from, .wires .entries tr > :nth-child(n + 3) { display: none }
-  .wires .entries th:nth-child(n) { width: auto }
-  .workbench { grid-template-columns: 18rem minmax(0, 1fr) }
-  .wires .entries { max-height: none }
+  .wires select, .leaves-from, .wires .entries tr > :nth-child(4) { display: none }
+  .printed-end { display: block }
+  .workbench { grid-template-columns: 30rem minmax(0, 1fr) }
+  .wires :is(.entries, .figures), #overview .figures { max-height: none }
   .drawing { align-self: start }
   .zoomable-picture { scale: none !important; translate: none !important; transition: none !important }
   .entries input { min-width: 5.5rem }
+  .wires .entries th:nth-child(-n + 2) { width: 8.5rem }
+  #passing th.numeric { width: 6rem }
   .answers { grid-template-columns: minmax(0, 2fr) minmax(0, 2fr) minmax(0, 3fr) }
   .taping { grid-template-columns: minmax(0, 4fr) repeat(2, minmax(0, 3fr)) }
   .answers .settings { grid-template-columns: 1fr }
   .answers, .taping { break-inside: avoid }
+
+  /* The overview and the parts come first, and the selected branch starts a sheet of its own. */
+  .masthead, #overview, #order { order: -1 }
+  #overview td button { display: inline-block }
+  .page:not(.lone) .workbench { break-before: page }
+
+  /* A lone branch is the whole harness, so those would only repeat it. */
+  .lone :is(#overview, #order), .lone .wires .entries tr > :nth-child(3) { display: none }
+  .lone .workbench { grid-template-columns: 18rem minmax(0, 1fr) }
+  .lone .wires .entries th:nth-child(n) { width: auto }
 }

@@ -1,5 +1,6 @@
 #!/usr/bin/env node
-// The example prints on white, on one sheet, and the screen keeps its dark boards.
+// The example prints on white, on one sheet, and the screen keeps its dark boards. With a second
+// branch, the overview and the parts get a sheet of their own.
 import assert from "node:assert/strict";
 import { withChromium } from "./support/chromium.mjs";
 
@@ -51,21 +52,31 @@ function inkFaults() {
 }
 
 await withChromium(async ({ send, run, visit }) => {
+  async function expectSheets(count, address) {
+    for (const [paper, [paperWidth, paperHeight]] of Object.entries(papers)) {
+      const { data } = await send("Page.printToPDF", { paperWidth, paperHeight });
+      assert.equal(atob(data).match(/\/Type \/Page\b/g).length, count, `${address} on ${paper}`);
+    }
+  }
+
   for (const [address, theme] of [["index.html", "light"], ["index.es-MX.html", "dark"]]) {
     const features = [{ name: "prefers-color-scheme", value: theme }];
     await send("Emulation.setEmulatedMedia", { media: "", features });
     await visit(address);
     assert.deepEqual(await run(boardColors), [navy, navy]);
 
-    for (const [paper, [paperWidth, paperHeight]] of Object.entries(papers)) {
-      const { data } = await send("Page.printToPDF", { paperWidth, paperHeight });
-      assert.equal(atob(data).match(/\/Type \/Page\b/g).length, 1, `${address} on ${paper}`);
-    }
+    await expectSheets(1, address);
 
     await send("Emulation.setEmulatedMedia", { media: "print", features });
     assert.deepEqual(await run(boardColors), [white, white]);
     await run(() => document.querySelector("#spares [role=switch]").click());
     assert.equal(await run(() => document.querySelectorAll(".spare").length), 15);
     assert.deepEqual(await run(inkFaults), []);
+
+    await run(() => document.querySelector("#overview header button:last-child").click());
+    await run(() => document.querySelector("#branch-1").click());
+    await expectSheets(2, address);
+    assert.deepEqual(await run(inkFaults), []);
+    await run(() => localStorage.clear());
   }
 });

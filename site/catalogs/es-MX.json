@@ -61,7 +61,7 @@
   "site/src/words.Say.short_diameter: Ø (mm)": "Ø (mm)",
   "site/src/words.Say.quantity: Quantity": "Cantidad",
   "site/src/words.Say.goes_to: Goes to": "Va a",
-  "site/src/words.Say.entered_in: From": "Viene de",
+  "site/src/words.Say.entered_in: From": "Desde",
   "site/src/words.Say.passing_rows: Entered in other branches": "Capturados en otros ramales",
   "site/src/words.Say.actions: Actions": "Acciones",
   "site/src/words.Say.add_wire: Add a size": "Agregar medida",

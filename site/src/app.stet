@@ -16,7 +16,11 @@ import ./words { say }
 const config = site.Config { base: "./", wasm: ["site/src/search/packer"] }
 
 view Page() {
-  <main class="page" on.mount={finish_entries_in_time()}>
+  <main
+    class="page"
+    class.lone={state.inputs.branches.size == 1}
+    on.mount={finish_entries_in_time()}
+  >
     <header class="masthead">
       <img src="icon.svg" alt="" width="44" height="44"/>
       <hgroup><h1>{say(:title)}</h1><p>{say(:tagline)}</p></hgroup>

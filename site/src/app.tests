@@ -1,12 +1,18 @@
 import json
 import test_tabs { BoundingBox, BrowserTab, css, open_blank_tab, open_tab }
 import ./example
+import ./harnesses { branch_of, doors }
+import ./rules/branch { RoutedRow }
 import ./rules/grommets { Grommet }
+import ./rules/harness { Harness }
 import ./rules/job { Job }
 import ./rules/sleeves { Sleeve }
 import ./rules/tape { Tape }
 import ./rules/wires { WireRow }
-import ./steps { enter, name_fields, number_fields, one_of_each, open_with, open_with_wires }
+import ./steps {
+  enter, name_fields, number_fields, one_of_each, open_harness, open_with, open_with_wires, order,
+  overview, select, table_rows,
+}
 
 with test_tabs
 
@@ -300,4 +306,86 @@ test "however long the list is, the drawing prints in the same place and at the 
   for count in [12, 30, 130] {
     expect print_rows(count).bounding_box(css(".drawing")) == usual
   }
+}
+
+test "a lone branch prints without the overview, the parts or where its rows go" {
+  tab = open_with_wires(2, 6)
+  for label in ["Branches", "Parts to order", "Goes to"] { expect tab.is_visible(label) }
+  print_preview(tab)
+  for label in ["Branches", "Parts to order", "Goes to"] { expect not tab.is_visible(label) }
+}
+
+test "a harness prints its overview and its parts, and then the selected branch" {
+  set_time_limit(120s)
+  tab = open_harness(doors())
+  select(tab, "Left")
+  (branches, parts, rows) = (overview(tab), order(tab), table_rows(tab, "#passing", 4))
+  print_preview(tab)
+  expect [branches.size, parts.size, rows.size] == [4, 6, 4]
+  expect overview(tab) == branches
+    and order(tab) == parts
+    and table_rows(tab, "#passing", 4) == rows
+  for name in ["Trunk", "Left", "Right", "Mirror"] {
+    expect tab.is_visible(css("#overview td button", text: name))
+  }
+
+  expect tab.texts(css(".printed-name")) == ["Left"] and tab.count(css(".wire")) == 21
+  boxes = ["#overview", "#order", ".workbench", ".answers"].map(it => tab.bounding_box(css(it)))
+  for at in 1..boxes.size { expect boxes[at - 1].y + boxes[at - 1].height <= boxes[at].y }
+}
+
+// A chain of branches with long names, whose rows all pass through the second.
+fn long_chain(count: Int) -> Harness {
+  var made = harnesses.with_example_lists([branch_of(1, "", none, 100_000, [])])
+  for id in 1..count { _ = made.add_branch(id) }
+  for id in 1..=count {
+    made.change_branch(id, it => {
+      it.name = "Puerta delantera izquierda 971-120-AB/{id}"
+      it.wires = [RoutedRow { id: 1, diameter: 50, count: if id == 1 { 1 } else { 0 }, goes_to: 2 }]
+    })
+  }
+
+  made.lists.sleeves.push(Sleeve { id: 8, name: "CT-2000-PA6-BLACK", bore: 2000, wall: 20 })
+  made
+}
+
+const harness_lists =
+  "html, :is(#overview, #wires, #order) :is(.data-table, td, th, td input, .alert)"
+
+test "forty branches print in full, with every row's two ends and nothing cut off" {
+  set_time_limit(120s)
+  tab = open_harness(long_chain(40))
+  tab.click(css("#branch-2"))
+  print_preview(tab)
+  for (list, count) in [("#overview .figures", 40), ("#passing", 39)] {
+    rows = tab.bounding_boxes(css("{list} tbody tr"))
+    expect rows.size == count
+    expect_inside(rows[count - 1], tab.bounding_box(css(list)))
+  }
+
+  expect tab.texts(css(".printed-end")) == ["Puerta delantera izquierda 971-120-AB/2"]
+  expect tab.is_visible(css(".printed-end")) and not tab.overflows_horizontally(css(harness_lists))
+}
+
+test "at any width, the overview, the routes and the parts show every figure" {
+  set_time_limit(240s)
+  tab = open_blank_tab()
+  tab.add_touch_screen()
+  is_long = each(false, true)
+  tab.store(:local, "job", json.encode(if is_long { long_chain(9) } else { doors() }))
+  tab.visit("/")
+  if each(false, true) { tab.click("Español") }
+  tab.click(css(if is_long { "#branch-2" } else { "#branch-4" }))
+  for width in screen_widths {
+    tab.resize(width, 800)
+    expect not tab.overflows_horizontally(css(harness_lists))
+    cells = tab.bounding_boxes(css(":is(#overview, #wires, #order) td"))
+    expect cells.size == if is_long { 72 + 4 + 32 + 6 } else { 32 + 4 + 4 + 18 }
+    expect cells.all(cell => cell.width > 0.0 and cell.x + cell.width <= F64(width))
+  }
+}
+
+test "clicking and typing at random breaks no harness" {
+  set_time_limit(120s)
+  open_harness(harnesses.after([:route(4, 5, 2, 3), :route(1, 4, 1, 1)])).run_random_steps(60)
 }

@@ -56,10 +56,11 @@ export async function withChromium(steps) {
     return result;
   }
 
-  // Calls a function in the page, and returns its result.
-  async function run(inPage) {
-    const expression = `(${inPage})()`;
-    const answer = await send("Runtime.evaluate", { expression, returnByValue: true });
+  // Calls a function in the page, waits for it, and returns its result.
+  async function run(inPage, ...values) {
+    const expression = `(${inPage})(...${JSON.stringify(values)})`;
+    const options = { expression, returnByValue: true, awaitPromise: true };
+    const answer = await send("Runtime.evaluate", options);
     if (answer.exceptionDetails) throw Error(answer.result.description);
     return answer.result.value;
   }

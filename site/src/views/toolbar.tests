@@ -1,11 +1,14 @@
 import json
 import test_tabs { BrowserTab, css, open_blank_tab, open_tab, role }
 import ../example
-import ../harnesses { old_file }
+import ../harnesses { doors, old_file }
 import ../rules/job { Job }
 import ../rules/sleeves { Sleeve }
 import ../rules/wires { WireRow }
-import ../steps { answer, drawn_wires, enter, kept, open_with, open_with_wires }
+import ../steps {
+  answer, drawn_wires, enter, kept, open_harness, open_with, open_with_wires, order, overview,
+  select,
+}
 
 with test_tabs
 
@@ -261,4 +264,56 @@ test "the same work shows in Spanish" {
   expect tab.texts(css("#packed dd")) == ["12.00 mm", "2 cables ocupan el 50% del círculo"]
   tab.click("English")
   expect tab.is_visible("2 wires fill 50% of the circle")
+}
+
+test "a saved harness opens whole in a new browser, but not with a loop or a lost route" {
+  set_time_limit(120s)
+  hers = open_harness(doors())
+  select(hers, "Mirror")
+  hers.click("Save file")
+  file = hers.downloads()[0]
+  expect file.name == "Trunk.json"
+
+  his = open_tab("/", browser: "another")
+  for (written, slip, reason) in [
+    (`"Left","leaves_from":1`, `"Left","leaves_from":4`, "leave from each other in a loop."),
+    (`"goes_to":4`, `"goes_to":9`, "It leads to a branch that it doesn’t have."),
+  ] {
+    open_file(his, file.text().replace(written, slip))
+    expect his.has_text(css(".toasts"), reason) and kept(his) is none and his.is_disabled("Undo")
+    his.click("Dismiss")
+  }
+
+  open_file(his, file.text())
+  expect kept(his) == doors() and overview(his) == overview(hers) and order(his) == order(hers)
+}
+
+test "an older file opens as the only branch, and one Undo brings back all four" {
+  set_time_limit(120s)
+  tab = open_harness(doors())
+  select(tab, "Mirror")
+  older = old_file(Job { ..example.branch(), fill_limit: 40 })
+  open_file(tab, older.replace("fill_limit", "fill_limt"))
+  expect tab.has_text(css(".toasts"), "“fill_limt”") and kept(tab) == doors()
+
+  open_file(tab, older)
+  expect overview(tab) == ["Branch 1 | — | 46 | 14.63 mm | CT-22 | 36.7% | GR-28 | 6.17 m"]
+  tab.click("Undo")
+  expect overview(tab).size == 4 and kept(tab) == doors()
+}
+
+test "a harness's file asks whose lists to use, and mine then size all its branches" {
+  set_time_limit(120s)
+  tab = open_with(my_job())
+  open_file(tab, harness_file.write(doors()))
+  tab.click("Keep my lists")
+  expect order(tab)[0] == "Sleeve P-18 | Ø 18.00 mm | 2.505 m" and overview(tab).size == 4
+}
+
+test "kept work that has a loop isn't passed off as a harness" {
+  tab = open_blank_tab()
+  looped = json.encode(doors()).replace(`"Left","leaves_from":1`, `"Left","leaves_from":4`)
+  tab.store(:local, "job", looped)
+  tab.visit("/")
+  expect tab.has_text(role(:alert), "so this is the example")
 }

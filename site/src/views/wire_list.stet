@@ -109,6 +109,7 @@ view WireCell(row: RoutedRow, field: Str) {
           <option value={branch.id}>{branch_name(branch)}</option>
         }
       </select>
+      <span class="printed-end">{name_of_branch(row.goes_to)}</span>
     }
     else => <RemoveButton name={name} on.remove={remove_row(row.id)}/>
   }
