@@ -15,6 +15,39 @@ pub spec fn is_on_route(branches: [Branch], id: BranchId, from: BranchId, to: Br
   id == from or id == to or is_beyond(branches, from, id) != is_beyond(branches, to, id)
 }
 
+// A wire is never cut short. If it comes out of a branch toward the trunk, it goes on in the branch
+// that that one leaves from, or in another that leaves from there, and never in both.
+pub proof fn a_route_is_unbroken(
+  branches: [Branch],
+  branch: Branch,
+  parent: BranchId,
+  from: BranchId,
+  to: BranchId,
+) {
+  require tree.is_sound(branches) and tree.has(branches, from) and branches.has(branch)
+  require branch.leaves_from == parent and from != parent and to != parent
+  require is_beyond(branches, from, branch.id) and not is_beyond(branches, to, branch.id)
+  require tree.has(branches, to)
+
+  spec turns_off = any other in branches {
+    other.id != branch.id
+      and other.leaves_from == parent
+      and is_on_route(branches, other.id, from, to)
+  }
+
+  claim is_on_route(branches, parent, from, to) != turns_off
+
+  tree.beyond_one_fork(branches, from, branch, parent)
+  if is_beyond(branches, to, parent) { tree.beyond_some_fork(branches, to, parent) }
+  prove every other in branches {
+    if other.leaves_from == parent and is_beyond(branches, to, other.id) {
+      is_beyond(branches, to, parent)
+    }
+  } by {
+    tree.beyond_one_fork(branches, to, other, parent)
+  }
+}
+
 // How many wires of this diameter run through the branch `id`, wherever they were entered.
 pub spec fn routed(branches: [Branch], id: BranchId, diameter: WireDiameter) -> Int {
   branches.sum(branch => routed_from(branches, id, diameter, branch.id, branch.wires))

@@ -1,6 +1,8 @@
 // How the branches join.
 import ./branch { Branch, BranchId, max_branches }
 
+part proofs/tree
+
 pub type Flaw = no_trunk | too_many | same_id | loop_back | missing_branch
 
 // The first branch is the trunk, every other leads back to it, and every row goes to a branch.
@@ -26,11 +28,14 @@ pub spec fn is_beyond(branches: [Branch], id: BranchId, top: BranchId) -> Bool {
   reaches(branches, id, top, max_branches)
 }
 
+spec fn parent_of(branches: [Branch], id: BranchId) -> BranchId? {
+  (try branches.first_where(it => it.id == id)).leaves_from
+}
+
 spec fn reaches(branches: [Branch], id: BranchId, top: BranchId, steps: Int) -> Bool {
   id == top
     or (steps > 0
-      and branches.first_where(it => it.id == id) is some(branch)
-      and branch.leaves_from is some(next)
+      and parent_of(branches, id) is some(next)
       and reaches(branches, next, top, steps - 1))
 }
 
@@ -48,6 +53,38 @@ pub fn leads_back(branches: [Branch], id: BranchId, top: BranchId) -> Bool {
   }
 
   here == top
+}
+
+// Whatever is beyond a branch is beyond the one that it leaves from, and beyond none of that one's
+// other branches.
+pub proof fn beyond_one_fork(branches: [Branch], id: BranchId, branch: Branch, parent: BranchId) {
+  require is_sound(branches) and has(branches, id) and branches.has(branch)
+  require branch.leaves_from == parent and is_beyond(branches, id, branch.id)
+  claim is_beyond(branches, id, parent)
+  claim every other in branches {
+    if other.leaves_from == parent and other.id != branch.id {
+      not is_beyond(branches, id, other.id)
+    }
+  }
+
+  found_by_id(branches)
+  prove reaches(branches, id, branches[0].id, max_branches)
+  goes_on(branches, id, branch.id, parent, branches[0].id, max_branches)
+  prove every other in branches {
+    if other.leaves_from == parent and is_beyond(branches, id, other.id) { other.id == branch.id }
+  } by {
+    takes_one_fork(branches, id, branch.id, other.id, parent, branches[0].id, max_branches)
+  }
+}
+
+// Whatever is beyond a branch's far end is beyond one of those that leave from it.
+pub proof fn beyond_some_fork(branches: [Branch], id: BranchId, parent: BranchId) {
+  require is_beyond(branches, id, parent) and id != parent
+  claim any other in branches {
+    other.leaves_from == parent and is_beyond(branches, id, other.id)
+  }
+
+  comes_by_a_fork(branches, id, parent, max_branches)
 }
 
 pub fn check(branches: [Branch]) {
