@@ -67,8 +67,6 @@ pub proof fn beyond_one_fork(branches: [Branch], id: BranchId, branch: Branch, p
     }
   }
 
-  found_by_id(branches)
-  prove reaches(branches, id, branches[0].id, max_branches)
   goes_on(branches, id, branch.id, parent, branches[0].id, max_branches)
   prove every other in branches {
     if other.leaves_from == parent and is_beyond(branches, id, other.id) { other.id == branch.id }

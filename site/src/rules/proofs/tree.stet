@@ -1,11 +1,6 @@
 // Why the way from a branch back to the trunk is one unbroken line.
 part of tree
 
-proof fn found_by_id(branches: [Branch]) {
-  require is_sound(branches)
-  claim every branch in branches { parent_of(branches, branch.id) == branch.leaves_from }
-}
-
 proof fn goes_on(
   branches: [Branch],
   id: BranchId,
@@ -74,7 +69,6 @@ proof fn takes_one_fork(
   if a != b and steps > 0 {
     if id == a or id == b {
       spec other = if id == a { b } else { a }
-      prove reaches(branches, other, trunk, steps)
       never_returns(branches, other, parent, trunk, steps, steps - 1)
     } else if parent_of(branches, id) is some(next) {
       takes_one_fork(branches, next, a, b, parent, trunk, steps - 1)
