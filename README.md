@@ -36,7 +36,7 @@ These are proved, for any calculation that finishes:
 - Of each diameter, a branch's bundle has exactly as many wires as are routed through it. It has the packing, sleeve, grommet and tape that those rows would get by themselves, whatever was packed before. It has no answers exactly when it has no wires, or over 500.
 - A route includes its two ends, and each branch that has just one of those beyond it. Where it comes out of a branch toward the trunk, it goes on in the one that that branch leaves from or in another that leaves from there, and never in both.
 - The amount of each sleeve, grommet and tape to order is exactly the sum of the branches' answers, and no part has two lines. The branches that are named as incomplete are exactly those that have too many wires, or need a part and get none. If none is named, each branch with wires has the sleeve and the grommet that it needs on the list.
-- Adding a branch changes no other, and gives it its parent's settings with no name, wires or grommet. Editing one changes no other. Removing one removes nothing else, and the reason given for refusing is true.
+- Adding a branch changes no other's entries, and gives it its parent's settings with no name, wires or grommet. Editing one changes no other's either. Removing one removes nothing else, and the reason given for refusing is true.
 - The packing has exactly the wires entered, no two overlap, and all are inside the bundle's diameter. A circle with the same center that's 0.01 mm smaller would cut one. The search itself isn't proved. Each layout that it proposes is checked on every call, and if none passed, the wires would be laid in a row.
 - The same wires give the same packing, however they're ordered or split into rows.
 - A sleeve is said to fit exactly when it encloses the bundle and its tape, and is under the fill limit. Unless it's switched off, the narrowest in your list that fits is chosen, and "None fits" means that none does. The bore that's then suggested is the least that would, if that's within the 2000 mm that can be entered. A sleeve's fill is the true one, rounded down to 0.1%.
