@@ -14,18 +14,25 @@ It's written in Stet, whose pages are experimental. It has only been tried in Ch
 
 ## The rules
 
+One question is open for the owner:
+
+- **What should a pick that doesn't fit do?** The branch is to take your pick, and keep it while you edit, but SPEC.md offers a sleeve only if it encloses the bundle and is under the fill limit. That rule wins for now. A sleeve that doesn't fit can't be picked. A pick that stops fitting is kept and called "Too narrow" or "Too full", and until it fits again the branch is treated as when none fits: no sleeve is drawn or ordered, and the parts are incomplete.
+
 The owner has settled these:
 
 - **Spares move no wire.** The wires stay as drawn, in the middle of the sleeve, so the count is low, and "No room" doesn't mean that a larger sleeve is needed. The example has "No room" for a 2.1 mm spare, yet with seven more such wires entered it keeps its sleeve.
 - **The tape's width and overlap are measured along the branch,** as its card says. Real tape lies at a slant, so it covers a little more of the branch than its width: 19.37 mm for the example's 19 mm. At exactly 50% overlap, that leaves a thin strip with a third layer, which the sleeve makes no allowance for.
-- **A harness has 1 to 40 branches.** The first is the trunk, and every other leaves from the far end of another, never in a loop. The size lists are shared, and all else belongs to one branch. A new branch has the length and settings of the one that it leaves from, but no name, wires or grommet.
+- **A harness has 1 to 40 branches.** The first is the trunk, and every other leaves from the far end of another, never in a loop. The size lists are shared, and all else belongs to one branch. A new branch has the length and settings of the one that it leaves from, but no name, wires, grommet or pick.
 - **A branch is removed with its own rows,** unless it's the trunk, another leaves from it, or another's row goes to it.
 - **A row's wires run through the branch where it's entered, the one that it goes to, and every one between.** Two branches that leave from the same one meet directly, so a wire between them doesn't enter that one. A row is only edited or cleared where it was entered.
 - **A branch's bundle is all the wires that run through it.** One of over 500 wires has no answers, and the others keep theirs. Spares are counted for one branch alone.
 - **A sleeve or a grommet that's switched off** isn't chosen, drawn or ordered, and doesn't limit the spares. Without a sleeve, the grommet sits on the tape, and spares are counted as when none fits. Its settings are kept.
+- **A branch's sleeve is "Automatic", or your pick from the list.** The drawing, fill, grommet, spares, verdicts and parts follow a pick, and the overview and the printout mark it. It's one Undo step, is saved with the harness, and stays while you edit or switch the sleeve off. It moves no wire, and changes no other branch's answers.
+- **A pick follows its row** when you edit or sort the list, and removing the row puts its branches back on "Automatic" in the same step. If you paste a new list, or "Keep my lists" sets aside a file's different ones, it passes to the first row with the same part number. If there's none, or the number is blank, it's "Automatic".
 - **The parts to order are the sum of the branches' answers.** The list says that it's incomplete, and names the branches, if any has too many wires, or needs a part and gets none. Their other answers still count. A branch with no wires adds nothing.
-- **A file has the whole harness,** and is refused if it has a loop or a route to a missing branch. An older file, or older work that's kept in the browser, opens as the only branch, with both parts on.
+- **A file has the whole harness,** and is refused if it has a loop, a route to a missing branch, or a pick that its own list lacks. An older file, or older work that's kept in the browser, opens on "Automatic". If it's from before there were harnesses, it's the only branch, with both parts on.
 - **The size lists go with a harness's file,** but you're asked before they replace lists that you've edited.
+- **A diameter has one color throughout the harness,** and no other has that color, while there are up to twelve.
 - **Fill** is the area of the wires, with their insulation and without the tape, over the area of the sleeve's bore. A fill that's exactly at the limit isn't under it, and is refused.
 - **The tape is on the wires,** and the sleeve has to clear the tape. The grommet sits on the sleeve, or on the tape if you say so.
 - **The estimate** is 1.2 × √Σd², and you can change the factor.
@@ -76,6 +83,7 @@ These are only tested:
 - The page waits while it packs each bundle whose wires have changed, and packs them all when it opens. For 40 different bundles, that takes about 4 s with 100 wires each, and 9 s with 500.
 - A new branch gets the lowest number that's free, and keeps it. "Leaves from" doesn't offer a branch that would make a loop. A row with a quantity of 0 still keeps the branch that it goes to from being removed.
 - Removing a branch selects the one that it left from. Opening a file, a reload or a change of language selects the trunk, and so does an Undo that takes away the selected branch.
+- A branch whose rows were all entered elsewhere says so in one line, in place of its own list.
 - A list shows no verdicts for a part that's switched off.
 - A saved file is named after the trunk.
 - The bundle's diameter is rounded up, and wires are kept about a micron apart. So seven 2 mm wires are 6.01 mm across.
