@@ -174,6 +174,7 @@
   "site/src/words.Say.missing_name: It lacks “{name}”.": "Le falta “{name}”.",
   "site/src/words.Say.has_loop: Its branches leave from each other in a loop.": "Sus ramales salen unos de otros en círculo.",
   "site/src/words.Say.lacks_branch: It leads to a branch that it doesn’t have.": "Remite a un ramal que no trae.",
+  "site/src/words.Say.lacks_sleeve: It picks a sleeve that isn’t in its own list.": "Elige una funda que no está en su propia lista.",
   "document: How Thick Is the Bundle": "Qué tan grueso es el mazo",
   "text: Your changes couldn't be saved on this device.": "No se pudieron guardar tus cambios en este equipo.",
   "text: A change wasn't kept, because its item has been closed, replaced or removed.": "No se guardó un cambio porque su elemento se cerró, se reemplazó o se quitó.",

@@ -345,7 +345,10 @@ fn long_chain(count: Int) -> Harness {
     })
   }
 
-  made.lists.sleeves.push(Sleeve { id: 8, name: "CT-2000-PA6-BLACK", bore: 2000, wall: 20 })
+  made.change_lists(lists => {
+    lists.sleeves.push(Sleeve { id: 8, name: "CT-2000-PA6-BLACK", bore: 2000, wall: 20 })
+  })
+
   made
 }
 

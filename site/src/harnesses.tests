@@ -4,6 +4,7 @@ import ./example
 import ./rules/branch { Branch, BranchId, RoutedRow, Settings }
 import ./rules/harness { Harness }
 import ./rules/job { Job }
+import ./rules/size_lists { SizeLists }
 import ./rules/tape { BranchLength }
 import ./rules/units { Mm, WireDiameter }
 import ./rules/wires { WireCount }
@@ -45,6 +46,30 @@ pub fn doors() -> Harness {
     branch_of(right, "Right", trunk, 400, []),
     branch_of(mirror, "Mirror", left, 300, [(1, 4, right)]),
   ])
+}
+
+// The example's rows are numbered from CT-07, so CT-13 is 3, CT-17 is 5 and CT-22 is 6.
+pub fn pick(edit harness: Harness, id: BranchId, row: Int?) {
+  expect harness.change_branch(id, it => it.settings.picked_sleeve = row)
+}
+
+// Left has CT-17, and Right has CT-22.
+pub fn picked_doors() -> Harness {
+  var made = doors()
+  pick(edit made, left, 5)
+  pick(edit made, right, 6)
+  made
+}
+
+pub fn picks_of(harness: Harness) -> List<Int?> {
+  harness.branches.map(it => it.settings.picked_sleeve)
+}
+
+// Generated settings seldom pick a row that's in the list, and a harness would refuse the rest.
+pub fn with_listed_pick(settings: Settings, lists: SizeLists) -> Settings {
+  drawn = settings.picked_sleeve else return settings
+  row = lists.sleeves.get(drawn.floor_mod(max(lists.sleeves.size, 1)))
+  Settings { ..settings, picked_sleeve: row?.id }
 }
 
 // A file as the page saved it before it had harnesses.

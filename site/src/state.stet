@@ -10,6 +10,7 @@ import ./rules/packings { Packings }
 import ./rules/plan { Plan }
 import ./rules/routes
 import ./rules/size_lists { SizeLists }
+import ./rules/sleeves { Sleeve }
 import ./rules/survey
 
 var history = undo.History<Harness>.new()
@@ -60,7 +61,11 @@ pub var shows_spares = false
 pub fn show_spares(is_on: Bool) { @shows_spares = is_on }
 
 pub fn change_lists(make_change: pure fn(edit SizeLists)) {
-  change(harness => make_change(edit harness.lists))
+  change(harness => harness.change_lists(make_change))
+}
+
+pub fn replace_sleeves(sleeves: [Sleeve]) {
+  change(harness => harness = harness.with_lists(SizeLists { ..harness.lists, sleeves }))
 }
 
 pub fn change_branch(make_change: pure fn(edit Branch)) {

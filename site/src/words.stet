@@ -159,6 +159,7 @@ pub table Say                             | text: Literal? {
   missing_name(name: Text)                | `It lacks “{name}”.`
   has_loop                                | `Its branches leave from each other in a loop.`
   lacks_branch                            | `It leads to a branch that it doesn’t have.`
+  lacks_sleeve | `It picks a sleeve that isn’t in its own list.`
 }
 
 pub Say is translated

@@ -28,6 +28,10 @@ pub fn Branch.add_wire_row(edit self) {
   @wires.push(RoutedRow { id, diameter: 2, count: 1, goes_to: @id })
 }
 
+pub fn Branch.with_pick(self, picked_sleeve: Int?) -> Branch {
+  Branch { ..self, settings: Settings { ..@settings, picked_sleeve } }
+}
+
 pub data RoutedRow { key id: Int, diameter: WireDiameter, count: WireCount, goes_to: BranchId }
 pub RoutedRow is Fields
 
@@ -36,6 +40,7 @@ pub fn RoutedRow.wires(self) -> WireRow { WireRow { id: @id, diameter: @diameter
 // All that decides a branch's answers, besides its wires and the size lists.
 pub data Settings {
   has_sleeve: Bool,
+  picked_sleeve: Int? = none,  // The id of a row in her list, or none for "Automatic".
   has_grommet: Bool,
   factor: Factor,
   fill_limit: FillLimit,

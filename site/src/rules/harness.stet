@@ -1,13 +1,16 @@
 import json { Json }
 import ./branch { Branch, BranchId, RoutedRow, Settings, max_branches }
 import ./job { Job }
+import ./picks
 import ./size_lists { SizeLists }
 import ./tree { is_sound }
 
-// All that the engineer enters. Only this file can change the branches, so they always form a tree.
-pub type Harness { pub readonly branches: List<Branch>, pub lists: SizeLists }
+// All that the engineer enters. Only this file can change it, so the branches always form a tree,
+// and a pick is always of a row in her list.
+pub type Harness { pub readonly branches: List<Branch>, pub readonly lists: SizeLists }
   // allow(slow-guard): it stops at once if there are over 40 branches.
   claim is_sound(@branches)
+  claim picks.are_listed(@branches, @lists.sleeves)
 
 pub Harness is Json {
   is_saved = true
@@ -20,12 +23,13 @@ pub type Needed = as_trunk | by_branch(BranchId) | by_row_in(BranchId)
 
 // Fails with a `tree.Flaw` if the branches don't make a harness.
 pub fn Harness.new(take branches: List<Branch>, take lists: SizeLists) -> Harness {
-  claim succeeds == is_sound(old branches)
+  claim succeeds == (is_sound(old branches) and picks.are_listed(old branches, old lists.sleeves))
   claim if succeeds {
     result.branches == old branches and result.lists == old lists
   }
 
   tree.check(branches)
+  if not picks.are_listed(branches, lists.sleeves) { fail tree.Flaw.missing_sleeve }
   Harness { branches, lists }
 }
 
@@ -54,7 +58,38 @@ pub fn Harness.of(job: Job) -> Harness {
   Harness { branches: [trunk], lists: SizeLists { sleeves: job.sleeves, grommets: job.grommets } }
 }
 
-pub fn Harness.with_lists(self, lists: SizeLists) -> Harness { Harness { ..self, lists } }
+// Puts other lists in place of hers, and passes each pick on by its part number.
+pub fn Harness.with_lists(self, lists: SizeLists) -> Harness {
+  claim result.lists == lists and result.branches.size == @branches.size
+  claim every at, branch in @branches {
+    pick = picks.passed_on(branch.settings.picked_sleeve, @lists.sleeves, lists.sleeves)
+    result.branches[at] == branch.with_pick(pick)
+  }
+
+  Harness {
+    branches: @repicked(pick => picks.passed_on(pick, @lists.sleeves, lists.sleeves)),
+    lists,
+  }
+}
+
+// Edits her lists. A pick stays with its row, or is "Automatic" if that has been removed.
+pub fn Harness.change_lists(edit self, make_change: pure fn(edit SizeLists)) {
+  claim @branches.size == old @branches.size
+  claim every at, branch in old @branches {
+    is_kept = any sleeve in @lists.sleeves { branch.settings.picked_sleeve == sleeve.id }
+    @branches[at] == if is_kept { branch } else { branch.with_pick(none) }
+  }
+
+  var lists = copy @lists
+  make_change(edit lists)
+  self = Harness { branches: @repicked(pick => picks.row(pick, lists.sleeves)?.id), lists }
+}
+
+fn Harness.repicked(self, new_pick: pure fn(Int?) -> Int?) -> List<Branch> {
+  branches = @branches.map(branch => branch.with_pick(new_pick(branch.settings.picked_sleeve)))
+  tree.check(branches) catch _ { panic("a pick has no bearing on how the branches join") }
+  branches
+}
 
 pub fn Harness.trunk(self) -> read Branch { @branches[0] }
 
@@ -75,13 +110,13 @@ pub fn Harness.add_branch(edit self, from: BranchId) -> BranchId? {
         name: "",
         leaves_from: from,
         wires: [],
-        settings: Settings { ..parent.settings, has_grommet: false },
+        settings: Settings { ..parent.settings, has_grommet: false, picked_sleeve: none },
       }
   } else {
     @branches == old @branches
   }
 
-  settings = Settings { ..(try @branch(from)).settings, has_grommet: false }
+  settings = Settings { ..(try @branch(from)).settings, has_grommet: false, picked_sleeve: none }
   id = try free_id(@branches)
   branches = @branches + [Branch { id, name: "", leaves_from: from, wires: [], settings }]
   tree.check(branches) catch _ {
@@ -101,7 +136,7 @@ fn free_id(branches: [Branch]) -> BranchId? {
 }
 
 // Returns false, and changes nothing, if the branch has gone, or if the change would make a loop or
-// name a branch that has gone. Another tab can bring about any of those.
+// name a branch or a sleeve that has gone. Another tab can bring about any of those.
 pub fn Harness.change_branch(
   edit self,
   id: BranchId,
@@ -115,6 +150,7 @@ pub fn Harness.change_branch(
   var branches = copy @branches
   make_change(edit branches[at])
   tree.check(branches) catch _ { return false }
+  if not picks.are_listed(branches, @lists.sleeves) { return false }
   @branches = branches
   true
 }

@@ -1,5 +1,8 @@
 import ../example
-import ../harnesses { Step, branch_of, doors, left, mirror, right, trunk }
+import ../harnesses {
+  Step, branch_of, doors, left, mirror, pick, picked_doors, picks_of, right, trunk,
+}
+import ./pasted
 import ./tree { Flaw }
 
 test "a new branch has its parent's length and settings, but no name, wires or grommet" {
@@ -52,6 +55,7 @@ test "branches that don't make a harness are refused for their flaw" {
   expect Harness([first, branch_of(2, "", 2, 1, [])], lists) fails Flaw.loop_back
   expect Harness([first, branch_of(2, "", 3, 1, [])], lists) fails Flaw.missing_branch
   expect Harness([branch_of(1, "", none, 1, [(1, 1, 2)])], lists) fails Flaw.missing_branch
+  expect Harness([first.with_pick(8)], lists) fails Flaw.missing_sleeve
 }
 
 test "after any steps, growing outward from the trunk finds each branch once" (steps: List<Step>) {
@@ -63,4 +67,36 @@ test "after any steps, growing outward from the trunk finds each branch once" (s
   }
 
   expect found.sorted() == made.branches.map(it => it.id).sorted()
+}
+
+test "a new branch is on Automatic, whatever its parent's pick" {
+  var made = picked_doors()
+  expect made.add_branch(left) == 5 and picks_of(made) == [none, 5, 6, none, none]
+}
+
+test "a row that isn't in the list can't be picked" {
+  var made = picked_doors()
+  expect not made.change_branch(left, it => it.settings.picked_sleeve = 8)
+  expect made == picked_doors()
+}
+
+test "a pick stays with its row until that's removed, and a new row with its id doesn't get it" {
+  var made = picked_doors()
+  pick(edit made, mirror, 7)
+  made.change_lists(lists => (lists.sleeves[4].name, lists.sleeves[5].name) = ("", "CT-17"))
+  made.change_lists(lists => lists.sleeves.reverse())
+  expect picks_of(made) == [none, 5, 6, 7]
+
+  made.change_lists(lists => lists.sleeves.retain(it => it.id != 7))
+  made.change_lists(lists => lists.add_sleeve())
+  expect made.lists.sleeves[6].id == 7 and picks_of(made) == [none, 5, 6, none]
+}
+
+test "in a new list, a pick passes to the first row with its part number, unless that's blank" {
+  var made = picked_doors()
+  made.change_lists(lists => lists.sleeves[0].name = "")
+  pick(edit made, mirror, 1)
+  sleeves =
+    pasted.read_sleeves("\t7\t1\nct-22\t22\t1\nCT-17\t30\t1\nCT-17\t17.2\t1.4\nA\t9\t1\nB\t9\t1")
+  expect picks_of(made.with_lists(SizeLists { ..made.lists, sleeves })) == [none, 3, none, none]
 }

@@ -39,10 +39,14 @@ pub fn read(text: Str) -> Harness {
 }
 
 // Someone who edits the file by hand may copy a row, along with its id. A branch keeps its id,
-// since routes go by that.
+// since routes go by that, and a pick goes with the first row that had its id.
 fn renumbered(take contents: Contents) -> Harness {
   for edit branch in contents.branches {
     for index in 0..branch.wires.size { branch.wires[index].id = index + 1 }
+    pick = branch.settings.picked_sleeve else continue
+    at = contents.lists.sleeves.find_where(sleeve => sleeve.id == pick)
+      else fail Refusal.flawed(:missing_sleeve)
+    branch.settings.picked_sleeve = at + 1
   }
 
   for index in 0..contents.lists.sleeves.size { contents.lists.sleeves[index].id = index + 1 }
@@ -55,6 +59,11 @@ fn with_every_name() -> Harness {
   var model = example.harness()
   id = model.add_branch(model.trunk().id) else panic("there's room for a second branch")
   model.change_branch(id, branch => branch.add_wire_row())
+  pick = model.lists.sleeves[0].id
+  for picker in [model.trunk().id, id] {
+    model.change_branch(picker, branch => branch.settings.picked_sleeve = pick)
+  }
+
   model
 }
 
@@ -83,6 +92,9 @@ fn unknown_name(found: Node, model: Node) -> Text? {
 // A null counts as missing, since it would be read as an empty name or list.
 fn missing_name(found: Node, model: Node) -> Text? {
   for member in model.as_object() else json.no_members {
+    // A branch on "Automatic" is written with no pick, as it was before there were any.
+    if member.name == "picked_sleeve" and found.get(member.name) is none { continue }
+
     value = found.at(member.name)
     if not value.has_value() { return member.name }
     if missing_name(value, member.value) is some(name) { return name }

@@ -1,4 +1,4 @@
-import ../harnesses { Step, doors, old_file }
+import ../harnesses { Step, doors, old_file, picked_doors, picks_of }
 import ./branch { Settings }
 
 test "an older file opens as the only branch" {
@@ -44,7 +44,8 @@ test "any job that's saved opens with all that was written, and only its rows ar
 
 test "so does any harness" (steps: List<Step>, name: Text, settings: Settings, lists: SizeLists) {
   var saved = harnesses.after(steps).with_lists(lists)
-  saved.change_branch(2, it => (it.name, it.settings) = (copy name, settings))
+  drawn = harnesses.with_listed_pick(settings, lists)
+  saved.change_branch(2, it => (it.name, it.settings) = (copy name, drawn))
   expect_renumbered(read(write(saved)), saved)
 }
 
@@ -52,6 +53,8 @@ fn expect_renumbered(opened: Harness, saved: Harness) {
   var branches = copy opened.branches, lists = copy opened.lists
   for at, branch in saved.branches {
     for index, row in branch.wires { branches[at].wires[index].id = row.id }
+    pick = branches[at].settings.picked_sleeve else continue
+    branches[at].settings.picked_sleeve = saved.lists.sleeves[pick - 1].id
   }
 
   for index, row in saved.lists.sleeves { lists.sleeves[index].id = row.id }
@@ -102,6 +105,30 @@ test "an unknown name is given before a missing one, wherever each comes" {
 test "rows that share an id are told apart" {
   twice = old_file(Job { wires: List.filled(2, example.branch().wires[0]) })
   expect read(twice).trunk().wires.map(row => row.id) == [1, 2]
+}
+
+test "a pick keeps its sleeve when the rows are renumbered, even if its row has been copied" {
+  var saved = picked_doors()
+  saved.change_lists(lists => _ = lists.sleeves.remove(0))
+  harnesses.pick(edit saved, harnesses.trunk, 7)
+  expect picks_of(read(write(saved))) == [6, 4, 5, none]
+  expect picks_of(read(write(saved).replace(`"id":3,"name":"CT-13"`, `"id":5,"name":"CT-13"`)))
+    == [6, 2, 5, none]
+}
+
+// Once it's renumbered, CT-29 would have the id that CT-22 had.
+test "a file is refused if it picks a sleeve that its own list lacks" {
+  without = write(picked_doors()).replace(`{"id":6,"name":"CT-22","bore":21.80,"wall":1.60},`, "")
+  expect read(without) fails Refusal.flawed(:missing_sleeve)
+}
+
+test "a pick that's misspelled, left blank or in an older file isn't taken for Automatic" {
+  (saved, pick) = (write(picked_doors()), `"picked_sleeve":5`)
+  expect read(saved.replace(pick, `"picked_sleve":5`)) fails Refusal.unknown("picked_sleve")
+  expect read(saved.replace(pick, `"picked_sleeve":null`)) fails Refusal.missing("picked_sleeve")
+  expect read(saved.replace(pick, `"picked_sleeve":"CT-17"`)) fails Refusal.unreadable
+  older = old_file(example.branch()).replace(`"seat"`, "{pick},\"seat\"")
+  expect read(older) fails Refusal.unknown("picked_sleeve")
 }
 
 // Where a name is in a file. `within` has the names and the row numbers that lead to it.

@@ -19,15 +19,19 @@ pub fn open(mine: Harness, file: Harness, choice: Choice?) -> Harness? {
   claim (result is none)
     == (choice is none and has_edited and not lists_agree(mine.lists, file.lists))
 
-  // Both lists go together, and all else comes from the file.
+  // Both lists go together, and all else comes from the file. Its picks only pass to other rows if
+  // its lists are set aside for different ones.
   claim if result is some(opened) {
-    source = if choice == :my_lists { mine } else { file }
-    opened.lists == source.lists and opened.branches == file.branches
+    if choice == :my_lists and not lists_agree(mine.lists, file.lists) {
+      opened.lists == mine.lists and opened == file.with_lists(mine.lists)
+    } else {
+      opened == file
+    }
   }
 
   match choice {
-    some(:my_lists) => file.with_lists(mine.lists)
-    some(:files_lists) => file
+    some(:my_lists) if not has_lists_of(mine, file) => file.with_lists(mine.lists)
+    some(_) => file
     none if has_lists_of(mine, file) or has_lists_of(mine, example.harness()) => file
     none => none
   }

@@ -22,8 +22,8 @@ fn pairs() -> Harness {
 
 test "rows with one part number stay separate, in the list's order and not by size" {
   var made = pairs()
-  made.lists.sleeves.reverse()
-  for edit sleeve in made.lists.sleeves { sleeve.name = "CT" }
+  made.change_lists(lists => lists.sleeves.reverse())
+  made.change_lists(lists => for edit sleeve in lists.sleeves { sleeve.name = "CT" })
   made.change_branch(right, it => it.settings.fill_limit = 40)
   expect order_for(made).sleeves.map(line => (line.part.bore.units, line.amount))
     == [(1540, 400), (1270, 1805)]
@@ -43,14 +43,14 @@ test "tape goes by width and then thickness, whatever its overlap" {
 // The tape is 5.14 + 2.59 + 1.74 m.
 test "a branch that lacks only its grommet is named, and its sleeve and tape still count" {
   var made = pairs()
-  made.lists.grommets.clear()
+  made.change_lists(lists => lists.grommets.clear())
   order = order_for(made)
   expect order.incomplete == [trunk] and listed(order) == ["2205 CT-13", "947 19.00x0.13"]
 }
 
 test "a branch with no wires adds nothing, and needs nothing" {
   var made = harnesses.with_example_lists([branch_of(trunk, "", none, 1200, [(0, 6, trunk)])])
-  made.lists.sleeves.clear()
+  made.change_lists(lists => lists.sleeves.clear())
   expect order_for(made) == Order { sleeves: [], grommets: [], tapes: [], incomplete: [] }
 }
 
@@ -64,12 +64,13 @@ test "any order has a line for just the parts that are used, in her lists' order
   set_time_limit(120s)
   var made = harnesses.after(steps)
   for id in [left, right] {
-    made.change_branch(id, it => it.settings = settings[id - left])
+    drawn = harnesses.with_listed_pick(settings[id - left], made.lists)
+    made.change_branch(id, it => it.settings = drawn)
   }
 
   if is_reversed {
-    made.lists.sleeves.reverse()
-    made.lists.grommets.reverse()
+    made.change_lists(lists => lists.sleeves.reverse())
+    made.change_lists(lists => lists.grommets.reverse())
   }
 
   surveyed = survey.of(made, Packings())

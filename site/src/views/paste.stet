@@ -56,10 +56,7 @@ view PasteDialog(list: SizeList, on.close) {
 
 fn replace_list(list: SizeList, text: Str) {
   match list {
-    :sleeves => {
-      sleeves = pasted.read_sleeves(text)
-      state.change_lists(lists => lists.sleeves = copy sleeves)
-    }
+    :sleeves => state.replace_sleeves(pasted.read_sleeves(text))
     :grommets => {
       grommets = pasted.read_grommets(text)
       state.change_lists(lists => lists.grommets = copy grommets)
