@@ -80,3 +80,12 @@ test "any order has a line for just the parts that are used, in her lists' order
   expect order.grommets.map(line => line.part)
     == made.lists.grommets.filter(grommet => surveyed.any(it => it.sizing?.grommet == grommet))
 }
+
+test "a pick is ordered if it fits, and otherwise leaves the list incomplete" {
+  var made = pairs()
+  harnesses.pick(edit made, left, 5)
+  harnesses.pick(edit made, right, 2)
+  order = order_for(made)
+  expect listed(order) == ["1200 CT-13", "605 CT-17", "1 GR-18", "947 19.00x0.13"]
+  expect order.incomplete == [right]
+}

@@ -38,14 +38,21 @@ pub fn Plan.of(settings: Settings, lists: SizeLists, bundle: Bundle) -> Plan {
   // The sleeve is the right one from her list, for her tape and her fill limit.
   claim result.needs.tape == settings.tape.build_up()
     and result.needs.fill_limit == settings.fill_limit
-  claim if settings.has_sleeve {
-    sleeves.is_right_choice(result.sleeve, lists.sleeves, bundle, result.needs)
-  } else {
-    result.sleeve is none
+  claim match settings.picked_sleeve {
+    _ if not settings.has_sleeve => result.sleeve is none
+    none => sleeves.is_right_choice(result.sleeve, lists.sleeves, bundle, result.needs)
+    some(id) => if lists.sleeves.first_where(it => it.id == id) is some(picked)
+        and sleeves.suits(picked, bundle, result.needs) {
+      result.sleeve == picked
+    } else {
+      result.sleeve is none
+    }
   }
 
+  // Whether it's picked or not, a sleeve never cuts a wire or its tape, and is never too full.
   claim if result.sleeve is some(sleeve) {
     (every wire in bundle.wires { is_enclosed(wire, sleeve.bore) })
+      and result.taped_diameter <= sleeve.bore
       and is_under_limit(bundle, sleeve.bore, settings.fill_limit)
   }
 

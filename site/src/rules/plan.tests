@@ -108,3 +108,25 @@ test "a grommet that's switched off isn't chosen, and doesn't limit the spares" 
   expect plan.grommet is none and plan.seat_diameter is none
   expect plan.spares.wires.size == 2 and not plan.grommet_limits_spares
 }
+
+fn plan_with_pick(job: Job, picked_sleeve: Int) -> Plan {
+  lone = Harness.of(job)
+  Plan.of(Settings { ..lone.trunk().settings, picked_sleeve }, lone.lists, Bundle.in_a_row([6, 6]))
+}
+
+test "a pick that fits gets the answers that it would as the only sleeve in the list" {
+  (job, row) = (example.branch(), each(2..7))
+  plan = plan_with_pick(job, job.sleeves[row].id)
+  expect plan.sleeve == job.sleeves[row]
+  expect plan == plan_for(Job { ..job, sleeves: [job.sleeves[row]] })
+}
+
+// The wires fill exactly 32% of a 15 mm bore.
+test "a pick that's too narrow for the tape, or at the fill limit, is as when none fits" {
+  var job = Job { ..stocked(), fill_limit: 32 }
+  job.sleeves.push(Sleeve { id: 3, name: "S15", bore: 15, wall: 1 })
+  expect plan_for(job).sleeve?.name == "S17"
+  expect plan_with_pick(job, 3) == plan_for(Job { ..job, sleeves: [] })
+  expect plan_with_pick(Job { ..job, fill_limit: 33 }, 3).sleeve?.name == "S15"
+  expect plan_with_pick(stocked(), 1) == plan_for(Job { ..stocked(), sleeves: [] })
+}

@@ -3,6 +3,7 @@
 import ./branch { Settings }
 import ./bundle { Bundle }
 import ./grommets { Grommet }
+import ./picks
 import ./size_lists { SizeLists }
 import ./sleeves { Needs, Sleeve }
 import ./tape { Wrap }
@@ -21,7 +22,7 @@ pub data Sizing {
 pub fn Sizing.of(settings: Settings, lists: SizeLists, bundle: Bundle) -> Sizing {
   needs = Needs { tape: settings.tape.build_up(), fill_limit: settings.fill_limit }
   taped_diameter = bundle.diameter + needs.tape
-  sleeve = if settings.has_sleeve { sleeves.choose(lists.sleeves, bundle, needs) } else { none }
+  sleeve = sleeve_for(settings, lists.sleeves, bundle, needs)
   seat_diameter: Mm? = match settings.grommet_seat() {
     _ if not settings.has_grommet => none
     :on_sleeve => sleeve?.outside()
@@ -31,4 +32,13 @@ pub fn Sizing.of(settings: Settings, lists: SizeLists, bundle: Bundle) -> Sizing
   grommet = if seat_diameter is some(seat) { grommets.choose(lists.grommets, seat) } else { none }
   wrap = settings.tape.wrap(taped_diameter, settings.length)
   Sizing { bundle, taped_diameter, wrap, needs, sleeve, seat_diameter, grommet }
+}
+
+// A pick that doesn't fit gives no sleeve, and no other is put in its place without her knowing.
+fn sleeve_for(settings: Settings, list: [Sleeve], bundle: Bundle, needs: Needs) -> Sleeve? {
+  if not settings.has_sleeve { return none }
+  if settings.picked_sleeve is none { return sleeves.choose(list, bundle, needs) }
+
+  picked = try picks.row(settings.picked_sleeve, list)
+  if picked.verdict(bundle, needs) is :fits { picked } else { none }
 }

@@ -1,5 +1,5 @@
 import ../example
-import ../harnesses { Step, doors, mirror }
+import ../harnesses { SomeBranch, Step, doors, mirror }
 
 fn summary(found: Surveyed) -> Text {
   sizing = found.sizing else return "{found.wire_count}"
@@ -34,5 +34,22 @@ test "a branch gets the answers of a lone one with its wires, whatever was packe
     expect (found.sizing is none) == rows.all(row => row.count == 0)
     sizing = found.sizing else continue
     expect sizing == Sizing.of(found.branch.settings, example.harness().lists, wires.pack(rows))
+  }
+}
+
+type ExampleRow = Int where 1 <= it <= 7
+
+test "a pick moves no wire, and changes no other branch's answers" (
+  steps: FewSteps,
+  id: SomeBranch,
+  row: ExampleRow,
+) {
+  set_time_limit(120s)
+  var made = harnesses.after(steps)
+  before = of(made, Packings())
+  made.change_branch(id, it => it.settings.picked_sleeve = row)
+  for at, found in of(made, Packings()) {
+    expect found.sizing?.bundle == before[at].sizing?.bundle
+    expect found.branch.id == id or found == before[at]
   }
 }
