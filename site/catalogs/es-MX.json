@@ -84,6 +84,9 @@
   "site/src/words.Say.fill_limit: Fill limit": "Límite de llenado",
   "site/src/words.Say.sleeve_detail: Its {bore} mm bore takes the {taped} mm taped bundle, and is {fill}% full.": "Su interior de {bore} mm admite el mazo encintado de {taped} mm y queda al {fill}%.",
   "site/src/words.Say.sleeve_needed: Add a sleeve with a bore of at least {bore} mm to your list.": "Agrega a tu lista una funda con un interior de al menos {bore} mm.",
+  "site/src/words.Say.sleeve_choice: Sleeve choice": "Selección de funda",
+  "site/src/words.Say.automatic: Automatic": "Automática",
+  "site/src/words.Say.pick_unfit: You picked {name}, but this bundle needs a bore of at least {bore} mm.": "Elegiste {name}, pero este mazo necesita un interior de al menos {bore} mm.",
   "site/src/words.Say.seat: It sits on": "Va sobre",
   "site/src/words.Say.on_sleeve: The sleeve": "La funda",
   "site/src/words.Say.on_tape: The taped bundle": "El mazo encintado",

@@ -7,6 +7,7 @@ import ./rules/harness { Harness, Needed }
 import ./rules/opening { Choice }
 import ./rules/order { Order }
 import ./rules/packings { Packings }
+import ./rules/picks
 import ./rules/plan { Plan }
 import ./rules/routes
 import ./rules/size_lists { SizeLists }
@@ -43,6 +44,7 @@ pub fn select(id: BranchId) { @chosen = id }
 live shown = @surveyed.first_where(it => @chosen == it.branch.id) else @surveyed[0]
 pub live selected = @shown.branch
 pub live settings = @selected.settings
+pub live picked = picks.row(@settings.picked_sleeve, @inputs.lists.sleeves)
 pub live runs = @shown.runs
 pub live rows = routes.rows_of(@runs)
 pub live wire_count = @shown.wire_count

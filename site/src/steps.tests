@@ -30,6 +30,18 @@ pub fn kept(tab: BrowserTab) -> Harness? { json.try_decode<Harness>(try tab.stor
 
 pub fn select(tab: BrowserTab, branch: Str) { tab.click(css("#overview td button", text: branch)) }
 
+// Picks the first sleeve with this part number for a branch, or "Automatic".
+pub fn pick_for(tab: BrowserTab, branch: Str, name: Str) {
+  select(tab, branch)
+  option = tab.texts(css("#sleeve option")).first_where(it => it.starts_with(name))
+  tab.type(css("#sleeve select"), option else panic("{name} isn't listed"))
+}
+
+// Returns what the Sleeve card's choice shows.
+pub fn choice(tab: BrowserTab) -> Text {
+  tab.texts(css("#sleeve option[value='{tab.value(css("#sleeve select"))}']")).join(", ")
+}
+
 // Returns each of a table's rows, as its cells with bars between them.
 pub fn table_rows(tab: BrowserTab, within: Str, columns: Int) -> List<Text> {
   tab.texts(css("{within} td")).chunks(columns).map(cells => cells.join(" | "))

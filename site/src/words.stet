@@ -63,6 +63,9 @@ pub table Say                             | text: Literal? {
   fill_limit                              | `Fill limit`
   sleeve_detail(bore: Text, taped: Text, fill: Text) | `Its {bore} mm bore takes the {taped} mm taped bundle, and is {fill}% full.`
   sleeve_needed(bore: Text)               | `Add a sleeve with a bore of at least {bore} mm to your list.`
+  sleeve_choice                           | `Sleeve choice`
+  automatic                               | `Automatic`
+  pick_unfit(name: Text, bore: Text)      | `You picked {name}, but this bundle needs a bore of at least {bore} mm.`
   seat                                    | `It sits on`
   on_sleeve                               | `The sleeve`
   on_tape                                 | `The taped bundle`
@@ -159,7 +162,7 @@ pub table Say                             | text: Literal? {
   missing_name(name: Text)                | `It lacks “{name}”.`
   has_loop                                | `Its branches leave from each other in a loop.`
   lacks_branch                            | `It leads to a branch that it doesn’t have.`
-  lacks_sleeve | `It picks a sleeve that isn’t in its own list.`
+  lacks_sleeve                            | `It picks a sleeve that isn’t in its own list.`
 }
 
 pub Say is translated

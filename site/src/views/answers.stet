@@ -5,7 +5,7 @@ import ../rules/job { Seat, SpareRoom }
 import ../rules/plan { Plan }
 import ../state
 import ../words { say }
-import ../rules/sleeves
+import ../rules/sleeves { Sleeve }
 
 pub view Answers() {
   <div class="answers">
@@ -18,7 +18,7 @@ pub view Answers() {
       />
       if state.settings.has_sleeve {
         if state.answers is some(plan) { <SleeveAnswer plan={plan}/> }
-        <div class="settings"><FillLimitField/></div>
+        <div class="settings"><SleeveField/><FillLimitField/></div>
       } else {
         <Answer figure={say(:switched_off)}>{say(:has_no_sleeve)}</Answer>
       }
@@ -84,6 +84,12 @@ view SleeveAnswer(plan: Plan) {
       <span style.width="{F64(fill)}%"></span>
       <i style.left="{limit}%"></i>
     </div>
+  } else if state.picked is some(picked)
+      and parts.misfit(picked, plan.bundle, plan.needs) is some(reason) {
+    least = sleeves.least_bore(plan.bundle, plan.needs)
+    <Answer figure={reason} is_missing={true}>
+      {say(:pick_unfit(parts.name_or(picked.name, picked.bore), "{least}"))}
+    </Answer>
   } else {
     <Answer figure={say(:none_fits)} is_missing={true}>
       {say(:sleeve_needed("{sleeves.least_bore(plan.bundle, plan.needs)}"))}
@@ -117,6 +123,37 @@ view SparesAnswer(plan: Plan) {
     if grown > plan.bundle.diameter { " {say(:bundle_grows("{grown}"))}" }
     if plan.more_may_fit { " {say(:more_may_fit)}" }
   </Answer>
+}
+
+view SleeveField() {
+  <label>
+    {say(:sleeve_choice)}
+    <select
+      value={state.settings.picked_sleeve}
+      on.change={state.change_settings(it => it.picked_sleeve = value)}
+    >
+      <option value="">{say(:automatic)}</option>
+      for sleeve in state.inputs.lists.sleeves { <SleeveOption sleeve={sleeve}/> }
+    </select>
+  </label>
+}
+
+// A sleeve is only offered if it fits. The bore tells apart rows that share a part number.
+view SleeveOption(sleeve: Sleeve) {
+  reason = if state.answers is some(plan) {
+    parts.misfit(sleeve, plan.bundle, plan.needs)
+  } else {
+    none
+  }
+
+  <option value={sleeve.id} disabled={reason is not none}>
+    {parts.name_or(sleeve.name, sleeve.bore)}
+    if reason is some(why) {
+      " · {why}"
+    } else if not sleeve.name.is_blank() {
+      " · Ø {sleeve.bore} mm"
+    }
+  </option>
 }
 
 view FillLimitField() {

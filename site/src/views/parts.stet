@@ -1,6 +1,8 @@
 import icons { Icon }
 import extra/data_table
 import ../rules/branch { Branch, BranchId }
+import ../rules/bundle { Bundle }
+import ../rules/sleeves { Needs, Sleeve }
 import ../rules/units { Mm }
 import ../state
 import ../words { say }
@@ -30,6 +32,15 @@ pub view Answer(figure: Str, is_missing: Bool = false, children: view()) {
 // A part that has no number goes by its size.
 pub fn name_or(name: Str, diameter: Mm) -> Text {
   if name.is_blank() { "Ø {diameter} mm" } else { name }
+}
+
+// Says why a sleeve doesn't fit, if it doesn't.
+pub fn misfit(sleeve: Sleeve, bundle: Bundle, needs: Needs) -> Text? {
+  match sleeve.verdict(bundle, needs) {
+    :fits => none
+    :too_narrow => say(:too_narrow)
+    :too_full => say(:too_full)
+  }
 }
 
 pub fn branch_name(branch: Branch) -> Text {
