@@ -26,6 +26,11 @@ fn open_stored(text: Str, browser: Str) -> BrowserTab {
   tab
 }
 
+pub fn open_file(tab: BrowserTab, text: Str, button: Str = "Open file") {
+  tab.add_file("branch.json", "application/json", text.bytes)
+  tab.type(button, "branch.json")
+}
+
 pub fn kept(tab: BrowserTab) -> Harness? { json.try_decode<Harness>(try tab.stored(:local, "job")) }
 
 pub fn select(tab: BrowserTab, branch: Str) { tab.click(css("#overview td button", text: branch)) }

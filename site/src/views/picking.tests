@@ -1,11 +1,13 @@
 // Picking a branch's sleeve, and what then follows the pick.
 import json
-import test_tabs { BrowserTab, css, open_tab }
-import ../harnesses { doors, picked_doors, picks_of }
+import test_tabs { BrowserTab, css, open_blank_tab, open_tab }
+import ../harnesses { doors, doors_before_picks, picked_doors, picks_of }
 import ../rules/harness { Harness }
 import ../steps {
-  answer, choice, circle, drawn_wires, enter, kept, open_harness, order, overview, pick_for, select,
+  answer, choice, circle, drawn_wires, enter, kept, open_file, open_harness, order, overview,
+  pick_for, select,
 }
+import ../rules/harness_file
 
 with test_tabs
 
@@ -123,4 +125,120 @@ test "a row that another tab has just removed can't be picked" {
   tab.store(:local, "job", json.encode(theirs), is_heard: false)
   tab.type("Sleeve choice", "CT-29 · Ø 28.80 mm")
   expect kept(tab) == theirs and choice(tab) == "Automatic"
+}
+
+fn expect_branch(tab: BrowserTab, branch: Str, name: Str, fill: Str) {
+  select(tab, branch)
+  expect_sleeve(tab, name, fill)
+}
+
+test "a pick follows its row when that's edited or sorted, and goes with it in one Undo step" {
+  set_time_limit(120s)
+  tab = open_harness(doors())
+  for branch in ["Left", "Right"] { pick_for(tab, branch, "CT-17") }
+  enter(tab, "Part number of sleeve 5", "NW-18")
+  enter(tab, "Bore of sleeve 5", "18")
+  for _ in 0..2 { tab.click(css("#sleeve-list th button", text: "Bore (mm)")) }
+  expect tab.value(css("#sleeve-list tr[aria-rowindex='2'] td:first-child input")) == "CT-29"
+  expect_branch(tab, "Left", "NW-18", "25.7")
+  expect_branch(tab, "Right", "NW-18", "38.0")
+
+  before = kept(tab)
+  tab.click("Remove sleeve 5")
+  for (branch, name) in [("Left", "CT-13"), ("Trunk", "CT-22"), ("Right", "CT-15")] {
+    select(tab, branch)
+    expect answer(tab, "#sleeve")[0] == name and choice(tab) == "Automatic"
+  }
+
+  tab.click("Undo")
+  expect kept(tab) == before and kept_picks(tab) == [none, 5, 5, none]
+  expect choice(tab) == "NW-18 · Ø 18.00 mm"
+}
+
+const four_sleeves = "CT-29\t28.8\t2\nCT-17\t18\t1\nCT-15\t15.4\t1.3\nCT-07\t6.8\t1.2"
+
+fn paste_list(tab: BrowserTab, button: Str, rows: Str) {
+  tab.click(button)
+  tab.paste("Rows from a spreadsheet", rows)
+  tab.click("Replace the list")
+}
+
+// Left's CT-17 and Right's CT-22 have met the four sleeves.
+fn expect_passed_on(tab: BrowserTab) {
+  expect_branch(tab, "Left", "CT-17", "25.7")
+  expect choice(tab) == "CT-17 · Ø 18.00 mm"
+  expect_branch(tab, "Right", "CT-15", "51.9")
+  expect choice(tab) == "Automatic"
+  expect order(tab).filter(line => line.starts_with("Sleeve")) == [
+    "Sleeve CT-17 | Ø 18.00 mm | 1.805 m",
+    "Sleeve CT-15 | Ø 15.40 mm | 0.400 m",
+    "Sleeve CT-07 | Ø 6.80 mm | 0.300 m",
+  ]
+}
+
+test "pasting sleeves passes each pick on by its part number, in one Undo step" {
+  set_time_limit(120s)
+  tab = open_harness(picked_doors())
+  select(tab, "Left")
+  paste_list(tab, "Paste sleeves", four_sleeves)
+  expect choice(tab) == "CT-17 · Ø 18.00 mm"
+  expect_passed_on(tab)
+  tab.click("Undo")
+  expect kept(tab) == picked_doors() and choice(tab) == "CT-22 · Ø 21.80 mm"
+}
+
+test "pasting grommets leaves a pick alone, even one that has no part number" {
+  set_time_limit(120s)
+  tab = open_harness(picked_doors())
+  enter(tab, "Part number of sleeve 5", "")
+  paste_list(tab, "Paste grommets", "Ring\t14\t15")
+  select(tab, "Left")
+  expect choice(tab) == "Ø 17.20 mm" and kept_picks(tab) == [none, 5, 6, none]
+}
+
+test "picks outlast a reload and a file, and pass on if her own lists are kept" {
+  set_time_limit(240s)
+  hers = open_harness(doors())
+  pick_for(hers, "Left", "CT-17")
+  pick_for(hers, "Right", "CT-22")
+  hers.click("Save file")
+  file = hers.downloads()[0].text()
+  hers.reload()
+  expect_branch(hers, "Left", "CT-17", "28.1")
+  expect_branch(hers, "Right", "CT-22", "25.9")
+
+  fresh = open_tab("/", browser: "another")
+  open_file(fresh, file)
+  expect kept(fresh) == picked_doors() and overview(fresh) == overview(hers)
+
+  his = open_tab("/", browser: "a third")
+  paste_list(his, "Paste sleeves", four_sleeves)
+  open_file(his, file)
+  his.click("Keep my lists")
+  expect_passed_on(his)
+  open_file(his, file)
+  his.click("Use the file’s lists")
+  expect kept(his) == picked_doors() and overview(his) == overview(hers)
+}
+
+test "a file that picks a sleeve that its list lacks is refused, and changes nothing" {
+  set_time_limit(120s)
+  tab = open_harness(doors())
+  row = `{"id":6,"name":"CT-22","bore":21.80,"wall":1.60},`
+  open_file(tab, harness_file.write(picked_doors()).replace(row, ""))
+  expect tab.has_text(css(".toasts"), "It picks a sleeve that isn’t in its own list.")
+  expect kept(tab) == doors() and tab.is_disabled("Undo")
+}
+
+test "a file or kept work from before there were picks opens with every branch on Automatic" {
+  set_time_limit(120s)
+  tab = open_harness(picked_doors())
+  open_file(tab, doors_before_picks)
+  expect kept(tab) == doors()
+
+  older = open_blank_tab(browser: "another")
+  contents = json.parse(doors_before_picks).at("harness").json()
+  older.store(:local, "job", contents.replace(`{"branches"`, `{"stet_version":2,"branches"`))
+  older.visit("/")
+  expect overview(older) == overview(tab) and choice(older) == "Automatic"
 }

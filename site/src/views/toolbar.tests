@@ -6,7 +6,7 @@ import ../rules/job { Job }
 import ../rules/sleeves { Sleeve }
 import ../rules/wires { WireRow }
 import ../steps {
-  answer, drawn_wires, enter, kept, open_harness, open_with, open_with_wires, order, overview,
+  answer, drawn_wires, enter, kept, open_file, open_harness, open_with, open_with_wires, order, overview,
   select,
 }
 
@@ -90,11 +90,6 @@ test "the wrong file changes nothing" {
   tab.add_file("other.json", "application/json", `{"name":"other"}`.bytes)
   tab.type("Open file", "other.json")
   expect tab.has_text(css(".toasts"), "That isn’t a harness") and tab.count(css(".wire")) == 5
-}
-
-fn open_file(tab: BrowserTab, text: Str, button: Str = "Open file") {
-  tab.add_file("branch.json", "application/json", text.bytes)
-  tab.type(button, "branch.json")
 }
 
 test "a file with a misspelled or missing setting is refused by name, and changes nothing" {
