@@ -47,7 +47,7 @@ html, body { background: var(--muted) }
 .wires > label:last-child { margin-top: auto }
 
 /* A field can't wrap, so on paper a branch's name is plain text. */
-.printed-end { display: none; white-space: normal; overflow-wrap: anywhere }
+.printed-end, .printed-choice { display: none; white-space: normal; overflow-wrap: anywhere }
 .printed-name { display: none; margin: -0.5rem 0 0; font-weight: 600; overflow-wrap: anywhere }
 
 .input > span { white-space: nowrap }
@@ -55,7 +55,7 @@ html, body { background: var(--muted) }
 .answers { display: grid; grid-template-columns: repeat(auto-fit, minmax(14rem, 1fr)); gap: 1rem }
 .answers .card > :first-child { height: 1.5rem; margin-bottom: 0 }
 .answer strong { font-size: 1.9rem; line-height: 1.15; overflow-wrap: anywhere }
-.answer p { margin: 0.2rem 0 0; color: var(--muted-foreground) }
+.answer p { margin: 0.2rem 0 0; color: var(--muted-foreground); overflow-wrap: anywhere }
 
 .settings {
   display: grid;
@@ -83,6 +83,7 @@ html, body { background: var(--muted) }
 
 .toast { overflow-wrap: anywhere }
 dialog textarea { min-height: 9rem; tab-size: 14 }
+.badge.picked { margin: 0; border: 1px solid; overflow-wrap: normal; vertical-align: baseline }
 .badge.primary { background: var(--primary); color: var(--primary-foreground) }
 
 /* These are tables that are only read. */
@@ -191,8 +192,8 @@ dialog textarea { min-height: 9rem; tab-size: 14 }
   .page { padding: 0; print-color-adjust: exact }
   .toolbar, .size-lists, .page button, .answers header label, .name-field { display: none }
   .printed-name { display: block }
-  .wires select, .leaves-from, .wires .entries tr > :nth-child(4) { display: none }
-  .printed-end { display: block }
+  .wires select, #sleeve select, .leaves-from, .wires .entries tr > :nth-child(4) { display: none }
+  .printed-end, .printed-choice { display: block }
   .workbench { grid-template-columns: 30rem minmax(0, 1fr) }
   .wires :is(.entries, .figures), #overview .figures { max-height: none }
   .drawing { align-self: start }

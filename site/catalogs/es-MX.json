@@ -86,6 +86,7 @@
   "site/src/words.Say.sleeve_needed: Add a sleeve with a bore of at least {bore} mm to your list.": "Agrega a tu lista una funda con un interior de al menos {bore} mm.",
   "site/src/words.Say.sleeve_choice: Sleeve choice": "Selección de funda",
   "site/src/words.Say.automatic: Automatic": "Automática",
+  "site/src/words.Say.picked: Picked": "Manual",
   "site/src/words.Say.pick_unfit: You picked {name}, but this bundle needs a bore of at least {bore} mm.": "Elegiste {name}, pero este mazo necesita un interior de al menos {bore} mm.",
   "site/src/words.Say.seat: It sits on": "Va sobre",
   "site/src/words.Say.on_sleeve: The sleeve": "La funda",

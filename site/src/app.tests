@@ -334,6 +334,26 @@ test "a harness prints its overview and its parts, and then the selected branch"
   for at in 1..boxes.size { expect boxes[at - 1].y + boxes[at - 1].height <= boxes[at].y }
 }
 
+test "the printout marks a picked sleeve, in the overview and on its card" {
+  set_time_limit(120s)
+  tab = open_harness(harnesses.picked_doors())
+  select(tab, "Left")
+  expect not tab.is_visible(css("#sleeve .picked"))
+  print_preview(tab)
+  expect tab.texts(css("#overview td:has(.picked)")) == ["CT-17 Picked", "CT-22 Picked"]
+  expect tab.texts(css(".printed-choice")) == ["CT-17 Picked"]
+  expect tab.bounding_boxes(css(".picked")).count(mark => mark.width > 0.0) == 3
+}
+
+test "a lone branch has no overview on paper, so its card says whether its sleeve was picked" {
+  tab = open_with_wires(2, 6)
+  is_picked = each(false, true)
+  if is_picked { tab.type("Sleeve choice", "CT-22 · Ø 21.80 mm") }
+  print_preview(tab)
+  expect tab.is_visible(css(".printed-choice")) and not tab.is_visible(css("#sleeve select"))
+  expect tab.texts(css(".printed-choice")) == [if is_picked { "CT-22 Picked" } else { "Automatic" }]
+}
+
 // A chain of branches with long names, whose rows all pass through the second.
 fn long_chain(count: Int) -> Harness {
   var made = harnesses.with_example_lists([branch_of(1, "", none, 100_000, [])])
@@ -391,4 +411,27 @@ test "at any width, the overview, the routes and the parts show every figure" {
 test "clicking and typing at random breaks no harness" {
   set_time_limit(120s)
   open_harness(harnesses.after([:route(4, 5, 2, 3), :route(1, 4, 1, 1)])).run_random_steps(60)
+}
+
+test "a pick with a long part number is cut off at no width, nor on paper, whether it fits or not" {
+  set_time_limit(240s)
+  var made = harnesses.picked_doors()
+  made.change_lists(lists => lists.sleeves[4].name = "W".repeat(60))
+  made.change_branch(harnesses.left, it => it.settings.fill_limit = 20)
+  harnesses.pick(edit made, harnesses.mirror, 5)
+  tab = open_harness(made)
+  if each(false, true) { tab.click("Español") }
+  select(tab, "Left")
+  boxes = css("{harness_lists}, #sleeve, #sleeve :is(p, label), .picked")
+  for width in screen_widths {
+    tab.resize(width, 800)
+    expect not tab.overflows_horizontally(boxes)
+    expect_inside(tab.bounding_box(css("#sleeve select")), tab.bounding_box(css("#sleeve")))
+    right = "#overview tr:has(#branch-3)"
+    name = tab.bounding_box(css("{right} span:has(+ .picked)"))
+    expect not name.overlaps(tab.bounding_box(css("{right} .picked")))
+  }
+
+  print_preview(tab)
+  expect not tab.overflows_horizontally(boxes)
 }

@@ -67,7 +67,10 @@ pub fn change_lists(make_change: pure fn(edit SizeLists)) {
 }
 
 pub fn replace_sleeves(sleeves: [Sleeve]) {
-  change(harness => harness = harness.with_lists(SizeLists { ..harness.lists, sleeves }))
+  change(harness => {
+    lists = SizeLists { ..harness.lists, sleeves }
+    harness = harness.with_lists(lists)
+  })
 }
 
 pub fn change_branch(make_change: pure fn(edit Branch)) {

@@ -65,6 +65,7 @@ pub table Say                             | text: Literal? {
   sleeve_needed(bore: Text)               | `Add a sleeve with a bore of at least {bore} mm to your list.`
   sleeve_choice                           | `Sleeve choice`
   automatic                               | `Automatic`
+  picked                                  | `Picked`
   pick_unfit(name: Text, bore: Text)      | `You picked {name}, but this bundle needs a bore of at least {bore} mm.`
   seat                                    | `It sits on`
   on_sleeve                               | `The sleeve`

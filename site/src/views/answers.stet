@@ -1,6 +1,6 @@
 // The sleeve, the grommet and the spares, each beside the settings that decide it.
 import ./numbers { NumberInput }
-import ./parts { Answer, Field }
+import ./parts { Answer, Field, PickedName }
 import ../rules/job { Seat, SpareRoom }
 import ../rules/plan { Plan }
 import ../state
@@ -135,6 +135,9 @@ view SleeveField() {
       <option value="">{say(:automatic)}</option>
       for sleeve in state.inputs.lists.sleeves { <SleeveOption sleeve={sleeve}/> }
     </select>
+    <span class="printed-choice">
+      if state.picked is some(picked) { <PickedName sleeve={picked}/> } else { {say(:automatic)} }
+    </span>
   </label>
 }
 

@@ -4,8 +4,9 @@ import icons { Icon }
 import extra/data_table
 import extra/viewers/nesting
 import widgets/toasts
-import ./parts { branch_name, name_of_branch }
+import ./parts { PickedName, branch_name, name_of_branch }
 import ../rules/branch { BranchId, max_branches }
+import ../rules/picks
 import ../rules/sizing { Sizing }
 import ../rules/survey { Surveyed }
 import ../state
@@ -97,12 +98,19 @@ view BranchCell(found: Surveyed, depth: Int, field: Str) {
 
 view Figure(found: Surveyed, sizing: Sizing, field: Str) {
   settings = found.branch.settings
+  picked = picks.row(settings.picked_sleeve, state.inputs.lists.sleeves)
 
   match (field, sizing.sleeve, sizing.grommet) {
     ("diameter", _, _) => "{sizing.bundle.diameter} mm"
     ("tape", _, _) => "{sizing.wrap.length} m"
     ("fill", some(sleeve), _) => "{sleeve.fill(sizing.bundle)}%"
     ("fill", none, _) => "—"
+    ("sleeve", _, _) if settings.has_sleeve and picked is some(sleeve) => {
+      <PickedName sleeve={sleeve}/>
+      if parts.misfit(sleeve, sizing.bundle, sizing.needs) is some(reason) {
+        " " <span class="danger">{reason}</span>
+      }
+    }
     ("sleeve", some(sleeve), _) => "{parts.name_or(sleeve.name, sleeve.bore)}"
     ("sleeve", none, _) if not settings.has_sleeve => <span class="muted">
       {say(:switched_off)}

@@ -1,6 +1,6 @@
 import test_tabs { css, open_tab }
 import ../harnesses { doors }
-import ../steps { answer, enter, kept, open_harness, overview, select }
+import ../steps { answer, enter, kept, open_harness, overview, pick_for, select }
 
 with test_tabs
 
@@ -105,4 +105,25 @@ test "the fortieth branch is the last" {
   tab.click("Add a branch")
   expect tab.texts(css("#overview [aria-current=true]")) == ["Branch 40"]
   expect tab.is_disabled("Add a branch") and overview(tab).size == 40
+}
+
+test "the overview marks just the sleeves that were picked, and says if one doesn't fit" {
+  set_time_limit(120s)
+  tab = open_harness(doors())
+  for branch in ["Left", "Right"] { pick_for(tab, branch, "CT-17") }
+  expect overview(tab) == [
+    case_one[0],
+    "Left | Trunk | 21 | 10.22 mm | CT-17 Picked | 28.1% | Not used | 2.25 m",
+    case_one[2],
+    "Right | Trunk | 27 | 12.33 mm | CT-17 Picked | 41.6% | Not used | 1.79 m",
+  ]
+
+  enter(tab, "Fill limit", "41")
+  expect overview(tab)[3].contains("| CT-17 Picked Too full | — |")
+  tab.click("Sleeve in use")
+  expect overview(tab)[3].contains("| 12.33 mm | Not used | — |")
+
+  // It's marked even if it's the one that Automatic would choose.
+  pick_for(tab, "Trunk", "CT-17")
+  expect overview(tab)[0] == case_one[0].replace("CT-17", "CT-17 Picked")
 }

@@ -34,6 +34,11 @@ pub fn name_or(name: Str, diameter: Mm) -> Text {
   if name.is_blank() { "Ø {diameter} mm" } else { name }
 }
 
+// A sleeve's name, with the mark that tells her pick from an automatic choice.
+pub view PickedName(sleeve: Sleeve) {
+  <span>{name_or(sleeve.name, sleeve.bore)}</span> " " <span class="badge picked">{say(:picked)}</span>
+}
+
 // Says why a sleeve doesn't fit, if it doesn't.
 pub fn misfit(sleeve: Sleeve, bundle: Bundle, needs: Needs) -> Text? {
   match sleeve.verdict(bundle, needs) {

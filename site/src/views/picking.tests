@@ -242,3 +242,16 @@ test "a file or kept work from before there were picks opens with every branch o
   older.visit("/")
   expect overview(older) == overview(tab) and choice(older) == "Automatic"
 }
+
+test "picking works in Spanish on a phone" {
+  set_time_limit(120s)
+  tab = open_harness(doors())
+  tab.resize(360, 740)
+  tab.click("Español")
+  expect choice(tab) == "Automática"
+  tab.type("Selección de funda", "CT-22 · Ø 21.80 mm")
+  expect overview(tab)[0].contains("| CT-22 Manual | 36.7% | GR-28 |")
+  enter(tab, "Límite de llenado", "25")
+  expect answer(tab, "#sleeve")
+    == ["Muy llena", "Elegiste CT-22, pero este mazo necesita un interior de al menos 26.43 mm."]
+}

@@ -6,8 +6,8 @@ import ../rules/job { Job }
 import ../rules/sleeves { Sleeve }
 import ../rules/wires { WireRow }
 import ../steps {
-  answer, drawn_wires, enter, kept, open_file, open_harness, open_with, open_with_wires, order, overview,
-  select,
+  answer, drawn_wires, enter, kept, open_file, open_harness, open_with, open_with_wires, order,
+  overview, select,
 }
 
 with test_tabs
