@@ -108,6 +108,7 @@ dialog textarea { min-height: 9rem; tab-size: 14 }
 #passing th.numeric { width: 4.6rem }
 #passing :is(td, th) { padding-inline: 0.25rem }
 #passing tr > :nth-child(3) { padding-left: 0.75rem }
+.none-here { margin: 0 }
 .wires h3 { margin: 0; font-size: 0.9rem }
 .figures .swatched { justify-content: space-between; gap: 0 }
 

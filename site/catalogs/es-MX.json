@@ -66,6 +66,7 @@
   "site/src/words.Say.actions: Actions": "Acciones",
   "site/src/words.Say.add_wire: Add a size": "Agregar medida",
   "site/src/words.Say.no_rows: Nothing is listed yet.": "La lista está vacía.",
+  "site/src/words.Say.none_entered_here: None were entered here.": "Aquí no se capturó ninguno.",
   "site/src/words.Say.factor: Factor for the area estimate": "Factor del estimado por área",
   "site/src/words.Say.wire_size: wire size {number}": "medida de cable {number}",
   "site/src/words.Say.diameter_of: Diameter of {row}": "Diámetro de {row}",

@@ -42,6 +42,7 @@ pub table Say                             | text: Literal? {
   actions                                 | `Actions`
   add_wire                                | `Add a size`
   no_rows                                 | `Nothing is listed yet.`
+  none_entered_here                       | `None were entered here.`
   factor                                  | `Factor for the area estimate`
   wire_size(number: Int)                  | `wire size {number}`
   diameter_of(row: Text)                  | `Diameter of {row}`

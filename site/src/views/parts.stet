@@ -36,7 +36,8 @@ pub fn name_or(name: Str, diameter: Mm) -> Text {
 
 // A sleeve's name, with the mark that tells her pick from an automatic choice.
 pub view PickedName(sleeve: Sleeve) {
-  <span>{name_or(sleeve.name, sleeve.bore)}</span> " " <span class="badge picked">{say(:picked)}</span>
+  <span>{name_or(sleeve.name, sleeve.bore)}</span> " "
+  <span class="badge picked">{say(:picked)}</span>
 }
 
 // Says why a sleeve doesn't fit, if it doesn't.

@@ -41,14 +41,18 @@ pub view WireList() {
       <h2>{say(:wires_in_branch)}</h2>
       <button class="small" on.click={add_row()}><Icon name={icons.plus}/>{say(:add_wire)}</button>
     </header>
-    <data_table.Table
-      class="entries"
-      table={@table}
-      label={say(:wires_in_branch)}
-      empty={say(:no_rows)}
-    >
-      view cell(row, field) { <WireCell row={row} field={field}/> }
-    </data_table.Table>
+    if state.selected.wires.is_empty() and not state.runs.is_empty() {
+      <p class="muted none-here">{say(:none_entered_here)}</p>
+    } else {
+      <data_table.Table
+        class="entries"
+        table={@table}
+        label={say(:wires_in_branch)}
+        empty={say(:no_rows)}
+      >
+        view cell(row, field) { <WireCell row={row} field={field}/> }
+      </data_table.Table>
+    }
     <PassingRows/>
     <Field label={say(:factor)} unit="× √Σd²">
       <NumberInput

@@ -183,3 +183,27 @@ test "an entry in a branch that another tab has just removed doesn't land in the
   tab.press("enter")
   expect kept(tab) == doors() and tab.value("Branch") == "Trunk" and tab.value("Fill limit") == "70"
 }
+
+test "a branch whose rows were all entered elsewhere says so in one line, on paper too" {
+  set_time_limit(120s)
+  (line, empty) = ("None were entered here.", "Nothing is listed yet.")
+  tab = open_harness(doors())
+  expect not tab.is_visible(line)
+  select(tab, "Left")
+  for is_printing in [true, false] {
+    tab.set_printing(is_printing)
+    expect tab.is_visible(line) and not tab.is_visible(empty)
+    expect table_rows(tab, "#passing", 4).size == 4
+  }
+
+  tab.click("Add a size")
+  expect tab.is_focused("Diameter of wire size 1") and not tab.is_visible(line)
+
+  // With no rows from anywhere, the list really is empty.
+  tab.click("Add a branch")
+  expect tab.is_visible(empty) and not tab.is_visible(line)
+
+  tab.click("Español")
+  select(tab, "Right")
+  expect tab.is_visible("Aquí no se capturó ninguno.")
+}
