@@ -1,5 +1,6 @@
 import storage
 import extra/undo
+import ./colors { Palette }
 import ./example
 import ./rules/branch { Branch, BranchId, Settings }
 import ./rules/bundle { Bundle }
@@ -46,7 +47,7 @@ pub live selected = @shown.branch
 pub live settings = @selected.settings
 pub live picked = picks.row(@settings.picked_sleeve, @inputs.lists.sleeves)
 pub live runs = @shown.runs
-pub live rows = routes.rows_of(@runs)
+pub live palette = Palette.of(@inputs.branches, routes.rows_of(@runs))
 pub live wire_count = @shown.wire_count
 live packed: Bundle? = @shown.sizing?.bundle
 

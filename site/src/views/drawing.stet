@@ -12,7 +12,7 @@ pub view Drawing() {
       <StrandPattern/>
       <Zoomable label={say(:cross_section)}>
         <div class="pair pictures">
-          <PackedSection plan={plan} rows={state.rows} shows_spares={state.shows_spares}/>
+          <PackedSection plan={plan} palette={state.palette} shows_spares={state.shows_spares}/>
           <EstimateSection plan={plan}/>
         </div>
       </Zoomable>

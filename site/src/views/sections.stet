@@ -1,10 +1,9 @@
 // The two cross-sections. Their circles are given in microns, and both are scaled alike.
-import ./colors
+import ../colors { Palette }
 import ../rules/estimate
 import ../rules/geometry { Wire }
 import ../rules/plan { Plan }
 import ../rules/units { Mm, radius_in_microns }
-import ../rules/wires { WireRow }
 import ../words { say }
 
 // The radius at which the widest circle is drawn, in a picture that's 400 across.
@@ -17,7 +16,7 @@ fn scale_for(plan: Plan) -> F64 {
   widest_radius / F64(radius_in_microns(widest))
 }
 
-pub view PackedSection(plan: Plan, rows: [WireRow], shows_spares: Bool) {
+pub view PackedSection(plan: Plan, palette: Palette, shows_spares: Bool) {
   // If the spares are drawn, the tape goes around them too.
   under_tape = if shows_spares { plan.spares.filled.diameter } else { plan.bundle.diameter }
 
@@ -29,7 +28,7 @@ pub view PackedSection(plan: Plan, rows: [WireRow], shows_spares: Bool) {
     <circle class="taped" r={radius_in_microns(under_tape + plan.needs.tape)}/>
     <circle class="bundle" r={radius_in_microns(under_tape)}/>
     for index, wire in plan.bundle.wires key index {
-      <CutWire wire={wire} color={colors.of(wire.diameter, rows)}/>
+      <CutWire wire={wire} color={palette.color(wire.diameter)}/>
     }
     if shows_spares {
       for index, spare in plan.spares.wires key index {

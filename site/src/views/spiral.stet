@@ -1,9 +1,8 @@
 // The start of the branch from the side, to scale, with its first turns of tape.
-import ./colors
+import ../colors { Palette }
 import ../rules/plan { Plan }
 import ../rules/tape { Tape }
 import ../rules/units { Mm, microns, radius_in_microns }
-import ../rules/wires { WireRow }
 import ../words { say }
 
 // These are in the picture's own units. The tape stops short, to show the wires under it.
@@ -13,7 +12,7 @@ const greatest_radius = 56.0
 
 const max_drawn_turns = 200
 
-pub view Spiral(plan: Plan, tape: Tape, rows: [WireRow]) {
+pub view Spiral(plan: Plan, tape: Tape, palette: Palette) {
   (radius, width, pitch) =
     (radius_in_microns(plan.taped_diameter), microns(tape.width), tape.pitch().units / 10)
   scale = min(greatest_radius / F64(radius), taped_length / F64(width + 3 * pitch))
@@ -35,7 +34,7 @@ pub view Spiral(plan: Plan, tape: Tape, rows: [WireRow]) {
           y={wire.at.y - wire.radius()}
           width={branch_length / scale}
           height={2 * wire.radius()}
-          fill={colors.of(wire.diameter, rows)}
+          fill={palette.color(wire.diameter)}
         />
       }
       // The near side of a turn is half of it, so it slants by half of the pitch.

@@ -19,7 +19,7 @@ pub view Taping() {
     </section>
     <div class="board">
       if state.answers is some(plan) {
-        <Spiral plan={plan} tape={tape} rows={state.rows}/>
+        <Spiral plan={plan} tape={tape} palette={state.palette}/>
       } else {
         <p class="blank">{say(:nothing_to_tape)}</p>
       }

@@ -1,6 +1,5 @@
 import icons { Icon }
 import extra/data_table
-import ./colors
 import ./numbers { NumberInput }
 import ./parts { Field, RemoveButton, branch_name, name_of_branch }
 import ../rules/branch { RoutedRow }
@@ -154,7 +153,7 @@ view PassingRows() {
 
 view Swatched(diameter: WireDiameter, children: view()) {
   <span class="swatched">
-    <i style.border-color={colors.of(diameter, state.rows)}></i>children()
+    <i style.border-color={state.palette.color(diameter)}></i>children()
   </span>
 }
 

@@ -117,8 +117,8 @@ test "rows that were entered elsewhere are listed with their ends, and can't be 
   expect tab.count(css("#passing :is(input, select, button)")) == 0
     and tab.is_disabled("Clear wires")
   expect tab.attribute(css("#passing tr:last-of-type i"), "style")
-    == "border-color: rgb(53, 179, 107);"
-  expect tab.attribute(css(".wire[r='2000']"), "fill") == "#35b36b"
+    == "border-color: rgb(166, 124, 242);"
+  expect tab.attribute(css(".wire[r='2000']"), "fill") == "#a67cf2"
 
   tab.click("Add a size")
   expect tab.value("Branch that wire size 1 goes to") == "2" and tab.count(css(".wire")) == 22
@@ -206,4 +206,17 @@ test "a branch whose rows were all entered elsewhere says so in one line, on pap
   tab.click("Español")
   select(tab, "Right")
   expect tab.is_visible("Aquí no se capturó ninguno.")
+}
+
+test "a diameter has one color in every branch, in both drawings and the lists, and it's no other's" {
+  set_time_limit(120s)
+  tab = open_harness(doors())
+  swatch = "i[style='border-color: rgb(166, 124, 242);']"
+  for (branch, count) in [("Left", 1), ("Right", 1), ("Mirror", 1), ("Trunk", 0)] {
+    select(tab, branch)
+    expect tab.count(css(".wire[r='2000'][fill='#a67cf2']")) == count
+    for colored in [".wire[fill='#a67cf2']", "#tape rect[fill='#a67cf2']", swatch] {
+      expect tab.count(css(colored)) == count
+    }
+  }
 }
