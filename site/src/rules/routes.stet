@@ -66,6 +66,14 @@ spec fn routed_from(
   })
 }
 
+// A branch's name and settings have no bearing on any route.
+pub proof fn routed_alike(a: [Branch], b: [Branch], id: BranchId, diameter: WireDiameter) {
+  require tree.join_alike(a, b) and every at, branch in a { b[at].wires == branch.wires }
+  claim routed(a, id, diameter) == routed(b, id, diameter)
+
+  tree.beyond_alike(a, b, id)
+}
+
 // Returns the rows that run through the branch `id`, in the harness's order.
 pub fn through(branches: [Branch], id: BranchId) -> List<Run> {
   claim every diameter: WireDiameter { carried(result, diameter) == routed(branches, id, diameter) }

@@ -39,6 +39,40 @@ pub spec fn is_right(found: Surveyed, harness: Harness, branch: Branch) -> Bool 
     }
 }
 
+// Whatever is picked, no wire moves, and a branch whose own pick is the same has the same answers.
+pub proof fn picks_move_no_wire(
+  before: Harness,
+  after: Harness,
+  at: Int,
+  was: Surveyed,
+  now: Surveyed,
+) {
+  require after.lists == before.lists and after.branches.size == before.branches.size
+  require every index, branch in after.branches {
+    branch == before.branches[index].with_pick(branch.settings.picked_sleeve)
+  }
+
+  require 0 <= at < before.branches.size
+  require is_right(was, before, before.branches[at]) and is_right(now, after, after.branches[at])
+  claim if was.sizing is some(first)
+      and now.sizing is some(second)
+      and wires.pack(routes.rows_of(was.runs)) returns _
+      and wires.pack(routes.rows_of(now.runs)) returns _ {
+    first.bundle == second.bundle
+      and (was.branch.settings.picked_sleeve != now.branch.settings.picked_sleeve
+        or first == second)
+  }
+
+  prove every diameter: WireDiameter {
+    routed(before.branches, was.branch.id, diameter)
+      == routed(after.branches, was.branch.id, diameter)
+  } by {
+    routes.routed_alike(before.branches, after.branches, was.branch.id, diameter)
+  }
+
+  wires.same_wires_pack_alike(routes.rows_of(was.runs), routes.rows_of(now.runs))
+}
+
 fn of_branch(harness: Harness, branch: Branch, packings: Packings) -> Surveyed {
   claim is_right(result, harness, branch)
 

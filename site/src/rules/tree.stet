@@ -85,6 +85,22 @@ pub proof fn beyond_some_fork(branches: [Branch], id: BranchId, parent: BranchId
   comes_by_a_fork(branches, id, parent, max_branches)
 }
 
+pub spec fn join_alike(a: [Branch], b: [Branch]) -> Bool {
+  a.size == b.size and every at, branch in a {
+    b[at].id == branch.id and b[at].leaves_from == branch.leaves_from
+  }
+}
+
+// What's beyond a branch depends on nothing but how the branches join.
+pub proof fn beyond_alike(a: [Branch], b: [Branch], top: BranchId) {
+  require join_alike(a, b)
+  claim every id: BranchId { is_beyond(a, id, top) == is_beyond(b, id, top) }
+
+  prove every id: BranchId { is_beyond(a, id, top) == is_beyond(b, id, top) } by {
+    reaches_alike(a, b, id, top, max_branches)
+  }
+}
+
 pub fn check(branches: [Branch]) {
   claim succeeds == is_sound(branches)
 

@@ -86,3 +86,12 @@ proof fn comes_by_a_fork(branches: [Branch], id: BranchId, parent: BranchId, ste
     comes_by_a_fork(branches, next, parent, steps - 1)
   }
 }
+
+proof fn reaches_alike(a: [Branch], b: [Branch], id: BranchId, top: BranchId, steps: Int) {
+  require join_alike(a, b)
+  claim reaches(a, id, top, steps) == reaches(b, id, top, steps)
+
+  prove parent_of(a, id) == parent_of(b, id)
+
+  if steps > 0 and parent_of(a, id) is some(next) { reaches_alike(a, b, next, top, steps - 1) }
+}
