@@ -91,6 +91,7 @@ proof fn reaches_alike(a: [Branch], b: [Branch], id: BranchId, top: BranchId, st
   require join_alike(a, b)
   claim reaches(a, id, top, steps) == reaches(b, id, top, steps)
 
+  // Both ways take the same first step.
   prove parent_of(a, id) == parent_of(b, id)
 
   if steps > 0 and parent_of(a, id) is some(next) { reaches_alike(a, b, next, top, steps - 1) }
