@@ -42,6 +42,7 @@ async function timeStep(selector, text) {
 
 const steps = [
   ["select a branch", "#branch-40"],
+  ["pick a sleeve", "#sleeve select", "8"],
   ["change the fill limit", "#sleeve .settings input", "30"],
   ["change the length", "#tape input", "900"],
   ["switch off the grommet", "#grommet [role=switch]"],

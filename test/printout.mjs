@@ -11,6 +11,11 @@ function boardColors() {
   return [...document.querySelectorAll(".board")].map((it) => getComputedStyle(it).backgroundColor);
 }
 
+function pickSleeve(value) {
+  const choice = Object.assign(document.querySelector("#sleeve select"), { value });
+  choice.dispatchEvent(new Event("change", { bubbles: true }));
+}
+
 // Lists whatever wastes ink, or would be hard to see on white paper, by WCAG's ratios of contrast.
 function inkFaults() {
   const canvas = new OffscreenCanvas(1, 1).getContext("2d", { willReadFrequently: true });
@@ -73,9 +78,13 @@ await withChromium(async ({ send, run, visit }) => {
     assert.equal(await run(() => document.querySelectorAll(".spare").length), 15);
     assert.deepEqual(await run(inkFaults), []);
 
+    await run(pickSleeve, "6");
+    await expectSheets(1, address);
+
     await run(() => document.querySelector("#overview header button:last-child").click());
     await run(() => document.querySelector("#branch-1").click());
     await expectSheets(2, address);
+    assert.equal(await run(() => document.querySelectorAll(".picked").length), 2);
     assert.deepEqual(await run(inkFaults), []);
     await run(() => localStorage.clear());
   }
