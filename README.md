@@ -1,6 +1,6 @@
 # How Thick Is the Bundle
 
-A wire harness calculator that runs in the browser, in English and Mexican Spanish. Lay out a harness's branches, and enter how many wires of each outside diameter go from one to another. The page packs the wires that run through each branch into a round bundle, and draws the selected one beside the usual estimate from area alone. It then chooses a sleeve and a grommet from your size lists, works out the spiral tape, counts the spare wires that would fit, and adds up the parts to order.
+A wire harness calculator that runs in the browser, in English and Mexican Spanish. Lay out a harness's branches, and enter how many wires of each outside diameter go from one to another. The page packs the wires that run through each branch into a round bundle, and draws the selected one beside the usual estimate from area alone. It then chooses a sleeve from your size list, or takes your pick, chooses a grommet, works out the spiral tape, counts the spare wires that would fit, and adds up the parts to order.
 
 An entry counts when you press Enter, leave its field or the page, or print. The size lists start as made-up examples, so edit them or paste your own from a spreadsheet. Your work stays in the browser, and you can undo a change, save the harness as a file, or print it.
 
@@ -43,10 +43,12 @@ These are proved, for any calculation that finishes:
 - Of each diameter, a branch's bundle has exactly as many wires as are routed through it. It has the packing, sleeve, grommet and tape that those rows would get by themselves, whatever was packed before. It has no answers exactly when it has no wires, or over 500.
 - A route includes its two ends, and each branch that has just one of those beyond it. Where it comes out of a branch toward the trunk, it goes on in the one that that branch leaves from or in another that leaves from there, and never in both.
 - The amount of each sleeve, grommet and tape to order is exactly the sum of the branches' answers, and no part has two lines. The branches that are named as incomplete are exactly those that have too many wires, or need a part and get none. If none is named, each branch with wires has the sleeve and the grommet that it needs on the list.
-- Adding a branch changes no other's entries, and gives it its parent's settings with no name, wires or grommet. Editing one changes no other's either. Removing one removes nothing else, and the reason given for refusing is true.
+- Adding a branch changes no other's entries, and gives it its parent's settings with no name, wires, grommet or pick. Editing one changes no other's either. Removing one removes nothing else, and the reason given for refusing is true.
 - The packing has exactly the wires entered, no two overlap, and all are inside the bundle's diameter. A circle with the same center that's 0.01 mm smaller would cut one. The search itself isn't proved. Each layout that it proposes is checked on every call, and if none passed, the wires would be laid in a row.
 - The same wires give the same packing, however they're ordered or split into rows.
-- A sleeve is said to fit exactly when it encloses the bundle and its tape, and is under the fill limit. Unless it's switched off, the narrowest in your list that fits is chosen, and "None fits" means that none does. The bore that's then suggested is the least that would, if that's within the 2000 mm that can be entered. A sleeve's fill is the true one, rounded down to 0.1%.
+- A sleeve is said to fit exactly when it encloses the bundle and its tape, and is under the fill limit. On "Automatic", unless it's switched off, the narrowest in your list that fits is chosen, and "None fits" means that none does. The bore that's then suggested is the least that would, if that's within the 2000 mm that can be entered. A sleeve's fill is the true one, rounded down to 0.1%.
+- A branch with a pick gets that sleeve exactly when it's switched on and fits, and never gets another. Picked or not, a branch's sleeve encloses its bundle and tape, and is under the fill limit. Picking moves no wire in any branch, and changes no other branch's sleeve, grommet or tape.
+- Editing the lists changes nothing in the branches, except that a pick whose row has gone becomes "Automatic". Replacing them passes each pick to the first row with its part number, or to "Automatic" if there's none or it's blank, and changes nothing else. A pick goes by its row's id. That no two rows share one is only tested.
 - A grommet is chosen exactly when it's switched on, and one in your list has a range that includes what it sits on: the chosen sleeve's outside, or the taped bundle. Of those, it's the one whose range ends lowest.
 - If two parts tie, the one that was listed first is chosen. The reason given for refusing a part is true.
 - With the tape's width taken along the branch, its allowance covers every layer that can lie on one spot, on both sides of the bundle. It's no more than that, given a branch that's long enough for all the layers.
@@ -55,11 +57,11 @@ These are proved, for any calculation that finishes:
 - More room never gives fewer spares, while the fill limit and the bore that it applies to stay the same. So "Up to the sleeve" never gives fewer than "In the gaps only".
 - "Another would reach the fill limit" is true whenever it's given as the reason.
 - "More may fit this sleeve if you enter them" is added exactly when a sleeve is chosen, and one more spare than the count would be under its fill limit. It's no promise that one does fit.
-- Opening a file never replaces size lists that you've edited, unless you choose that. You're asked exactly when the file's lists differ from yours in a part number, a size or the order, and yours aren't both still the example's. Both lists go together, and all else comes from the file. Reading the file and asking the question are only tested.
+- Opening a file never replaces size lists that you've edited, unless you choose that. You're asked exactly when the file's lists differ from yours in a part number, a size or the order, and yours aren't both still the example's. Both lists go together, and all else comes from the file, whose picks are only passed on if you keep different lists. Reading the file and asking the question are only tested.
 
 These are checked on every call, by a check that's proved:
 
-- A harness has 1 to 40 branches that all lead back to the trunk, and each row goes to one of them. A change, a file or kept work that would break that is refused.
+- A harness has 1 to 40 branches that all lead back to the trunk, each row goes to one of them, and each pick is of a row in the list. A change, a file or kept work that would break that is refused.
 - "No gap is left for another" and "The grommet has no room for another" are only given if no wire 0.01 mm thicker than a spare could be centered on any micron of the space allowed, which is a circle around the bundle's center. A tighter gap may be missed, such as the one of exactly 4 mm beside two 6 mm wires. If the search missed a wider one, the page would say "At least" instead.
 
 These are only tested:
@@ -67,13 +69,14 @@ These are only tested:
 - That a route is the shortest way between its ends, and that each row is listed in just the branches on it. The tests compare generated harnesses with a plain search.
 - That a branch can be added until there are 40, and moved wherever that makes no loop.
 - The order of the parts' lines, and that there's none for a part that isn't used.
-- That with 40 branches of 100 wires, selecting one or changing a setting takes under a second. test/large_harness.mjs times that, at about 0.1 s.
+- That with 40 branches of 100 wires, selecting one, picking its sleeve or changing a setting takes under a second. test/large_harness.mjs times that, at 0.1 to 0.2 s.
 - That the packing is compact. It's within 3% of the best known diameter in seven cases, and isn't always the tightest possible. So one wire fewer can come out about 1% wider: ninety 2 mm wires are 21.37 mm, and ninety-one are 21.15 mm.
 - That the calculation finishes without a panic, and that the search finds the gaps, so that "At least" only shows at 300. The count of spares is one that can be reached, and a cleverer placing may fit more.
 - The estimate's formula, and the percentage of its circle that the bundle fills.
 - That the page hands what you entered to `survey.of`, `Plan.of`, `Order.of` and `opening.open`, and shows their answers in the right words. No proof covers state.stet or the views. Page tests read the figures and the drawn circles back, and compare the browser's packing of the example with one made outside it.
 - That a file either opens with every setting that's written in it, or is refused and changes nothing. The tests save generated harnesses, and delete, blank or add a name at every place in one harness's file and in generated older ones.
-- Entering, pasting, saving and undoing, and that up to twelve wire sizes each get a color of their own.
+- That only sleeves that fit are offered for picking, that a pick is marked, and that it keeps its sleeve through a paste, a reload or a file.
+- Entering, pasting, saving and undoing, and that up to twelve wire sizes each get a color of their own, which is the same in every branch.
 - That from 320 pixels wide, no list scrolls sideways or cuts off a figure, and the zoom buttons keep clear of the drawing and its key. A name or a part number that's longer than its field scrolls within it, or in "Goes to" ends in "…".
 - That the printout has the answers, their settings, every row of wires and the whole drawing, with no entry cut off. A lone branch's drawing is on the first sheet, and the example fits on that. With several, the overview and the parts come first. Its drawings are on white, with dark figures and outlines. test/printout.mjs checks the example's colors, and counts its sheets in a real PDF. The other tests apply the print styles, and don't see page breaks.
 
@@ -84,6 +87,9 @@ These are only tested:
 - A new branch gets the lowest number that's free, and keeps it. "Leaves from" doesn't offer a branch that would make a loop. A row with a quantity of 0 still keeps the branch that it goes to from being removed.
 - Removing a branch selects the one that it left from. Opening a file, a reload or a change of language selects the trunk, and so does an Undo that takes away the selected branch.
 - A branch whose rows were all entered elsewhere says so in one line, in place of its own list.
+- "Sleeve choice" lists the sleeves in the order that they were entered or pasted, however you've sorted the table, and "the first row" goes by that order too. Part numbers have to match exactly, capitals included.
+- While a branch has no wires, or too many, any sleeve can be picked, and the overview shows none.
+- Colors go to the diameters in the order that they're listed in the harness, counting rows with a quantity of 0. With over twelve, each branch colors its own diameters, so that those can still be told apart.
 - A list shows no verdicts for a part that's switched off.
 - A saved file is named after the trunk.
 - The bundle's diameter is rounded up, and wires are kept about a micron apart. So seven 2 mm wires are 6.01 mm across.
@@ -93,11 +99,11 @@ These are only tested:
 - A printout has the whole drawing, even if you've zoomed in. With several branches, the selected one starts a new sheet. A lone branch prints without the overview and the parts.
 - A pasted list's first line is skipped as a heading if it has no digits. Any other line that can't be read refuses the whole list.
 - When you're asked whose size lists to use, Cancel, Escape or a reload changes nothing. One Undo reverses either choice, even one that left everything as it was.
-- A file is refused before that question, and changes nothing, if it lacks anything that "Save file" writes or has a name that it never writes there. The message gives one such name, an unknown one before a missing one. A `null` counts as missing. Work that's kept in the browser isn't held to that.
+- A file is refused before that question, and changes nothing, if it lacks anything that "Save file" writes or has a name that it never writes there. The message gives one such name, an unknown one before a missing one. A `null` is refused as missing. A branch on "Automatic" is written with no `picked_sleeve`, so that name may be left out. Work that's kept in the browser isn't held to that.
 - Undo's history is lost at a reload, at a change of language, or when another tab saves.
 
 ## The code
 
 In site/src, rules/ has the harness, the calculations and their claims, search/ proposes layouts and gaps for the rules to check, and views/ draws the page from state.stet. The lemmas that the claims need are in rules/proofs/ and search/proofs/. The English is in words.stet, and the Spanish is in site/catalogs.
 
-The page uses Stet's look, data_table, nesting, zoomable, undo, dialog, toasts, uploads and icons. It leaves data_table's grid, since rows this short are quicker to edit as plain fields, tree_view, since the overview needs columns and has to print every row, and tabs, so that a change and its effects show together.
+The page uses Stet's look, data_table, nesting, zoomable, undo, dialog, toasts, uploads and icons. It leaves data_table's grid, since rows this short are quicker to edit as plain fields, tree_view, since the overview needs columns and has to print every row, combobox, since a plain select suits a short list of sleeves and a phone, and tabs, so that a change and its effects show together.
