@@ -38,26 +38,52 @@ The owner has settled these:
 - **The estimate** is 1.2 × √Σd², and you can change the factor.
 - **The fill limit is the only margin.** The drawing is of straight, round wires pulled tight, and a real bundle is looser.
 
-These are proved, for any calculation that finishes:
+These are proved, for any calculation that finishes. The proofs cover the calculations. That the page hands them what you entered, and shows their answers, is only tested.
+
+Branches and their wires:
 
 - Of each diameter, a branch's bundle has exactly as many wires as are routed through it. It has the packing, sleeve, grommet and tape that those rows would get by themselves, whatever was packed before. It has no answers exactly when it has no wires, or over 500.
-- A route includes its two ends, and each branch that has just one of those beyond it. Where it comes out of a branch toward the trunk, it goes on in the one that that branch leaves from or in another that leaves from there, and never in both.
-- The amount of each sleeve, grommet and tape to order is exactly the sum of the branches' answers, and no part has two lines. The branches that are named as incomplete are exactly those that have too many wires, or need a part and get none. If none is named, each branch with wires has the sleeve and the grommet that it needs on the list.
-- Adding a branch changes no other's entries, and gives it its parent's settings with no name, wires, grommet or pick. Editing one changes no other's either. Removing one removes nothing else, and the reason given for refusing is true.
-- The packing has exactly the wires entered, no two overlap, and all are inside the bundle's diameter. A circle with the same center that's 0.01 mm smaller would cut one. The search itself isn't proved. Each layout that it proposes is checked on every call, and if none passed, the wires would be laid in a row.
+- A wire's route includes its two ends, and has no break where branches meet.
+- Adding or editing a branch changes nothing that was entered in another. A new one has the settings of the one that it leaves from, with no name, wires, grommet or pick.
+- Removing a branch removes only it and its own rows. If that's refused, the reason given is true.
+
+The packing:
+
+- It has exactly the wires entered, no two overlap, and all are inside the bundle's diameter. A circle with the same center that's 0.01 mm smaller would cut one. The search itself isn't proved. Each layout that it proposes is checked on every call, and if none passed, the wires would be laid in a row.
 - The same wires give the same packing, however they're ordered or split into rows.
-- A sleeve is said to fit exactly when it encloses the bundle and its tape, and is under the fill limit. On "Automatic", unless it's switched off, the narrowest in your list that fits is chosen, and "None fits" means that none does. The bore that's then suggested is the least that would, if that's within the 2000 mm that can be entered. A sleeve's fill is the true one, rounded down to 0.1%.
-- A branch with a pick gets that sleeve exactly when it's switched on and fits, and never gets another. Picked or not, a branch's sleeve encloses its bundle and tape, and is under the fill limit. Picking moves no wire in any branch, and changes no other branch's sleeve, grommet or tape.
-- Editing the lists changes nothing in the branches, except that a pick whose row has gone becomes "Automatic". Replacing them passes each pick to the first row with its part number, or to "Automatic" if there's none or it's blank, and changes nothing else. A pick goes by its row's id. That no two rows share one is only tested.
+
+Sleeves and grommets:
+
+- A sleeve is said to fit exactly when it encloses the bundle and its tape, and is under the fill limit. Picked or not, a branch never gets one that doesn't fit. The fill that's given is the true one, rounded down to 0.1%.
+- On "Automatic", a branch whose sleeve is switched on gets the narrowest in your list that fits, and "None fits" means that none does. The bore that's then suggested is the least that would fit, if that's within the 2000 mm that can be entered.
+- A branch with a pick gets that sleeve exactly when it's switched on and fits, and never gets another. Picking moves no wire in any branch, and changes no other branch's sleeve, grommet or tape.
+- Editing the lists changes nothing that was entered in a branch, except that removing a picked row puts its branches on "Automatic". A pick knows its row by a hidden id, and that no two rows share one is only tested.
+- When the list of sleeves is replaced, each pick passes to the first row with exactly its part number, even if that row has another bore. If there's none, or the number is blank, it's "Automatic". Nothing else that was entered in a branch changes.
 - A grommet is chosen exactly when it's switched on, and one in your list has a range that includes what it sits on: the chosen sleeve's outside, or the taped bundle. Of those, it's the one whose range ends lowest.
-- If two parts tie, the one that was listed first is chosen. The reason given for refusing a part is true.
-- With the tape's width taken along the branch, its allowance covers every layer that can lie on one spot, on both sides of the bundle. It's no more than that, given a branch that's long enough for all the layers.
-- The tape's pitch is exactly as in the formula below. Its turns reach the end of the branch, and one fewer wouldn't. Its length is at least what the formula gives for them, with π as 355/113, and is over by less than 1 cm plus 0.2 microns a turn.
-- Spares are of the diameter that you entered, move no wire, and overlap no wire or each other. With "In the gaps only", or with no sleeve, the bundle doesn't grow. With all of them added, the chosen sleeve still fits, and the chosen grommet still seals.
-- More room never gives fewer spares, while the fill limit and the bore that it applies to stay the same. So "Up to the sleeve" never gives fewer than "In the gaps only".
+- If two parts tie, the one that was entered or pasted first is chosen, however you've sorted the table. The reason given for refusing a part is true.
+
+Tape, with its width measured along the branch:
+
+- The thickness allowed for it covers every layer that can lie on one spot, on both sides of the bundle. It's no more than that, if the branch is long enough for all the layers.
+- Its pitch is exactly as in the formula below. Its turns reach the end of the branch, and one fewer wouldn't. Its length is at least what the formula gives for them, with π as 355/113, and is over by less than 1 cm plus 0.2 microns a turn.
+
+Spares:
+
+- They're of the diameter that you entered, move no wire, and overlap no wire or each other. With "In the gaps only", or with no sleeve, the bundle doesn't grow.
+- With all of them added, the chosen sleeve still fits, and the chosen grommet still seals. A pick that doesn't fit isn't chosen, so its fill limit doesn't hold them back.
+- With the same sleeve and fill limit, more room never gives fewer. So "Up to the sleeve" never gives fewer than "In the gaps only".
 - "Another would reach the fill limit" is true whenever it's given as the reason.
 - "More may fit this sleeve if you enter them" is added exactly when a sleeve is chosen, and one more spare than the count would be under its fill limit. It's no promise that one does fit.
-- Opening a file never replaces size lists that you've edited, unless you choose that. You're asked exactly when the file's lists differ from yours in a part number, a size or the order, and yours aren't both still the example's. Both lists go together, and all else comes from the file, whose picks are only passed on if you keep different lists. Reading the file and asking the question are only tested.
+
+The parts to order:
+
+- The amount of each sleeve, grommet and tape is exactly the sum of the branches' answers. No row of your lists, or size of tape, has two lines. Rows that share a part number aren't added together.
+- The branches that are named as incomplete are exactly those that have too many wires, or need a part and get none. If none is named, each branch with wires has the sleeve and the grommet that it needs on the list.
+
+Opening a file:
+
+- It never replaces size lists that you've edited, unless you choose that. You're asked exactly when your lists differ both from the example's and from the file's, in a part number, a size or the order.
+- Your choice covers both lists, and all else comes from the file. If you keep different lists, its picks pass on by part number, even if only the grommets differ.
 
 These are checked on every call, by a check that's proved:
 
