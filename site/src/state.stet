@@ -5,7 +5,7 @@ import ./example
 import ./rules/branch { Branch, BranchId, Settings }
 import ./rules/bundle { Bundle }
 import ./rules/harness { Harness, Needed }
-import ./rules/opening { Choice }
+import ./rules/opening { Choice, Consent }
 import ./rules/order { Order }
 import ./rules/packings { Packings }
 import ./rules/picks
@@ -106,7 +106,7 @@ fn change(make_change: fn(edit Harness)) {
 // Returns false, and changes nothing, if she has to choose whose size lists to use first.
 pub fn open(file: Harness, choice: Choice?) -> Bool {
   @saved.read_again()
-  opened = opening.open(@saved.value, file, choice) else return false
+  opened = opening.open(@saved.value, example.harness(), file, Consent { choice }) else return false
 
   // A choice is a step even if it changes nothing, or the Undo that's offered would take back her
   // last edit instead.

@@ -1,15 +1,27 @@
-// What becomes of her size lists when she opens a file.
+// What becomes of her harness and her size lists when she opens a file.
+import ./branch { Branch, RoutedRow }
 import ./grommets { Grommet }
 import ./harness { Harness }
+import ./picks
 import ./size_lists { SizeLists }
 import ./sleeves { Sleeve }
 import ../example
 
 pub type Choice = my_lists | files_lists
 
-// Returns her harness once the file is open, or none if she has to choose whose lists to use first.
-pub fn open(mine: Harness, file: Harness, choice: Choice?) -> Harness? {
+// What she has answered. At first that's nothing.
+pub data Consent { choice: Choice? = none, gives_up_harness: Bool = false }
+
+// Returns her harness once the file is open, or none if she has to be asked first. `filed` is the
+// harness that she last saved or opened as a file.
+pub fn open(mine: Harness, filed: Harness, file: Harness, consent: Consent) -> Harness? {
   spec has_edited = not lists_agree(mine.lists, example.harness().lists)
+  spec choice = consent.choice
+
+  // Unless she agrees to lose them, her branches can still be found somewhere afterward.
+  claim if result is not none and not consent.gives_up_harness {
+    any other in [example.harness(), filed, file] { branches_agree(mine, other) }
+  }
 
   // Lists that she has edited are never lost, unless she chooses that.
   claim if result is some(opened) and has_edited and choice != :files_lists {
@@ -29,7 +41,7 @@ pub fn open(mine: Harness, file: Harness, choice: Choice?) -> Harness? {
     }
   }
 
-  match choice {
+  match consent.choice {
     some(:my_lists) if not has_lists_of(mine, file) => file.with_lists(mine.lists)
     some(_) => file
     none if has_lists_of(mine, file) or has_lists_of(mine, example.harness()) => file
@@ -45,6 +57,19 @@ spec fn lists_agree(a: SizeLists, b: SizeLists) -> Bool {
     and (every at, grommet in a.grommets {
       Grommet { ..b.grommets[at], id: grommet.id } == grommet
     })
+}
+
+// All that was entered in the branches is the same. A file numbers its rows afresh, so their ids
+// are no part of that.
+spec fn branches_agree(a: Harness, b: Harness) -> Bool {
+  a.branches.size == b.branches.size and every at, branch in a.branches {
+    other = b.branches[at]
+    (pick, others_pick) = (branch.settings.picked_sleeve, other.settings.picked_sleeve)
+    Branch { ..other, wires: branch.wires }.with_pick(pick) == branch
+      and picks.are_alike(pick, a.lists.sleeves, others_pick, b.lists.sleeves)
+      and other.wires.size == branch.wires.size
+      and every index, row in branch.wires { RoutedRow { ..other.wires[index], id: row.id } == row }
+  }
 }
 
 fn has_lists_of(harness: Harness, other: Harness) -> Bool {

@@ -7,6 +7,11 @@ fn mine() -> Harness {
   edited
 }
 
+// Her harness is in a file, so only the lists can need a question.
+fn open_filed(hers: Harness, file: Harness, choice: Choice?) -> Harness? {
+  open(hers, hers, file, Consent { choice })
+}
+
 test "any one difference in a part number, a size, the order or the length needs a choice" {
   var lists = copy mine().lists
   match each(0..10) {
@@ -22,7 +27,7 @@ test "any one difference in a part number, a size, the order or the length needs
     else => lists.add_grommet()
   }
 
-  expect open(mine(), mine().with_lists(lists), none) is none
+  expect open_filed(mine(), mine().with_lists(lists), none) is none
 }
 
 test "editing just one list, even to empty it, makes both hers" {
@@ -34,7 +39,7 @@ test "editing just one list, even to empty it, makes both hers" {
     lists.grommets.clear()
   })
 
-  expect open(edited, example.harness(), none) is none
+  expect open_filed(edited, example.harness(), none) is none
 }
 
 // Removing a row leaves a gap in her ids, and a file's rows are numbered afresh.
@@ -43,20 +48,20 @@ test "the rows' ids make no difference" {
   hers.change_lists(lists => _ = lists.sleeves.remove(2))
   hers.change_lists(lists => _ = lists.grommets.remove(2))
   file = harness_file.read(harness_file.write(hers))
-  expect file != hers and open(hers, file, none) == file
+  expect file != hers and open_filed(hers, file, none) == file
 
   var retyped = example.harness()
   retyped.change_lists(lists => lists.sleeves[6].id = 8)
-  expect open(retyped, file, none) == file
+  expect open_filed(retyped, file, none) == file
 }
 
 test "a pick with no part number is only lost if the file's lists are set aside for different ones" {
   var file = doors()
   file.change_lists(lists => lists.sleeves[4].name = "")
   pick(edit file, left, 5)
-  expect open(mine(), file, :files_lists) == file and open(file, file, none) == file
-  expect open(mine(), file, :my_lists).map(picks_of) == some([none, none, none, none])
+  expect open_filed(mine(), file, :files_lists) == file and open_filed(file, file, none) == file
+  expect open_filed(mine(), file, :my_lists).map(picks_of) == some([none, none, none, none])
 
   // Another tab can make her lists the same as the file's while she's being asked.
-  expect open(file, file, :my_lists) == file
+  expect open_filed(file, file, :my_lists) == file
 }

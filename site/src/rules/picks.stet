@@ -33,3 +33,20 @@ pub fn passed_on(pick: Int?, from: [Sleeve], to: [Sleeve]) -> Int? {
   if was.name.is_blank() { return none }
   to.first_where(sleeve => sleeve.name == was.name)?.id
 }
+
+// Returns whether two picks, each from its own list, are of the same part. A part goes by its
+// number, and by its sizes too if that's blank or shared.
+pub fn are_alike(a: Int?, in_a: [Sleeve], b: Int?, in_b: [Sleeve]) -> Bool {
+  match (row(a, in_a), row(b, in_b)) {
+    (none, none) => true
+    (some(first), some(second)) if first.name == second.name => {
+      (first.bore, first.wall) == (second.bore, second.wall)
+        or (names_one(first.name, in_a) and names_one(first.name, in_b))
+    }
+    else => false
+  }
+}
+
+fn names_one(name: Str, sleeves: [Sleeve]) -> Bool {
+  not name.is_blank() and sleeves.count(sleeve => sleeve.name == name) == 1
+}
