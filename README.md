@@ -32,6 +32,7 @@ The owner has settled these:
 - **The parts to order are the sum of the branches' answers.** The list says that it's incomplete, and names the branches, if any has too many wires, or needs a part and gets none. Their other answers still count. A branch with no wires adds nothing.
 - **A file has the whole harness,** and is refused if it has a loop, a route to a missing branch, or a pick that its own list lacks. An older file, or older work that's kept in the browser, opens on "Automatic". If it's from before there were harnesses, it's the only branch, with both parts on.
 - **The size lists go with a harness's file,** but you're asked before they replace lists that you've edited.
+- **You're asked before a file replaces a harness that's in no file.** That's whenever your branches differ from the example's, from the file's, and from those that you last saved or opened as a file in this browser. It would be replaced in every tab. If the question about the lists is due too, that carries the warning.
 - **A diameter has one color throughout the harness,** and no other has that color, while there are up to twelve.
 - **Fill** is the area of the wires, with their insulation and without the tape, over the area of the sleeve's bore. A fill that's exactly at the limit isn't under it, and is refused.
 - **The tape is on the wires,** and the sleeve has to clear the tape. The grommet sits on the sleeve, or on the tape if you say so.
@@ -82,7 +83,8 @@ The parts to order:
 
 Opening a file:
 
-- It never replaces size lists that you've edited, unless you choose that. You're asked exactly when your lists differ both from the example's and from the file's, in a part number, a size or the order.
+- It never replaces your branches without your agreeing, unless they're the example's, the file's, or those that were last in a file. You're warned exactly when they're none of those. Remembering the last file, and telling whether two picks are of the same part, are only tested.
+- It never replaces size lists that you've edited, unless you choose that. You're asked about them exactly when your lists differ both from the example's and from the file's, in a part number, a size or the order.
 - Your choice covers both lists, and all else comes from the file. If you keep different lists, its picks pass on by part number, even if only the grommets differ.
 
 These are checked on every call, by a check that's proved:
@@ -124,7 +126,9 @@ These are only tested:
 - On a screen up to 768 pixels wide, each branch, row of wires, sleeve and grommet is a card with labeled figures.
 - A printout has the whole drawing, even if you've zoomed in. With several branches, the selected one starts a new sheet. A lone branch prints without the overview and the parts.
 - A pasted list's first line is skipped as a heading if it has no digits. Any other line that can't be read refuses the whole list.
-- When you're asked whose size lists to use, Cancel, Escape or a reload changes nothing. One Undo reverses either choice, even one that left everything as it was.
+- When opening a file asks you something, Cancel, Escape or a reload changes nothing. One Undo reverses any other answer, even one that left everything as it was. If another tab's work makes more of the question due meanwhile, you're asked again.
+- A harness counts as saved once you choose "Save file", since the page can't see whether the browser then keeps the download. After "Keep my lists", it counts as opened with the picks that it then has.
+- In comparing branches, a pick goes by its part number, and by its sizes too if that's blank or shared.
 - A file is refused before that question, and changes nothing, if it lacks anything that "Save file" writes or has a name that it never writes there. The message gives one such name, an unknown one before a missing one. A `null` is refused as missing. A branch on "Automatic" is written with no `picked_sleeve`, so that name may be left out. Work that's kept in the browser isn't held to that.
 - Undo's history is lost at a reload, at a change of language, or when another tab saves.
 

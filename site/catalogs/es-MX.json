@@ -174,6 +174,9 @@
   "site/src/words.Say.lists_differ: This file’s sleeves or grommets differ from yours. Your choice covers both lists, and the wires and settings come from the file either way.": "Las fundas o los pasamuros de este archivo son distintos de los tuyos. Lo que elijas vale para las dos listas; los cables y los ajustes se toman del archivo en ambos casos.",
   "site/src/words.Say.keep_my_lists: Keep my lists": "Conservar mis listas",
   "site/src/words.Say.use_files_lists: Use the file’s lists": "Usar las listas del archivo",
+  "site/src/words.Say.whether_to_replace: Replace your harness?": "¿Quieres reemplazar tu arnés?",
+  "site/src/words.Say.not_in_a_file: Your harness isn’t in a file, and will be replaced in every tab. To keep it, cancel and choose “Save file”.": "Tu arnés no está en un archivo y se reemplazará en todas las pestañas. Para conservarlo, cancela y elige “Guardar”.",
+  "site/src/words.Say.replace_harness: Replace my harness": "Reemplazar mi arnés",
   "site/src/words.Say.file_refused: That isn’t a harness that this page can read.": "Ese archivo no es un arnés que esta página pueda leer.",
   "site/src/words.Say.unknown_name: It has “{name}”, which “Save file” never writes there.": "Trae “{name}”, que “Guardar” nunca escribe ahí.",
   "site/src/words.Say.missing_name: It lacks “{name}”.": "Le falta “{name}”.",

@@ -9,7 +9,7 @@ import ./views/order_list { OrderList }
 import ./views/overview { Overview }
 import ./views/sleeve_list { SleeveList }
 import ./views/taping { Taping }
-import ./views/toolbar { ListsQuestion, Toolbar }
+import ./views/toolbar { OpeningQuestion, Toolbar }
 import ./views/wire_list { WireList }
 import ./words { say }
 
@@ -34,7 +34,7 @@ view Page() {
     <SelectedBranch key={state.selected.id}/>
     <OrderList/>
     <div class="size-lists"><SleeveList/><GrommetList/></div>
-    <ListsQuestion/>
+    <OpeningQuestion/>
     <toasts.ToastList/>
   </main>
 }

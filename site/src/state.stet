@@ -5,7 +5,7 @@ import ./example
 import ./rules/branch { Branch, BranchId, Settings }
 import ./rules/bundle { Bundle }
 import ./rules/harness { Harness, Needed }
-import ./rules/opening { Choice, Consent }
+import ./rules/opening { Consent, Question }
 import ./rules/order { Order }
 import ./rules/packings { Packings }
 import ./rules/picks
@@ -19,6 +19,10 @@ var history = undo.History<Harness>.new()
 
 // Undo would erase another tab's work, so the history is dropped when that tab saves.
 live saved = storage.slot("job", example.harness(), on.outside_change: @history.clear())
+
+// The harness that was last saved or opened as a file, in any tab. If it can't be stored, she's
+// only asked once too often.
+live filed = storage.slot("filed", example.harness(), shows_notice: false)
 
 pub live inputs = @saved.value
 pub live is_save_unreadable = @saved.is_unreadable
@@ -103,18 +107,24 @@ fn change(make_change: fn(edit Harness)) {
   save(harness => @history.change(edit harness, make_change))
 }
 
-// Returns false, and changes nothing, if she has to choose whose size lists to use first.
-pub fn open(file: Harness, choice: Choice?) -> Bool {
+// Returns the question, and changes nothing, if she has to be asked first. Another tab can make one
+// due while she's answering the last.
+pub fn open(file: Harness, consent: Consent) -> Question? {
   @saved.read_again()
-  opened = opening.open(@saved.value, example.harness(), file, Consent { choice }) else return false
+  @filed.read_again()
+  opened = opening.open(@saved.value, @filed.value, file, consent)
+    else return opening.question(@saved.value, @filed.value, file)
 
-  // A choice is a step even if it changes nothing, or the Undo that's offered would take back her
+  // An answer is a step even if it changes nothing, or the Undo that's offered would take back her
   // last edit instead.
-  if choice is not none or opened != @saved.value { @history.record(@saved.value) }
+  if consent != Consent {} or opened != @saved.value { @history.record(@saved.value) }
   @saved.set(opened)
+  @filed.set(opened)
   @chosen = none
-  true
+  none
 }
+
+pub fn mark_as_filed(harness: Harness) { @filed.set(harness) }
 
 pub fn go_back() { save(harness => _ = @history.undo(edit harness)) }
 

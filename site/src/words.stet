@@ -159,6 +159,9 @@ pub table Say                             | text: Literal? {
   lists_differ                            | `This file’s sleeves or grommets differ from yours. Your choice covers both lists, and the wires and settings come from the file either way.`
   keep_my_lists                           | `Keep my lists`
   use_files_lists                         | `Use the file’s lists`
+  whether_to_replace                      | `Replace your harness?`
+  not_in_a_file                           | `Your harness isn’t in a file, and will be replaced in every tab. To keep it, cancel and choose “Save file”.`
+  replace_harness                         | `Replace my harness`
   file_refused                            | `That isn’t a harness that this page can read.`
   unknown_name(name: Text)                | `It has “{name}”, which “Save file” never writes there.`
   missing_name(name: Text)                | `It lacks “{name}”.`

@@ -12,8 +12,25 @@ pub type Choice = my_lists | files_lists
 // What she has answered. At first that's nothing.
 pub data Consent { choice: Choice? = none, gives_up_harness: Bool = false }
 
-// Returns her harness once the file is open, or none if she has to be asked first. `filed` is the
-// harness that she last saved or opened as a file.
+// She's asked once, about either or both.
+pub data Question { about_lists: Bool, about_harness: Bool }
+
+// `filed` is the harness that she last saved or opened as a file.
+pub fn question(mine: Harness, filed: Harness, file: Harness) -> Question {
+  claim result.about_lists
+    == not (lists_agree(mine.lists, example.harness().lists) or lists_agree(mine.lists, file.lists))
+  claim result.about_harness
+    == every other in [example.harness(), filed, file] { not branches_agree(mine, other) }
+
+  Question {
+    about_lists: not (has_lists_of(mine, example.harness()) or has_lists_of(mine, file)),
+    about_harness: not (has_branches_of(mine, example.harness())
+      or has_branches_of(mine, filed)
+      or has_branches_of(mine, file)),
+  }
+}
+
+// Returns her harness once the file is open, or none if she has to be asked first.
 pub fn open(mine: Harness, filed: Harness, file: Harness, consent: Consent) -> Harness? {
   spec has_edited = not lists_agree(mine.lists, example.harness().lists)
   spec choice = consent.choice
@@ -28,8 +45,10 @@ pub fn open(mine: Harness, filed: Harness, file: Harness, consent: Consent) -> H
     lists_agree(opened.lists, mine.lists)
   }
 
+  spec due = question(mine, filed, file)
   claim (result is none)
-    == (choice is none and has_edited and not lists_agree(mine.lists, file.lists))
+    == ((due.about_lists and choice is none)
+      or (due.about_harness and not consent.gives_up_harness))
 
   // Both lists go together, and all else comes from the file. Its picks only pass to other rows if
   // its lists are set aside for different ones.
@@ -41,11 +60,13 @@ pub fn open(mine: Harness, filed: Harness, file: Harness, consent: Consent) -> H
     }
   }
 
+  Question { about_lists, about_harness } = question(mine, filed, file)
+  if about_harness and not consent.gives_up_harness { return none }
+
   match consent.choice {
     some(:my_lists) if not has_lists_of(mine, file) => file.with_lists(mine.lists)
-    some(_) => file
-    none if has_lists_of(mine, file) or has_lists_of(mine, example.harness()) => file
-    none => none
+    none if about_lists => none
+    else => file
   }
 }
 
@@ -77,4 +98,25 @@ fn has_lists_of(harness: Harness, other: Harness) -> Bool {
   a.sleeves.map(it => Sleeve { ..it, id: 0 }) == b.sleeves.map(it => Sleeve { ..it, id: 0 })
     and a.grommets.map(it => Grommet { ..it, id: 0 })
       == b.grommets.map(it => Grommet { ..it, id: 0 })
+}
+
+fn has_branches_of(harness: Harness, other: Harness) -> Bool {
+  claim result == branches_agree(harness, other)
+
+  if harness.branches.size != other.branches.size { return false }
+  for at, branch in harness.branches {
+    twin = other.branches[at]
+    (pick, twins_pick) = (branch.settings.picked_sleeve, twin.settings.picked_sleeve)
+    if without_row_ids(branch) != without_row_ids(twin)
+        or not picks.are_alike(pick, harness.lists.sleeves, twins_pick, other.lists.sleeves) {
+      return false
+    }
+  }
+
+  true
+}
+
+// A pick is a row's id too.
+fn without_row_ids(branch: Branch) -> Branch {
+  Branch { ..branch.with_pick(none), wires: branch.wires.map(row => RoutedRow { ..row, id: 0 }) }
 }

@@ -1,4 +1,4 @@
-import ../harnesses { doors, left, pick, picks_of }
+import ../harnesses { doors, left, pick, picked_doors, picks_of }
 import ./harness_file
 
 fn mine() -> Harness {
@@ -64,4 +64,49 @@ test "a pick with no part number is only lost if the file's lists are set aside 
 
   // Another tab can make her lists the same as the file's while she's being asked.
   expect open_filed(file, file, :my_lists) == file
+}
+
+fn is_warned(hers: Harness, filed: Harness) -> Bool {
+  question(hers, filed, example.harness()).about_harness
+}
+
+test "any one change to a branch since it was saved is warned of" {
+  var hers = picked_doors()
+  change = each(0..9)
+  hers.change_branch(if change < 4 { harnesses.mirror } else { left }, it => match change {
+    0 => it.wires[0].diameter = 4.01
+    1 => it.wires[0].count = 0
+    2 => it.wires[0].goes_to = left
+    3 => it.leaves_from = harnesses.right
+    4 => it.add_wire_row()
+    5 => it.name = "left"
+    6 => it.settings.tape.overlap = 51
+    7 => it.settings.picked_sleeve = none
+    else => it.settings.picked_sleeve = 6
+  })
+
+  expect is_warned(hers, picked_doors()) and not is_warned(hers, hers)
+}
+
+test "her own file has her branches, though it numbers their rows and picks afresh" {
+  var hers = picked_doors()
+  hers.change_lists(lists => _ = lists.sleeves.remove(0))
+  hers.change_branch(harnesses.trunk, it => _ = it.wires.remove(0))
+  file = harness_file.read(harness_file.write(hers))
+  expect picks_of(file) != picks_of(hers) and not is_warned(hers, file)
+  expect open(hers, example.harness(), file, Consent {}) == file
+}
+
+test "a pick goes by its part number, and by its sizes too if that's blank or shared" {
+  var hers = picked_doors()
+  hers.change_lists(lists => lists.sleeves[4].bore = 18)
+  expect not is_warned(hers, picked_doors())
+
+  name = each("", "CT-17")
+  hers.change_lists(lists => (lists.sleeves[4].name, lists.sleeves[6].name) = (name, name))
+  filed = copy hers
+  expect not is_warned(hers, filed)
+  hers.change_lists(lists => _ = lists.sleeves.remove(4))
+  pick(edit hers, left, 7)
+  expect is_warned(hers, filed)
 }

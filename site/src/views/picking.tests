@@ -234,6 +234,7 @@ test "a file or kept work from before there were picks opens with every branch o
   set_time_limit(120s)
   tab = open_harness(picked_doors())
   open_file(tab, doors_before_picks)
+  tab.click("Replace my harness")
   expect kept(tab) == doors()
 
   older = open_blank_tab(browser: "another")

@@ -6,12 +6,12 @@ import widgets/dialog
 import widgets/toasts
 import ../rules/harness { Harness }
 import ../rules/harness_file { Refusal }
-import ../rules/opening { Choice }
+import ../rules/opening { Choice, Consent, Question }
 import ../state
 import ../words { say }
 
-// A file that has been read, and is waiting for her to choose whose size lists to use.
-var waiting: Harness? = none
+// A file that has been read, and is waiting for her answer.
+var waiting: (Harness, Question)? = none
 
 pub view Toolbar() {
   <div class="row toolbar">
@@ -56,18 +56,39 @@ view LanguageLink() {
   }
 }
 
-pub view ListsQuestion() {
-  file = @waiting else return
+pub view OpeningQuestion() {
+  (file, question) = @waiting else return
 
-  <dialog.AlertDialog aria-label={say(:whose_lists)} on.close={@waiting = none}>
-    <h2>{say(:whose_lists)}</h2>
-    <p>{say(:lists_differ)}</p>
+  // With the key, a double click can't answer a second question that takes the first one's place.
+  <QuestionDialog
+    key={question}
+    question={question}
+    on.answer={open_or_ask(file, Consent {
+      choice: value,
+      gives_up_harness: question.about_harness,
+    })}
+  />
+}
+
+view QuestionDialog(question: Question, on.answer: Choice?) {
+  title = say(if question.about_lists { :whose_lists } else { :whether_to_replace })
+
+  <dialog.AlertDialog aria-label={title} on.close={@waiting = none}>
+    <h2>{title}</h2>
+    if question.about_lists { <p>{say(:lists_differ)}</p> }
+    if question.about_harness { <p class="alert warning">{say(:not_in_a_file)}</p> }
     <footer>
-      <button class="primary" autofocus on.click={open_or_ask(file, :my_lists)}>
-        {say(:keep_my_lists)}
+      if question.about_lists {
+        <button class="primary" autofocus on.click={on.answer(:my_lists)}>
+          {say(:keep_my_lists)}
+        </button>
+        <button on.click={on.answer(:files_lists)}>{say(:use_files_lists)}</button>
+      } else {
+        <button on.click={on.answer(none)}>{say(:replace_harness)}</button>
+      }
+      <button autofocus={not question.about_lists} on.click={@waiting = none}>
+        {say(:cancel)}
       </button>
-      <button on.click={open_or_ask(file, :files_lists)}>{say(:use_files_lists)}</button>
-      <button on.click={@waiting = none}>{say(:cancel)}</button>
     </footer>
   </dialog.AlertDialog>
 }
@@ -77,16 +98,18 @@ action open(file: File) {
 
   text = await Files.read_text(file) else return refuse(:unreadable)
   opened = harness_file.read(text) catch refusal { return refuse(refusal) }
-  open_or_ask(opened, none)
+  open_or_ask(opened, Consent {})
 }
 
-fn open_or_ask(file: Harness, choice: Choice?) {
-  if state.open(file, choice) {
-    @waiting = none
-    toasts.show(say(if choice == :my_lists { :lists_kept } else { :file_opened }), kind: :success)
-  } else {
-    @waiting = file
+fn open_or_ask(file: Harness, consent: Consent) {
+  if state.open(file, consent) is some(question) {
+    @waiting = (file, question)
+    return
   }
+
+  @waiting = none
+  message = say(if consent.choice == :my_lists { :lists_kept } else { :file_opened })
+  toasts.show(message, kind: :success)
 }
 
 fn refuse(refusal: Refusal) {
@@ -106,4 +129,5 @@ fn download() {
   trunk = state.inputs.trunk()
   name = if trunk.name.is_blank() { say(:harness) } else { trunk.name }
   Files.download(File([harness_file.write(state.inputs)], "{name}.json"))
+  state.mark_as_filed(state.inputs)
 }

@@ -114,6 +114,7 @@ test "a file with a misspelled or missing setting is refused by name, and change
   }
 
   open_file(tab, saved)
+  tab.click("Replace my harness")
   expect answer(tab, "#sleeve")
     == ["CT-22", "Its 21.80 mm bore takes the 15.15 mm taped bundle, and is 36.7% full."]
 }
@@ -292,6 +293,7 @@ test "an older file opens as the only branch, and one Undo brings back all four"
   expect tab.has_text(css(".toasts"), "“fill_limt”") and kept(tab) == doors()
 
   open_file(tab, older)
+  tab.click("Replace my harness")
   expect overview(tab) == ["Branch 1 | — | 46 | 14.63 mm | CT-22 | 36.7% | GR-28 | 6.17 m"]
   tab.click("Undo")
   expect overview(tab).size == 4 and kept(tab) == doors()
