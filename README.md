@@ -119,7 +119,7 @@ These are only tested:
 - While a branch has no wires, or too many, any sleeve can be picked, and the overview shows none.
 - Colors go to the diameters in the order that they're listed in the harness, counting rows with a quantity of 0. With over twelve, each branch colors its own diameters, so that those can still be told apart.
 - A list shows no verdicts for a part that's switched off.
-- A saved file is named after the trunk.
+- A saved file is named after the trunk, or the first 200 bytes of its name.
 - The bundle's diameter is rounded up, and wires are kept about a micron apart. So seven 2 mm wires are 6.01 mm across.
 - Tape moves along by *pitch* = width × (1 − overlap) at each turn, which takes √((πD)² + pitch²). D is measured over the tape, and the turns and the total are rounded up.
 - Spares are drawn only if you ask. Counting stops at 300. If no sleeve fits, they're counted in the bundle's own gaps, with no fill limit.

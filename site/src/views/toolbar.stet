@@ -10,6 +10,9 @@ import ../rules/opening { Choice, Consent, Question }
 import ../state
 import ../words { say }
 
+// Chromium silently saves nothing if a file's name, with its endings, is over 255 bytes.
+const longest_file_name = 200
+
 // A file that has been read, and is waiting for her answer.
 var waiting: (Harness, Question)? = none
 
@@ -127,7 +130,12 @@ fn refuse(refusal: Refusal) {
 
 fn download() {
   trunk = state.inputs.trunk()
-  name = if trunk.name.is_blank() { say(:harness) } else { trunk.name }
+  name = if trunk.name.is_blank() {
+    say(:harness)
+  } else {
+    trunk.name.first_bytes(longest_file_name)
+  }
+
   Files.download(File([harness_file.write(state.inputs)], "{name}.json"))
   state.mark_as_filed(state.inputs)
 }
