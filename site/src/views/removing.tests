@@ -1,6 +1,8 @@
 // One click or double click never removes more than the one thing that she chose.
-import test_tabs { BrowserTab, wait }
+import json
+import test_tabs { BrowserTab, css, open_blank_tab, wait }
 import ../harnesses { branch_of, doors, right, with_example_lists }
+import ../rules/branch { BranchId }
 import ../rules/harness { Harness }
 import ../steps { kept, open_harness, order, overview, select }
 
@@ -34,4 +36,63 @@ test "two clicks that are two seconds apart remove both" {
   wait(2s)
   tab.click("Remove this branch")
   expect kept(tab) == doors()
+}
+
+// Whatever is removed here, another thing that could be removed takes its place.
+fn chain() -> Harness {
+  with_example_lists(List.filled_by(4, at => {
+    id = at + 1
+    from: BranchId? = if id == 1 { none } else { at }
+    branch_of(id, "B{id}", from, 100, [(1, 1, id), (1, 2, id), (1, 3, id)])
+  }))
+}
+
+const removers: List<Text> = [
+  "Remove this branch", "Clear wires", "Remove wire size 1", "Remove sleeve 2", "Remove grommet 2",
+]
+
+test "on any button that removes, a double click or a double tap does just what one click does" {
+  set_time_limit(240s)
+  is_phone = each(true, false)
+  tab = open_blank_tab()
+  if is_phone {
+    tab.add_touch_screen()
+    tab.resize(390, 800)
+  }
+
+  tab.store(:local, "job", json.encode(chain()))
+  tab.visit("/")
+  for button in removers {
+    var left_over = List<Harness?>()
+    for is_double in [false, true] {
+      select(tab, "B4")
+      wait(1s)
+      if not is_double {
+        tab.click(button)
+      } else if is_phone {
+        double_tap(tab, button)
+      } else {
+        tab.double_click(button)
+      }
+
+      left_over.push(kept(tab))
+      wait(1s)
+      tab.click("Undo")
+      expect kept(tab) == chain()
+    }
+
+    expect left_over[0] != chain() and left_over[1] == left_over[0]
+  }
+}
+
+// The second tap is on the same spot, whatever is there by then.
+fn double_tap(tab: BrowserTab, button: Str) {
+  tab.hover(button)
+  (target, page) = (tab.bounding_box(button), tab.bounding_box(css("html")))
+  (x, y) = (target.x + target.width / 2.0 - page.x, target.y + target.height / 2.0 - page.y)
+  for _ in 0..2 {
+    tab.finger_down(css("html"), x, y)
+    tab.finger_up()
+    wait(150ms)
+  }
 }
