@@ -24,6 +24,7 @@ The owner has settled these:
 - **The tape's width and overlap are measured along the branch,** as its card says. Real tape lies at a slant, so it covers a little more of the branch than its width: 19.37 mm for the example's 19 mm. At exactly 50% overlap, that leaves a thin strip with a third layer, which the sleeve makes no allowance for.
 - **A harness has 1 to 40 branches.** The first is the trunk, and every other leaves from the far end of another, never in a loop. The size lists are shared, and all else belongs to one branch. A new branch has the length and settings of the one that it leaves from, but no name, wires, grommet or pick.
 - **A branch is removed with its own rows,** unless it's the trunk, another leaves from it, or another's row goes to it.
+- **A click, a double click or a double tap removes just the one thing that you chose.**
 - **A row's wires run through the branch where it's entered, the one that it goes to, and every one between.** Two branches that leave from the same one meet directly, so a wire between them doesn't enter that one. A row is only edited or cleared where it was entered.
 - **A branch's bundle is all the wires that run through it.** One of over 500 wires has no answers, and the others keep theirs. Spares are counted for one branch alone.
 - **A sleeve or a grommet that's switched off** isn't chosen, drawn or ordered, and doesn't limit the spares. Without a sleeve, the grommet sits on the tape, and spares are counted as when none fits. Its settings are kept.
@@ -104,6 +105,7 @@ These are only tested:
 - That the page hands what you entered to `survey.of`, `Plan.of`, `Order.of` and `opening.open`, and shows their answers in the right words. No proof covers state.stet or the views. Page tests read the figures and the drawn circles back, and compare the browser's packing of the example with one made outside it.
 - That a file either opens with every setting that's written in it, or is refused and changes nothing. The tests save generated harnesses, and delete, blank or add a name at every place in one harness's file and in generated older ones.
 - That only sleeves that fit are offered for picking, that a pick is marked, and that it keeps its sleeve through a paste, a reload or a file.
+- That a double click or tap on any button that removes does what one click does. test/double_tap.mjs tries that while the page is busy.
 - Entering, pasting, saving and undoing, and that up to twelve wire sizes each get a color of their own, which is the same in every branch.
 - That from 320 pixels wide, no list scrolls sideways or cuts off a figure, and the zoom buttons keep clear of the drawing and its key. A name or a part number that's longer than its field scrolls within it, or in "Goes to" ends in "…".
 - That the printout has the answers, their settings, every row of wires and the whole drawing, with no entry cut off. A lone branch's drawing is on the first sheet, and the example fits on that. With several, the overview and the parts come first. Its drawings are on white, with dark figures and outlines. test/printout.mjs checks the example's colors, and counts its sheets in a real PDF. The other tests apply the print styles, and don't see page breaks.
@@ -114,6 +116,7 @@ These are only tested:
 - The page waits while it packs each bundle whose wires have changed, and packs them all when it opens. For 40 different bundles, that takes about 4 s with 100 wires each, and 9 s with 500.
 - A new branch gets the lowest number that's free, and keeps it. "Leaves from" doesn't offer a branch that would make a loop. A row with a quantity of 0 still keeps the branch that it goes to from being removed.
 - Removing a branch selects the one that it left from. Opening a file, a reload or a change of language selects the trunk, and so does an Undo that takes away the selected branch.
+- A button that removes ignores a tap that comes within half a second of another on the same spot.
 - A branch whose rows were all entered elsewhere says so in one line, in place of its own list.
 - "Sleeve choice" lists the sleeves in the order that they were entered or pasted, however you've sorted the table, and "the first row" goes by that order too. Part numbers have to match exactly, capitals included.
 - While a branch has no wires, or too many, any sleeve can be picked, and the overview shows none.

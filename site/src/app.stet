@@ -7,6 +7,7 @@ import ./views/drawing { Drawing }
 import ./views/grommet_list { GrommetList }
 import ./views/order_list { OrderList }
 import ./views/overview { Overview }
+import ./views/presses
 import ./views/sleeve_list { SleeveList }
 import ./views/taping { Taping }
 import ./views/toolbar { OpeningQuestion, Toolbar }
@@ -20,6 +21,7 @@ view Page() {
     class="page"
     class.lone={state.inputs.branches.size == 1}
     on.mount={finish_entries_in_time()}
+    on.pointerdown={presses.remember(event)}
   >
     <header class="masthead">
       <img src="icon.svg" alt="" width="44" height="44"/>

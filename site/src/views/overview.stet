@@ -5,6 +5,7 @@ import extra/data_table
 import extra/viewers/nesting
 import widgets/toasts
 import ./parts { PickedName, branch_name, name_of_branch }
+import ./presses { RemovingButton }
 import ../rules/branch { BranchId, max_branches }
 import ../rules/picks
 import ../rules/sizing { Sizing }
@@ -39,13 +40,13 @@ pub view Overview() {
     <header>
       <h2>{say(:branches)}</h2>
       <div class="row">
-        <button
+        <RemovingButton
           class="ghost small"
           disabled={state.selected.leaves_from is none}
-          on.click={remove_branch()}
+          on.remove={remove_branch()}
         >
           <Icon name={icons.x}/>{say(:remove_branch)}
-        </button>
+        </RemovingButton>
         <button
           class="small"
           disabled={state.inputs.branches.size == max_branches}

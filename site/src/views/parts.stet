@@ -1,5 +1,6 @@
 import icons { Icon }
 import extra/data_table
+import ./presses { RemovingButton }
 import ../rules/branch { Branch, BranchId }
 import ../rules/bundle { Bundle }
 import ../rules/sleeves { Needs, Sleeve }
@@ -16,9 +17,9 @@ pub view Field(label: Str, unit: Str, children: view()) {
 }
 
 pub view RemoveButton(name: Str, on.remove) {
-  <button class="ghost icon small" aria-label={say(:remove(name))} on.click={on.remove()}>
+  <RemovingButton class="ghost icon small" aria-label={say(:remove(name))} on.remove={on.remove()}>
     <Icon name={icons.x}/>
-  </button>
+  </RemovingButton>
 }
 
 // A figure, and a sentence that explains it.

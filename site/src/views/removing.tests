@@ -96,3 +96,11 @@ fn double_tap(tab: BrowserTab, button: Str) {
     wait(150ms)
   }
 }
+
+test "the keyboard stays on the button, for the branch that's selected next" {
+  set_time_limit(120s)
+  tab = open_harness(with_lock())
+  select(tab, "Lock")
+  tab.press_in("Remove this branch", "enter")
+  expect kept(tab) == with_door() and tab.is_focused("Remove this branch")
+}

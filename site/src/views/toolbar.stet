@@ -4,6 +4,7 @@ import locale
 import uploads
 import widgets/dialog
 import widgets/toasts
+import ./presses { RemovingButton }
 import ../rules/harness { Harness }
 import ../rules/harness_file { Refusal }
 import ../rules/opening { Choice, Consent, Question }
@@ -24,13 +25,13 @@ pub view Toolbar() {
     <button class="ghost" disabled={not state.can_redo} on.click={state.go_forward()}>
       <Icon name={icons.redo_2}/><span>{say(:redo)}</span>
     </button>
-    <button
+    <RemovingButton
       class="ghost"
       disabled={state.selected.wires.is_empty()}
-      on.click={state.change_branch(branch => branch.wires.clear())}
+      on.remove={state.change_branch(branch => branch.wires.clear())}
     >
       <Icon name={icons.eraser}/><span>{say(:clear_wires)}</span>
-    </button>
+    </RemovingButton>
     <uploads.FileButton
       class="ghost"
       accept=".json"
