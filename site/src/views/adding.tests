@@ -1,7 +1,10 @@
 // A new row comes into view, and what's typed next replaces what's in its first field.
 import test_tabs { BrowserTab, css, open_tab }
 import ../example
+import ../rules/grommets { Grommet }
 import ../rules/job { Job }
+import ../rules/sleeves { Sleeve }
+import ../rules/units { Mm }
 import ../rules/wires { WireRow }
 import ../steps { kept, open_with }
 
@@ -37,4 +40,59 @@ test "in a short list, what I type doesn't join the 2.00" {
   type_on(tab, "4.3")
   expect kept_wires(tab)[5..] == [WireRow { id: 6, diameter: 4.3, count: 1 }]
   expect tab.count(css(".toast")) == 0
+}
+
+// Wires with a quantity of 0 make a long list that's quick to pack.
+fn lists_of(count: Int) -> Job {
+  Job {
+    wires: thin_rows(count).map(row => WireRow { ..row, count: 0 }),
+    sleeves: List.filled_by(count, at => {
+      Sleeve { id: at + 1, name: "CT-{at}", bore: Mm(at + 1), wall: 1 }
+    }),
+    grommets: List.filled_by(count, at => {
+      Grommet { id: at + 1, name: "GR-{at}", smallest: Mm(at + 1), largest: Mm(at + 2) }
+    }),
+  }
+}
+
+fn expect_in_view(tab: BrowserTab, list: Str, field: Str, screen_height: Int) {
+  expect tab.is_focused(css(field))
+  (box, frame) = (tab.bounding_box(css(field)), tab.bounding_box(css("{list} .entries")))
+  expect max(frame.y, 0.0) <= box.y
+  expect box.y + box.height <= min(frame.y + frame.height, F64(screen_height))
+  expect not tab.bounding_boxes(css("{list} th")).any(heading => heading.overlaps(box))
+}
+
+// Each click on a heading sorts by it, and a second reverses that.
+const additions: List<(Text, Text, Text, List<Text>, Text)> = [
+  ("#wires", "Add a size", "#wire", [], "4.35"),
+  ("#sleeve-list", "Add a sleeve", "#sleeve", ["Bore (mm)", "Bore (mm)", "Part number"], "NW-18"),
+  ("#grommet-list", "Add a grommet", "#grommet", ["To (mm)", "To (mm)", "Part number"], "NW-18"),
+]
+
+test "in any list, of any length and order, a new row is in view and gets what's typed" {
+  set_time_limit(240s)
+  (count, width, height) = each((0, 1280, 720), (120, 1280, 720), (120, 390, 640), (500, 390, 640))
+  tab = open_with(lists_of(count))
+  for (list, button, prefix, headings, text) in additions {
+    for sorts in 0..=headings.size {
+      if sorts > 0 {
+        tab.resize(1280, 720)
+        tab.click(css("{list} th button", text: headings[sorts - 1]))
+      }
+
+      tab.resize(width, height)
+      tab.click(button)
+      field = "{prefix}-{count + sorts + 1}"
+      expect_in_view(tab, list, field, height)
+      type_on(tab, text)
+      expect tab.value(css(field)) == text
+      expect_in_view(tab, list, field, height)
+    }
+  }
+
+  job = kept(tab) else panic("nothing was kept")
+  expect job.trunk().wires[count..].map(row => row.diameter) == [4.35]
+  expect job.lists.sleeves[count..].map(row => row.name) == List.filled(4, Text("NW-18"))
+  expect job.lists.grommets[count..].map(row => row.name) == List.filled(4, Text("NW-18"))
 }
