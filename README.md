@@ -24,6 +24,7 @@ The owner has settled these:
 - **The tape's width and overlap are measured along the branch,** as its card says. Real tape lies at a slant, so it covers a little more of the branch than its width: 19.37 mm for the example's 19 mm. At exactly 50% overlap, that leaves a thin strip with a third layer, which the sleeve makes no allowance for.
 - **A harness has 1 to 40 branches.** The first is the trunk, and every other leaves from the far end of another, never in a loop. The size lists are shared, and all else belongs to one branch. A new branch has the length and settings of the one that it leaves from, but no name, wires, grommet or pick.
 - **A branch is removed with its own rows,** unless it's the trunk, another leaves from it, or another's row goes to it.
+- **A new row of wires, sleeves or grommets comes into view,** however long or sorted the list, and what you type next replaces what's in its first field.
 - **A click, a double click or a double tap removes just the one thing that you chose.**
 - **A row's wires run through the branch where it's entered, the one that it goes to, and every one between.** Two branches that leave from the same one meet directly, so a wire between them doesn't enter that one. A row is only edited or cleared where it was entered.
 - **A branch's bundle is all the wires that run through it.** One of over 500 wires has no answers, and the others keep theirs. Spares are counted for one branch alone.
@@ -106,7 +107,7 @@ These are only tested:
 - That a file either opens with every setting that's written in it, or is refused and changes nothing. The tests save generated harnesses, and delete, blank or add a name at every place in one harness's file and in generated older ones.
 - That only sleeves that fit are offered for picking, that a pick is marked, and that it keeps its sleeve through a paste, a reload or a file.
 - That a double click or tap on any button that removes does what one click does. test/double_tap.mjs tries that while the page is busy.
-- Entering, pasting, saving and undoing, and that up to twelve wire sizes each get a color of their own, which is the same in every branch.
+- Entering, adding a row, pasting, saving and undoing, and that up to twelve wire sizes each get a color of their own, which is the same in every branch.
 - That from 320 pixels wide, no list scrolls sideways or cuts off a figure, and the zoom buttons keep clear of the drawing and its key. A name or a part number that's longer than its field scrolls within it, or in "Goes to" ends in "…".
 - That the printout has the answers, their settings, every row of wires and the whole drawing, with no entry cut off. A lone branch's drawing is on the first sheet, and the example fits on that. With several, the overview and the parts come first. Its drawings are on white, with dark figures and outlines. test/printout.mjs checks the example's colors, and counts its sheets in a real PDF. The other tests apply the print styles, and don't see page breaks.
 

@@ -42,15 +42,20 @@ test "in a short list, what I type doesn't join the 2.00" {
   expect tab.count(css(".toast")) == 0
 }
 
+// NW-18 sorts into the middle of these.
+fn part_number(at: Int) -> Text {
+  if at % 2 == 0 { "A-{at}" } else { "Z-{at}" }
+}
+
 // Wires with a quantity of 0 make a long list that's quick to pack.
 fn lists_of(count: Int) -> Job {
   Job {
     wires: thin_rows(count).map(row => WireRow { ..row, count: 0 }),
     sleeves: List.filled_by(count, at => {
-      Sleeve { id: at + 1, name: "CT-{at}", bore: Mm(at + 1), wall: 1 }
+      Sleeve { id: at + 1, name: part_number(at), bore: Mm(at + 1), wall: 1 }
     }),
     grommets: List.filled_by(count, at => {
-      Grommet { id: at + 1, name: "GR-{at}", smallest: Mm(at + 1), largest: Mm(at + 2) }
+      Grommet { id: at + 1, name: part_number(at), smallest: Mm(at + 1), largest: Mm(at + 2) }
     }),
   }
 }
@@ -60,7 +65,12 @@ fn expect_in_view(tab: BrowserTab, list: Str, field: Str, screen_height: Int) {
   (box, frame) = (tab.bounding_box(css(field)), tab.bounding_box(css("{list} .entries")))
   expect max(frame.y, 0.0) <= box.y
   expect box.y + box.height <= min(frame.y + frame.height, F64(screen_height))
-  expect not tab.bounding_boxes(css("{list} th")).any(heading => heading.overlaps(box))
+
+  // A table's headings stay over its rows as they scroll. A phone's cards have none.
+  headings = css("{list} th")
+  if tab.is_visible(headings) {
+    expect not tab.bounding_boxes(headings).any(it => it.overlaps(box))
+  }
 }
 
 // Each click on a heading sorts by it, and a second reverses that.

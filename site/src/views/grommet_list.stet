@@ -1,6 +1,7 @@
 // The grommets that the plant stocks, and what the page makes of each one.
 import icons { Icon }
 import extra/data_table
+import ./new_row
 import ./numbers { NumberInput }
 import ./parts { RemoveButton, part_columns }
 import ./paste { PasteButton }
@@ -23,10 +24,13 @@ pub view GrommetList() {
       </button>
     </header>
     <data_table.Table
+      id="grommet-rows"
       class="entries"
       table={@table}
       label={say(:grommet_list)}
       empty={say(:no_rows)}
+      on.focusin={new_row.hear_focus()}
+      on.change={new_row.hear_change()}
     >
       view cell(grommet, field) { <GrommetCell grommet={grommet} field={field}/> }
     </data_table.Table>
@@ -77,7 +81,7 @@ view GrommetBadge(grommet: Grommet, plan: Plan) {
 
 fn add_grommet() {
   state.change_lists(lists => lists.add_grommet())
-  if state.inputs.lists.grommets is [.., added] { Window.focus("grommet-{added.id}") }
+  if state.inputs.lists.grommets is [.., added] { new_row.start("grommet", added.id) }
 }
 
 fn change_grommet(id: Int, make_change: pure fn(edit Grommet)) {

@@ -1,6 +1,7 @@
 // The sleeves that the plant stocks, and what the page makes of each one.
 import icons { Icon }
 import extra/data_table
+import ./new_row
 import ./numbers { NumberInput }
 import ./parts { RemoveButton, part_columns }
 import ./paste { PasteButton }
@@ -23,10 +24,13 @@ pub view SleeveList() {
       </button>
     </header>
     <data_table.Table
+      id="sleeve-rows"
       class="entries"
       table={@table}
       label={say(:sleeve_list)}
       empty={say(:no_rows)}
+      on.focusin={new_row.hear_focus()}
+      on.change={new_row.hear_change()}
     >
       view cell(sleeve, field) { <SleeveCell sleeve={sleeve} field={field}/> }
     </data_table.Table>
@@ -78,7 +82,7 @@ view SleeveBadge(sleeve: Sleeve, plan: Plan) {
 
 fn add_sleeve() {
   state.change_lists(lists => lists.add_sleeve())
-  if state.inputs.lists.sleeves is [.., added] { Window.focus("sleeve-{added.id}") }
+  if state.inputs.lists.sleeves is [.., added] { new_row.start("sleeve", added.id) }
 }
 
 fn change_sleeve(id: Int, make_change: pure fn(edit Sleeve)) {

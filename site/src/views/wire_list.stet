@@ -1,5 +1,6 @@
 import icons { Icon }
 import extra/data_table
+import ./new_row
 import ./numbers { NumberInput }
 import ./parts { Field, RemoveButton, branch_name, name_of_branch }
 import ../rules/branch { RoutedRow }
@@ -44,10 +45,12 @@ pub view WireList() {
       <p class="muted none-here">{say(:none_entered_here)}</p>
     } else {
       <data_table.Table
+        id="wire-rows"
         class="entries"
         table={@table}
         label={say(:wires_in_branch)}
         empty={say(:no_rows)}
+        on.focusin={new_row.hear_focus()}
       >
         view cell(row, field) { <WireCell row={row} field={field}/> }
       </data_table.Table>
@@ -159,7 +162,7 @@ view Swatched(diameter: WireDiameter, children: view()) {
 
 fn add_row() {
   state.change_branch(branch => branch.add_wire_row())
-  if state.selected.wires is [.., added] { Window.focus("wire-{added.id}") }
+  if state.selected.wires is [.., added] { new_row.start("wire", added.id) }
 }
 
 fn change_row(id: Int, make_change: pure fn(edit RoutedRow)) {
