@@ -1,6 +1,7 @@
 // Picking a branch's sleeve, and what then follows the pick.
 import json
 import test_tabs { BrowserTab, css, open_blank_tab, open_tab }
+import ../example
 import ../harnesses { doors, doors_before_picks, picked_doors, picks_of }
 import ../rules/harness { Harness }
 import ../steps {
@@ -185,6 +186,44 @@ test "pasting sleeves passes each pick on by its part number, in one Undo step" 
   expect_passed_on(tab)
   tab.click("Undo")
   expect kept(tab) == picked_doors() and choice(tab) == "CT-22 · Ø 21.80 mm"
+}
+
+// The example's sleeves, with `after` at the end of each cell.
+fn example_rows(after: Str, without: Str = "") -> Text {
+  sleeves = example.harness().lists.sleeves.filter(it => it.name != without)
+  sleeves.map(it => "{it.name}{after}\t{it.bore}{after}\t{it.wall}{after}").join("\n")
+}
+
+test "a paste with no-break spaces keeps my pick, and says nothing of picks" {
+  set_time_limit(120s)
+  tab = open_harness(doors())
+  pick_for(tab, "Left", "CT-17")
+  rows = example_rows("\u{a0}")
+  paste_list(tab, "Paste sleeves", each(example_rows("").replace("7\t", "7\u{a0}\t"), rows))
+  expect choice(tab) == "CT-17 · Ø 17.20 mm" and tab.count(css("dialog, .toast")) == 0
+  expect_sleeve(tab, "CT-17", "28.1")
+}
+
+test "a paste, or keeping my lists, names the branches that it puts back on Automatic" {
+  set_time_limit(120s)
+  message =
+    "These branches are back on “Automatic”, since no part number matches their picks: Left, Right."
+  tab = open_harness(doors())
+  for (branch, name) in [("Left", "CT-17"), ("Right", "CT-17"), ("Trunk", "CT-22")] {
+    pick_for(tab, branch, name)
+  }
+
+  tab.click("Save file")
+  paste_list(tab, "Paste sleeves", example_rows("", without: "CT-17"))
+  expect tab.has_text(css(".toasts"), message)
+  expect overview(tab).map(line => line.split('|').list()[4].trim()).join(", ")
+    == "CT-22 Picked, CT-13, CT-07, CT-15"
+  tab.click("Dismiss")
+
+  open_file(tab, tab.downloads()[0].text())
+  expect not tab.has_text(css(".toasts"), message)
+  tab.click("Keep my lists")
+  expect tab.has_text(css(".toasts"), message) and kept_picks(tab) == [5, none, none, none]
 }
 
 test "pasting grommets leaves a pick alone, even one that has no part number" {
