@@ -1,6 +1,6 @@
 // After a click, something that she didn't choose can be under the pointer, so the rest of a double
-// click must remove nothing. Stet's own guard misses a button that stays and changes its target, and
-// a double tap whose first half keeps the page busy.
+// click must remove nothing. Stet's own guard misses a button that stays and changes its target,
+// and a double tap whose first half keeps the page busy.
 
 const double_tap_ms = 500.0
 const same_spot_pixels = 40.0
@@ -19,7 +19,9 @@ pub fn remember(press: PointerEvent) {
 }
 
 pub view RemovingButton(children: view(), on.remove, ...button) {
-  <button on.click={if is_deliberate(event) { on.remove() }} ...>children()</button>
+  <button on.click={if is_deliberate(event) { on.remove() }} ...>
+    children()
+  </button>
 }
 
 fn is_deliberate(click: PointerEvent) -> Bool {
