@@ -218,6 +218,16 @@ test "the tests know of every field that can be typed in" {
   expect open_with(one_of_each()).count(typed_in) == name_fields.size + number_fields.size
 }
 
+test "in any field, no-break spaces around an entry make no difference" {
+  set_time_limit(240s)
+  (spaced, plain) = (open_with(one_of_each()), open_with(one_of_each(), browser: "another"))
+  for field in name_fields + number_fields {
+    enter(plain, field, "1")
+    enter(spaced, field, "\u{a0}1\u{202f}")
+    expect spaced.stored(:local, "job") == plain.stored(:local, "job")
+  }
+}
+
 type Interruption = print | reload
 
 test "in any field, printing or leaving the page does what Enter would have done" {

@@ -38,3 +38,21 @@ test "every numbered part is either in the list or named as a bad line, wherever
     }
   }
 }
+
+table Space           | text: Str {
+  ordinary            | " "
+  no_break            | "\u{a0}"
+  narrow              | "\u{202f}"
+  figure              | "\u{2007}"
+  wide                | "\u{3000}"
+  zero_width_no_break | "\u{feff}"
+}
+
+test "spaces of any kind around any cells make no difference" (around: [List<Space>; 12]) {
+  cells = ["CT 07", "6,8", "1.20", "", "9.9", "2"]
+  spaces = around.map(run => run.map(space => Text(space.text)).join(""))
+  padded = List.filled_by(6, at => "{spaces[2 * at]}{cells[at]}{spaces[2 * at + 1]}")
+  text = padded.chunks(3).map(line => line.join("\t")).join("\n")
+  plain = "CT 07\t6,8\t1.20\n\t9.9\t2"
+  expect read_sleeves(text) == read_sleeves(plain) and read_grommets(text) == read_grommets(plain)
+}

@@ -1,6 +1,6 @@
 // Picking a branch's sleeve, and what then follows the pick.
 import json
-import test_tabs { BrowserTab, css, open_blank_tab, open_tab }
+import test_tabs { BrowserTab, becomes_true, css, open_blank_tab, open_tab }
 import ../example
 import ../harnesses { doors, doors_before_picks, picked_doors, picks_of }
 import ../rules/harness { Harness }
@@ -224,6 +224,37 @@ test "a paste, or keeping my lists, names the branches that it puts back on Auto
   expect not tab.has_text(css(".toasts"), message)
   tab.click("Keep my lists")
   expect tab.has_text(css(".toasts"), message) and kept_picks(tab) == [5, none, none, none]
+}
+
+test "however the sleeves are replaced, just the branches that lose a pick are named" {
+  set_time_limit(240s)
+  var hers = picked_doors()
+  harnesses.pick(edit hers, harnesses.mirror, 2)
+  hers.change_branch(harnesses.mirror, it => it.settings.has_sleeve = false)
+  hers.change_branch(harnesses.right, it => it.name = "")
+  tab = open_harness(hers)
+  is_pasted = each(true, false)
+  for rows in [example_rows(""), example_rows("", without: "CT-10"), four_sleeves, "\t17.2\t1.4"] {
+    paste_list(tab, "Paste sleeves", rows)
+    if not is_pasted and rows != example_rows("") {
+      wait_out_messages(tab)
+      open_file(tab, harness_file.write(hers))
+      tab.click("Keep my lists")
+    }
+
+    messages = tab.texts(css(".toast")).filter(text => text.contains("“Automatic”")).join(" ")
+    for at, name in ["Trunk", "Left", "Branch 3", "Mirror"] {
+      is_lost = picks_of(hers)[at] is not none and kept_picks(tab)[at] is none
+      expect messages.contains(name) == is_lost
+    }
+
+    wait_out_messages(tab)
+    tab.store(:local, "job", json.encode(hers))
+  }
+}
+
+fn wait_out_messages(tab: BrowserTab) {
+  expect becomes_true(1m, () => tab.count(css(".toast")) == 0)
 }
 
 test "pasting grommets leaves a pick alone, even one that has no part number" {
