@@ -30,7 +30,8 @@ The owner has settled these:
 - **A branch's bundle is all the wires that run through it.** One of over 500 wires has no answers, and the others keep theirs. Spares are counted for one branch alone.
 - **A sleeve or a grommet that's switched off** isn't chosen, drawn or ordered, and doesn't limit the spares. Without a sleeve, the grommet sits on the tape, and spares are counted as when none fits. Its settings are kept.
 - **A branch's sleeve is "Automatic", or your pick from the list.** The drawing, fill, grommet, spares, verdicts and parts follow a pick, and the overview and the printout mark it. It's one Undo step, is saved with the harness, and stays while you edit or switch the sleeve off. It moves no wire, and changes no other branch's answers.
-- **A pick follows its row** when you edit or sort the list, and removing the row puts its branches back on "Automatic" in the same step. If you paste a new list, or "Keep my lists" sets aside a file's different ones, it passes to the first row with the same part number. If there's none, or the number is blank, it's "Automatic".
+- **A pick follows its row** when you edit or sort the list, and removing the row puts its branches back on "Automatic" in the same step. If you paste a new list, or "Keep my lists" sets aside a file's different ones, it passes to the first row with the same part number. If there's none, or the number is blank, it's "Automatic", and a message names those branches.
+- **Spaces around anything that you paste or type are ignored,** no-break spaces too.
 - **The parts to order are the sum of the branches' answers.** The list says that it's incomplete, and names the branches, if any has too many wires, or needs a part and gets none. Their other answers still count. A branch with no wires adds nothing.
 - **A file has the whole harness,** and is refused if it has a loop, a route to a missing branch, or a pick that its own list lacks. An older file, or older work that's kept in the browser, opens on "Automatic". If it's from before there were harnesses, it's the only branch, with both parts on.
 - **The size lists go with a harness's file,** but you're asked before they replace lists that you've edited.
@@ -61,7 +62,7 @@ Sleeves and grommets:
 - On "Automatic", a branch whose sleeve is switched on gets the narrowest in your list that fits, and "None fits" means that none does. The bore that's then suggested is the least that would fit, if that's within the 2000 mm that can be entered.
 - A branch with a pick gets that sleeve exactly when it's switched on and fits, and never gets another. Picking moves no wire in any branch, and changes no other branch's sleeve, grommet or tape.
 - Editing the lists changes nothing that was entered in a branch, except that removing a picked row puts its branches on "Automatic". A pick knows its row by a hidden id, and that no two rows share one is only tested.
-- When the list of sleeves is replaced, each pick passes to the first row with exactly its part number, even if that row has another bore. If there's none, or the number is blank, it's "Automatic". Nothing else that was entered in a branch changes.
+- When the list of sleeves is replaced, each pick passes to the first row with exactly its part number, apart from spaces around it, even if that row has another bore. If there's none, or the number is blank, it's "Automatic". Nothing else that was entered in a branch changes. A branch is listed as having lost its pick exactly if it had one, and now has none.
 - A grommet is chosen exactly when it's switched on, and one in your list has a range that includes what it sits on: the chosen sleeve's outside, or the taped bundle. Of those, it's the one whose range ends lowest.
 - If two parts tie, the one that was entered or pasted first is chosen, however you've sorted the table. The reason given for refusing a part is true.
 
@@ -119,7 +120,7 @@ These are only tested:
 - Removing a branch selects the one that it left from. Opening a file, a reload or a change of language selects the trunk, and so does an Undo that takes away the selected branch.
 - A button that removes ignores a tap that comes within half a second of another on the same spot.
 - A branch whose rows were all entered elsewhere says so in one line, in place of its own list.
-- "Sleeve choice" lists the sleeves in the order that they were entered or pasted, however you've sorted the table, and "the first row" goes by that order too. Part numbers have to match exactly, capitals included.
+- "Sleeve choice" lists the sleeves in the order that they were entered or pasted, however you've sorted the table, and "the first row" goes by that order too. Part numbers have to match exactly, capitals included, but for spaces around them.
 - While a branch has no wires, or too many, any sleeve can be picked, and the overview shows none.
 - Colors go to the diameters in the order that they're listed in the harness, counting rows with a quantity of 0. With over twelve, each branch colors its own diameters, so that those can still be told apart.
 - A list shows no verdicts for a part that's switched off.

@@ -89,6 +89,7 @@
   "site/src/words.Say.automatic: Automatic": "Automática",
   "site/src/words.Say.picked: Picked": "Manual",
   "site/src/words.Say.pick_unfit: You picked {name}, but this bundle needs a bore of at least {bore} mm.": "Elegiste {name}, pero este mazo necesita un interior de al menos {bore} mm.",
+  "site/src/words.Say.picks_lost: {count, plural, one {This branch is back on “Automatic”, since no part number matches its pick} other {These branches are back on “Automatic”, since no part number matches their picks}}: {names}.": "{count, plural, one {Este ramal volvió a “Automática”, porque ningún número de parte coincide con su funda elegida} other {Estos ramales volvieron a “Automática”, porque ningún número de parte coincide con sus fundas elegidas}}: {names}.",
   "site/src/words.Say.seat: It sits on": "Va sobre",
   "site/src/words.Say.on_sleeve: The sleeve": "La funda",
   "site/src/words.Say.on_tape: The taped bundle": "El mazo encintado",

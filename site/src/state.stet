@@ -71,11 +71,16 @@ pub fn change_lists(make_change: pure fn(edit SizeLists)) {
   change(harness => harness.change_lists(make_change))
 }
 
-pub fn replace_sleeves(sleeves: [Sleeve]) {
+// Returns the branches that lose their picks.
+pub fn replace_sleeves(sleeves: [Sleeve]) -> List<BranchId> {
+  var lost = List<BranchId>()
   change(harness => {
-    lists = SizeLists { ..harness.lists, sleeves }
-    harness = harness.with_lists(lists)
+    replaced = harness.with_lists(SizeLists { ..harness.lists, sleeves })
+    lost = harness.picks_lost_in(replaced)
+    harness = replaced
   })
+
+  lost
 }
 
 pub fn change_branch(make_change: pure fn(edit Branch)) {

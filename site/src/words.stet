@@ -68,6 +68,7 @@ pub table Say                             | text: Literal? {
   automatic                               | `Automatic`
   picked                                  | `Picked`
   pick_unfit(name: Text, bore: Text)      | `You picked {name}, but this bundle needs a bore of at least {bore} mm.`
+  picks_lost(count: Int, names: Text)     | `{count, plural, one {This branch is back on “Automatic”, since no part number matches its pick} other {These branches are back on “Automatic”, since no part number matches their picks}}: {names}.`
   seat                                    | `It sits on`
   on_sleeve                               | `The sleeve`
   on_tape                                 | `The taped bundle`

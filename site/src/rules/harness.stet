@@ -72,6 +72,24 @@ pub fn Harness.with_lists(self, lists: SizeLists) -> Harness {
   }
 }
 
+// Returns the branches that had a pick, and are on "Automatic" once the harness has become `after`.
+pub fn Harness.picks_lost_in(self, after: Harness) -> List<BranchId> {
+  require after.branches.size == @branches.size
+  claim every at, branch in @branches {
+    result.has(branch.id)
+      == (branch.settings.picked_sleeve is not none
+        and after.branches[at].settings.picked_sleeve is none)
+  }
+
+  var lost = List<BranchId>()
+  for at, branch in @branches {
+    had_pick = branch.settings.picked_sleeve is not none
+    if had_pick and after.branches[at].settings.picked_sleeve is none { lost.push(branch.id) }
+  }
+
+  lost
+}
+
 // Edits her lists. A pick stays with its row, or is "Automatic" if that has been removed.
 pub fn Harness.change_lists(edit self, make_change: pure fn(edit SizeLists)) {
   claim @branches.size == old @branches.size

@@ -1,4 +1,5 @@
 // Reads a size list that was copied from a spreadsheet, as a part number and two measurements.
+import unicode
 import extra/data_table/clipboard_text
 import ./grommets { Grommet }
 import ./sleeves { Sleeve }
@@ -43,7 +44,7 @@ fn read_line(cells: [Text], id: Int) -> Line? {
   [name, first, second] = cells else return none
   Line {
     id,
-    name: name.trim(),
+    name: unicode.trim(name),
     first: try read_decimal<Mm>(first),
     second: try read_decimal<Mm>(second),
   }

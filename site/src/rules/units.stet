@@ -1,5 +1,6 @@
 // People enter sizes in hundredths of a millimeter, and positions are in whole microns. So every
 // rule about what fits is decided in integers, with no rounding error.
+import unicode
 
 pub type Mm = Decimal(2)
 
@@ -14,8 +15,9 @@ pub fn radius_in_microns(diameter: Mm) -> Int { diameter.units * 5 }
 // Reads a number with a point or a comma for its decimal mark. "1,200" could be either of two
 // numbers, so it's refused.
 pub fn read_decimal<D: Decimal>(text: Str) -> D? {
-  if text.trim().cut(',') is (_, some(fraction)) and fraction.size == 3 { return none }
-  D.read(text.trim().replace(",", "."))
+  number = unicode.trim(text)
+  if number.cut(',') is (_, some(fraction)) and fraction.size == 3 { return none }
+  D.read(number.replace(",", "."))
 }
 
 expect read_decimal<Mm>(each(" 0.5 ", "0,50", ".5")) == 0.5

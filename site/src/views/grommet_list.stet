@@ -1,5 +1,6 @@
 // The grommets that the plant stocks, and what the page makes of each one.
 import icons { Icon }
+import unicode
 import extra/data_table
 import ./new_row
 import ./numbers { NumberInput }
@@ -45,7 +46,7 @@ view GrommetCell(grommet: Grommet, field: Str) {
       id="grommet-{id}"
       aria-label={say(:name_of(row))}
       value={grommet.name}
-      on.change={change_grommet(id, it => it.name = value.trim())}
+      on.change={change_grommet(id, it => it.name = unicode.trim(value))}
     />
     "smallest" => <NumberInput
       kind={numbers.bore}

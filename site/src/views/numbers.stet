@@ -1,4 +1,5 @@
 // A field for a number, which says what it takes when it's given something else.
+import unicode
 import widgets/toasts
 import ../rules/estimate { Factor, Ratio }
 import ../rules/sleeves { FillLimit }
@@ -24,13 +25,13 @@ pub const overlap = Kind<Overlap> { read: read_overlap, hint: :whole_from(-300, 
 pub const thickness = Kind<Thickness> { read: read_thickness, hint: :decimal_from("0", "20") }
 
 fn read_wire_diameter(text: Str) -> WireDiameter? { WireDiameter.of(try read_decimal<Mm>(text)) }
-fn read_wire_count(text: Str) -> WireCount? { WireCount.of(try text.trim().to_int()) }
-fn read_fill_limit(text: Str) -> FillLimit? { FillLimit.of(try text.trim().to_int()) }
+fn read_wire_count(text: Str) -> WireCount? { WireCount.of(try unicode.trim(text).to_int()) }
+fn read_fill_limit(text: Str) -> FillLimit? { FillLimit.of(try unicode.trim(text).to_int()) }
 fn read_bore(text: Str) -> Bore? { Bore.of(try read_decimal<Mm>(text)) }
 fn read_factor(text: Str) -> Factor? { Factor.of(try read_decimal<Ratio>(text)) }
-fn read_length(text: Str) -> BranchLength? { BranchLength.of(try text.trim().to_int()) }
+fn read_length(text: Str) -> BranchLength? { BranchLength.of(try unicode.trim(text).to_int()) }
 fn read_width(text: Str) -> TapeWidth? { TapeWidth.of(try read_decimal<Mm>(text)) }
-fn read_overlap(text: Str) -> Overlap? { Overlap.of(try text.trim().to_int()) }
+fn read_overlap(text: Str) -> Overlap? { Overlap.of(try unicode.trim(text).to_int()) }
 fn read_thickness(text: Str) -> Thickness? { Thickness.of(try read_decimal<Mm>(text)) }
 
 // An entry counts at Enter, or when the focus leaves. One that's refused is put back at once, so

@@ -1,5 +1,6 @@
 import icons { Icon }
 import extra/data_table
+import widgets/toasts
 import ./presses { RemovingButton }
 import ../rules/branch { Branch, BranchId }
 import ../rules/bundle { Bundle }
@@ -57,6 +58,14 @@ pub fn branch_name(branch: Branch) -> Text {
 // A branch that has just been removed may be asked for while its rows are being taken down.
 pub fn name_of_branch(id: BranchId) -> Text {
   branch_name(state.inputs.branch(id) else return say(:branch_number(id)))
+}
+
+// The message may have many names, so it stays for longer than most.
+pub fn tell_of_lost_picks(branches: [BranchId]) {
+  if branches.is_empty() { return }
+
+  names = branches.map(id => name_of_branch(id)).join(", ")
+  toasts.show(say(:picks_lost(branches.size, names)), kind: :warning, duration: 15s)
 }
 
 // Each of a part's two measurements is given as its field and its heading.

@@ -1,5 +1,6 @@
 import icons { Icon }
 import widgets/dialog
+import ./parts { tell_of_lost_picks }
 import ../rules/pasted { Problem }
 import ../state
 import ../words { Say, say }
@@ -56,7 +57,7 @@ view PasteDialog(list: SizeList, on.close) {
 
 fn replace_list(list: SizeList, text: Str) {
   match list {
-    :sleeves => state.replace_sleeves(pasted.read_sleeves(text))
+    :sleeves => tell_of_lost_picks(state.replace_sleeves(pasted.read_sleeves(text)))
     :grommets => {
       grommets = pasted.read_grommets(text)
       state.change_lists(lists => lists.grommets = copy grommets)

@@ -204,6 +204,15 @@ test "a paste with no-break spaces keeps my pick, and says nothing of picks" {
   expect_sleeve(tab, "CT-17", "28.1")
 }
 
+test "a pick passes on from a list that an older page kept with no-break spaces" {
+  set_time_limit(120s)
+  var hers = picked_doors()
+  hers.change_lists(lists => for edit sleeve in lists.sleeves { sleeve.name += "\u{a0}" })
+  tab = open_harness(hers)
+  paste_list(tab, "Paste sleeves", example_rows("\u{a0}"))
+  expect kept(tab) == picked_doors() and tab.count(css(".toast")) == 0
+}
+
 test "a paste, or keeping my lists, names the branches that it puts back on Automatic" {
   set_time_limit(120s)
   message =
@@ -325,4 +334,10 @@ test "picking works in Spanish on a phone" {
   enter(tab, "Límite de llenado", "25")
   expect answer(tab, "#sleeve")
     == ["Muy llena", "Elegiste CT-22, pero este mazo necesita un interior de al menos 26.43 mm."]
+
+  tab.click("Pegar fundas")
+  tab.paste("Filas de una hoja de cálculo", four_sleeves)
+  tab.click("Reemplazar la lista")
+  expect tab.has_text(css(".toasts"), "Este ramal volvió a “Automática”")
+  expect tab.has_text(css(".toasts"), "su funda elegida: Trunk.")
 }

@@ -1,5 +1,6 @@
 // The sleeves that the plant stocks, and what the page makes of each one.
 import icons { Icon }
+import unicode
 import extra/data_table
 import ./new_row
 import ./numbers { NumberInput }
@@ -45,7 +46,7 @@ view SleeveCell(sleeve: Sleeve, field: Str) {
       id="sleeve-{id}"
       aria-label={say(:name_of(row))}
       value={sleeve.name}
-      on.change={change_sleeve(id, it => it.name = value.trim())}
+      on.change={change_sleeve(id, it => it.name = unicode.trim(value))}
     />
     "bore" => <NumberInput
       kind={numbers.bore}

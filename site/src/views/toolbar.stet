@@ -4,6 +4,7 @@ import locale
 import uploads
 import widgets/dialog
 import widgets/toasts
+import ./parts { tell_of_lost_picks }
 import ./presses { RemovingButton }
 import ../rules/harness { Harness }
 import ../rules/harness_file { Refusal }
@@ -114,6 +115,7 @@ fn open_or_ask(file: Harness, consent: Consent) {
   @waiting = none
   message = say(if consent.choice == :my_lists { :lists_kept } else { :file_opened })
   toasts.show(message, kind: :success)
+  tell_of_lost_picks(file.picks_lost_in(state.inputs))
 }
 
 fn refuse(refusal: Refusal) {

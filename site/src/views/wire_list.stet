@@ -1,4 +1,5 @@
 import icons { Icon }
+import unicode
 import extra/data_table
 import ./new_row
 import ./numbers { NumberInput }
@@ -26,7 +27,7 @@ pub view WireList() {
         class="name-field"
         placeholder={say(:branch_example)}
         value={state.selected.name}
-        on.change={state.change_branch(branch => branch.name = value.trim())}
+        on.change={state.change_branch(branch => branch.name = unicode.trim(value))}
       />
     </label>
     <p class="printed-name">
