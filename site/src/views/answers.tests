@@ -154,3 +154,16 @@ test "a grommet that's switched off has no verdicts, and no longer limits the sp
   tab.click("Undo")
   expect tab.value("It sits on") == "on_tape" and answer(tab, "#grommet")[0] == "GR-14"
 }
+
+test "I'm warned if entering the spares would lose my sleeve, whether it's picked or not" {
+  set_time_limit(120s)
+  tab = open_with_wires(9, 4.1)
+  enter(tab, "Their outside Ø", "2.1")
+  if each(false, true) { tab.type("Sleeve choice", "CT-15 · Ø 15.40 mm") }
+  expect tab.texts(css("#packed .figure")) == ["14.82 mm"] and answer(tab, "#sleeve")[0] == "CT-15"
+  expect answer(tab, "#spares") == [
+    "Room for 2",
+    "No gap is left for another.",
+    "If you enter them, the bundle is packed again, and CT-15 wouldn’t fit.",
+  ]
+}
