@@ -4,6 +4,7 @@ import ./colors { Palette }
 import ./example
 import ./rules/branch { Branch, BranchId, Settings }
 import ./rules/bundle { Bundle }
+import ./rules/entering { Advice }
 import ./rules/harness { Harness, Needed }
 import ./rules/opening { Consent, Question }
 import ./rules/order { Order }
@@ -60,6 +61,12 @@ pub live answers: Plan? = if @packed is some(packed) {
   Plan.of(@settings, @inputs.lists, packed)
 } else {
   none
+}
+
+pub live spares_advice: Advice = if @answers is some(plan) {
+  entering.advice(plan, @settings)
+} else {
+  :nothing
 }
 
 // The drawing has only the wires that were entered, until someone asks to see the spares too.

@@ -121,7 +121,7 @@ view SparesAnswer(plan: Plan) {
   <Answer figure={figure}>
     {reason}
     if grown > plan.bundle.diameter { " {say(:bundle_grows("{grown}"))}" }
-    if plan.more_may_fit { " {say(:more_may_fit)}" }
+    if state.spares_advice is :more_may_fit { " {say(:more_may_fit)}" }
   </Answer>
 }
 
