@@ -21,6 +21,7 @@ One question is open for the owner:
 The owner has settled these:
 
 - **Spares move no wire.** The wires stay as drawn, in the middle of the sleeve, so the count is low, and "No room" doesn't mean that a larger sleeve is needed. The example has "No room" for a 2.1 mm spare, yet with seven more such wires entered it keeps its sleeve.
+- **Entering the spares packs the bundle again,** and that can come out wider than they were drawn. The card warns you, and names the part, if entering exactly the counted spares would make the chosen sleeve stop fitting, or the chosen grommet stop sealing on the tape. It then doesn't say that more may fit. It doesn't try any other number of spares, or any other branch, and gives no warning where they'd make over 500 wires. All the other rules for spares are about them as drawn.
 - **The tape's width and overlap are measured along the branch,** as its card says. Real tape lies at a slant, so it covers a little more of the branch than its width: 19.37 mm for the example's 19 mm. At exactly 50% overlap, that leaves a thin strip with a third layer, which the sleeve makes no allowance for.
 - **A harness has 1 to 40 branches.** The first is the trunk, and every other leaves from the far end of another, never in a loop. The size lists are shared, and all else belongs to one branch. A new branch has the length and settings of the one that it leaves from, but no name, wires, grommet or pick.
 - **A branch is removed with its own rows,** unless it's the trunk, another leaves from it, or another's row goes to it.
@@ -71,13 +72,18 @@ Tape, with its width measured along the branch:
 - The thickness allowed for it covers every layer that can lie on one spot, on both sides of the bundle. It's no more than that, if the branch is long enough for all the layers.
 - Its pitch is exactly as in the formula below. Its turns reach the end of the branch, and one fewer wouldn't. Its length is at least what the formula gives for them, with π as 355/113, and is over by less than 1 cm plus 0.2 microns a turn.
 
-Spares:
+Spares, as they're drawn:
 
 - They're of the diameter that you entered, move no wire, and overlap no wire or each other. With "In the gaps only", or with no sleeve, the bundle doesn't grow.
-- With all of them added, the chosen sleeve still fits, and the chosen grommet still seals. A pick that doesn't fit isn't chosen, so its fill limit doesn't hold them back.
+- With all of them added where they're drawn, the chosen sleeve still fits, and the chosen grommet still seals. A pick that doesn't fit isn't chosen, so its fill limit doesn't hold them back.
 - With the same sleeve and fill limit, more room never gives fewer. So "Up to the sleeve" never gives fewer than "In the gaps only".
 - "Another would reach the fill limit" is true whenever it's given as the reason.
-- "More may fit this sleeve if you enter them" is added exactly when a sleeve is chosen, and one more spare than the count would be under its fill limit. It's no promise that one does fit.
+
+Spares, if you enter them:
+
+- If there's no warning, and they make no more than 500 wires, then with exactly that count entered the chosen sleeve still fits and the chosen grommet still seals, however the rows are split. A grommet that's on the sleeve is judged on that same sleeve, though "Automatic" may then find a narrower one.
+- A warning names exactly the parts that would be lost. There's none if there are no spares, or they'd make over 500 wires.
+- "More may fit this sleeve if you enter them" is added exactly when there's no warning, a sleeve is chosen, and one more spare than the count would be under its fill limit. It's no promise that one does fit.
 
 The parts to order:
 
@@ -100,11 +106,11 @@ These are only tested:
 - That a route is the shortest way between its ends, and that each row is listed in just the branches on it. The tests compare generated harnesses with a plain search.
 - That a branch can be added until there are 40, and moved wherever that makes no loop.
 - The order of the parts' lines, and that there's none for a part that isn't used.
-- That with 40 branches of 100 wires, selecting one, picking its sleeve or changing a setting takes under a second. test/large_harness.mjs times that, at 0.1 to 0.2 s.
+- That with 40 branches of 100 wires, selecting one, picking its sleeve or changing a setting takes under a second. test/large_harness.mjs times that, at 0.1 to 0.4 s. Most of that goes to packing the selected branch with its spares. The slowest case found takes about a second: 300 spares of 0.1 mm among a hundred 50 mm wires.
 - That the packing is compact. It's within 3% of the best known diameter in seven cases, and isn't always the tightest possible. So one wire fewer can come out about 1% wider: ninety 2 mm wires are 21.37 mm, and ninety-one are 21.15 mm.
 - That the calculation finishes without a panic, and that the search finds the gaps, so that "At least" only shows at 300. The count of spares is one that can be reached, and a cleverer placing may fit more.
 - The estimate's formula, and the percentage of its circle that the bundle fills.
-- That the page hands what you entered to `survey.of`, `Plan.of`, `Order.of` and `opening.open`, and shows their answers in the right words. No proof covers state.stet or the views. Page tests read the figures and the drawn circles back, and compare the browser's packing of the example with one made outside it.
+- That the page hands what you entered to `survey.of`, `Plan.of`, `entering.advice`, `Order.of` and `opening.open`, and shows their answers in the right words. No proof covers state.stet or the views. Page tests read the figures and the drawn circles back, and compare the browser's packing of the example with one made outside it.
 - That a file either opens with every setting that's written in it, or is refused and changes nothing. The tests save generated harnesses, and delete, blank or add a name at every place in one harness's file and in generated older ones.
 - That only sleeves that fit are offered for picking, that a pick is marked, and that it keeps its sleeve through a paste, a reload or a file.
 - That a double click or tap on any button that removes does what one click does. test/double_tap.mjs tries that while the page is busy.

@@ -91,7 +91,7 @@ dialog textarea { min-height: 9rem; tab-size: 14 }
 .figures td.wrap { min-width: 4.5rem; overflow-wrap: anywhere }
 #overview .figures { max-height: 19rem }
 .figures table { min-width: 0 }
-#order .alert { margin: 0; overflow-wrap: anywhere }
+:is(#order, #spares) .alert { margin: 0; overflow-wrap: anywhere }
 .figures .numeric + :not(.numeric) { padding-left: 1.25rem }
 #overview td button { font-weight: 600; text-align: start }
 #overview .joined::before { content: "└ " / ""; color: var(--muted-foreground) }

@@ -1,6 +1,7 @@
 #!/usr/bin/env node
 // With 40 branches of 100 wires, selecting a branch or changing a setting takes under a second.
-// Packing them all takes several, so this fails if any step does that. Pass 500 to time the largest.
+// Packing them all takes several, so this fails if any step does that. The pick leaves room for 300
+// spares, which are packed too. Pass 500 to time the largest.
 import assert from "node:assert/strict";
 import { withChromium } from "./support/chromium.mjs";
 

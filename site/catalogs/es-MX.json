@@ -115,6 +115,9 @@
   "site/src/words.Say.stopped_counting: The count stops there.": "La cuenta se detiene ahí.",
   "site/src/words.Say.bundle_grows: With them the bundle is {diameter} mm, and takes more tape.": "Con ellos el mazo mide {diameter} mm y lleva más cinta.",
   "site/src/words.Say.more_may_fit: The wires stay as drawn. More may fit this sleeve if you enter them.": "Los cables se quedan como están dibujados. Si capturas más, puede que quepan en esta funda.",
+  "site/src/words.Say.packed_again: Entering them would pack the bundle again.": "Si los capturas, el mazo se acomoda de nuevo.",
+  "site/src/words.Say.would_not_fit: Then {name} wouldn’t fit.": "Entonces {name} ya no serviría.",
+  "site/src/words.Say.would_not_seal: Then {name} wouldn’t seal.": "Entonces {name} ya no sellaría.",
   "site/src/words.Say.branch_length: Branch length": "Largo del ramal",
   "site/src/words.Say.tape_width: Tape width": "Ancho de la cinta",
   "site/src/words.Say.overlap: Overlap": "Traslape",

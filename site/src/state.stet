@@ -63,8 +63,12 @@ pub live answers: Plan? = if @packed is some(packed) {
   none
 }
 
+// The wires are only packed with their spares again when either has changed.
+live with_spares = if @answers is some(plan) { entering.rows_to_try(plan, @settings) } else { none }
+live spares_packing = if @with_spares is some(rows) { Packings.of(rows) } else { Packings() }
+
 pub live spares_advice: Advice = if @answers is some(plan) {
-  entering.advice(plan, @settings)
+  entering.advice(plan, @settings, @spares_packing)
 } else {
   :nothing
 }

@@ -95,6 +95,9 @@ pub table Say                             | text: Literal? {
   stopped_counting                        | `The count stops there.`
   bundle_grows(diameter: Text)            | `With them the bundle is {diameter} mm, and takes more tape.`
   more_may_fit                            | `The wires stay as drawn. More may fit this sleeve if you enter them.`
+  packed_again                            | `Entering them would pack the bundle again.`
+  would_not_fit(name: Text)               | `Then {name} wouldn’t fit.`
+  would_not_seal(name: Text)              | `Then {name} wouldn’t seal.`
 
   branch_length                           | `Branch length`
   tape_width                              | `Tape width`

@@ -1,33 +1,105 @@
 // What would happen if she entered the spares. They're counted with no wire moved, but entering
 // them packs the bundle afresh, and that can come out wider.
 import ./branch { Settings }
+import ./bundle { Bundle }
 import ./grommets { Grommet }
+import ./packings { Packings }
 import ./plan { Plan }
+import ./size_lists { SizeLists }
 import ./sleeves { Sleeve }
+import ./units { WireDiameter }
 import ./wires { WireRow, max_wires }
 
 // A warning has the chosen parts that would no longer do.
 pub type Advice = warning(sleeve: Sleeve?, grommet: Grommet?) | more_may_fit | nothing
 
-pub fn advice(plan: Plan, settings: Settings) -> Advice {
-  spec can_be_entered =
-    not plan.spares.wires.is_empty() and plan.spares.filled.wires.size <= max_wires
+pub fn advice(plan: Plan, settings: Settings, packings: Packings) -> Advice {
+  spec usual = if plan.more_may_fit { Advice.more_may_fit } else { Advice.nothing }
+  spec can_be_entered = plan.spares.wires.size > 0 and plan.spares.filled.wires.size <= max_wires
+  spec is_on_tape = settings.seat is :on_tape or not settings.has_sleeve
 
-  // Unless she's warned, the parts that she was offered still do once she has entered the spares.
-  claim if result is not :warning(_, _)
-      and can_be_entered
-      and wires.pack(rows(plan)) returns entered {
-    (if plan.sleeve is some(sleeve) { sleeves.suits(sleeve, entered, plan.needs) })
-      and if plan.grommet is some(grommet)
-          and (settings.seat is :on_tape or not settings.has_sleeve) {
-            grommet.smallest <= entered.diameter + plan.needs.tape <= grommet.largest
-          }
+  claim if not can_be_entered { result == usual }
+
+  // She's warned of exactly the parts that she'd lose.
+  claim if can_be_entered and wires.pack(rows(plan)) returns entered {
+    loses_sleeve = plan.sleeve is some(sleeve) and not sleeves.suits(sleeve, entered, plan.needs)
+    loses_grommet = is_on_tape
+      and plan.grommet is some(grommet)
+      and not grommet.smallest <= entered.diameter + plan.needs.tape <= grommet.largest
+    if loses_sleeve or loses_grommet {
+      result is :warning(named_sleeve, named_grommet)
+        and named_sleeve == (if loses_sleeve { plan.sleeve } else { none })
+        and named_grommet == (if loses_grommet { plan.grommet } else { none })
+    } else {
+      result == usual
+    }
+  }
+
+  if rows_to_try(plan, settings) is some(tried) {
+    entered = packings.bundle(tried)
+    var sleeve = plan.sleeve, grommet = grommet_on_tape(plan, settings)
+    if sleeve?.verdict(entered, plan.needs) == :fits { sleeve = none }
+    if grommet?.verdict(entered.diameter + plan.needs.tape) == :fits { grommet = none }
+    if sleeve is not none or grommet is not none { return :warning(sleeve, grommet) }
   }
 
   if plan.more_may_fit { :more_may_fit } else { :nothing }
 }
 
-// Returns a row for each wire and each spare.
+// Unless she's warned, the parts that she was offered still do once she has entered the spares,
+// whatever rows she puts them in.
+pub proof fn no_warning_loses_no_part(
+  settings: Settings,
+  lists: SizeLists,
+  bundle: Bundle,
+  packings: Packings,
+  plan: Plan,
+  after: [WireRow],
+) {
+  require Plan.of(settings, lists, bundle) returns _ and plan == Plan.of(settings, lists, bundle)
+  require advice(plan, settings, packings) returns _
+  require advice(plan, settings, packings) is not :warning(_, _)
+  require plan.spares.wires.size > 0 and bundle.wires.size + plan.spares.wires.size <= max_wires
+  require every diameter: WireDiameter {
+    wires.entered(after, diameter) == plan.spares.filled.count_of(diameter)
+  }
+
+  require wires.pack(rows(plan)) returns _
+  claim if wires.pack(after) returns entered {
+    taped = entered.diameter + settings.tape.build_up()
+    (if plan.sleeve is some(sleeve) {
+      taped <= sleeve.bore and sleeves.is_under_limit(entered, sleeve.bore, settings.fill_limit)
+    })
+      and if plan.grommet is some(grommet) {
+        seat = if settings.seat is :on_sleeve and plan.sleeve is some(sleeve) {
+          sleeve.bore + sleeve.wall * 2
+        } else {
+          taped
+        }
+
+        grommet.smallest <= seat <= grommet.largest
+      }
+  }
+
+  wires.same_wires_pack_alike(rows(plan), after)
+}
+
+// Returns the wires and their spares, unless there's no need to pack them.
+pub fn rows_to_try(plan: Plan, settings: Settings) -> List<WireRow>? {
+  if plan.spares.wires.is_empty() or plan.spares.filled.wires.size > max_wires { return none }
+  if plan.sleeve is none and grommet_on_tape(plan, settings) is none { return none }
+  rows(plan)
+}
+
 fn rows(plan: Plan) -> List<WireRow> {
+  claim every diameter: WireDiameter {
+    wires.entered(result, diameter) == plan.spares.filled.count_of(diameter)
+  }
+
   plan.spares.filled.wires.map(wire => WireRow { id: 0, diameter: wire.diameter, count: 1 })
+}
+
+// One that's on the sleeve sits on the same size whatever is inside that.
+fn grommet_on_tape(plan: Plan, settings: Settings) -> Grommet? {
+  if settings.grommet_seat() is :on_tape { plan.grommet } else { none }
 }

@@ -16,6 +16,11 @@ pub type Packings { known: List<Packed> }
 
 pub fn Packings.new() -> Packings { Packings { known: [] } }
 
+// Remembers just this one packing.
+pub fn Packings.of(rows: [WireRow]) -> Packings {
+  Packings { known: [Packings().find_or_pack(wires.thickest_first(rows))] }
+}
+
 // Packs the wires if they aren't remembered.
 pub fn Packings.bundle(self, rows: [WireRow]) -> Bundle {
   claim if wires.pack(rows) returns fresh { result == fresh }

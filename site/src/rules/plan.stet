@@ -99,7 +99,7 @@ pub fn Plan.of(settings: Settings, lists: SizeLists, bundle: Bundle) -> Plan {
     result.spares.leave_no_gap(settings.spare_diameter, widest - settings.tape.build_up())
   }
 
-  // She's told that more may fit exactly when one more would be under her sleeve's fill limit.
+  // More may fit exactly when one more would be under her sleeve's fill limit.
   claim result.more_may_fit
     == (result.sleeve is some(sleeve)
       and not result.spares.one_more_reaches(
@@ -109,7 +109,7 @@ pub fn Plan.of(settings: Settings, lists: SizeLists, bundle: Bundle) -> Plan {
   // She's never told that, and also that another would reach the limit.
   claim not (result.more_may_fit and result.spares.stop is :fill_limit)
 
-  // Someone who adds every spare can still use the sleeve and the grommet that they were offered.
+  // Someone who adds every spare where it's drawn can still use the same sleeve and grommet.
   claim if result.sleeve is some(sleeve) {
     result.spares.filled.diameter + settings.tape.build_up() <= sleeve.bore
       and is_under_limit(result.spares.filled, sleeve.bore, settings.fill_limit)

@@ -123,6 +123,15 @@ view SparesAnswer(plan: Plan) {
     if grown > plan.bundle.diameter { " {say(:bundle_grows("{grown}"))}" }
     if state.spares_advice is :more_may_fit { " {say(:more_may_fit)}" }
   </Answer>
+  if state.spares_advice is :warning(sleeve, grommet) {
+    <p class="alert warning" role="status">
+      {say(:packed_again)}
+      if sleeve is some(it) { " {say(:would_not_fit(parts.name_or(it.name, it.bore)))}" }
+      if grommet is some(it) {
+        " {say(:would_not_seal(parts.name_or(it.name, it.largest)))}"
+      }
+    </p>
+  }
 }
 
 view SleeveField() {

@@ -1,8 +1,10 @@
-import test_tabs { css, open_tab }
+import test_tabs { BrowserTab, css, open_tab }
 import ../example
+import ../rules/grommets { Grommet }
 import ../rules/job { Job }
+import ../rules/wires { WireRow }
 import ../steps {
-  answer, circle, drawn_wires, enter, expect_apart_and_inside, open_with, open_with_wires,
+  answer, circle, drawn_wires, enter, expect_apart_and_inside, kept, open_with, open_with_wires,
 }
 
 with test_tabs
@@ -161,9 +163,80 @@ test "I'm warned if entering the spares would lose my sleeve, whether it's picke
   enter(tab, "Their outside Ø", "2.1")
   if each(false, true) { tab.type("Sleeve choice", "CT-15 · Ø 15.40 mm") }
   expect tab.texts(css("#packed .figure")) == ["14.82 mm"] and answer(tab, "#sleeve")[0] == "CT-15"
-  expect answer(tab, "#spares") == [
-    "Room for 2",
-    "No gap is left for another.",
-    "If you enter them, the bundle is packed again, and CT-15 wouldn’t fit.",
+  expect answer(tab, "#spares") == ["Room for 2", "No gap is left for another."]
+  expect warning(tab) == ["{packed_again} Then CT-15 wouldn’t fit."]
+
+  add_row(tab, "2", "2.1")
+  expect tab.texts(css("#sleeve-list .badge"))[3] == "Too narrow"
+}
+
+const packed_again = "Entering them would pack the bundle again."
+
+fn warning(tab: BrowserTab) -> List<Text> { tab.texts(css("#spares .alert")) }
+
+fn add_row(tab: BrowserTab, count: Str, diameter: Str) {
+  tab.click("Add a size")
+  enter(tab, "Diameter of wire size {kept(tab)?.trunk().wires.size else 0}", diameter)
+  enter(tab, "Quantity of wire size {kept(tab)?.trunk().wires.size else 0}", count)
+}
+
+test "the warning follows the spares' size and the sleeve, on paper too" {
+  set_time_limit(120s)
+  tab = open_with_wires(11, 3.1)
+  enter(tab, "Their outside Ø", "1.1")
+  expect answer(tab, "#spares")[0] == "Room for 5"
+  for is_printing in [true, false] {
+    tab.set_printing(is_printing)
+    expect warning(tab) == ["{packed_again} Then CT-13 wouldn’t fit."]
+  }
+
+  tab.type("Sleeve choice", "CT-29 · Ø 28.80 mm")
+  expect warning(tab).is_empty() and tab.has_text(css("#spares"), more_may_fit)
+  tab.click("Undo")
+  enter(tab, "Their outside Ø", "5")
+  expect answer(tab, "#spares")[0] == "No room" and warning(tab).is_empty()
+}
+
+test "the example has no warning, and keeps CT-17 with its 15 spares entered" {
+  set_time_limit(120s)
+  tab = open_tab("/")
+  expect answer(tab, "#spares")[0] == "Room for 15" and warning(tab).is_empty()
+  expect tab.has_text(css("#spares"), more_may_fit)
+  add_row(tab, "15", "1.3")
+  expect tab.texts(css("#packed .figure")) == ["15.61 mm"] and answer(tab, "#sleeve")[0] == "CT-17"
+}
+
+fn tight_grommet() -> Job {
+  Job {
+    ..example.branch(),
+    wires: [WireRow { id: 1, diameter: 4.1, count: 9 }],
+    grommets: [Grommet { id: 1, name: "GR-15", smallest: 14, largest: 15.4 }],
+    spare_diameter: 2.1,
+  }
+}
+
+test "I'm warned if the grommet would stop sealing on the tape, until it's switched off" {
+  set_time_limit(120s)
+  tab = open_with(tight_grommet())
+  tab.click("Sleeve in use")
+  expect answer(tab, "#grommet")[1] == "It seals on 14.00 to 15.40 mm, and sits on 15.34 mm."
+  expect answer(tab, "#spares")[0] == "Room for 2"
+  expect warning(tab) == ["{packed_again} Then GR-15 wouldn’t seal."]
+  tab.click("Grommet in use")
+  expect answer(tab, "#spares")[0] == "Room for 2" and warning(tab).is_empty()
+
+  tab.click("Undo")
+  add_row(tab, "2", "2.1")
+  expect answer(tab, "#grommet")[1] == "Add a grommet that seals on 15.50 mm to your list."
+}
+
+test "a warning names both parts if both would be lost, in Spanish on a phone too" {
+  set_time_limit(120s)
+  tab = open_with(Job { ..tight_grommet(), seat: :on_tape })
+  tab.resize(320, 640)
+  tab.click("Español")
+  expect warning(tab) == [
+    "Si los capturas, el mazo se acomoda de nuevo. Entonces CT-15 ya no serviría. Entonces GR-15 ya no sellaría.",
   ]
+  expect not tab.overflows_horizontally(css("html, #spares"))
 }
