@@ -14,10 +14,6 @@ It's written in Stet, whose pages are experimental. It has only been tried in Ch
 
 ## The rules
 
-One question is open for the owner:
-
-- **What should a pick that doesn't fit do?** The branch is to take your pick, and keep it while you edit, but SPEC.md offers a sleeve only if it encloses the bundle and is under the fill limit. That rule wins for now. A sleeve that doesn't fit can't be picked. A pick that stops fitting is kept and called "Too narrow" or "Too full", and until it fits again the branch is treated as when none fits: no sleeve is drawn or ordered, and the parts are incomplete.
-
 The owner has settled these:
 
 - **Spares move no wire.** The wires stay as drawn, in the middle of the sleeve, so the count is low, and "No room" doesn't mean that a larger sleeve is needed. The example has "No room" for a 2.1 mm spare, yet with seven more such wires entered it keeps its sleeve.
@@ -31,13 +27,15 @@ The owner has settled these:
 - **A branch's bundle is all the wires that run through it.** One of over 500 wires has no answers, and the others keep theirs. Spares are counted for one branch alone.
 - **A sleeve or a grommet that's switched off** isn't chosen, drawn or ordered, and doesn't limit the spares. Without a sleeve, the grommet sits on the tape, and spares are counted as when none fits. Its settings are kept.
 - **A branch's sleeve is "Automatic", or your pick from the list.** The drawing, fill, grommet, spares, verdicts and parts follow a pick, and the overview and the printout mark it. It's one Undo step, is saved with the harness, and stays while you edit or switch the sleeve off. It moves no wire, and changes no other branch's answers.
-- **A pick follows its row** when you edit or sort the list, and removing the row puts its branches back on "Automatic" in the same step. If you paste a new list, or "Keep my lists" sets aside a file's different ones, it passes to the first row with the same part number. If there's none, or the number is blank, it's "Automatic", and a message names those branches.
+- **A sleeve that doesn't fit can't be picked.** A pick that stops fitting is kept and called "Too narrow" or "Too full", and until it fits again the branch is treated as when none fits: no sleeve is drawn or ordered, and the parts are incomplete. Spares are still counted beside it, in the bundle's own gaps and with no fill limit.
+- **A pick follows its row** when you edit or sort the list, and removing the row puts its branches back on "Automatic" in the same step. If you paste a new list, or "Keep my lists" sets aside a file's different ones, it passes to the first row with the same part number, even if only the grommets differ. If there's none, or the number is blank, it's "Automatic", and a message names those branches.
+- **A pasted list's first line is skipped as a heading if it has no digits.** Any other line that can't be read refuses the whole list.
 - **Spaces around anything that you paste or type are ignored,** no-break spaces too.
 - **The parts to order are the sum of the branches' answers.** The list says that it's incomplete, and names the branches, if any has too many wires, or needs a part and gets none. Their other answers still count. A branch with no wires adds nothing.
 - **A file has the whole harness,** and is refused if it has a loop, a route to a missing branch, or a pick that its own list lacks. An older file, or older work that's kept in the browser, opens on "Automatic". If it's from before there were harnesses, it's the only branch, with both parts on.
 - **The size lists go with a harness's file,** but you're asked before they replace lists that you've edited.
 - **You're asked before a file replaces a harness that's in no file.** That's whenever your branches differ from the example's, from the file's, and from those that you last saved or opened as a file in this browser. It would be replaced in every tab. If the question about the lists is due too, that carries the warning.
-- **A diameter has one color throughout the harness,** and no other has that color, while there are up to twelve.
+- **A diameter has one color throughout the harness,** and no other has that color, while there are up to twelve. A row with a quantity of 0 takes a color too.
 - **Fill** is the area of the wires, with their insulation and without the tape, over the area of the sleeve's bore. A fill that's exactly at the limit isn't under it, and is refused.
 - **The tape is on the wires,** and the sleeve has to clear the tape. The grommet sits on the sleeve, or on the tape if you say so.
 - **The estimate** is 1.2 × √Σd², and you can change the factor.
@@ -128,7 +126,7 @@ These are only tested:
 - A branch whose rows were all entered elsewhere says so in one line, in place of its own list.
 - "Sleeve choice" lists the sleeves in the order that they were entered or pasted, however you've sorted the table, and "the first row" goes by that order too. Part numbers have to match exactly, capitals included, but for spaces around them.
 - While a branch has no wires, or too many, any sleeve can be picked, and the overview shows none.
-- Colors go to the diameters in the order that they're listed in the harness, counting rows with a quantity of 0. With over twelve, each branch colors its own diameters, so that those can still be told apart.
+- Colors go to the diameters in the order that they're listed in the harness. With over twelve, each branch colors its own diameters, so that those can still be told apart.
 - A list shows no verdicts for a part that's switched off.
 - A saved file is named after the trunk, or the first 200 bytes of its name.
 - The bundle's diameter is rounded up, and wires are kept about a micron apart. So seven 2 mm wires are 6.01 mm across.
@@ -136,7 +134,6 @@ These are only tested:
 - Spares are drawn only if you ask. Counting stops at 300. If no sleeve fits, they're counted in the bundle's own gaps, with no fill limit.
 - On a screen up to 768 pixels wide, each branch, row of wires, sleeve and grommet is a card with labeled figures.
 - A printout has the whole drawing, even if you've zoomed in. With several branches, the selected one starts a new sheet. A lone branch prints without the overview and the parts.
-- A pasted list's first line is skipped as a heading if it has no digits. Any other line that can't be read refuses the whole list.
 - When opening a file asks you something, Cancel, Escape or a reload changes nothing. One Undo reverses any other answer, even one that left everything as it was. If another tab's work makes more of the question due meanwhile, you're asked again.
 - A harness counts as saved once you choose "Save file", since the page can't see whether the browser then keeps the download. After "Keep my lists", it counts as opened with the picks that it then has.
 - In comparing branches, a pick goes by its part number, and by its sizes too if that's blank or shared.
