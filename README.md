@@ -7,7 +7,7 @@ An entry counts when you press Enter, leave its field or the page, or print. The
     stet run --watch    # serves it at http://127.0.0.1:8080
     stet prove          # proves the claims
     stet test           # runs the tests, which need Node 22.15 or later and Chromium
-                        # with --scripts, it checks the printout and the speed too
+                        # with --scripts, it checks paper, speed, taps and downloads too
     stet release        # writes a static site to site/dist
 
 It's written in Stet, whose pages are experimental. It has only been tried in Chromium.
@@ -61,7 +61,7 @@ Sleeves and grommets:
 - On "Automatic", a branch whose sleeve is switched on gets the narrowest in your list that fits, and "None fits" means that none does. The bore that's then suggested is the least that would fit, if that's within the 2000 mm that can be entered.
 - A branch with a pick gets that sleeve exactly when it's switched on and fits, and never gets another. Picking moves no wire in any branch, and changes no other branch's sleeve, grommet or tape.
 - Editing the lists changes nothing that was entered in a branch, except that removing a picked row puts its branches on "Automatic". A pick knows its row by a hidden id, and that no two rows share one is only tested.
-- When the list of sleeves is replaced, each pick passes to the first row with exactly its part number, apart from spaces around it, even if that row has another bore. If there's none, or the number is blank, it's "Automatic". Nothing else that was entered in a branch changes. A branch is listed as having lost its pick exactly if it had one, and now has none.
+- When the list of sleeves is replaced, each pick passes to the first row with exactly its part number, apart from spaces around it, even if that row has another bore. If there's none, or the number is blank, it's "Automatic". Nothing else that was entered in a branch changes. The branches to name in the message are exactly those that had a pick, and now have none.
 - A grommet is chosen exactly when it's switched on, and one in your list has a range that includes what it sits on: the chosen sleeve's outside, or the taped bundle. Of those, it's the one whose range ends lowest.
 - If two parts tie, the one that was entered or pasted first is chosen, however you've sorted the table. The reason given for refusing a part is true.
 
@@ -104,7 +104,7 @@ These are only tested:
 - That a route is the shortest way between its ends, and that each row is listed in just the branches on it. The tests compare generated harnesses with a plain search.
 - That a branch can be added until there are 40, and moved wherever that makes no loop.
 - The order of the parts' lines, and that there's none for a part that isn't used.
-- That with 40 branches of 100 wires, selecting one, picking its sleeve or changing a setting takes under a second. test/large_harness.mjs times that, at 0.1 to 0.4 s. Most of that goes to packing the selected branch with its spares. The slowest case found takes about a second: 300 spares of 0.1 mm among a hundred 50 mm wires.
+- That with 40 branches of 100 wires, selecting one, picking its sleeve or changing a setting takes under a second. test/large_harness.mjs times that, at 0.1 to 0.5 s. Most of that goes to packing the selected branch with its spares. The slowest case found takes about a second: 300 spares of 0.1 mm among a hundred 50 mm wires.
 - That the packing is compact. It's within 3% of the best known diameter in seven cases, and isn't always the tightest possible. So one wire fewer can come out about 1% wider: ninety 2 mm wires are 21.37 mm, and ninety-one are 21.15 mm.
 - That the calculation finishes without a panic, and that the search finds the gaps, so that "At least" only shows at 300. The count of spares is one that can be reached, and a cleverer placing may fit more.
 - The estimate's formula, and the percentage of its circle that the bundle fills.
@@ -119,7 +119,7 @@ These are only tested:
 ## Other things that you'd notice
 
 - A branch has up to 500 wires, from 0.1 to 50 mm. Sizes are in hundredths of a millimeter.
-- The page waits while it packs each bundle whose wires have changed, and packs them all when it opens. For 40 different bundles, that takes about 4 s with 100 wires each, and 9 s with 500.
+- The page waits while it packs each bundle whose wires have changed, and packs them all when it opens. For 40 different bundles, that takes about 4 s with 100 wires each, and 9 s with 500. It also packs the selected branch with its spares, whenever either changes.
 - A new branch gets the lowest number that's free, and keeps it. "Leaves from" doesn't offer a branch that would make a loop. A row with a quantity of 0 still keeps the branch that it goes to from being removed.
 - Removing a branch selects the one that it left from. Opening a file, a reload or a change of language selects the trunk, and so does an Undo that takes away the selected branch.
 - A button that removes ignores a tap that comes within half a second of another on the same spot.
@@ -137,7 +137,7 @@ These are only tested:
 - When opening a file asks you something, Cancel, Escape or a reload changes nothing. One Undo reverses any other answer, even one that left everything as it was. If another tab's work makes more of the question due meanwhile, you're asked again.
 - A harness counts as saved once you choose "Save file", since the page can't see whether the browser then keeps the download. After "Keep my lists", it counts as opened with the picks that it then has.
 - In comparing branches, a pick goes by its part number, and by its sizes too if that's blank or shared.
-- A file is refused before that question, and changes nothing, if it lacks anything that "Save file" writes or has a name that it never writes there. The message gives one such name, an unknown one before a missing one. A `null` is refused as missing. A branch on "Automatic" is written with no `picked_sleeve`, so that name may be left out. Work that's kept in the browser isn't held to that.
+- A file is refused before any question, and changes nothing, if it lacks anything that "Save file" writes or has a name that it never writes there. The message gives one such name, an unknown one before a missing one. A `null` is refused as missing. A branch on "Automatic" is written with no `picked_sleeve`, so that name may be left out. Work that's kept in the browser isn't held to that.
 - Undo's history is lost at a reload, at a change of language, or when another tab saves.
 
 ## The code
