@@ -10,8 +10,8 @@ import ./rules/sleeves { Sleeve }
 import ./rules/tape { Tape }
 import ./rules/wires { WireRow }
 import ./steps {
-  enter, name_fields, number_fields, one_of_each, open_harness, open_with, open_with_wires, order,
-  overview, select, table_rows,
+  answer, enter, enter_pair, name_fields, number_fields, one_of_each, open_harness, open_with,
+  open_with_wires, order, overview, select, table_rows,
 }
 
 with test_tabs
@@ -22,6 +22,26 @@ test "a first visit shows the example beside its estimate" {
   expect tab.texts(css("#packed dd")) == ["14.63 mm", "46 wires fill 82% of the circle"]
   expect tab.texts(css("#estimate dd")) == ["15.85 mm", "1.22 mm more than the packing"]
   expect tab.count(css(".wire")) == 46
+}
+
+test "a pair of 6 mm wires gets all its answers, and its parts" {
+  set_time_limit(120s)
+  tab = enter_pair()
+  expect tab.texts(css("#packed .figure")) == ["12.00 mm"]
+  expect tab.texts(css("#estimate dd")) == ["10.18 mm", "1.82 mm too small for this packing"]
+  expect answer(tab, "#sleeve")
+    == ["CT-13", "Its 12.70 mm bore takes the 12.52 mm taped bundle, and is 44.6% full."]
+  expect answer(tab, "#grommet")
+    == ["GR-18", "It seals on 14.00 to 18.00 mm, and sits on 15.30 mm."]
+  expect answer(tab, "#spares") == [
+    "Room for 24",
+    "Another would reach the fill limit. With them the bundle is 12.07 mm, and takes more tape.",
+  ]
+  expect order(tab) == [
+    "Sleeve CT-13 | Ø 12.70 mm | 1.200 m",
+    "Grommet GR-18 | 14.00–18.00 mm | 1",
+    "Tape | 19 × 0.13 mm | 5.14 m",
+  ]
 }
 
 test "the page fits a phone" {

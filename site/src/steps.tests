@@ -1,6 +1,6 @@
 // Steps that the page tests share.
 import json
-import test_tabs { BrowserTab, css, open_blank_tab }
+import test_tabs { BrowserTab, css, open_blank_tab, open_tab }
 import ./example
 import ./rules/harness { Harness }
 import ./rules/job { Job }
@@ -31,6 +31,12 @@ pub fn open_file(tab: BrowserTab, text: Str, button: Str = "Open file") {
   tab.type(button, "branch.json")
 }
 
+pub fn paste_list(tab: BrowserTab, button: Str, rows: Str) {
+  tab.click(button)
+  tab.paste("Rows from a spreadsheet", rows)
+  tab.click("Replace the list")
+}
+
 pub fn kept(tab: BrowserTab) -> Harness? { json.try_decode<Harness>(try tab.stored(:local, "job")) }
 
 pub fn select(tab: BrowserTab, branch: Str) { tab.click(css("#overview td button", text: branch)) }
@@ -59,6 +65,16 @@ pub fn order(tab: BrowserTab) -> List<Text> { table_rows(tab, "#order", 3) }
 // Opens the page with the example's size lists, and wires of just one size.
 pub fn open_with_wires(count: WireCount, diameter: WireDiameter) -> BrowserTab {
   open_with(Job { ..example.branch(), wires: [WireRow { id: 1, diameter, count }] })
+}
+
+// Makes the pair, which is two 6 mm wires, as someone would on a first visit.
+pub fn enter_pair() -> BrowserTab {
+  tab = open_tab("/")
+  tab.click("Clear wires")
+  tab.click("Add a size")
+  enter(tab, "Diameter of wire size 1", "6")
+  enter(tab, "Quantity of wire size 1", "2")
+  tab
 }
 
 // A job with one row in each list, so that the page has one field of every kind.

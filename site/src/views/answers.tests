@@ -4,7 +4,8 @@ import ../rules/grommets { Grommet }
 import ../rules/job { Job }
 import ../rules/wires { WireRow }
 import ../steps {
-  answer, circle, drawn_wires, enter, expect_apart_and_inside, kept, open_with, open_with_wires,
+  answer, circle, drawn_wires, enter, enter_pair, expect_apart_and_inside, kept, open_with,
+  open_with_wires, paste_list, pick_for,
 }
 
 with test_tabs
@@ -157,6 +158,22 @@ test "a grommet that's switched off has no verdicts, and no longer limits the sp
   expect tab.value("It sits on") == "on_tape" and answer(tab, "#grommet")[0] == "GR-14"
 }
 
+test "a pick makes room for spares, which a grommet on the tape takes away until it's off" {
+  set_time_limit(120s)
+  tab = enter_pair()
+  pick_for(tab, "Branch 1", "CT-17")
+  enter(tab, "Their outside Ø", "6")
+  expect answer(tab, "#grommet")[0] == "GR-22" and answer(tab, "#spares")[0] == "Room for 2"
+  expect tab.has_text(css("#spares"), "With them the bundle is 16.40 mm")
+
+  tab.type("It sits on", "The taped bundle")
+  expect answer(tab, "#grommet")[0] == "GR-14"
+  expect answer(tab, "#spares")
+    == ["No room", "The grommet has no room for another. {more_may_fit}"]
+  tab.click("Grommet in use")
+  expect answer(tab, "#spares")[0] == "Room for 2"
+}
+
 test "I'm warned if entering the spares would lose my sleeve, whether it's picked or not" {
   set_time_limit(120s)
   tab = open_with_wires(9, 4.1)
@@ -228,6 +245,19 @@ test "I'm warned if the grommet would stop sealing on the tape, until it's switc
   tab.click("Undo")
   add_row(tab, "2", "2.1")
   expect answer(tab, "#grommet")[1] == "Add a grommet that seals on 15.50 mm to your list."
+}
+
+test "one warning names both parts, in place of saying that more may fit" {
+  set_time_limit(120s)
+  tab = enter_pair()
+  enter(tab, "Diameter of wire size 1", "4.1")
+  enter(tab, "Quantity of wire size 1", "9")
+  enter(tab, "Their outside Ø", "2.1")
+  paste_list(tab, "Paste grommets", "GR-15\t14\t15.4")
+  tab.type("It sits on", "The taped bundle")
+  expect answer(tab, "#spares")[0] == "Room for 2"
+  expect warning(tab) == ["{packed_again} Then CT-15 wouldn’t fit. Then GR-15 wouldn’t seal."]
+  expect not tab.has_text(css("#spares"), more_may_fit)
 }
 
 test "a warning names both parts if both would be lost, in Spanish on a phone too" {

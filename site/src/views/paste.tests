@@ -1,5 +1,5 @@
 import test_tabs { css, role }
-import ../steps { answer, open_with_wires }
+import ../steps { answer, enter_pair, kept, open_with_wires, paste_list }
 
 with test_tabs
 
@@ -27,6 +27,23 @@ test "a paste with a bad line changes nothing, and stays to be mended" {
   expect tab.has_text(role(:dialog), "Line 2 ")
   tab.click("Cancel")
   expect answer(tab, "#sleeve")[0] == "CT-13" and tab.is_disabled("Undo")
+}
+
+test "pasted grommets lose their heading, keep their order for a tie, and outlast a bad paste" {
+  set_time_limit(120s)
+  tab = enter_pair()
+  paste_list(tab, "Paste grommets", "Pieza\tDe\tA\nB\t14,5\t16\nA\t15\t16\nC\t10\t20")
+  expect tab.texts(css("#grommet-list .badge")) == ["Chosen", "Fits", "Fits"]
+  tab.click(css("#grommet-list th button", text: "Part number"))
+  expect tab.texts(css("#grommet-list .badge")) == ["Fits", "Chosen", "Fits"]
+  expect answer(tab, "#grommet")[0] == "B"
+
+  before = kept(tab)
+  paste_list(tab, "Paste grommets", "D\t14\t16\n\nE\t1,200\t16")
+  expect tab.has_text(role(:dialog), "Line 3 ") and kept(tab) == before
+  tab.click("Cancel")
+  tab.click("Remove grommet 1")
+  expect answer(tab, "#grommet")[0] == "A"
 }
 
 test "a stray click beside the dialog doesn't throw away the rows in it" {

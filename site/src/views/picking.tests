@@ -3,12 +3,8 @@ import json
 import test_tabs { BrowserTab, becomes_true, css, open_blank_tab, open_tab }
 import ../example
 import ../harnesses { doors, doors_before_picks, picked_doors, picks_of }
-import ../rules/harness { Harness }
-import ../steps {
-  answer, choice, circle, drawn_wires, enter, kept, open_file, open_harness, order, overview,
-  pick_for, select,
-}
 import ../rules/harness_file
+import ../steps { answer, choice, circle, drawn_wires, enter, kept, open_file, open_harness, order, overview, paste_list, pick_for, select }
 
 with test_tabs
 
@@ -157,12 +153,6 @@ test "a pick follows its row when that's edited or sorted, and goes with it in o
 }
 
 const four_sleeves = "CT-29\t28.8\t2\nCT-17\t18\t1\nCT-15\t15.4\t1.3\nCT-07\t6.8\t1.2"
-
-fn paste_list(tab: BrowserTab, button: Str, rows: Str) {
-  tab.click(button)
-  tab.paste("Rows from a spreadsheet", rows)
-  tab.click("Replace the list")
-}
 
 // Left's CT-17 and Right's CT-22 have met the four sleeves.
 fn expect_passed_on(tab: BrowserTab) {

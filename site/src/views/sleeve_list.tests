@@ -1,6 +1,6 @@
 import test_tabs { becomes_true, css }
 import ../rules/job { Job }
-import ../steps { answer, enter, open_with, open_with_wires }
+import ../steps { answer, enter, enter_pair, open_with, open_with_wires, paste_list }
 
 with test_tabs
 
@@ -16,6 +16,24 @@ test "every size says whether it fits, and why not" {
   // That sleeve is 18 mm outside, where two grommets' ranges meet.
   expect tab.texts(css("#grommet-list .badge"))
     == ["Too tight", "Too tight", "Too tight", "Chosen", "Fits", "Too loose", "Too loose"]
+}
+
+// The pair fills exactly 32% of a 15 mm bore.
+test "a sleeve that's exactly at the fill limit is too full, and is chosen once it's under" {
+  set_time_limit(120s)
+  tab = enter_pair()
+  paste_list(tab, "Paste sleeves", "S-15\t15\t1\nS-20\t20\t1")
+  enter(tab, "Fill limit", "32")
+  expect tab.texts(css("#sleeve-list .badge")) == ["Too full · 32.0%", "Chosen · 18.0%"]
+  expect answer(tab, "#sleeve")[0] == "S-20"
+  expect answer(tab, "#grommet")
+    == ["GR-22", "It seals on 18.00 to 22.00 mm, and sits on 22.00 mm."]
+  expect tab.texts(css("#grommet-list .badge"))[4..6] == ["Chosen", "Fits"]
+
+  enter(tab, "Fill limit", "33")
+  expect answer(tab, "#sleeve")[0] == "S-15" and answer(tab, "#spares")[0] == "Room for 1"
+  expect answer(tab, "#grommet")
+    == ["GR-18", "It seals on 14.00 to 18.00 mm, and sits on 17.00 mm."]
 }
 
 test "a new sleeve is only chosen once it's measured, and no longer when it's removed" {

@@ -1,5 +1,5 @@
 import test_tabs { css }
-import ../steps { answer, enter, open_with_wires }
+import ../steps { answer, enter, enter_pair, open_with_wires }
 
 with test_tabs
 
@@ -36,6 +36,25 @@ test "an overlap that would never move along the branch is refused" {
   enter(tab, "Overlap", "100")
   expect tab.has_text(css(".toasts"), "Enter a whole number from -300 to 90.")
   expect tab.value("Overlap") == "50" and answer(tab, "#tape")[0] == "5.14 m"
+}
+
+test "an overlap over 90 is refused, and one over 50 adds a layer that the sleeve has to clear" {
+  set_time_limit(120s)
+  tab = enter_pair()
+  enter(tab, "Overlap", "91")
+  expect tab.value("Overlap") == "50" and answer(tab, "#tape")[0] == "5.14 m"
+
+  enter(tab, "Overlap", "51")
+  expect answer(tab, "#tape")
+    == ["5.32 m", "It takes 129 turns, and its 3 layers add 0.78 mm to the diameter."]
+  expect answer(tab, "#sleeve")
+    == ["CT-15", "Its 15.40 mm bore takes the 12.78 mm taped bundle, and is 30.3% full."]
+
+  enter(tab, "Branch length", "500")
+  enter(tab, "Tape width", "25")
+  enter(tab, "Overlap", "-100")
+  expect answer(tab, "#tape")[0] == "0.64 m" and tab.has_text(css("#tape"), "It takes 10 turns")
+  expect answer(tab, "#sleeve")[0] == "CT-13"
 }
 
 test "the card says how width and overlap are measured, in either language" {

@@ -1,5 +1,5 @@
 import json
-import test_tabs { BrowserTab, css, open_blank_tab, open_tab, role }
+import test_tabs { css, open_blank_tab, open_tab, role }
 import ../example
 import ../harnesses { doors, old_file }
 import ../rules/job { Job }
@@ -59,6 +59,19 @@ test "work that the browser kept before branches had names still opens" {
   tab.store(:local, "job", `{"wires":[{"id":1,"diameter":6,"count":2}],"fill_limit":40}`)
   tab.visit("/")
   expect tab.count(css(".wire")) == 2 and tab.value("Fill limit") == "40"
+}
+
+test "older work that has only its wires gets the old settings, and empty size lists" {
+  tab = open_blank_tab()
+  tab.store(:local, "job", `{"wires":[{"id":1,"diameter":6,"count":2}]}`)
+  tab.visit("/")
+  expect overview(tab) == ["Branch 1 | — | 2 | 12.00 mm | None fits | — | — | 5.14 m"]
+  expect tab.texts(css("#estimate .figure")) == ["10.18 mm"]
+  expect tab.count(css(".size-lists td input")) == 0
+  expect answer(tab, "#sleeve")
+    == ["None fits", "Add a sleeve with a bore of at least 12.52 mm to your list."]
+  expect answer(tab, "#spares")[0] == "Room for 22"
+  expect tab.has_text(css("#order .alert"), "lacks a part that fits: Branch 1.")
 }
 
 test "the page still calculates when the browser won't save" {
