@@ -22,17 +22,16 @@ pub fn branch_of(
   length: BranchLength,
   rows: [(WireCount, WireDiameter, BranchId)],
 ) -> Branch {
-  usual = example.harness().trunk().settings
   wires = List.filled_by(rows.size, at => {
     RoutedRow { id: at + 1, count: rows[at].0, diameter: rows[at].1, goes_to: rows[at].2 }
   })
 
-  settings = Settings { ..usual, length, has_grommet: leaves_from is none }
+  settings = Settings { ..example.settings, length, has_grommet: leaves_from is none }
   Branch { id, name, leaves_from, wires, settings }
 }
 
 pub fn with_example_lists(branches: List<Branch>) -> Harness {
-  Harness(branches, example.harness().lists) catch _ { panic("that isn't a harness") }
+  Harness(branches, example.lists) catch _ { panic("that isn't a harness") }
 }
 
 pub fn doors() -> Harness {

@@ -1,7 +1,6 @@
 import fields { Fields }
 import json { Json }
 import ./estimate { Factor }
-import ./job { Seat, SpareRoom }
 import ./size_lists { id_after }
 import ./sleeves { FillLimit }
 import ./tape { BranchLength, Tape }
@@ -36,6 +35,12 @@ pub data RoutedRow { key id: Int, diameter: WireDiameter, count: WireCount, goes
 pub RoutedRow is Fields
 
 pub fn RoutedRow.wires(self) -> WireRow { WireRow { id: @id, diameter: @diameter, count: @count } }
+
+// What the grommet seals on.
+pub type Seat = on_sleeve | on_tape
+
+// Where spare wires may go.
+pub type SpareRoom = in_gaps | in_sleeve
 
 // All that decides a branch's answers, besides its wires and the size lists.
 pub data Settings {

@@ -1,7 +1,8 @@
-import ../example
+import ./branch { Seat }
 import ./harness { Harness }
-import ./job { Job, Seat }
+import ./job { Job }
 import ./units { Mm }
+import ../example
 
 // Returns her plan and its advice, as the page would.
 fn advise(job: Job) -> (Plan, Advice) {

@@ -4,6 +4,7 @@ import ./job { Job }
 import ./picks
 import ./size_lists { SizeLists }
 import ./tree { is_sound }
+import ./wires { WireRow }
 
 // All that the engineer enters. Only this file can change it, so the branches always form a tree,
 // and a pick is always of a row in her list.
@@ -33,29 +34,30 @@ pub fn Harness.new(take branches: List<Branch>, take lists: SizeLists) -> Harnes
   Harness { branches, lists }
 }
 
+// A harness that has only a trunk, which starts on "Automatic".
+pub fn Harness.lone(name: Str, rows: [WireRow], settings: Settings, lists: SizeLists) -> Harness {
+  wires =
+    rows.map(row => RoutedRow { id: row.id, diameter: row.diameter, count: row.count, goes_to: 1 })
+  trunk = Branch { id: 1, name, leaves_from: none, wires, settings }
+  Harness { branches: [trunk.with_pick(none)], lists }
+}
+
 // The job is the only branch, and has both parts.
 pub fn Harness.of(job: Job) -> Harness {
-  trunk = Branch {
-    id: 1,
-    name: job.name,
-    leaves_from: none,
-    wires: job.wires.map(row => {
-      RoutedRow { id: row.id, diameter: row.diameter, count: row.count, goes_to: 1 }
-    }),
-    settings: Settings {
-      has_sleeve: true,
-      has_grommet: true,
-      factor: job.factor,
-      fill_limit: job.fill_limit,
-      seat: job.seat,
-      length: job.length,
-      tape: job.tape,
-      spare_diameter: job.spare_diameter,
-      spare_room: job.spare_room,
-    },
+  settings = Settings {
+    has_sleeve: true,
+    has_grommet: true,
+    factor: job.factor,
+    fill_limit: job.fill_limit,
+    seat: job.seat,
+    length: job.length,
+    tape: job.tape,
+    spare_diameter: job.spare_diameter,
+    spare_room: job.spare_room,
   }
 
-  Harness { branches: [trunk], lists: SizeLists { sleeves: job.sleeves, grommets: job.grommets } }
+  lists = SizeLists { sleeves: job.sleeves, grommets: job.grommets }
+  Harness.lone(job.name, job.wires, settings, lists)
 }
 
 // Puts other lists in place of hers, and passes each pick on by its part number.

@@ -1,16 +1,11 @@
 import json { Json }
+import ./branch { Seat, SpareRoom }
 import ./estimate { Factor }
 import ./grommets { Grommet }
 import ./sleeves { FillLimit, Sleeve }
 import ./tape { BranchLength, Tape }
 import ./units { WireDiameter }
 import ./wires { WireRow }
-
-// What the grommet seals on.
-pub type Seat = on_sleeve | on_tape
-
-// Where spare wires may go.
-pub type SpareRoom = in_gaps | in_sleeve
 
 // A lone branch with its size lists, which is what the page kept and saved before it had harnesses.
 pub data Job {

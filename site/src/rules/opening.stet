@@ -18,7 +18,7 @@ pub data Question { about_lists: Bool, about_harness: Bool }
 // `filed` is the harness that she last saved or opened as a file.
 pub fn question(mine: Harness, filed: Harness, file: Harness) -> Question {
   claim result.about_lists
-    == not (lists_agree(mine.lists, example.harness().lists) or lists_agree(mine.lists, file.lists))
+    == not (lists_agree(mine.lists, example.lists) or lists_agree(mine.lists, file.lists))
   claim result.about_harness
     == every other in [example.harness(), filed, file] { not branches_agree(mine, other) }
 
@@ -32,7 +32,7 @@ pub fn question(mine: Harness, filed: Harness, file: Harness) -> Question {
 
 // Returns her harness once the file is open, or none if she has to be asked first.
 pub fn open(mine: Harness, filed: Harness, file: Harness, consent: Consent) -> Harness? {
-  spec has_edited = not lists_agree(mine.lists, example.harness().lists)
+  spec has_edited = not lists_agree(mine.lists, example.lists)
   spec choice = consent.choice
 
   // Unless she agrees to lose them, her branches can still be found somewhere afterward.

@@ -1,10 +1,11 @@
-import ../example
+import ./branch { Seat }
 import ./harness { Harness }
-import ./job { Job, Seat }
+import ./job { Job }
 import ./sleeves { FillLimit }
 import ./tape { Tape }
 import ./units { WireDiameter }
 import ./wires { WireRow, max_wires }
+import ../example
 
 fn plan_of(job: Job, bundle: Bundle, has_sleeve: Bool = true, has_grommet: Bool = true) -> Plan {
   lone = Harness.of(job)

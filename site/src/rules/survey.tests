@@ -33,7 +33,7 @@ test "a branch gets the answers of a lone one with its wires, whatever was packe
     rows = routes.rows_of(found.runs).reversed()
     expect (found.sizing is none) == rows.all(row => row.count == 0)
     sizing = found.sizing else continue
-    expect sizing == Sizing.of(found.branch.settings, example.harness().lists, wires.pack(rows))
+    expect sizing == Sizing.of(found.branch.settings, example.lists, wires.pack(rows))
   }
 }
 

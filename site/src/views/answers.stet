@@ -1,11 +1,11 @@
 // The sleeve, the grommet and the spares, each beside the settings that decide it.
 import ./numbers { NumberInput }
 import ./parts { Answer, Field, PickedName }
-import ../rules/job { Seat, SpareRoom }
+import ../rules/branch { Seat, SpareRoom }
 import ../rules/plan { Plan }
+import ../rules/sleeves { Sleeve }
 import ../state
 import ../words { say }
-import ../rules/sleeves { Sleeve }
 
 pub view Answers() {
   <div class="answers">

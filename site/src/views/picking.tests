@@ -4,7 +4,10 @@ import test_tabs { BrowserTab, becomes_true, css, open_blank_tab, open_tab }
 import ../example
 import ../harnesses { doors, doors_before_picks, picked_doors, picks_of }
 import ../rules/harness_file
-import ../steps { answer, choice, circle, drawn_wires, enter, kept, open_file, open_harness, order, overview, paste_list, pick_for, select }
+import ../steps {
+  answer, choice, circle, drawn_wires, enter, kept, open_file, open_harness, order, overview,
+  paste_list, pick_for, select,
+}
 
 with test_tabs
 
@@ -180,7 +183,7 @@ test "pasting sleeves passes each pick on by its part number, in one Undo step" 
 
 // The example's sleeves, with `after` at the end of each cell.
 fn example_rows(after: Str, without: Str = "") -> Text {
-  sleeves = example.harness().lists.sleeves.filter(it => it.name != without)
+  sleeves = example.lists.sleeves.filter(it => it.name != without)
   sleeves.map(it => "{it.name}{after}\t{it.bore}{after}\t{it.wall}{after}").join("\n")
 }
 
