@@ -1,17 +1,16 @@
 import json
 import test_tabs { BoundingBox, BrowserTab, css, open_blank_tab, open_tab }
 import ./example
-import ./harnesses { branch_of, doors }
-import ./rules/branch { RoutedRow }
+import ./harnesses { branch_of, doors, like_rows, lone, one_of_each }
+import ./rules/branch { RoutedRow, Settings }
 import ./rules/grommets { Grommet }
 import ./rules/harness { Harness }
-import ./rules/job { Job }
 import ./rules/sleeves { Sleeve }
 import ./rules/tape { Tape }
 import ./rules/wires { WireRow }
 import ./steps {
-  answer, enter, enter_pair, name_fields, number_fields, one_of_each, open_harness, open_with,
-  open_with_wires, order, overview, select, table_rows,
+  answer, enter, enter_pair, name_fields, number_fields, open_harness, open_with_wires, order,
+  overview, select, table_rows,
 }
 
 with test_tabs
@@ -50,10 +49,10 @@ test "the page fits a phone" {
   expect not tab.overflows_horizontally(css("html"))
 }
 
-fn open_on_phone(job: Job, is_spanish: Bool) -> BrowserTab {
+fn open_on_phone(saved: Harness, is_spanish: Bool) -> BrowserTab {
   tab = open_blank_tab()
   tab.add_touch_screen()
-  tab.store(:local, "job", json.encode(job))
+  tab.store(:local, "job", json.encode(saved))
   tab.resize(390, 800)
   tab.visit("/")
   if is_spanish { tab.click("Español") }
@@ -63,7 +62,7 @@ fn open_on_phone(job: Job, is_spanish: Bool) -> BrowserTab {
 test "on a phone, CT-15's row shows its number, verdict, figures and remove button" {
   set_time_limit(120s)
   (is_spanish, verdict) = each((false, "Too full · 73.5%"), (true, "Muy llena · 73.5%"))
-  tab = open_on_phone(example.branch(), is_spanish)
+  tab = open_on_phone(example.harness(), is_spanish)
   row = "#sleeve-list tr:has(#sleeve-4)"
   expect [1, 3, 4].map(cell => tab.value(css("{row} td:nth-child({cell}) input")))
     == ["CT-15", "15.40", "1.30"]
@@ -82,14 +81,16 @@ const screen_widths = [320, 360, 390, 600, 768, 769, 900, 1100, 1200, 1280]
 
 test "no list is cut off at any width, with the longest figures and verdicts" {
   set_time_limit(120s)
-  var job = one_of_each()
-  job.sleeves = [
-    Sleeve { id: 1, name: "CT-2000-PA6-BLACK", bore: 2000, wall: 20 },
-    Sleeve { id: 2, name: "CT-13", bore: 12.7, wall: 1.3 },
-  ]
-  job.grommets = [Grommet { id: 1, name: "GR-2000-EPDM", smallest: 2000, largest: 1999.99 }]
-  job.fill_limit = 40
-  tab = open_on_phone(job, each(false, true))
+  longest = lone(
+    wires: [WireRow { id: 1, diameter: 6, count: 2 }],
+    settings: Settings { ..example.settings, fill_limit: 40 },
+    sleeves: [
+      Sleeve { id: 1, name: "CT-2000-PA6-BLACK", bore: 2000, wall: 20 },
+      Sleeve { id: 2, name: "CT-13", bore: 12.7, wall: 1.3 },
+    ],
+    grommets: [Grommet { id: 1, name: "GR-2000-EPDM", smallest: 2000, largest: 1999.99 }],
+  )
+  tab = open_on_phone(longest, each(false, true))
   for width in screen_widths {
     tab.resize(width, 800)
     expect not tab.overflows_horizontally(css("html, .entries, td, .numeric input, .badge"))
@@ -108,7 +109,7 @@ fn with_margin(box: BoundingBox) -> BoundingBox {
 }
 
 test "on a phone, the zoom buttons leave room around the estimate's dimension" {
-  tab = open_on_phone(example.branch(), false)
+  tab = open_on_phone(example.harness(), false)
   dimension = tab.bounding_box(css("svg:has(.estimate) text"))
   expect not with_margin(tab.bounding_box(css(".zoomable-buttons"))).overlaps(dimension)
 }
@@ -209,8 +210,7 @@ test "a drawing that's zoomed in still prints with all its wires" {
 
 test "a list of wires that scrolls on the screen is printed in full" {
   set_time_limit(120s)
-  rows = List.filled_by(80, index => WireRow { id: index + 1, diameter: 1, count: 1 })
-  tab = open_with(Job { ..example.branch(), wires: rows })
+  tab = open_harness(lone(wires: like_rows(80, 1, 1)))
   print_preview(tab)
   printed = tab.bounding_boxes(css(".swatched"))
   expect printed.size == 80
@@ -235,12 +235,12 @@ test "a name that's still being typed is there after a reload" {
 // A field that's added to the page has to be added to these lists, and so to the tests of them all.
 test "the tests know of every field that can be typed in" {
   typed_in = css("input:not([type=checkbox], [type=file])")
-  expect open_with(one_of_each()).count(typed_in) == name_fields.size + number_fields.size
+  expect open_harness(one_of_each()).count(typed_in) == name_fields.size + number_fields.size
 }
 
 test "in any field, no-break spaces around an entry make no difference" {
   set_time_limit(240s)
-  (spaced, plain) = (open_with(one_of_each()), open_with(one_of_each(), browser: "another"))
+  (spaced, plain) = (open_harness(one_of_each()), open_harness(one_of_each(), browser: "another"))
   for field in name_fields + number_fields {
     enter(plain, field, "1")
     enter(spaced, field, "\u{a0}1\u{202f}")
@@ -253,7 +253,7 @@ type Interruption = print | reload
 test "in any field, printing or leaving the page does what Enter would have done" {
   set_time_limit(240s)
   interruption = each(Interruption.print, Interruption.reload)
-  (hasty, careful) = (open_with(one_of_each()), open_with(one_of_each(), browser: "another"))
+  (hasty, careful) = (open_harness(one_of_each()), open_harness(one_of_each(), browser: "another"))
   for field in name_fields + number_fields {
     before = careful.stored(:local, "job")
     enter(careful, field, "1")
@@ -275,7 +275,7 @@ test "in any field, printing or leaving the page does what Enter would have done
 
 test "a long name is printed in full" {
   name = "Arnés puerta delantera izquierda 971-120-AB rev. C"
-  tab = open_with(Job { ..one_of_each(), name })
+  tab = open_harness(one_of_each(name: name))
   print_preview(tab)
   expect not tab.overflows_horizontally(css("#wires > p"))
   expect tab.is_visible(name)
@@ -285,24 +285,25 @@ test "a long name is printed in full" {
 test "nothing is cut off on paper, with the longest entry in every field" {
   set_time_limit(120s)
   name = each("Puerta ".repeat(20), "W".repeat(120))
-  var job = Job {
-    ..one_of_each(),
-    name,
+  longest = lone(
+    name: name,
     wires: [
       WireRow { id: 1, diameter: 0.1, count: 100 },
       WireRow { id: 2, diameter: 50, count: 1 },
     ],
-    fill_limit: 100,
-    seat: :on_tape,
-    length: 100_000,
-    tape: Tape { width: 200, thickness: 20, overlap: -300 },
-    spare_diameter: 50,
-  }
+    settings: Settings {
+      ..example.settings,
+      fill_limit: 100,
+      seat: :on_tape,
+      length: 100_000,
+      tape: Tape { width: 200, thickness: 20, overlap: -300 },
+      spare_diameter: 50,
+    },
+    sleeves: [Sleeve { id: 1, name, bore: 2000, wall: 1.6 }],
+    grommets: [Grommet { id: 1, name, smallest: 22, largest: 2000 }],
+  )
 
-  (job.sleeves[0].name, job.sleeves[0].bore) = (name, 2000)
-  (job.grommets[0].name, job.grommets[0].largest) = (name, 2000)
-
-  tab = open_with(job)
+  tab = open_harness(longest)
   tab.click("Español")
   print_preview(tab)
   expect tab.texts(css(".answers strong"))[..2] == [name.trim(), name.trim()]
@@ -310,8 +311,7 @@ test "nothing is cut off on paper, with the longest entry in every field" {
 }
 
 fn print_rows(count: Int) -> BrowserTab {
-  rows = List.filled_by(count, index => WireRow { id: index + 1, diameter: 1, count: 1 })
-  tab = open_with(Job { ..one_of_each(), wires: rows })
+  tab = open_harness(one_of_each(wires: like_rows(count, 1, 1)))
   print_preview(tab)
   tab
 }

@@ -2,12 +2,14 @@
 import json
 import ./example
 import ./rules/branch { Branch, BranchId, RoutedRow, Settings }
+import ./rules/grommets { Grommet }
 import ./rules/harness { Harness }
 import ./rules/job { Job }
 import ./rules/size_lists { SizeLists }
+import ./rules/sleeves { Sleeve }
 import ./rules/tape { BranchLength }
 import ./rules/units { Mm, WireDiameter }
-import ./rules/wires { WireCount }
+import ./rules/wires { WireCount, WireRow }
 
 pub const trunk: BranchId = 1
 pub const left: BranchId = 2
@@ -32,6 +34,29 @@ pub fn branch_of(
 
 pub fn with_example_lists(branches: List<Branch>) -> Harness {
   Harness(branches, example.lists) catch _ { panic("that isn't a harness") }
+}
+
+// A harness of one branch, which is the example but for what's given.
+pub fn lone(
+  name: Str = "",
+  wires: List<WireRow> = example.wire_rows,
+  settings: Settings = example.settings,
+  sleeves: List<Sleeve> = example.lists.sleeves,
+  grommets: List<Grommet> = example.lists.grommets,
+) -> Harness {
+  Harness.lone(name, wires, settings, SizeLists { sleeves, grommets })
+}
+
+// Returns `size` rows that are alike.
+pub fn like_rows(size: Int, count: WireCount, diameter: WireDiameter) -> List<WireRow> {
+  List.filled_by(size, at => WireRow { id: at + 1, diameter, count })
+}
+
+// It has one row in each list, so that the page has one field of every kind.
+pub fn one_of_each(name: Str = "", wires: List<WireRow> = like_rows(1, 2, 6)) -> Harness {
+  lone(name: name, wires: wires, sleeves: [example.lists.sleeves[5]], grommets: [
+    example.lists.grommets[5],
+  ])
 }
 
 pub fn doors() -> Harness {

@@ -1,9 +1,8 @@
 // Steps that the page tests share.
 import json
 import test_tabs { BrowserTab, css, open_blank_tab, open_tab }
-import ./example
+import ./harnesses { lone }
 import ./rules/harness { Harness }
-import ./rules/job { Job }
 import ./rules/units { WireDiameter }
 import ./rules/wires { WireCount, WireRow }
 
@@ -12,16 +11,9 @@ pub fn enter(tab: BrowserTab, field: Str, text: Str) {
   tab.press_in(field, "enter")
 }
 
-// Opens the page on a lone branch, which an older page kept.
-pub fn open_with(saved: Job, browser: Str = "tab") -> BrowserTab {
-  open_stored(json.encode(saved), browser)
-}
-
-pub fn open_harness(saved: Harness) -> BrowserTab { open_stored(json.encode(saved), "tab") }
-
-fn open_stored(text: Str, browser: Str) -> BrowserTab {
+pub fn open_harness(saved: Harness, browser: Str = "tab") -> BrowserTab {
   tab = open_blank_tab(browser: browser)
-  tab.store(:local, "job", text)
+  tab.store(:local, "job", json.encode(saved))
   tab.visit("/")
   tab
 }
@@ -64,7 +56,7 @@ pub fn order(tab: BrowserTab) -> List<Text> { table_rows(tab, "#order", 3) }
 
 // Opens the page with the example's size lists, and wires of just one size.
 pub fn open_with_wires(count: WireCount, diameter: WireDiameter) -> BrowserTab {
-  open_with(Job { ..example.branch(), wires: [WireRow { id: 1, diameter, count }] })
+  open_harness(lone(wires: [WireRow { id: 1, diameter, count }]))
 }
 
 // Makes the pair, which is two 6 mm wires, as someone would on a first visit.
@@ -77,16 +69,7 @@ pub fn enter_pair() -> BrowserTab {
   tab
 }
 
-// A job with one row in each list, so that the page has one field of every kind.
-pub fn one_of_each() -> Job {
-  stock = example.branch()
-  Job {
-    wires: [WireRow { id: 1, diameter: 6, count: 2 }],
-    sleeves: [stock.sleeves[5]],
-    grommets: [stock.grommets[5]],
-  }
-}
-
+// These are the fields that the page has for `harnesses.one_of_each`.
 pub const name_fields: List<Text> = [
   "Branch",
   "Part number of sleeve 6",

@@ -1,12 +1,12 @@
 // A new row comes into view, and what's typed next replaces what's in its first field.
 import test_tabs { BrowserTab, css, open_tab }
-import ../example
+import ../harnesses { like_rows, lone }
 import ../rules/grommets { Grommet }
-import ../rules/job { Job }
+import ../rules/harness { Harness }
 import ../rules/sleeves { Sleeve }
 import ../rules/units { Mm }
 import ../rules/wires { WireRow }
-import ../steps { kept, open_with }
+import ../steps { kept, open_harness }
 
 with test_tabs
 
@@ -20,13 +20,9 @@ fn kept_wires(tab: BrowserTab) -> List<WireRow> {
   (kept(tab) else panic("nothing was kept")).trunk().wires.map(row => row.wires())
 }
 
-fn thin_rows(count: Int) -> List<WireRow> {
-  List.filled_by(count, at => WireRow { id: at + 1, diameter: 1.3, count: 1 })
-}
-
 test "a size that's added to 90 rows is one new row of what I type" {
   set_time_limit(120s)
-  tab = open_with(Job { ..example.branch(), wires: thin_rows(90) })
+  tab = open_harness(lone(wires: like_rows(90, 1, 1.3)))
   tab.click("Add a size")
   type_on(tab, "4.3")
   expect kept_wires(tab)[90..] == [WireRow { id: 91, diameter: 4.3, count: 1 }]
@@ -48,16 +44,16 @@ fn part_number(at: Int) -> Text {
 }
 
 // Wires with a quantity of 0 make a long list that's quick to pack.
-fn lists_of(count: Int) -> Job {
-  Job {
-    wires: thin_rows(count).map(row => WireRow { ..row, count: 0 }),
+fn lists_of(count: Int) -> Harness {
+  lone(
+    wires: like_rows(count, 0, 1.3),
     sleeves: List.filled_by(count, at => {
       Sleeve { id: at + 1, name: part_number(at), bore: Mm(at + 1), wall: 1 }
     }),
     grommets: List.filled_by(count, at => {
       Grommet { id: at + 1, name: part_number(at), smallest: Mm(at + 1), largest: Mm(at + 2) }
     }),
-  }
+  )
 }
 
 fn expect_in_view(tab: BrowserTab, list: Str, field: Str, screen_height: Int) {
@@ -83,7 +79,7 @@ const additions: List<(Text, Text, Text, List<Text>, Text)> = [
 test "in any list, of any length and order, a new row is in view and gets what's typed" {
   set_time_limit(240s)
   (count, width, height) = each((0, 1280, 720), (120, 1280, 720), (120, 390, 640), (500, 390, 640))
-  tab = open_with(lists_of(count))
+  tab = open_harness(lists_of(count))
   for (list, button, prefix, headings, text) in additions {
     for sorts in 0..=headings.size {
       if sorts > 0 {
@@ -101,8 +97,8 @@ test "in any list, of any length and order, a new row is in view and gets what's
     }
   }
 
-  job = kept(tab) else panic("nothing was kept")
-  expect job.trunk().wires[count..].map(row => row.diameter) == [4.35]
-  expect job.lists.sleeves[count..].map(row => row.name) == List.filled(4, Text("NW-18"))
-  expect job.lists.grommets[count..].map(row => row.name) == List.filled(4, Text("NW-18"))
+  made = kept(tab) else panic("nothing was kept")
+  expect made.trunk().wires[count..].map(row => row.diameter) == [4.35]
+  expect made.lists.sleeves[count..].map(row => row.name) == List.filled(4, Text("NW-18"))
+  expect made.lists.grommets[count..].map(row => row.name) == List.filled(4, Text("NW-18"))
 }

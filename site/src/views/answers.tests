@@ -1,10 +1,12 @@
 import test_tabs { BrowserTab, css, open_tab }
 import ../example
+import ../harnesses { lone }
+import ../rules/branch { Seat, Settings }
 import ../rules/grommets { Grommet }
-import ../rules/job { Job }
+import ../rules/harness { Harness }
 import ../rules/wires { WireRow }
 import ../steps {
-  answer, circle, drawn_wires, enter, enter_pair, expect_apart_and_inside, kept, open_with,
+  answer, circle, drawn_wires, enter, enter_pair, expect_apart_and_inside, kept, open_harness,
   open_with_wires, paste_list, pick_for,
 }
 
@@ -112,10 +114,10 @@ test "the example's “No room” says that more may fit, until one more would p
 
 test "it isn't said that more may fit if the spares fill the sleeve, or there's no sleeve" {
   set_time_limit(120s)
-  full = open_with(Job { ..example.branch(), fill_limit: 40 })
+  full = open_harness(lone(settings: Settings { ..example.settings, fill_limit: 40 }))
   expect answer(full, "#spares")[0] == "Room for 9"
   expect not full.has_text(css("#spares"), more_may_fit)
-  bare = open_with(Job { ..example.branch(), sleeves: [] }, browser: "another")
+  bare = open_harness(lone(sleeves: []), browser: "another")
   expect answer(bare, "#spares")[1] == "No gap is left for another."
 }
 
@@ -223,18 +225,17 @@ test "the example has no warning, and keeps CT-17 with its 15 spares entered" {
   expect tab.texts(css("#packed .figure")) == ["15.61 mm"] and answer(tab, "#sleeve")[0] == "CT-17"
 }
 
-fn tight_grommet() -> Job {
-  Job {
-    ..example.branch(),
+fn tight_grommet(seat: Seat) -> Harness {
+  lone(
     wires: [WireRow { id: 1, diameter: 4.1, count: 9 }],
+    settings: Settings { ..example.settings, seat, spare_diameter: 2.1 },
     grommets: [Grommet { id: 1, name: "GR-15", smallest: 14, largest: 15.4 }],
-    spare_diameter: 2.1,
-  }
+  )
 }
 
 test "I'm warned if the grommet would stop sealing on the tape, until it's switched off" {
   set_time_limit(120s)
-  tab = open_with(tight_grommet())
+  tab = open_harness(tight_grommet(:on_sleeve))
   tab.click("Sleeve in use")
   expect answer(tab, "#grommet")[1] == "It seals on 14.00 to 15.40 mm, and sits on 15.34 mm."
   expect answer(tab, "#spares")[0] == "Room for 2"
@@ -262,7 +263,7 @@ test "one warning names both parts, in place of saying that more may fit" {
 
 test "a warning names both parts if both would be lost, in Spanish on a phone too" {
   set_time_limit(120s)
-  tab = open_with(Job { ..tight_grommet(), seat: :on_tape })
+  tab = open_harness(tight_grommet(:on_tape))
   tab.resize(320, 640)
   tab.click("Español")
   expect warning(tab) == [

@@ -1,5 +1,6 @@
 import test_tabs { css }
-import ../steps { enter, number_fields, one_of_each, open_with, open_with_wires }
+import ../harnesses { one_of_each }
+import ../steps { enter, number_fields, open_harness, open_with_wires }
 
 with test_tabs
 
@@ -12,7 +13,7 @@ test "an overlap of 7,5 is refused, and isn't taken for 75" {
 
 test "every field takes the number that was typed, or keeps the one that it had" {
   set_time_limit(240s)
-  tab = open_with(one_of_each())
+  tab = open_harness(one_of_each())
   for field in number_fields {
     takes_decimals = tab.value(field).has('.')
     for (typed, meant) in [

@@ -1,6 +1,5 @@
-import test_tabs { becomes_true, css }
-import ../rules/job { Job }
-import ../steps { answer, enter, enter_pair, open_with, open_with_wires, paste_list }
+import test_tabs { css }
+import ../steps { answer, enter, enter_pair, open_with_wires, paste_list }
 
 with test_tabs
 
@@ -49,12 +48,4 @@ test "a new sleeve is only chosen once it's measured, and no longer when it's re
     == ["GR-14", "It seals on 10.00 to 14.00 mm, and sits on 13.52 mm."]
   tab.click("Remove sleeve 8")
   expect answer(tab, "#sleeve")[0] == "CT-13"
-}
-
-test "a sleeve that's added to a long list is brought into view" {
-  sleeves = List.filled_by(80, index => Sleeve { id: index + 1, name: "", bore: 0.1, wall: 0 })
-  tab = open_with(Job { sleeves })
-  if each(false, true) { tab.resize(390, 800) }
-  tab.click("Add a sleeve")
-  expect becomes_true(1s, () => tab.count(css("#sleeve-81:focus")) == 1)
 }

@@ -1,13 +1,14 @@
 import json
 import test_tabs { css, open_blank_tab, open_tab, role }
 import ../example
-import ../harnesses { doors, old_file }
+import ../harnesses { doors, lone, old_file }
+import ../rules/harness { Harness }
 import ../rules/job { Job }
 import ../rules/sleeves { Sleeve }
 import ../rules/wires { WireRow }
 import ../steps {
-  answer, drawn_wires, enter, kept, open_file, open_harness, open_with, open_with_wires, order,
-  overview, select,
+  answer, drawn_wires, enter, kept, open_file, open_harness, open_with_wires, order, overview,
+  select,
 }
 
 with test_tabs
@@ -139,28 +140,27 @@ test "a long unknown name stays inside its message" {
   expect tab.has_text(css(".toast"), name) and not tab.overflows_horizontally(css(".toast"))
 }
 
-fn my_job() -> Job {
-  Job { ..example.branch(), sleeves: [Sleeve { id: 1, name: "P-18", bore: 18, wall: 1 }] }
+const p18 = Sleeve { id: 1, name: "P-18", bore: 18, wall: 1 }
+const q25 = Sleeve { id: 1, name: "Q-25", bore: 25, wall: 1.5 }
+
+fn my_harness() -> Harness { lone(sleeves: [p18]) }
+
+fn his_harness() -> Harness {
+  lone(wires: [WireRow { id: 1, diameter: 6, count: 2 }], sleeves: [q25])
 }
 
-fn his_job() -> Job {
-  Job {
-    ..example.branch(),
-    wires: [WireRow { id: 1, diameter: 6, count: 2 }],
-    sleeves: [Sleeve { id: 1, name: "Q-25", bore: 25, wall: 1.5 }],
-  }
-}
+fn his_file() -> Text { harness_file.write(his_harness()) }
 
 test "opening his file and reloading doesn't lose my lists" {
-  tab = open_with(my_job())
-  open_file(tab, old_file(his_job()))
+  tab = open_harness(my_harness())
+  open_file(tab, his_file())
   tab.reload()
   expect answer(tab, "#sleeve")[0] == "P-18" and tab.count(css(".wire")) == 46
 }
 
 test "with my lists kept, his branch gets my sleeve, and that outlasts a reload" {
-  tab = open_with(my_job())
-  open_file(tab, old_file(his_job()))
+  tab = open_harness(my_harness())
+  open_file(tab, his_file())
   expect tab.is_focused("Keep my lists")
   tab.click("Keep my lists")
   expect tab.has_text(css(".toasts"), "your size lists are still in use")
@@ -173,8 +173,8 @@ test "with my lists kept, his branch gets my sleeve, and that outlasts a reload"
 }
 
 test "with the file's lists, his branch gets his sleeve" {
-  tab = open_with(my_job())
-  open_file(tab, old_file(his_job()))
+  tab = open_harness(my_harness())
+  open_file(tab, his_file())
   tab.click("Use the file’s lists")
   expect tab.has_text(css(".toasts"), "The file’s harness and size lists are open.")
   expect answer(tab, "#sleeve")
@@ -184,19 +184,22 @@ test "with the file's lists, his branch gets his sleeve" {
 
 test "one Undo reverses either choice" {
   set_time_limit(120s)
-  tab = open_with(my_job())
-  open_file(tab, old_file(Job { ..his_job(), name: "His", grommets: [], fill_limit: 40 }))
+  tab = open_harness(my_harness())
+  var his = his_harness()
+  his.change_branch(harnesses.trunk, it => (it.name, it.settings.fill_limit) = ("His", 40))
+  his.change_lists(lists => lists.grommets.clear())
+  open_file(tab, harness_file.write(his))
   tab.click(each("Keep my lists", "Use the file’s lists"))
   expect tab.value("Branch") == "His" and tab.value("Fill limit") == "40"
   tab.click("Undo")
   expect tab.count(css(".wire")) == 46 and answer(tab, "#sleeve")[0] == "P-18"
-  expect kept(tab) == Harness.of(my_job()) and tab.is_disabled("Undo")
+  expect kept(tab) == my_harness() and tab.is_disabled("Undo")
 }
 
 test "if keeping my lists changes nothing, its Undo doesn't take back my last edit" {
-  tab = open_with(his_job())
+  tab = open_harness(his_harness())
   enter(tab, "Part number of sleeve 1", "Mine")
-  open_file(tab, old_file(his_job()))
+  open_file(tab, his_file())
   tab.click("Keep my lists")
   tab.click("Undo")
   expect answer(tab, "#sleeve")[0] == "Mine"
@@ -206,44 +209,42 @@ type WayOut = cancel | escape | reload
 
 test "leaving the question changes nothing, and the same file asks again" {
   set_time_limit(120s)
-  tab = open_with(my_job())
-  open_file(tab, old_file(his_job()))
-  expect tab.is_visible("Keep my lists") and kept(tab) == Harness.of(my_job())
+  tab = open_harness(my_harness())
+  open_file(tab, his_file())
+  expect tab.is_visible("Keep my lists") and kept(tab) == my_harness()
   match each(WayOut.cancel, WayOut.escape, WayOut.reload) {
     :cancel => tab.click("Cancel")
     :escape => tab.press("escape")
     :reload => tab.reload()
   }
 
-  expect tab.count(css("dialog")) == 0
-    and kept(tab) == Harness.of(my_job())
-    and tab.is_disabled("Undo")
+  expect tab.count(css("dialog")) == 0 and kept(tab) == my_harness() and tab.is_disabled("Undo")
   expect tab.count(css(".wire")) == 46 and answer(tab, "#sleeve")[0] == "P-18"
-  open_file(tab, old_file(his_job()))
+  open_file(tab, his_file())
   expect tab.is_visible("Keep my lists")
 }
 
 test "there's no question on a first visit, or if the file's lists are exactly mine" {
   set_time_limit(120s)
   tab = open_tab("/")
-  open_file(tab, old_file(his_job()))
+  open_file(tab, his_file())
   expect tab.count(css("dialog")) == 0 and answer(tab, "#sleeve")[0] == "Q-25"
-  open_file(tab, old_file(Job { ..my_job(), sleeves: his_job().sleeves }))
+  open_file(tab, harness_file.write(lone(sleeves: [q25])))
   expect tab.count(css("dialog")) == 0 and tab.count(css(".wire")) == 46
 }
 
 test "a file is refused before any question about its lists" {
-  tab = open_with(my_job())
-  open_file(tab, old_file(his_job()).replace("fill_limit", "fill_limt"))
+  tab = open_harness(my_harness())
+  open_file(tab, his_file().replace("fill_limit", "fill_limt"))
   expect tab.has_text(css(".toasts"), "“fill_limt”") and tab.count(css("dialog")) == 0
-  expect kept(tab) == Harness.of(my_job())
+  expect kept(tab) == my_harness()
 }
 
 test "lists that are edited in another tab are mine too, before the question or during it" {
   set_time_limit(120s)
   tab = open_with_wires(3, 2)
-  tab.store(:local, "job", json.encode(my_job()), is_heard: false)
-  open_file(tab, old_file(his_job()))
+  tab.store(:local, "job", json.encode(my_harness()), is_heard: false)
+  open_file(tab, his_file())
   expect tab.is_visible("Keep my lists")
 
   enter(open_tab("/"), "Part number of sleeve 1", "P-18B")
@@ -253,9 +254,9 @@ test "lists that are edited in another tab are mine too, before the question or 
 
 test "the question and the refusals are in Spanish too" {
   set_time_limit(120s)
-  tab = open_with(my_job())
+  tab = open_harness(my_harness())
   tab.click("Español")
-  his = old_file(his_job())
+  his = his_file()
   open_file(tab, his.replace("fill_limit", "fill_limt"), button: "Abrir")
   expect tab.has_text(css(".toasts"), "Trae “fill_limt”")
   open_file(tab, his.replace(`"fill_limit":70,`, ""), button: "Abrir")
@@ -312,9 +313,22 @@ test "an older file opens as the only branch, and one Undo brings back all four"
   expect overview(tab).size == 4 and kept(tab) == doors()
 }
 
+test "an older file asks whose lists to use, as any other does" {
+  set_time_limit(120s)
+  (choice, sleeve) = each(("Keep my lists", "P-18"), ("Use the file’s lists", "Q-25"))
+  tab = open_harness(my_harness())
+  open_file(tab, old_file(Job {
+    wires: [WireRow { id: 1, diameter: 6, count: 2 }],
+    sleeves: [q25],
+  }))
+
+  tab.click(choice)
+  expect tab.count(css(".wire")) == 2 and answer(tab, "#sleeve")[0] == sleeve
+}
+
 test "a harness's file asks whose lists to use, and mine then size all its branches" {
   set_time_limit(120s)
-  tab = open_with(my_job())
+  tab = open_harness(my_harness())
   open_file(tab, harness_file.write(doors()))
   tab.click("Keep my lists")
   expect order(tab)[0] == "Sleeve P-18 | Ø 18.00 mm | 2.505 m" and overview(tab).size == 4

@@ -1,12 +1,11 @@
 import json
 import test_tabs { css, open_tab }
 import ../example
-import ../harnesses { doors }
-import ../rules/job { Job }
+import ../harnesses { doors, lone }
 import ../rules/wires { WireRow }
 import ../steps {
-  Circle, circle, drawn_wires, enter, expect_apart_and_inside, kept, open_harness, open_with,
-  open_with_wires, overview, select, table_rows,
+  Circle, circle, drawn_wires, enter, expect_apart_and_inside, kept, open_harness, open_with_wires,
+  overview, select, table_rows,
 }
 
 with test_tabs
@@ -31,7 +30,7 @@ test "the drawing has exactly the wires entered, apart and inside the sleeve" {
 // The search uses floats and ships as Wasm, which no proof reads.
 test "the browser draws each wire to the micron where native code packs it" {
   set_time_limit(120s)
-  packed = wires.pack(example.branch().wires).wires
+  packed = wires.pack(example.wire_rows).wires
   expect drawn_wires(open_tab("/"))
     == packed.map(wire => Circle { x: wire.at.x, y: wire.at.y, radius: wire.diameter.units * 5 })
 }
@@ -97,7 +96,7 @@ test "the person is told what a quantity may be" {
 // these.
 test "two sizes are told apart by color, after other rows have come and gone" {
   rows = [WireRow { id: 1, diameter: 1.3, count: 1 }, WireRow { id: 13, diameter: 1.4, count: 1 }]
-  tab = open_with(Job { wires: rows })
+  tab = open_harness(lone(wires: rows))
   expect tab.attribute(css(".wire[r='650']"), "fill")
     != tab.attribute(css(".wire[r='700']"), "fill")
 }
