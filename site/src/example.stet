@@ -2,17 +2,12 @@
 import ./rules/branch { Settings }
 import ./rules/grommets { Grommet }
 import ./rules/harness { Harness }
-import ./rules/job { Job }
 import ./rules/size_lists { SizeLists }
 import ./rules/sleeves { Sleeve }
 import ./rules/tape { Tape }
 import ./rules/wires { WireRow }
 
 pub fn harness() -> Harness { Harness.lone("", wire_rows, settings, lists) }
-
-pub fn branch() -> Job {
-  Job { wires: wire_rows, sleeves: lists.sleeves, grommets: lists.grommets }
-}
 
 pub const wire_rows: List<WireRow> = [
   WireRow { id: 1, diameter: 1.3, count: 18 },

@@ -1,10 +1,8 @@
 // Harnesses that the tests share.
-import json
 import ./example
 import ./rules/branch { Branch, BranchId, RoutedRow, Settings }
 import ./rules/grommets { Grommet }
 import ./rules/harness { Harness }
-import ./rules/job { Job }
 import ./rules/size_lists { SizeLists }
 import ./rules/sleeves { Sleeve }
 import ./rules/tape { BranchLength }
@@ -95,39 +93,6 @@ pub fn with_listed_pick(settings: Settings, lists: SizeLists) -> Settings {
   row = lists.sleeves.get(drawn.floor_mod(max(lists.sleeves.size, 1)))
   Settings { ..settings, picked_sleeve: row?.id }
 }
-
-// A file as the page saved it before it had harnesses.
-pub fn old_file(job: Job) -> Text { "\{\"harness_branch\":{json.encode(job)}}" }
-
-// The file that the page saved of `doors` before it had picks, but for the line breaks.
-pub const doors_before_picks = """
-  \{"harness":\{"branches":[\{"id":1,"name":"Trunk","wires":[\{"id":1,"diameter":1.30,"count":15,
-  "goes_to":2},\{"id":2,"diameter":4.30,"count":2,"goes_to":2},\{"id":3,"diameter":1.30,"count":3,
-  "goes_to":4},\{"id":4,"diameter":1.60,"count":14,"goes_to":3},\{"id":5,"diameter":2.10,
-  "count":8,"goes_to":3},\{"id":6,"diameter":3.00,"count":4,"goes_to":3}],
-  "settings":\{"has_sleeve":true,"has_grommet":true,"factor":1.20,"fill_limit":70,
-  "seat":"on_sleeve","length":1200,"tape":\{"width":19.00,"thickness":0.13,"overlap":50},
-  "spare_diameter":1.30,"spare_room":"in_sleeve"}},\{"id":2,"name":"Left","leaves_from":1,
-  "wires":[],"settings":\{"has_sleeve":true,"has_grommet":false,"factor":1.20,"fill_limit":70,
-  "seat":"on_sleeve","length":605,"tape":\{"width":19.00,"thickness":0.13,"overlap":50},
-  "spare_diameter":1.30,"spare_room":"in_sleeve"}},\{"id":3,"name":"Right","leaves_from":1,
-  "wires":[],"settings":\{"has_sleeve":true,"has_grommet":false,"factor":1.20,"fill_limit":70,
-  "seat":"on_sleeve","length":400,"tape":\{"width":19.00,"thickness":0.13,"overlap":50},
-  "spare_diameter":1.30,"spare_room":"in_sleeve"}},\{"id":4,"name":"Mirror","leaves_from":2,
-  "wires":[\{"id":1,"diameter":4.00,"count":1,"goes_to":3}],"settings":\{"has_sleeve":true,
-  "has_grommet":false,"factor":1.20,"fill_limit":70,"seat":"on_sleeve","length":300,
-  "tape":\{"width":19.00,"thickness":0.13,"overlap":50},"spare_diameter":1.30,
-  "spare_room":"in_sleeve"}}],"lists":\{"sleeves":[\{"id":1,"name":"CT-07","bore":6.80,
-  "wall":1.20},\{"id":2,"name":"CT-10","bore":9.90,"wall":1.20},\{"id":3,"name":"CT-13",
-  "bore":12.70,"wall":1.30},\{"id":4,"name":"CT-15","bore":15.40,"wall":1.30},\{"id":5,
-  "name":"CT-17","bore":17.20,"wall":1.40},\{"id":6,"name":"CT-22","bore":21.80,"wall":1.60},
-  \{"id":7,"name":"CT-29","bore":28.80,"wall":2.00}],"grommets":[\{"id":1,"name":"GR-07",
-  "smallest":3.00,"largest":7.00},\{"id":2,"name":"GR-10","smallest":7.00,"largest":10.00},
-  \{"id":3,"name":"GR-14","smallest":10.00,"largest":14.00},\{"id":4,"name":"GR-18",
-  "smallest":14.00,"largest":18.00},\{"id":5,"name":"GR-22","smallest":18.00,"largest":22.00},
-  \{"id":6,"name":"GR-28","smallest":22.00,"largest":28.00},\{"id":7,"name":"GR-35",
-  "smallest":28.00,"largest":35.00}]}}}
-  """
 
 // Few ids, so that steps often name the same branch.
 pub type SomeBranch = Int where 1 <= it <= 6

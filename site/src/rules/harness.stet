@@ -1,6 +1,6 @@
 import json { Json }
 import ./branch { Branch, BranchId, RoutedRow, Settings, max_branches }
-import ./job { Job }
+import ./older_form { OlderForm }
 import ./picks
 import ./size_lists { SizeLists }
 import ./tree { is_sound }
@@ -16,7 +16,7 @@ pub type Harness { pub readonly branches: List<Branch>, pub readonly lists: Size
 pub Harness is Json {
   is_saved = true
   version = 2
-  fn upgrade(take old: Job) -> Harness { Harness.of(old) }
+  fn upgrade(take old: OlderForm) -> Harness { old.harness() }
 }
 
 // Why a branch can't be removed. The id is of a branch that needs it.
@@ -40,24 +40,6 @@ pub fn Harness.lone(name: Str, rows: [WireRow], settings: Settings, lists: SizeL
     rows.map(row => RoutedRow { id: row.id, diameter: row.diameter, count: row.count, goes_to: 1 })
   trunk = Branch { id: 1, name, leaves_from: none, wires, settings }
   Harness { branches: [trunk.with_pick(none)], lists }
-}
-
-// The job is the only branch, and has both parts.
-pub fn Harness.of(job: Job) -> Harness {
-  settings = Settings {
-    has_sleeve: true,
-    has_grommet: true,
-    factor: job.factor,
-    fill_limit: job.fill_limit,
-    seat: job.seat,
-    length: job.length,
-    tape: job.tape,
-    spare_diameter: job.spare_diameter,
-    spare_room: job.spare_room,
-  }
-
-  lists = SizeLists { sleeves: job.sleeves, grommets: job.grommets }
-  Harness.lone(job.name, job.wires, settings, lists)
 }
 
 // Puts other lists in place of hers, and passes each pick on by its part number.

@@ -2,7 +2,7 @@
 import json { Json, Node }
 import ./branch { Branch }
 import ./harness { Harness }
-import ./job { Job }
+import ./older_form { OlderForm }
 import ./size_lists { SizeLists }
 import ./tree { Flaw }
 import ../example
@@ -15,8 +15,8 @@ HarnessFile is Json
 data Contents { branches: List<Branch>, lists: SizeLists }
 
 // What the page saved before it had harnesses.
-data JobFile { harness_branch: Job }
-JobFile is Json
+data OlderFile { harness_branch: OlderForm }
+OlderFile is Json
 
 pub type Refusal = unknown(name: Text) | missing(name: Text) | flawed(Flaw) | unreadable
 
@@ -28,14 +28,16 @@ pub fn write(harness: Harness) -> Text {
 
 pub fn read(text: Str) -> Harness {
   file = json.parse(text) catch _ { fail Refusal.unreadable }
-  if file.root().get("harness_branch") is not none {
-    check_names(file.root(), json.encode(JobFile { harness_branch: example.branch() }))
-    lone = Harness.of((json.try_decode<JobFile>(text) else fail Refusal.unreadable).harness_branch)
-    return renumbered(Contents { branches: lone.branches, lists: lone.lists })
-  }
+  if file.root().get("harness_branch") is not none { return read_older(text, file.root()) }
 
   check_names(file.root(), write(with_every_name()))
   renumbered((json.try_decode<HarnessFile>(text) else fail Refusal.unreadable).harness)
+}
+
+fn read_older(text: Str, root: Node) -> Harness {
+  check_names(root, json.encode(OlderFile { harness_branch: older_form.with_every_name }))
+  lone = (json.try_decode<OlderFile>(text) else fail Refusal.unreadable).harness_branch.harness()
+  renumbered(Contents { branches: lone.branches, lists: lone.lists })
 }
 
 // Someone who edits the file by hand may copy a row, along with its id. A branch keeps its id,
@@ -67,8 +69,8 @@ fn with_every_name() -> Harness {
   model
 }
 
-// A Job's defaults let work that an older page kept in the browser still open. A file may have been
-// edited by hand, so it gets no defaults, and has to have exactly the names that were written.
+// Unlike work that's kept in the browser, a file may have been edited by hand. So it gets no
+// defaults, and has to have exactly the names that were written.
 fn check_names(file: Node, written: Str) {
   model = json.parse(written) catch _ { panic("a written file isn't JSON") }
   if unknown_name(file, model.root()) is some(name) { fail Refusal.unknown(name) }

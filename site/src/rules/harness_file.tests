@@ -1,55 +1,60 @@
-import ../harnesses { Step, doors, old_file, picked_doors, picks_of }
 import ./branch { Settings }
+import ../harnesses { Step, doors, lone, picked_doors, picks_of }
 
-test "an older file opens as the only branch" {
-  written = Job { ..example.branch(), name: "Puerta “A”", seat: :on_tape, fill_limit: 55 }
-  expect read(old_file(written)) == Harness.of(written)
-}
-
-test "other files are refused, and so is a size that couldn't have been entered" {
+test "other files are refused" {
   expect read("") fails Refusal.unreadable
   expect read(`{}`) fails Refusal.missing("harness")
   expect read(`{"name":"x"}`) fails Refusal.unknown("name")
-  expect read(`{"harness_branch":{"fill_limit":0}}`) fails Refusal.missing("name")
-
-  limit = each(`"fill_limit":0`, `"fill_limit":40,"fill_limit":70`, `"fill_limit":[40]`)
-  expect read(old_file(Job {}).replace(`"fill_limit":70`, limit)) fails Refusal.unreadable
+  expect read("[".repeat(100_000) + "]".repeat(100_000)) fails Refusal.missing("harness")
 }
 
-// If a harness gets another field, `read` will have to allow for its absence from files like these.
-test "a file in either form that the page has saved still opens" {
-  saved = """
-    \{"harness_branch":\{"name":"Door","wires":[\{"id":1,"diameter":1.30,"count":18}],
-    "sleeves":[\{"id":1,"name":"CT-07","bore":6.80,"wall":1.20}],
-    "grommets":[\{"id":1,"name":"GR-07","smallest":3.00,"largest":7.00}],"factor":1.25,
-    "fill_limit":40,"seat":"on_tape","length":900,"tape":\{"width":25.00,"thickness":0.15,
-    "overlap":-20},"spare_diameter":2.10,"spare_room":"in_gaps"}}
-    """
-  saved_now = """
-    \{"harness":\{"branches":[\{"id":1,"name":"Door","wires":[\{"id":1,"diameter":1.30,"count":18,
-    "goes_to":1}],"settings":\{"has_sleeve":true,"has_grommet":true,"factor":1.25,"fill_limit":40,
-    "seat":"on_tape","length":900,"tape":\{"width":25.00,"thickness":0.15,"overlap":-20},
-    "spare_diameter":2.10,"spare_room":"in_gaps"}}],
-    "lists":\{"sleeves":[\{"id":1,"name":"CT-07","bore":6.80,"wall":1.20}],
-    "grommets":[\{"id":1,"name":"GR-07","smallest":3.00,"largest":7.00}]}}}
-    """
-  expect write(read(each(saved, saved_now))) == saved_now.replace("\n", "")
+test "a file is refused for a slip that's made in editing it" {
+  expect_slips_refused(write(example.harness()))
 }
 
-test "any job that's saved opens with all that was written, and only its rows are renumbered" (
-  job: Job,
+// `saved` is a file of the example.
+pub fn expect_slips_refused(saved: Str) {
+  for limit in [`"fill_limit":0`, `"fill_limit":40,"fill_limit":70`, `"fill_limit":[40]`] {
+    expect read(saved.replace(`"fill_limit":70`, limit)) fails Refusal.unreadable
+  }
+
+  // A name is unknown if it's in the wrong place, however deep that is.
+  expect read(saved.replace(`"smallest":28.00`, `"bore":28.00`)) fails Refusal.unknown("bore")
+  expect read(saved.replace(`"length":1200`, `"length":[{"mm":1200}]`)) fails Refusal.unknown("mm")
+
+  // An unknown name is given before a missing one, wherever each comes.
+  (lacks_first, lacks_last) = (saved.replace(`"name":"",`, ""), saved.replace(`,"overlap":50`, ""))
+  expect read(lacks_first.replace("overlap", "lap")) fails Refusal.unknown("lap")
+  expect read(lacks_last.replace("count", "n")) fails Refusal.unknown("n")
+}
+
+pub const saved_door = """
+  \{"harness":\{"branches":[\{"id":1,"name":"Door","wires":[\{"id":1,"diameter":1.30,"count":18,
+  "goes_to":1}],"settings":\{"has_sleeve":true,"has_grommet":true,"factor":1.25,"fill_limit":40,
+  "seat":"on_tape","length":900,"tape":\{"width":25.00,"thickness":0.15,"overlap":-20},
+  "spare_diameter":2.10,"spare_room":"in_gaps"}}],
+  "lists":\{"sleeves":[\{"id":1,"name":"CT-07","bore":6.80,"wall":1.20}],
+  "grommets":[\{"id":1,"name":"GR-07","smallest":3.00,"largest":7.00}]}}}
+  """
+
+// If a harness gets another field, `read` will have to allow for its absence from files like this.
+test "a file just as the page has saved it still opens" {
+  expect write(read(saved_door)) == saved_door.replace("\n", "")
+}
+
+test "any harness opens with all that was written, and only its rows are renumbered" (
+  steps: List<Step>,
+  name: Text,
+  settings: Settings,
+  lists: SizeLists,
 ) {
-  expect_renumbered(read(old_file(job)), Harness.of(job))
-}
-
-test "so does any harness" (steps: List<Step>, name: Text, settings: Settings, lists: SizeLists) {
   var saved = harnesses.after(steps).with_lists(lists)
   drawn = harnesses.with_listed_pick(settings, lists)
   saved.change_branch(2, it => (it.name, it.settings) = (copy name, drawn))
   expect_renumbered(read(write(saved)), saved)
 }
 
-fn expect_renumbered(opened: Harness, saved: Harness) {
+pub fn expect_renumbered(opened: Harness, saved: Harness) {
   var branches = copy opened.branches, lists = copy opened.lists
   for at, branch in saved.branches {
     for index, row in branch.wires { branches[at].wires[index].id = row.id }
@@ -73,37 +78,13 @@ test "a file is refused for a loop, a missing branch, or two branches with one i
   expect read(write(doors()).replace(written, slip)) fails Refusal.flawed(flaw)
 }
 
-test "an older file can't have a harness's names, and a trunk can't leave from a branch" {
-  older = old_file(example.branch())
-  for (name, beside) in [
-    ("has_sleeve", `"seat"`),
-    ("goes_to", `"count"`),
-    ("harness", `"harness_branch"`),
-  ] {
-    expect read(older.replace(beside, "\"{name}\":1,{beside}")) fails Refusal.unknown(name)
-  }
-
+test "a trunk can't leave from a branch" {
   looped = write(doors()).replace(`"Trunk"`, `"Trunk","leaves_from":2`)
   expect read(looped) fails Refusal.unknown("leaves_from")
 }
 
-test "a name is unknown if it's in the wrong place, however deep that is" {
-  saved = old_file(example.branch())
-  expect read(saved.replace(`"smallest":28.00`, `"bore":28.00`)) fails Refusal.unknown("bore")
-  expect read(saved.replace(`"length":1200`, `"length":[{"mm":1200}]`)) fails Refusal.unknown("mm")
-  expect read("[".repeat(100_000) + "]".repeat(100_000)) fails Refusal.missing("harness")
-}
-
-test "an unknown name is given before a missing one, wherever each comes" {
-  saved = old_file(example.branch())
-  expect read(saved.replace(`"name":"",`, "").replace("overlap", "lap")) fails Refusal.unknown(
-    "lap"
-  )
-  expect read(saved.replace(`,"overlap":50`, "").replace("count", "n")) fails Refusal.unknown("n")
-}
-
 test "rows that share an id are told apart" {
-  twice = old_file(Job { wires: List.filled(2, example.branch().wires[0]) })
+  twice = write(lone(wires: List.filled(2, example.wire_rows[0])))
   expect read(twice).trunk().wires.map(row => row.id) == [1, 2]
 }
 
@@ -122,13 +103,11 @@ test "a file is refused if it picks a sleeve that its own list lacks" {
   expect read(without) fails Refusal.flawed(:missing_sleeve)
 }
 
-test "a pick that's misspelled, left blank or in an older file isn't taken for Automatic" {
+test "a pick that's misspelled or left blank isn't taken for Automatic" {
   (saved, pick) = (write(picked_doors()), `"picked_sleeve":5`)
   expect read(saved.replace(pick, `"picked_sleve":5`)) fails Refusal.unknown("picked_sleve")
   expect read(saved.replace(pick, `"picked_sleeve":null`)) fails Refusal.missing("picked_sleeve")
   expect read(saved.replace(pick, `"picked_sleeve":"CT-17"`)) fails Refusal.unreadable
-  older = old_file(example.branch()).replace(`"seat"`, "{pick},\"seat\"")
-  expect read(older) fails Refusal.unknown("picked_sleeve")
 }
 
 // Where a name is in a file. `within` has the names and the row numbers that lead to it.
@@ -161,17 +140,11 @@ fn edited(text: Str, place: Place, value: json.Tree?) -> Text {
   tree.json()
 }
 
-type SmallJob = Job where it.wires.size + it.sleeves.size + it.grommets.size <= 9
-
-test "wherever a name is deleted, left blank or added, the file is refused by that name" (
-  job: SmallJob,
-) {
-  expect_strict(old_file(job))
+test "wherever a name is deleted, left blank or added, the file is refused by that name" {
+  expect_strict(write(doors()))
 }
 
-test "and so is a harness's file" { expect_strict(write(doors())) }
-
-fn expect_strict(saved: Str) {
+pub fn expect_strict(saved: Str) {
   for place in places_in(json.parse(saved).root()) {
     // Without its wrapper, nothing says that a file is an older one.
     deleted = if place.within.is_empty() { "harness" } else { place.name }

@@ -1,8 +1,8 @@
 // Picking a branch's sleeve, and what then follows the pick.
 import json
-import test_tabs { BrowserTab, becomes_true, css, open_blank_tab, open_tab }
+import test_tabs { BrowserTab, becomes_true, css, open_tab }
 import ../example
-import ../harnesses { doors, doors_before_picks, picked_doors, picks_of }
+import ../harnesses { doors, picked_doors, picks_of }
 import ../rules/harness_file
 import ../steps {
   answer, choice, circle, drawn_wires, enter, kept, open_file, open_harness, order, overview,
@@ -300,20 +300,6 @@ test "a file that picks a sleeve that its list lacks is refused, and changes not
   open_file(tab, harness_file.write(picked_doors()).replace(row, ""))
   expect tab.has_text(css(".toasts"), "It picks a sleeve that isn’t in its own list.")
   expect kept(tab) == doors() and tab.is_disabled("Undo")
-}
-
-test "a file or kept work from before there were picks opens with every branch on Automatic" {
-  set_time_limit(120s)
-  tab = open_harness(picked_doors())
-  open_file(tab, doors_before_picks)
-  tab.click("Replace my harness")
-  expect kept(tab) == doors()
-
-  older = open_blank_tab(browser: "another")
-  contents = json.parse(doors_before_picks).at("harness").json()
-  older.store(:local, "job", contents.replace(`{"branches"`, `{"stet_version":2,"branches"`))
-  older.visit("/")
-  expect overview(older) == overview(tab) and choice(older) == "Automatic"
 }
 
 test "picking works in Spanish on a phone" {

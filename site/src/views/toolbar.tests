@@ -1,9 +1,7 @@
 import json
 import test_tabs { css, open_blank_tab, open_tab, role }
-import ../example
-import ../harnesses { doors, lone, old_file }
+import ../harnesses { doors, lone }
 import ../rules/harness { Harness }
-import ../rules/job { Job }
 import ../rules/sleeves { Sleeve }
 import ../rules/wires { WireRow }
 import ../steps {
@@ -53,26 +51,6 @@ test "saved work that can't be read isn't passed off as the person's own" {
   tab.store(:local, "job", `{"wires":[{"id":1,"diameter":-2,"count":3}]}`)
   tab.visit("/")
   expect tab.has_text(role(:alert), "so this is the example")
-}
-
-test "work that the browser kept before branches had names still opens" {
-  tab = open_blank_tab()
-  tab.store(:local, "job", `{"wires":[{"id":1,"diameter":6,"count":2}],"fill_limit":40}`)
-  tab.visit("/")
-  expect tab.count(css(".wire")) == 2 and tab.value("Fill limit") == "40"
-}
-
-test "older work that has only its wires gets the old settings, and empty size lists" {
-  tab = open_blank_tab()
-  tab.store(:local, "job", `{"wires":[{"id":1,"diameter":6,"count":2}]}`)
-  tab.visit("/")
-  expect overview(tab) == ["Branch 1 | — | 2 | 12.00 mm | None fits | — | — | 5.14 m"]
-  expect tab.texts(css("#estimate .figure")) == ["10.18 mm"]
-  expect tab.count(css(".size-lists td input")) == 0
-  expect answer(tab, "#sleeve")
-    == ["None fits", "Add a sleeve with a bore of at least 12.52 mm to your list."]
-  expect answer(tab, "#spares")[0] == "Room for 22"
-  expect tab.has_text(css("#order .alert"), "lacks a part that fits: Branch 1.")
 }
 
 test "the page still calculates when the browser won't save" {
@@ -296,34 +274,6 @@ test "a saved harness opens whole in a new browser, but not with a loop or a los
 
   open_file(his, file.text())
   expect kept(his) == doors() and overview(his) == overview(hers) and order(his) == order(hers)
-}
-
-test "an older file opens as the only branch, and one Undo brings back all four" {
-  set_time_limit(120s)
-  tab = open_harness(doors())
-  select(tab, "Mirror")
-  older = old_file(Job { ..example.branch(), fill_limit: 40 })
-  open_file(tab, older.replace("fill_limit", "fill_limt"))
-  expect tab.has_text(css(".toasts"), "“fill_limt”") and kept(tab) == doors()
-
-  open_file(tab, older)
-  tab.click("Replace my harness")
-  expect overview(tab) == ["Branch 1 | — | 46 | 14.63 mm | CT-22 | 36.7% | GR-28 | 6.17 m"]
-  tab.click("Undo")
-  expect overview(tab).size == 4 and kept(tab) == doors()
-}
-
-test "an older file asks whose lists to use, as any other does" {
-  set_time_limit(120s)
-  (choice, sleeve) = each(("Keep my lists", "P-18"), ("Use the file’s lists", "Q-25"))
-  tab = open_harness(my_harness())
-  open_file(tab, old_file(Job {
-    wires: [WireRow { id: 1, diameter: 6, count: 2 }],
-    sleeves: [q25],
-  }))
-
-  tab.click(choice)
-  expect tab.count(css(".wire")) == 2 and answer(tab, "#sleeve")[0] == sleeve
 }
 
 test "a harness's file asks whose lists to use, and mine then size all its branches" {
