@@ -3,8 +3,7 @@ import extra/undo
 import ./colors { Palette }
 import ./example
 import ./rules/branch { Branch, BranchId, Settings }
-import ./rules/bundle { Bundle }
-import ./rules/entering { Advice }
+import ./rules/entering_spares { Advice }
 import ./rules/harness { Harness, Needed }
 import ./rules/opening { Consent, Question }
 import ./rules/order { Order }
@@ -54,21 +53,22 @@ pub live picked = picks.row(@settings.picked_sleeve, @inputs.lists.sleeves)
 pub live runs = @shown.runs
 pub live palette = Palette.of(@inputs.branches, routes.rows_of(@runs))
 pub live wire_count = @shown.wire_count
-live packed: Bundle? = @shown.sizing?.bundle
 
-// This is none while there are no wires, or too many to pack.
-pub live answers: Plan? = if @packed is some(packed) {
-  Plan.of(@settings, @inputs.lists, packed)
+// These are none while there are no wires, or too many to pack.
+pub live sizing = @shown.sizing
+pub live plan: Plan? = if @sizing is some(sizing) { Plan.of(@settings, sizing) } else { none }
+
+// The wires are only packed with their spares again when either has changed.
+live with_spares = if @plan is some(plan) {
+  entering_spares.rows_to_try(plan, @settings)
 } else {
   none
 }
 
-// The wires are only packed with their spares again when either has changed.
-live with_spares = if @answers is some(plan) { entering.rows_to_try(plan, @settings) } else { none }
 live spares_packing = if @with_spares is some(rows) { Packings.of(rows) } else { Packings() }
 
-pub live spares_advice: Advice = if @answers is some(plan) {
-  entering.advice(plan, @settings, @spares_packing)
+pub live spares_advice: Advice = if @plan is some(plan) {
+  entering_spares.advice(plan, @settings, @spares_packing)
 } else {
   :nothing
 }

@@ -1,5 +1,5 @@
 import ./branch { Seat }
-import ./sleeves { FillLimit }
+import ./sleeves { FillLimit, Sleeve }
 import ./tape { Tape }
 import ./units { WireDiameter }
 import ./wires { WireRow, max_wires }
@@ -22,22 +22,26 @@ const stock = SizeLists {
 const no_sleeves = SizeLists { ..stock, sleeves: [] }
 const s15 = Sleeve { id: 3, name: "S15", bore: 15, wall: 1 }
 
+pub fn plan_of(settings: Settings, lists: SizeLists, bundle: Bundle) -> Plan {
+  Plan.of(settings, Sizing.of(settings, lists, bundle))
+}
+
 // Two 6 mm wires are 12 mm across, and 12.52 mm once they're taped.
 fn plan_for(settings: Settings, lists: SizeLists = stock) -> Plan {
-  Plan.of(settings, lists, Bundle.in_a_row([6, 6]))
+  plan_of(settings, lists, Bundle.in_a_row([6, 6]))
 }
 
 test "the sleeve goes over the tape, and the grommet over the sleeve" {
   plan = plan_for(usual)
-  expect plan.taped_diameter == 12.52
-  expect plan.sleeve?.name == "S17"
-  expect plan.seat_diameter == 20 and plan.grommet?.name == "G22"
+  expect plan.sizing.taped_diameter == 12.52
+  expect plan.sizing.sleeve?.name == "S17"
+  expect plan.sizing.seat_diameter == 20 and plan.sizing.grommet?.name == "G22"
   expect plan.spares.wires.size == 2
 }
 
 test "a grommet on the tape is smaller, and leaves no room for the spares" {
   plan = plan_for(Settings { ..usual, seat: :on_tape })
-  expect plan.seat_diameter == 12.52 and plan.grommet?.name == "G14"
+  expect plan.sizing.seat_diameter == 12.52 and plan.sizing.grommet?.name == "G14"
   expect plan.spares.wires.is_empty()
 }
 
@@ -49,7 +53,9 @@ test "spares leave room for the tape" {
 
 test "with no sleeve there's no grommet to go on it, and spares keep to the gaps" {
   plan = plan_for(Settings { ..usual, spare_diameter: 3.9 }, no_sleeves)
-  expect plan.sleeve is none and plan.seat_diameter is none and plan.grommet is none
+  expect plan.sizing.sleeve is none
+    and plan.sizing.seat_diameter is none
+    and plan.sizing.grommet is none
   expect plan.spares.wires.size == 2 and plan.spares.filled.diameter == 12
 }
 
@@ -60,9 +66,9 @@ test "the largest and smallest branches that can be entered have a plan" {
   tape = Tape { width: 1, thickness: 20, overlap: 90 }
   sleeve = Sleeve { id: 1, name: "", bore: 2000, wall: 20 }
   settings = Settings { ..usual, length: 100_000, tape, spare_diameter: 50 }
-  plan = Plan.of(settings, SizeLists { sleeves: [sleeve], grommets: [] }, bundle)
+  plan = plan_of(settings, SizeLists { sleeves: [sleeve], grommets: [] }, bundle)
   expect bundle.density() >= 80
-  expect plan.sleeve == sleeve and plan.wrap.turns == 1_000_000
+  expect plan.sizing.sleeve == sleeve and plan.sizing.wrap.turns == 1_000_000
   expect not plan.spares.wires.is_empty()
 }
 
@@ -79,39 +85,33 @@ test "the count of spares never stops early, and the sleeve takes no fewer than 
   set_time_limit(120s)
   bundle = wires.pack(entries.map(((count, diameter)) => WireRow { id: 0, count, diameter }))
   entered = Settings { ..usual, spare_diameter, fill_limit, seat }
-  in_gaps = Plan.of(Settings { ..entered, spare_room: :in_gaps }, example.lists, bundle).spares
-  in_sleeve = Plan.of(Settings { ..entered, spare_room: :in_sleeve }, example.lists, bundle).spares
+  in_gaps = plan_of(Settings { ..entered, spare_room: :in_gaps }, example.lists, bundle).spares
+  in_sleeve = plan_of(Settings { ..entered, spare_room: :in_sleeve }, example.lists, bundle).spares
   expect in_gaps.wires.size <= in_sleeve.wires.size
   for found in [in_gaps, in_sleeve] {
     expect (found.stop is :stopped_counting) == (found.wires.size == 300)
   }
 }
 
-// Three 6 mm wires are exactly 48% of a 15 mm bore, which has no gap for the third.
-test "more may fit only if one more would be under the limit, and not at it" {
-  lists = SizeLists { ..stock, sleeves: [s15] }
-  at_limit = plan_for(Settings { ..usual, fill_limit: 48 }, lists)
-  expect at_limit.spares.stop is :no_gap and not at_limit.more_may_fit
-  expect plan_for(Settings { ..usual, fill_limit: 49 }, lists).more_may_fit
-}
-
 test "without a sleeve, the grommet sits on the tape, and spares are as when none fits" {
   settings = Settings { ..usual, spare_diameter: 3.9, fill_limit: 30 }
   plan = plan_for(Settings { ..settings, has_sleeve: false })
-  expect plan.sleeve is none and plan.seat_diameter == 12.52 and plan.grommet?.name == "G14"
-  expect plan.spares == plan_for(settings, no_sleeves).spares and not plan.more_may_fit
+  expect plan.sizing.sleeve is none
+    and plan.sizing.seat_diameter == 12.52
+    and plan.sizing.grommet?.name == "G14"
+  expect plan.spares == plan_for(settings, no_sleeves).spares
 }
 
 test "a grommet that's switched off isn't chosen, and doesn't limit the spares" {
   plan = plan_for(Settings { ..usual, seat: :on_tape, has_grommet: false })
-  expect plan.grommet is none and plan.seat_diameter is none
+  expect plan.sizing.grommet is none and plan.sizing.seat_diameter is none
   expect plan.spares.wires.size == 2 and not plan.grommet_limits_spares
 }
 
 test "a pick that fits gets the answers that it would as the only sleeve in the list" {
   sleeve = example.lists.sleeves[each(2..7)]
   plan = plan_for(Settings { ..example.settings, picked_sleeve: sleeve.id }, example.lists)
-  expect plan.sleeve == sleeve
+  expect plan.sizing.sleeve == sleeve
   expect plan == plan_for(example.settings, SizeLists { ..example.lists, sleeves: [sleeve] })
 }
 
@@ -120,8 +120,8 @@ test "a pick that's too narrow for the tape, or at the fill limit, is as when no
   lists = SizeLists { ..stock, sleeves: stock.sleeves + [s15] }
   automatic = Settings { ..usual, fill_limit: 32 }
   picked = Settings { ..automatic, picked_sleeve: s15.id }
-  expect plan_for(automatic, lists).sleeve?.name == "S17"
+  expect plan_for(automatic, lists).sizing.sleeve?.name == "S17"
   expect plan_for(picked, lists) == plan_for(automatic, no_sleeves)
-  expect plan_for(Settings { ..picked, fill_limit: 33 }, lists).sleeve == s15
+  expect plan_for(Settings { ..picked, fill_limit: 33 }, lists).sizing.sleeve == s15
   expect plan_for(Settings { ..usual, picked_sleeve: 1 }) == plan_for(usual, no_sleeves)
 }

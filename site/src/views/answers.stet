@@ -3,6 +3,7 @@ import ./numbers { NumberInput }
 import ./parts { Answer, Field, PickedName }
 import ../rules/branch { Seat, SpareRoom }
 import ../rules/plan { Plan }
+import ../rules/sizing { Sizing }
 import ../rules/sleeves { Sleeve }
 import ../state
 import ../words { say }
@@ -17,7 +18,7 @@ pub view Answers() {
         on.switch={state.change_settings(it => it.has_sleeve = value)}
       />
       if state.settings.has_sleeve {
-        if state.answers is some(plan) { <SleeveAnswer plan={plan}/> }
+        if state.sizing is some(sizing) { <SleeveAnswer sizing={sizing}/> }
         <div class="settings"><SleeveField/><FillLimitField/></div>
       } else {
         <Answer figure={say(:switched_off)}>{say(:has_no_sleeve)}</Answer>
@@ -31,7 +32,7 @@ pub view Answers() {
         on.switch={state.change_settings(it => it.has_grommet = value)}
       />
       if state.settings.has_grommet {
-        if state.answers is some(plan) { <GrommetAnswer plan={plan}/> }
+        if state.sizing is some(sizing) { <GrommetAnswer sizing={sizing}/> }
         <div class="settings"><SeatField/></div>
       } else {
         <Answer figure={say(:switched_off)}>{say(:has_no_grommet)}</Answer>
@@ -50,7 +51,7 @@ pub view Answers() {
           {say(:show_spares)}
         </label>
       </header>
-      if state.answers is some(plan) { <SparesAnswer plan={plan}/> }
+      if state.plan is some(plan) { <SparesAnswer plan={plan}/> }
       <div class="settings"><SpareFields/></div>
     </section>
   </div>
@@ -72,33 +73,33 @@ view PartHeader(title: Str, label: Str, is_on: Bool, on.switch: Bool) {
   </header>
 }
 
-view SleeveAnswer(plan: Plan) {
-  limit = plan.needs.fill_limit
+view SleeveAnswer(sizing: Sizing) {
+  limit = sizing.needs.fill_limit
 
-  if plan.sleeve is some(sleeve) {
-    fill = sleeve.fill(plan.bundle)
+  if sizing.sleeve is some(sleeve) {
+    fill = sleeve.fill(sizing.bundle)
     <Answer figure={parts.name_or(sleeve.name, sleeve.bore)}>
-      {say(:sleeve_detail("{sleeve.bore}", "{plan.taped_diameter}", "{fill}"))}
+      {say(:sleeve_detail("{sleeve.bore}", "{sizing.taped_diameter}", "{fill}"))}
     </Answer>
     <div class="gauge" aria-hidden="true">
       <span style.width="{F64(fill)}%"></span>
       <i style.left="{limit}%"></i>
     </div>
   } else if state.picked is some(picked)
-      and parts.misfit(picked, plan.bundle, plan.needs) is some(reason) {
-    least = sleeves.least_bore(plan.bundle, plan.needs)
+      and parts.misfit(picked, sizing.bundle, sizing.needs) is some(reason) {
+    least = sleeves.least_bore(sizing.bundle, sizing.needs)
     <Answer figure={reason} is_missing={true}>
       {say(:pick_unfit(parts.name_or(picked.name, picked.bore), "{least}"))}
     </Answer>
   } else {
     <Answer figure={say(:none_fits)} is_missing={true}>
-      {say(:sleeve_needed("{sleeves.least_bore(plan.bundle, plan.needs)}"))}
+      {say(:sleeve_needed("{sleeves.least_bore(sizing.bundle, sizing.needs)}"))}
     </Answer>
   }
 }
 
-view GrommetAnswer(plan: Plan) {
-  match (plan.seat_diameter, plan.grommet) {
+view GrommetAnswer(sizing: Sizing) {
+  match (sizing.seat_diameter, sizing.grommet) {
     (some(seat), some(grommet)) => <Answer figure={parts.name_or(grommet.name, grommet.largest)}>
       {say(:grommet_detail("{grommet.smallest}", "{grommet.largest}", "{seat}"))}
     </Answer>
@@ -120,7 +121,7 @@ view SparesAnswer(plan: Plan) {
 
   <Answer figure={figure}>
     {reason}
-    if grown > plan.bundle.diameter { " {say(:bundle_grows("{grown}"))}" }
+    if grown > plan.sizing.bundle.diameter { " {say(:bundle_grows("{grown}"))}" }
     if state.spares_advice is :more_may_fit { " {say(:more_may_fit)}" }
   </Answer>
   if state.spares_advice is :warning(sleeve, grommet) {
@@ -152,8 +153,8 @@ view SleeveField() {
 
 // A sleeve is only offered if it fits. The bore tells apart rows that share a part number.
 view SleeveOption(sleeve: Sleeve) {
-  reason = if state.answers is some(plan) {
-    parts.misfit(sleeve, plan.bundle, plan.needs)
+  reason = if state.sizing is some(sizing) {
+    parts.misfit(sleeve, sizing.bundle, sizing.needs)
   } else {
     none
   }

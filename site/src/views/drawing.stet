@@ -1,13 +1,14 @@
 import extra/zoomable { Zoomable }
 import ./sections { EstimateSection, PackedSection, StrandPattern }
 import ../rules/plan { Plan }
+import ../rules/sizing { Sizing }
 import ../rules/wires { max_wires }
 import ../state
 import ../words { say }
 
 pub view Drawing() {
   <section class="board drawing dark" aria-label={say(:cross_section)}>
-    if state.answers is some(plan) {
+    if state.plan is some(plan) {
       <Captions plan={plan}/>
       <StrandPattern/>
       <Zoomable label={say(:cross_section)}>
@@ -16,7 +17,7 @@ pub view Drawing() {
           <EstimateSection plan={plan}/>
         </div>
       </Zoomable>
-      <Legend plan={plan}/>
+      <Legend sizing={plan.sizing}/>
     } else if state.wire_count == 0 {
       <p class="blank">{say(:no_wires)}</p>
     } else {
@@ -26,13 +27,14 @@ pub view Drawing() {
 }
 
 view Captions(plan: Plan) {
-  gap = plan.estimate - plan.bundle.diameter
+  bundle = plan.sizing.bundle
+  gap = plan.estimate - bundle.diameter
 
   <dl class="pair captions">
     <div id="packed">
       <dt>{say(:packed_bundle)}</dt>
-      <dd class="figure">"{plan.bundle.diameter} mm"</dd>
-      <dd>{say(:packed_detail(plan.bundle.wires.size, plan.bundle.density()))}</dd>
+      <dd class="figure">"{bundle.diameter} mm"</dd>
+      <dd>{say(:packed_detail(bundle.wires.size, bundle.density()))}</dd>
     </div>
     <div id="estimate">
       <dt>{say(:area_estimate)}</dt>
@@ -50,10 +52,10 @@ view Captions(plan: Plan) {
   </dl>
 }
 
-view Legend(plan: Plan) {
+view Legend(sizing: Sizing) {
   <ul class="legend">
-    if plan.sleeve is not none { <li class="key-sleeve">{say(:sleeve)}</li> }
-    if plan.needs.tape > 0 { <li class="key-tape">{say(:tape)}</li> }
+    if sizing.sleeve is not none { <li class="key-sleeve">{say(:sleeve)}</li> }
+    if sizing.needs.tape > 0 { <li class="key-tape">{say(:tape)}</li> }
     if state.shows_spares { <li class="key-spare">{say(:spares)}</li> }
     <li class="key-area">{say(:wire_area)}</li>
     <li class="key-outline">{say(:packed_outline)}</li>

@@ -7,7 +7,7 @@ import ./numbers { NumberInput }
 import ./parts { RemoveButton, part_columns }
 import ./paste { PasteButton }
 import ../rules/grommets { Grommet }
-import ../rules/plan { Plan }
+import ../rules/sizing { Sizing }
 import ../state
 import ../words { say }
 
@@ -60,7 +60,9 @@ view GrommetCell(grommet: Grommet, field: Str) {
       number={grommet.largest}
       on.entry={change_grommet(id, it => it.largest = value)}
     />
-    "verdict" => if state.answers is some(plan) { <GrommetBadge grommet={grommet} plan={plan}/> }
+    "verdict" => if state.sizing is some(sizing) {
+      <GrommetBadge grommet={grommet} sizing={sizing}/>
+    }
     else => <RemoveButton
       name={row}
       on.remove={state.change_lists(lists => lists.grommets.retain(it => it.id != id))}
@@ -68,11 +70,11 @@ view GrommetCell(grommet: Grommet, field: Str) {
   }
 }
 
-view GrommetBadge(grommet: Grommet, plan: Plan) {
-  seat = plan.seat_diameter else return
+view GrommetBadge(grommet: Grommet, sizing: Sizing) {
+  seat = sizing.seat_diameter else return
 
   match grommet.verdict(seat) {
-    :fits if plan.grommet == grommet => <b class="badge primary">{say(:chosen)}</b>
+    :fits if sizing.grommet == grommet => <b class="badge primary">{say(:chosen)}</b>
     :fits => <span class="badge success">{say(:fits)}</span>
     :too_tight => <span class="badge">{say(:too_tight)}</span>
     :too_loose => <span class="badge">{say(:too_loose)}</span>

@@ -12,22 +12,24 @@ const dimension_y = 196.0
 
 // Returns the picture's units for each micron.
 fn scale_for(plan: Plan) -> F64 {
-  widest = max(plan.estimate, plan.sleeve?.outside() else plan.taped_diameter)
+  widest = max(plan.estimate, plan.sizing.sleeve?.outside() else plan.sizing.taped_diameter)
   widest_radius / F64(radius_in_microns(widest))
 }
 
 pub view PackedSection(plan: Plan, palette: Palette, shows_spares: Bool) {
-  // If the spares are drawn, the tape goes around them too.
-  under_tape = if shows_spares { plan.spares.filled.diameter } else { plan.bundle.diameter }
+  sizing = plan.sizing
 
-  <Picture label={say(:packed_bundle)} scale={scale_for(plan)} measured={plan.bundle.diameter}>
-    if plan.sleeve is some(sleeve) {
+  // If the spares are drawn, the tape goes around them too.
+  under_tape = if shows_spares { plan.spares.filled.diameter } else { sizing.bundle.diameter }
+
+  <Picture label={say(:packed_bundle)} scale={scale_for(plan)} measured={sizing.bundle.diameter}>
+    if sizing.sleeve is some(sleeve) {
       <circle class="sleeve" r={radius_in_microns(sleeve.outside())}/>
       <circle class="bore" r={radius_in_microns(sleeve.bore)}/>
     }
-    <circle class="taped" r={radius_in_microns(under_tape + plan.needs.tape)}/>
+    <circle class="taped" r={radius_in_microns(under_tape + sizing.needs.tape)}/>
     <circle class="bundle" r={radius_in_microns(under_tape)}/>
-    for index, wire in plan.bundle.wires key index {
+    for index, wire in sizing.bundle.wires key index {
       <CutWire wire={wire} color={palette.color(wire.diameter)}/>
     }
     if shows_spares {
@@ -50,8 +52,8 @@ view CutWire(wire: Wire, color: Literal) {
 pub view EstimateSection(plan: Plan) {
   <Picture label={say(:area_estimate)} scale={scale_for(plan)} measured={plan.estimate}>
     <circle class="estimate" r={radius_in_microns(plan.estimate)}/>
-    <circle class="melted" r={radius_in_microns(estimate.diameter(plan.bundle, 1))}/>
-    <circle class="outline" r={radius_in_microns(plan.bundle.diameter)}/>
+    <circle class="melted" r={radius_in_microns(estimate.diameter(plan.sizing.bundle, 1))}/>
+    <circle class="outline" r={radius_in_microns(plan.sizing.bundle.diameter)}/>
   </Picture>
 }
 

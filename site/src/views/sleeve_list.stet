@@ -6,7 +6,7 @@ import ./new_row
 import ./numbers { NumberInput }
 import ./parts { RemoveButton, part_columns }
 import ./paste { PasteButton }
-import ../rules/plan { Plan }
+import ../rules/sizing { Sizing }
 import ../rules/sleeves { Sleeve }
 import ../state
 import ../words { say }
@@ -60,8 +60,8 @@ view SleeveCell(sleeve: Sleeve, field: Str) {
       number={sleeve.wall}
       on.entry={change_sleeve(id, it => it.wall = value)}
     />
-    "verdict" => if state.settings.has_sleeve and state.answers is some(plan) {
-      <SleeveBadge sleeve={sleeve} plan={plan}/>
+    "verdict" => if state.settings.has_sleeve and state.sizing is some(sizing) {
+      <SleeveBadge sleeve={sleeve} sizing={sizing}/>
     }
     else => <RemoveButton
       name={row}
@@ -70,11 +70,11 @@ view SleeveCell(sleeve: Sleeve, field: Str) {
   }
 }
 
-view SleeveBadge(sleeve: Sleeve, plan: Plan) {
-  fill = sleeve.fill(plan.bundle)
+view SleeveBadge(sleeve: Sleeve, sizing: Sizing) {
+  fill = sleeve.fill(sizing.bundle)
 
-  match sleeve.verdict(plan.bundle, plan.needs) {
-    :fits if plan.sleeve == sleeve => <b class="badge primary">"{say(:chosen)} · {fill}%"</b>
+  match sleeve.verdict(sizing.bundle, sizing.needs) {
+    :fits if sizing.sleeve == sleeve => <b class="badge primary">"{say(:chosen)} · {fill}%"</b>
     :fits => <span class="badge success">"{say(:fits)} · {fill}%"</span>
     :too_full => <span class="badge">"{say(:too_full)} · {fill}%"</span>
     :too_narrow => <span class="badge">{say(:too_narrow)}</span>

@@ -1,6 +1,6 @@
 // The start of the branch from the side, to scale, with its first turns of tape.
 import ../colors { Palette }
-import ../rules/plan { Plan }
+import ../rules/sizing { Sizing }
 import ../rules/tape { Tape }
 import ../rules/units { Mm, microns, radius_in_microns }
 import ../words { say }
@@ -12,13 +12,13 @@ const greatest_radius = 56.0
 
 const max_drawn_turns = 200
 
-pub view Spiral(plan: Plan, tape: Tape, palette: Palette) {
+pub view Spiral(sizing: Sizing, tape: Tape, palette: Palette) {
   (radius, width, pitch) =
-    (radius_in_microns(plan.taped_diameter), microns(tape.width), tape.pitch().units / 10)
+    (radius_in_microns(sizing.taped_diameter), microns(tape.width), tape.pitch().units / 10)
   scale = min(greatest_radius / F64(radius), taped_length / F64(width + 3 * pitch))
   turns = ((taped_length / scale - F64(width)) / F64(pitch)).to_int_clamped(
     1,
-    min(plan.wrap.turns, max_drawn_turns),
+    min(sizing.wrap.turns, max_drawn_turns),
   )
   last_turn = (turns - 1) * pitch
 
@@ -29,7 +29,7 @@ pub view Spiral(plan: Plan, tape: Tape, palette: Palette) {
       <stop offset="1" stop-color="#4a5a6d"/>
     </linearGradient>
     <g transform="scale({scale})">
-      for index, wire in plan.bundle.wires.sorted_by(wire => wire.at.x) key index {
+      for index, wire in sizing.bundle.wires.sorted_by(wire => wire.at.x) key index {
         <rect
           y={wire.at.y - wire.radius()}
           width={branch_length / scale}

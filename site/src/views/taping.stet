@@ -10,16 +10,16 @@ pub view Taping() {
   <div class="taping" id="tape">
     <section class="card">
       <h2>{say(:tape)}</h2>
-      if state.answers is some(plan) {
-        <Answer figure="{plan.wrap.length} m">
-          {say(:tape_detail(plan.wrap.turns, tape.layers(), "{plan.needs.tape}"))}
+      if state.sizing is some(sizing) {
+        <Answer figure="{sizing.wrap.length} m">
+          {say(:tape_detail(sizing.wrap.turns, tape.layers(), "{sizing.needs.tape}"))}
         </Answer>
       }
       <div class="settings"><TapeFields/></div>
     </section>
     <div class="board">
-      if state.answers is some(plan) {
-        <Spiral plan={plan} tape={tape} palette={state.palette}/>
+      if state.sizing is some(sizing) {
+        <Spiral sizing={sizing} tape={tape} palette={state.palette}/>
       } else {
         <p class="blank">{say(:nothing_to_tape)}</p>
       }
