@@ -37,15 +37,6 @@ pub spec fn is_right_choice(choice: Grommet?, grommets: [Grommet], diameter: Mm)
 
 pub fn choose(grommets: [Grommet], diameter: Mm) -> Grommet? {
   claim is_right_choice(result, grommets, diameter)
-  claim if result is some(chosen) {
-    grommets.has(chosen) and chosen.smallest <= diameter <= chosen.largest
-  }
-
-  claim every grommet in grommets {
-    if grommet.smallest <= diameter <= grommet.largest {
-      result is some(chosen) and chosen.largest <= grommet.largest
-    }
-  }
 
   grommets.filter(grommet => grommet.verdict(diameter) is :fits).min_by(grommet => grommet.largest)
 }

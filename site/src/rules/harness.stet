@@ -22,7 +22,7 @@ pub Harness is Json {
 // Why a branch can't be removed. The id is of a branch that needs it.
 pub type Needed = as_trunk | by_branch(BranchId) | by_row_in(BranchId)
 
-// Fails with a `tree.Flaw` if the branches don't make a harness.
+// Fails with a `tree.Flaw` if the branches don't make a tree, or with `picks.Unlisted`.
 pub fn Harness.new(take branches: List<Branch>, take lists: SizeLists) -> Harness {
   claim succeeds == (is_sound(old branches) and picks.are_listed(old branches, old lists.sleeves))
   claim if succeeds {
@@ -30,7 +30,7 @@ pub fn Harness.new(take branches: List<Branch>, take lists: SizeLists) -> Harnes
   }
 
   tree.check(branches)
-  if not picks.are_listed(branches, lists.sleeves) { fail tree.Flaw.missing_sleeve }
+  if not picks.are_listed(branches, lists.sleeves) { fail picks.Unlisted {} }
   Harness { branches, lists }
 }
 

@@ -1,9 +1,9 @@
+import ./pasted
+import ./tree { Flaw }
 import ../example
 import ../harnesses {
   Step, branch_of, doors, left, mirror, pick, picked_doors, picks_of, right, trunk,
 }
-import ./pasted
-import ./tree { Flaw }
 
 test "a new branch has its parent's length and settings, but no name, wires or grommet" {
   var made = doors()
@@ -55,7 +55,7 @@ test "branches that don't make a harness are refused for their flaw" {
   expect Harness([first, branch_of(2, "", 2, 1, [])], lists) fails Flaw.loop_back
   expect Harness([first, branch_of(2, "", 3, 1, [])], lists) fails Flaw.missing_branch
   expect Harness([branch_of(1, "", none, 1, [(1, 1, 2)])], lists) fails Flaw.missing_branch
-  expect Harness([first.with_pick(8)], lists) fails Flaw.missing_sleeve
+  expect Harness([first.with_pick(8)], lists) fails picks.Unlisted {}
 }
 
 test "after any steps, growing outward from the trunk finds each branch once" (steps: List<Step>) {

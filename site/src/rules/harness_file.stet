@@ -3,6 +3,7 @@ import json { Json, Node }
 import ./branch { Branch }
 import ./harness { Harness }
 import ./older_form { OlderForm }
+import ./picks
 import ./size_lists { SizeLists }
 import ./tree { Flaw }
 import ../example
@@ -18,7 +19,12 @@ data Contents { branches: List<Branch>, lists: SizeLists }
 data OlderFile { harness_branch: OlderForm }
 OlderFile is Json
 
-pub type Refusal = unknown(name: Text) | missing(name: Text) | flawed(Flaw) | unreadable
+pub type Refusal =
+  | unknown(name: Text)
+  | missing(name: Text)
+  | flawed(Flaw)
+  | unlisted_pick
+  | unreadable
 
 pub fn write(harness: Harness) -> Text {
   json.encode(HarnessFile {
@@ -47,13 +53,18 @@ fn renumbered(take contents: Contents) -> Harness {
     for index in 0..branch.wires.size { branch.wires[index].id = index + 1 }
     pick = branch.settings.picked_sleeve else continue
     at = contents.lists.sleeves.find_where(sleeve => sleeve.id == pick)
-      else fail Refusal.flawed(:missing_sleeve)
+      else fail Refusal.unlisted_pick
     branch.settings.picked_sleeve = at + 1
   }
 
   for index in 0..contents.lists.sleeves.size { contents.lists.sleeves[index].id = index + 1 }
   for index in 0..contents.lists.grommets.size { contents.lists.grommets[index].id = index + 1 }
-  Harness(contents.branches, contents.lists) catch flaw { fail Refusal.flawed(flaw) }
+  Harness(contents.branches, contents.lists) catch problem {
+    match problem {
+      Flaw(flaw) => fail Refusal.flawed(flaw)
+      picks.Unlisted(_) => fail Refusal.unlisted_pick
+    }
+  }
 }
 
 // The trunk leaves from nothing, so the other branches need a model of their own.

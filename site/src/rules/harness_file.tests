@@ -100,7 +100,7 @@ test "a pick keeps its sleeve when the rows are renumbered, even if its row has 
 // Once it's renumbered, CT-29 would have the id that CT-22 had.
 test "a file is refused if it picks a sleeve that its own list lacks" {
   without = write(picked_doors()).replace(`{"id":6,"name":"CT-22","bore":21.80,"wall":1.60},`, "")
-  expect read(without) fails Refusal.flawed(:missing_sleeve)
+  expect read(without) fails Refusal.unlisted_pick
 }
 
 test "a pick that's misspelled or left blank isn't taken for Automatic" {

@@ -8,6 +8,9 @@ pub fn row(pick: Int?, sleeves: [Sleeve]) -> Sleeve? {
   sleeves.first_where(sleeve => pick == sleeve.id)
 }
 
+// A branch picks a row that isn't in the list.
+pub data Unlisted {}
+
 pub fn are_listed(branches: [Branch], sleeves: [Sleeve]) -> Bool {
   branches.all(branch => {
     pick = branch.settings.picked_sleeve

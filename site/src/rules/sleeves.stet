@@ -82,10 +82,6 @@ pub spec fn is_right_choice(
 
 pub fn choose(sleeves: [Sleeve], bundle: Bundle, needs: Needs) -> Sleeve? {
   claim is_right_choice(result, sleeves, bundle, needs)
-  claim if result is some(chosen) { sleeves.has(chosen) and suits(chosen, bundle, needs) }
-  claim every sleeve in sleeves {
-    if suits(sleeve, bundle, needs) { result is some(chosen) and chosen.bore <= sleeve.bore }
-  }
 
   sleeves.filter(sleeve => sleeve.verdict(bundle, needs) is :fits).min_by(sleeve => sleeve.bore)
 }

@@ -3,7 +3,7 @@ import ./branch { Branch, BranchId, max_branches }
 
 part proofs/tree
 
-pub type Flaw = no_trunk | too_many | same_id | loop_back | missing_branch | missing_sleeve
+pub type Flaw = no_trunk | too_many | same_id | loop_back | missing_branch
 
 // The first branch is the trunk, every other leads back to it, and every row goes to a branch.
 pub spec fn is_sound(branches: [Branch]) -> Bool {

@@ -1,4 +1,3 @@
-import fields { Fields }
 import ./bundle { Bundle }
 import ./geometry { Point }
 import ./units { WireDiameter }
@@ -10,7 +9,6 @@ pub const max_wires = 500
 pub type WireCount = Int where 0 <= it <= max_wires
 
 pub data WireRow { key id: Int, diameter: WireDiameter, count: WireCount }
-pub WireRow is Fields
 
 pub fn total(rows: [WireRow]) -> Int { rows.sum(row => Int(row.count)) }
 

@@ -124,7 +124,7 @@ fn refuse(refusal: Refusal) {
     :missing(name) => "{say(:file_refused)} {say(:missing_name(name))}"
     :flawed(:loop_back) => "{say(:file_refused)} {say(:has_loop)}"
     :flawed(:missing_branch) => "{say(:file_refused)} {say(:lacks_branch)}"
-    :flawed(:missing_sleeve) => "{say(:file_refused)} {say(:lacks_sleeve)}"
+    :unlisted_pick => "{say(:file_refused)} {say(:lacks_sleeve)}"
     :flawed(_) | :unreadable => say(:file_refused)
   }
 
