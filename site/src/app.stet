@@ -5,12 +5,13 @@ import ./state
 import ./views/answers { Answers }
 import ./views/drawing { Drawing }
 import ./views/grommet_list { GrommetList }
+import ./views/open_file { OpeningQuestion }
 import ./views/order_list { OrderList }
 import ./views/overview { Overview }
 import ./views/presses
 import ./views/sleeve_list { SleeveList }
 import ./views/taping { Taping }
-import ./views/toolbar { OpeningQuestion, Toolbar }
+import ./views/toolbar { Toolbar }
 import ./views/wire_list { WireList }
 import ./words { say }
 

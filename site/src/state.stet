@@ -5,7 +5,6 @@ import ./example
 import ./rules/branch { Branch, BranchId, Settings }
 import ./rules/entering_spares { Advice }
 import ./rules/harness { Harness, Needed }
-import ./rules/opening { Consent, Question }
 import ./rules/order { Order }
 import ./rules/packings { Packings }
 import ./rules/picks
@@ -123,21 +122,20 @@ fn change(make_change: fn(edit Harness)) {
   save(harness => @history.change(edit harness, make_change))
 }
 
-// Returns the question, and changes nothing, if she has to be asked first. Another tab can make one
-// due while she's answering the last.
-pub fn open(file: Harness, consent: Consent) -> Question? {
+// Returns her harness and the one that was last in a file, with any work of another tab's that this
+// one hasn't heard of yet.
+pub fn read_latest() -> (Harness, Harness) {
   @saved.read_again()
   @filed.read_again()
-  opened = opening.open(@saved.value, @filed.value, file, consent)
-    else return opening.question(@saved.value, @filed.value, file)
+  (@saved.value, @filed.value)
+}
 
-  // An answer is a step even if it changes nothing, or the Undo that's offered would take back her
-  // last edit instead.
-  if consent != Consent {} or opened != @saved.value { @history.record(@saved.value) }
+// Puts a file's harness in place of hers, and selects its trunk.
+pub fn replace_harness(opened: Harness, is_undo_step: Bool) {
+  if is_undo_step { @history.record(@saved.value) }
   @saved.set(opened)
-  @filed.set(opened)
+  mark_as_filed(opened)
   @chosen = none
-  none
 }
 
 pub fn mark_as_filed(harness: Harness) { @filed.set(harness) }

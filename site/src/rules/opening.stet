@@ -9,14 +9,57 @@ import ../example
 
 pub type Choice = my_lists | files_lists
 
-// What she has answered. At first that's nothing.
-pub data Consent { choice: Choice? = none, gives_up_harness: Bool = false }
-
 // She's asked once, about either or both.
 pub data Question { about_lists: Bool, about_harness: Bool }
 
-// `filed` is the harness that she last saved or opened as a file.
-pub fn question(mine: Harness, filed: Harness, file: Harness) -> Question {
+// Her answer to a Question. It has a choice if she was asked about the lists.
+pub data Consent { choice: Choice?, gives_up_harness: Bool }
+
+pub type Outcome = opened(Harness) | ask(Question)
+
+// `filed` is the harness that she last saved or opened as a file. `consent` is none until she has
+// been asked. She's asked again if another tab's work has made more of the question due since.
+pub fn open(mine: Harness, filed: Harness, file: Harness, consent: Consent?) -> Outcome {
+  spec has_edited = not lists_agree(mine.lists, example.lists)
+  spec choice = consent?.choice
+  spec gives_up_harness = consent is some(given) and given.gives_up_harness
+
+  // Unless she agrees to lose them, her branches can still be found somewhere afterward.
+  claim if result is :opened(_) and not gives_up_harness {
+    any other in [example.harness(), filed, file] { branches_agree(mine, other) }
+  }
+
+  // Lists that she has edited are never lost, unless she chooses that.
+  claim if result is :opened(opened) and has_edited and choice != :files_lists {
+    lists_agree(opened.lists, mine.lists)
+  }
+
+  spec due = question(mine, filed, file)
+  claim (result is :ask(_))
+    == ((due.about_lists and choice is none) or (due.about_harness and not gives_up_harness))
+  claim if result is :ask(asked) { asked == due }
+
+  // Both lists go together, and all else comes from the file. Its picks only pass to other rows if
+  // its lists are set aside for different ones.
+  claim if result is :opened(opened) {
+    if choice == :my_lists and not lists_agree(mine.lists, file.lists) {
+      opened.lists == mine.lists and opened == file.with_lists(mine.lists)
+    } else {
+      opened == file
+    }
+  }
+
+  to_ask = question(mine, filed, file)
+  if to_ask.about_harness and consent?.gives_up_harness != true { return :ask(to_ask) }
+
+  match consent?.choice {
+    some(:my_lists) if not has_lists_of(mine, file) => :opened(file.with_lists(mine.lists))
+    none if to_ask.about_lists => :ask(to_ask)
+    else => :opened(file)
+  }
+}
+
+fn question(mine: Harness, filed: Harness, file: Harness) -> Question {
   claim result.about_lists
     == not (lists_agree(mine.lists, example.lists) or lists_agree(mine.lists, file.lists))
   claim result.about_harness
@@ -27,46 +70,6 @@ pub fn question(mine: Harness, filed: Harness, file: Harness) -> Question {
     about_harness: not (has_branches_of(mine, example.harness())
       or has_branches_of(mine, filed)
       or has_branches_of(mine, file)),
-  }
-}
-
-// Returns her harness once the file is open, or none if she has to be asked first.
-pub fn open(mine: Harness, filed: Harness, file: Harness, consent: Consent) -> Harness? {
-  spec has_edited = not lists_agree(mine.lists, example.lists)
-  spec choice = consent.choice
-
-  // Unless she agrees to lose them, her branches can still be found somewhere afterward.
-  claim if result is not none and not consent.gives_up_harness {
-    any other in [example.harness(), filed, file] { branches_agree(mine, other) }
-  }
-
-  // Lists that she has edited are never lost, unless she chooses that.
-  claim if result is some(opened) and has_edited and choice != :files_lists {
-    lists_agree(opened.lists, mine.lists)
-  }
-
-  spec due = question(mine, filed, file)
-  claim (result is none)
-    == ((due.about_lists and choice is none)
-      or (due.about_harness and not consent.gives_up_harness))
-
-  // Both lists go together, and all else comes from the file. Its picks only pass to other rows if
-  // its lists are set aside for different ones.
-  claim if result is some(opened) {
-    if choice == :my_lists and not lists_agree(mine.lists, file.lists) {
-      opened.lists == mine.lists and opened == file.with_lists(mine.lists)
-    } else {
-      opened == file
-    }
-  }
-
-  Question { about_lists, about_harness } = question(mine, filed, file)
-  if about_harness and not consent.gives_up_harness { return none }
-
-  match consent.choice {
-    some(:my_lists) if not has_lists_of(mine, file) => file.with_lists(mine.lists)
-    none if about_lists => none
-    else => file
   }
 }
 

@@ -1,5 +1,5 @@
-import ../harnesses { doors, left, pick, picked_doors, picks_of }
 import ./harness_file
+import ../harnesses { doors, left, pick, picked_doors, picks_of }
 
 fn mine() -> Harness {
   var edited = example.harness()
@@ -7,9 +7,10 @@ fn mine() -> Harness {
   edited
 }
 
-// Her harness is in a file, so only the lists can need a question.
+// Her harness is in a file, so only the lists can need a question. Returns none if she's asked it.
 fn open_filed(hers: Harness, file: Harness, choice: Choice?) -> Harness? {
-  open(hers, hers, file, Consent { choice })
+  consent = choice.map(it => Consent { choice: it, gives_up_harness: false })
+  if open(hers, hers, file, consent) is :opened(opened) { opened } else { none }
 }
 
 test "any one difference in a part number, a size, the order or the length needs a choice" {
@@ -94,7 +95,7 @@ test "her own file has her branches, though it numbers their rows and picks afre
   hers.change_branch(harnesses.trunk, it => _ = it.wires.remove(0))
   file = harness_file.read(harness_file.write(hers))
   expect picks_of(file) != picks_of(hers) and not is_warned(hers, file)
-  expect open(hers, example.harness(), file, Consent {}) == file
+  expect open(hers, example.harness(), file, none) == :opened(file)
 }
 
 test "a pick goes by its part number, and by its sizes too if that's blank or shared" {

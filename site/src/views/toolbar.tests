@@ -8,6 +8,7 @@ import ../steps {
   answer, drawn_wires, enter, kept, open_file, open_harness, open_with_wires, order, overview,
   select,
 }
+import ../rules/harness_file
 
 with test_tabs
 
