@@ -1,10 +1,9 @@
 // The grommets that the plant stocks, and what the page makes of each one.
 import icons { Icon }
 import unicode
-import extra/data_table
-import ./new_row
+import ./entry_table { EntryTable, RemoveRowButton, RowKind, start_entry }
 import ./numbers { NumberInput }
-import ./parts { RemoveButton, part_columns }
+import ./parts { part_columns }
 import ./paste { PasteButton }
 import ../rules/grommets { Grommet }
 import ../rules/sizing { Sizing }
@@ -13,8 +12,6 @@ import ../words { say }
 
 pub view GrommetList() {
   live columns = part_columns(("smallest", say(:seals_from)), ("largest", say(:seals_to)))
-  live table =
-    data_table.table(state.inputs.lists.grommets, row => "{row.id}", @columns, is_paged: false)
 
   <section class="card" id="grommet-list">
     <header>
@@ -24,17 +21,15 @@ pub view GrommetList() {
         <Icon name={icons.plus}/>{say(:add_grommet)}
       </button>
     </header>
-    <data_table.Table
-      id="grommet-rows"
-      class="entries"
-      table={@table}
+    <EntryTable
+      kind={:grommet}
       label={say(:grommet_list)}
-      empty={say(:no_rows)}
-      on.focusin={new_row.hear_focus()}
-      on.change={new_row.hear_change()}
+      rows={state.inputs.lists.grommets}
+      id_of={row => row.id}
+      columns={@columns}
     >
       view cell(grommet, field) { <GrommetCell grommet={grommet} field={field}/> }
-    </data_table.Table>
+    </EntryTable>
   </section>
 }
 
@@ -43,7 +38,7 @@ view GrommetCell(grommet: Grommet, field: Str) {
 
   match field {
     "name" => <input
-      id="grommet-{id}"
+      id={RowKind.grommet.first_field_id(id)}
       aria-label={say(:name_of(row))}
       value={grommet.name}
       on.change={change_grommet(id, it => it.name = unicode.trim(value))}
@@ -63,8 +58,8 @@ view GrommetCell(grommet: Grommet, field: Str) {
     "verdict" => if state.sizing is some(sizing) {
       <GrommetBadge grommet={grommet} sizing={sizing}/>
     }
-    else => <RemoveButton
-      name={row}
+    else => <RemoveRowButton
+      row_name={row}
       on.remove={state.change_lists(lists => lists.grommets.retain(it => it.id != id))}
     />
   }
@@ -84,7 +79,7 @@ view GrommetBadge(grommet: Grommet, sizing: Sizing) {
 
 fn add_grommet() {
   state.change_lists(lists => lists.add_grommet())
-  if state.inputs.lists.grommets is [.., added] { new_row.start("grommet", added.id) }
+  if state.inputs.lists.grommets is [.., added] { start_entry(:grommet, added.id) }
 }
 
 fn change_grommet(id: Int, make_change: pure fn(edit Grommet)) {

@@ -1,7 +1,5 @@
-import icons { Icon }
 import extra/data_table
 import widgets/toasts
-import ./presses { RemovingButton }
 import ../rules/branch { Branch, BranchId }
 import ../rules/bundle { Bundle }
 import ../rules/sleeves { Needs, Sleeve }
@@ -15,12 +13,6 @@ pub view Field(label: Str, unit: Str, children: view()) {
     {label}
     <span class="input">children() <span aria-hidden="true">{unit}</span></span>
   </label>
-}
-
-pub view RemoveButton(name: Str, on.remove) {
-  <RemovingButton class="ghost icon small" aria-label={say(:remove(name))} on.remove={on.remove()}>
-    <Icon name={icons.x}/>
-  </RemovingButton>
 }
 
 // A figure, and a sentence that explains it.

@@ -1,10 +1,9 @@
 // The sleeves that the plant stocks, and what the page makes of each one.
 import icons { Icon }
 import unicode
-import extra/data_table
-import ./new_row
+import ./entry_table { EntryTable, RemoveRowButton, RowKind, start_entry }
 import ./numbers { NumberInput }
-import ./parts { RemoveButton, part_columns }
+import ./parts { part_columns }
 import ./paste { PasteButton }
 import ../rules/sizing { Sizing }
 import ../rules/sleeves { Sleeve }
@@ -13,8 +12,6 @@ import ../words { say }
 
 pub view SleeveList() {
   live columns = part_columns(("bore", say(:bore)), ("wall", say(:wall)))
-  live table =
-    data_table.table(state.inputs.lists.sleeves, row => "{row.id}", @columns, is_paged: false)
 
   <section class="card" id="sleeve-list">
     <header>
@@ -24,17 +21,15 @@ pub view SleeveList() {
         <Icon name={icons.plus}/>{say(:add_sleeve)}
       </button>
     </header>
-    <data_table.Table
-      id="sleeve-rows"
-      class="entries"
-      table={@table}
+    <EntryTable
+      kind={:sleeve}
       label={say(:sleeve_list)}
-      empty={say(:no_rows)}
-      on.focusin={new_row.hear_focus()}
-      on.change={new_row.hear_change()}
+      rows={state.inputs.lists.sleeves}
+      id_of={row => row.id}
+      columns={@columns}
     >
       view cell(sleeve, field) { <SleeveCell sleeve={sleeve} field={field}/> }
-    </data_table.Table>
+    </EntryTable>
   </section>
 }
 
@@ -43,7 +38,7 @@ view SleeveCell(sleeve: Sleeve, field: Str) {
 
   match field {
     "name" => <input
-      id="sleeve-{id}"
+      id={RowKind.sleeve.first_field_id(id)}
       aria-label={say(:name_of(row))}
       value={sleeve.name}
       on.change={change_sleeve(id, it => it.name = unicode.trim(value))}
@@ -63,8 +58,8 @@ view SleeveCell(sleeve: Sleeve, field: Str) {
     "verdict" => if state.settings.has_sleeve and state.sizing is some(sizing) {
       <SleeveBadge sleeve={sleeve} sizing={sizing}/>
     }
-    else => <RemoveButton
-      name={row}
+    else => <RemoveRowButton
+      row_name={row}
       on.remove={state.change_lists(lists => lists.sleeves.retain(it => it.id != id))}
     />
   }
@@ -83,7 +78,7 @@ view SleeveBadge(sleeve: Sleeve, sizing: Sizing) {
 
 fn add_sleeve() {
   state.change_lists(lists => lists.add_sleeve())
-  if state.inputs.lists.sleeves is [.., added] { new_row.start("sleeve", added.id) }
+  if state.inputs.lists.sleeves is [.., added] { start_entry(:sleeve, added.id) }
 }
 
 fn change_sleeve(id: Int, make_change: pure fn(edit Sleeve)) {

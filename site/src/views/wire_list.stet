@@ -1,9 +1,9 @@
 import icons { Icon }
 import unicode
 import extra/data_table
-import ./new_row
+import ./entry_table { EntryTable, RemoveRowButton, RowKind, start_entry }
 import ./numbers { NumberInput }
-import ./parts { Field, RemoveButton, branch_name, name_of_branch }
+import ./parts { Field, branch_name, name_of_branch }
 import ../rules/branch { RoutedRow }
 import ../rules/tree
 import ../rules/units { WireDiameter }
@@ -17,7 +17,6 @@ pub view WireList() {
     data_table.column("goes_to", say(:goes_to), sortable: false, has_data: false),
     data_table.actions_column(say(:actions)),
   ]
-  live table = data_table.table(state.selected.wires, row => "{row.id}", @columns, is_paged: false)
 
   <section class="card wires" id="wires">
     <label>
@@ -45,16 +44,15 @@ pub view WireList() {
     if state.selected.wires.is_empty() and not state.runs.is_empty() {
       <p class="muted none-here">{say(:none_entered_here)}</p>
     } else {
-      <data_table.Table
-        id="wire-rows"
-        class="entries"
-        table={@table}
+      <EntryTable
+        kind={:wire}
         label={say(:wires_in_branch)}
-        empty={say(:no_rows)}
-        on.focusin={new_row.hear_focus()}
+        rows={state.selected.wires}
+        id_of={row => row.id}
+        columns={@columns}
       >
         view cell(row, field) { <WireCell row={row} field={field}/> }
-      </data_table.Table>
+      </EntryTable>
     }
     <PassingRows/>
     <Field label={say(:factor)} unit="× √Σd²">
@@ -93,7 +91,7 @@ view WireCell(row: RoutedRow, field: Str) {
   match field {
     "diameter" => <Swatched diameter={row.diameter}>
       <NumberInput
-        id="wire-{row.id}"
+        id={RowKind.wire.first_field_id(row.id)}
         kind={numbers.wire_diameter}
         aria-label={say(:diameter_of(name))}
         number={row.diameter}
@@ -118,7 +116,7 @@ view WireCell(row: RoutedRow, field: Str) {
       </select>
       <span class="printed-end">{name_of_branch(row.goes_to)}</span>
     }
-    else => <RemoveButton name={name} on.remove={remove_row(row.id)}/>
+    else => <RemoveRowButton row_name={name} on.remove={remove_row(row.id)}/>
   }
 }
 
@@ -163,7 +161,7 @@ view Swatched(diameter: WireDiameter, children: view()) {
 
 fn add_row() {
   state.change_branch(branch => branch.add_wire_row())
-  if state.selected.wires is [.., added] { new_row.start("wire", added.id) }
+  if state.selected.wires is [.., added] { start_entry(:wire, added.id) }
 }
 
 fn change_row(id: Int, make_change: pure fn(edit RoutedRow)) {
