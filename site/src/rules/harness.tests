@@ -1,4 +1,5 @@
 import ./pasted
+import ./sleeves { Sleeve }
 import ./tree { Flaw }
 import ../example
 import ../harnesses {
@@ -88,7 +89,7 @@ test "a pick stays with its row until that's removed, and a new row with its id 
   expect picks_of(made) == [none, 5, 6, 7]
 
   made.change_lists(lists => lists.sleeves.retain(it => it.id != 7))
-  made.change_lists(lists => lists.add_sleeve())
+  made.change_lists(lists => lists.add<Sleeve>())
   expect made.lists.sleeves[6].id == 7 and picks_of(made) == [none, 5, 6, none]
 }
 

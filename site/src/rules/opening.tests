@@ -25,7 +25,7 @@ test "any one difference in a part number, a size, the order or the length needs
     6 => lists.grommets[6].smallest = 28.01
     7 => lists.grommets[6].largest = 35.01
     8 => lists.grommets.swap(5, 6)
-    else => lists.add_grommet()
+    else => lists.add<Grommet>()
   }
 
   expect open_filed(mine(), mine().with_lists(lists), none) is none

@@ -1,4 +1,3 @@
-import extra/data_table
 import widgets/toasts
 import ../rules/branch { Branch, BranchId }
 import ../rules/bundle { Bundle }
@@ -58,15 +57,4 @@ pub fn tell_of_lost_picks(branches: [BranchId]) {
 
   names = branches.map(id => name_of_branch(id)).join(", ")
   toasts.show(say(:picks_lost(branches.size, names)), kind: :warning, duration: 15s)
-}
-
-// Each of a part's two measurements is given as its field and its heading.
-pub fn part_columns(first: (Str, Text), second: (Str, Text)) -> List<data_table.Column> {
-  [
-    data_table.column("name", say(:part_number)),
-    data_table.column("verdict", say(:verdict), width: 140, has_data: false),
-    data_table.column(first.0, first.1, width: 116),
-    data_table.column(second.0, second.1, width: 116),
-    data_table.actions_column(say(:actions), width: 52),
-  ]
 }

@@ -1,20 +1,16 @@
 import icons { Icon }
 import widgets/dialog
 import ./parts { tell_of_lost_picks }
+import ./size_list { SizeList }
 import ../rules/pasted { Problem }
 import ../state
-import ../words { Say, say }
-
-pub table SizeList | title: Say      | columns: Say {
-  sleeves          | :paste_sleeves  | :sleeve_columns
-  grommets         | :paste_grommets | :grommet_columns
-}
+import ../words { say }
 
 pub view PasteButton(list: SizeList) {
   var is_open = false
 
   <button class="ghost small" on.click={@is_open = true}>
-    <Icon name={icons.clipboard_paste}/>{say(list.title)}
+    <Icon name={icons.clipboard_paste}/>{say(list.paste)}
   </button>
   if @is_open { <PasteDialog list={list} on.close={@is_open = false}/> }
 }
@@ -32,10 +28,10 @@ view PasteDialog(list: SizeList, on.close) {
     on.close()
   }
 
-  <dialog.AlertDialog aria-label={say(list.title)} on.close={on.close()}>
+  <dialog.AlertDialog aria-label={say(list.paste)} on.close={on.close()}>
     <form on.submit={submit()}>
-      <h2>{say(list.title)}</h2>
-      <p>{say(list.columns)}</p>
+      <h2>{say(list.paste)}</h2>
+      <p>{say(list.paste_hint)}</p>
       <textarea
         aria-label={say(:pasted_rows)}
         autofocus
