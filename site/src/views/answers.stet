@@ -1,10 +1,12 @@
 // The sleeve, the grommet and the spares, each beside the settings that decide it.
+import ./cards { Answer, Field }
+import ./names { grommet_name, sleeve_name }
 import ./numbers { NumberInput }
-import ./parts { Answer, Field, PickedName }
+import ./picking { SleeveChoice, misfit }
 import ../rules/branch { Seat, SpareRoom }
 import ../rules/plan { Plan }
 import ../rules/sizing { Sizing }
-import ../rules/sleeves { Sleeve }
+import ../rules/sleeves
 import ../state
 import ../words { say }
 
@@ -19,7 +21,7 @@ pub view Answers() {
       />
       if state.settings.has_sleeve {
         if state.sizing is some(sizing) { <SleeveAnswer sizing={sizing}/> }
-        <div class="settings"><SleeveField/><FillLimitField/></div>
+        <div class="settings"><SleeveChoice/><FillLimitField/></div>
       } else {
         <Answer figure={say(:switched_off)}>{say(:has_no_sleeve)}</Answer>
       }
@@ -78,7 +80,7 @@ view SleeveAnswer(sizing: Sizing) {
 
   if sizing.sleeve is some(sleeve) {
     fill = sleeve.fill(sizing.bundle)
-    <Answer figure={parts.name_or(sleeve.name, sleeve.bore)}>
+    <Answer figure={sleeve_name(sleeve)}>
       {say(:sleeve_detail("{sleeve.bore}", "{sizing.taped_diameter}", "{fill}"))}
     </Answer>
     <div class="gauge" aria-hidden="true">
@@ -86,10 +88,10 @@ view SleeveAnswer(sizing: Sizing) {
       <i style.left="{limit}%"></i>
     </div>
   } else if state.picked is some(picked)
-      and parts.misfit(picked, sizing.bundle, sizing.needs) is some(reason) {
+      and misfit(picked, sizing.bundle, sizing.needs) is some(reason) {
     least = sleeves.least_bore(sizing.bundle, sizing.needs)
     <Answer figure={reason} is_missing={true}>
-      {say(:pick_unfit(parts.name_or(picked.name, picked.bore), "{least}"))}
+      {say(:pick_unfit(sleeve_name(picked), "{least}"))}
     </Answer>
   } else {
     <Answer figure={say(:none_fits)} is_missing={true}>
@@ -100,7 +102,7 @@ view SleeveAnswer(sizing: Sizing) {
 
 view GrommetAnswer(sizing: Sizing) {
   match (sizing.seat_diameter, sizing.grommet) {
-    (some(seat), some(grommet)) => <Answer figure={parts.name_or(grommet.name, grommet.largest)}>
+    (some(seat), some(grommet)) => <Answer figure={grommet_name(grommet)}>
       {say(:grommet_detail("{grommet.smallest}", "{grommet.largest}", "{seat}"))}
     </Answer>
     (some(seat), none) => <Answer figure={say(:none_fits)} is_missing={true}>
@@ -127,46 +129,10 @@ view SparesAnswer(plan: Plan) {
   if state.spares_advice is :warning(sleeve, grommet) {
     <p class="alert warning" role="status">
       {say(:packed_again)}
-      if sleeve is some(it) { " {say(:would_not_fit(parts.name_or(it.name, it.bore)))}" }
-      if grommet is some(it) {
-        " {say(:would_not_seal(parts.name_or(it.name, it.largest)))}"
-      }
+      if sleeve is some(it) { " {say(:would_not_fit(sleeve_name(it)))}" }
+      if grommet is some(it) { " {say(:would_not_seal(grommet_name(it)))}" }
     </p>
   }
-}
-
-view SleeveField() {
-  <label>
-    {say(:sleeve_choice)}
-    <select
-      value={state.settings.picked_sleeve}
-      on.change={state.change_settings(it => it.picked_sleeve = value)}
-    >
-      <option value="">{say(:automatic)}</option>
-      for sleeve in state.inputs.lists.sleeves { <SleeveOption sleeve={sleeve}/> }
-    </select>
-    <span class="printed-choice">
-      if state.picked is some(picked) { <PickedName sleeve={picked}/> } else { {say(:automatic)} }
-    </span>
-  </label>
-}
-
-// A sleeve is only offered if it fits. The bore tells apart rows that share a part number.
-view SleeveOption(sleeve: Sleeve) {
-  reason = if state.sizing is some(sizing) {
-    parts.misfit(sleeve, sizing.bundle, sizing.needs)
-  } else {
-    none
-  }
-
-  <option value={sleeve.id} disabled={reason is not none}>
-    {parts.name_or(sleeve.name, sleeve.bore)}
-    if reason is some(why) {
-      " · {why}"
-    } else if not sleeve.name.is_blank() {
-      " · Ø {sleeve.bore} mm"
-    }
-  </option>
 }
 
 view FillLimitField() {

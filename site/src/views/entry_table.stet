@@ -4,7 +4,7 @@ import browser
 import fields { Fields }
 import icons { Icon }
 import extra/data_table
-import ./presses { RemovingButton }
+import ./presses { SinglePressButton }
 import ../words { say }
 
 pub table RowKind | prefix: Literal {
@@ -44,13 +44,13 @@ pub view EntryTable<Row: Fields + Owned + Copy>(
 }
 
 pub view RemoveRowButton(row_name: Str, on.remove) {
-  <RemovingButton
+  <SinglePressButton
     class="ghost icon small"
     aria-label={say(:remove(row_name))}
-    on.remove={on.remove()}
+    on.press={on.remove()}
   >
     <Icon name={icons.x}/>
-  </RemovingButton>
+  </SinglePressButton>
 }
 
 // Call this once a row has been added.

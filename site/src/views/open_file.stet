@@ -5,7 +5,7 @@ import icons { Icon }
 import uploads
 import widgets/dialog
 import widgets/toasts
-import ./parts { tell_of_lost_picks }
+import ./picking { tell_of_lost_picks }
 import ../rules/harness { Harness }
 import ../rules/harness_file { Refusal }
 import ../rules/opening { Choice, Consent, Question }

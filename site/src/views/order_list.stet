@@ -1,7 +1,7 @@
 // The parts to order for the whole harness.
 import fields { Fields }
 import extra/data_table
-import ./parts { name_of_branch }
+import ./names { branch_name_by_id }
 import ../rules/branch { max_branches }
 import ../rules/order { Order }
 import ../rules/tape { Meters }
@@ -32,7 +32,7 @@ pub view OrderList() {
     <h2>{say(:parts_to_order)}</h2>
     if not incomplete.is_empty() {
       <p class="alert warning" role="status">
-        {say(:incomplete(incomplete.size, incomplete.map(id => name_of_branch(id)).join(", ")))}
+        {say(:incomplete(incomplete.size, incomplete.map(id => branch_name_by_id(id)).join(", ")))}
       </p>
     }
     <data_table.Table

@@ -4,8 +4,9 @@ import icons { Icon }
 import extra/data_table
 import extra/viewers/nesting
 import widgets/toasts
-import ./parts { PickedName, branch_name, name_of_branch }
-import ./presses { RemovingButton }
+import ./names { branch_name, branch_name_by_id, grommet_name, sleeve_name }
+import ./picking { PickedName, misfit }
+import ./presses { SinglePressButton }
 import ../rules/branch { BranchId, max_branches }
 import ../rules/picks
 import ../rules/sizing { Sizing }
@@ -40,13 +41,13 @@ pub view Overview() {
     <header>
       <h2>{say(:branches)}</h2>
       <div class="row">
-        <RemovingButton
+        <SinglePressButton
           class="ghost small"
           disabled={state.selected.leaves_from is none}
-          on.remove={remove_branch()}
+          on.press={remove_branch()}
         >
           <Icon name={icons.x}/>{say(:remove_branch)}
-        </RemovingButton>
+        </SinglePressButton>
         <button
           class="small"
           disabled={state.inputs.branches.size == max_branches}
@@ -89,7 +90,7 @@ view BranchCell(found: Surveyed, depth: Int, field: Str) {
     >
       {branch_name(branch)}
     </button>
-    "leaves_from" => if branch.leaves_from is some(id) { {name_of_branch(id)} } else { "—" }
+    "leaves_from" => if branch.leaves_from is some(id) { {branch_name_by_id(id)} } else { "—" }
     "wires" => "{found.wire_count}"
     _ if found.sizing is some(sizing) => <Figure found={found} sizing={sizing} field={field}/>
     "diameter" if found.wire_count > 0 => <span class="danger">{say(:too_many)}</span>
@@ -108,15 +109,15 @@ view Figure(found: Surveyed, sizing: Sizing, field: Str) {
     ("fill", none, _) => "—"
     ("sleeve", _, _) if settings.has_sleeve and picked is some(sleeve) => {
       <PickedName sleeve={sleeve}/>
-      if parts.misfit(sleeve, sizing.bundle, sizing.needs) is some(reason) {
+      if misfit(sleeve, sizing.bundle, sizing.needs) is some(reason) {
         " " <span class="danger">{reason}</span>
       }
     }
-    ("sleeve", some(sleeve), _) => "{parts.name_or(sleeve.name, sleeve.bore)}"
+    ("sleeve", some(sleeve), _) => "{sleeve_name(sleeve)}"
     ("sleeve", none, _) if not settings.has_sleeve => <span class="muted">
       {say(:switched_off)}
     </span>
-    ("grommet", _, some(grommet)) => "{parts.name_or(grommet.name, grommet.largest)}"
+    ("grommet", _, some(grommet)) => "{grommet_name(grommet)}"
     ("grommet", _, none) if not settings.has_grommet => <span class="muted">
       {say(:switched_off)}
     </span>
@@ -134,8 +135,8 @@ fn add_branch() {
 fn remove_branch() {
   name = branch_name(state.selected)
   message = match state.remove_branch() {
-    some(:by_branch(other)) => say(:kept_by_branch(name, name_of_branch(other)))
-    some(:by_row_in(other)) => say(:kept_by_row(name, name_of_branch(other)))
+    some(:by_branch(other)) => say(:kept_by_branch(name, branch_name_by_id(other)))
+    some(:by_row_in(other)) => say(:kept_by_row(name, branch_name_by_id(other)))
     some(:as_trunk) | none => return
   }
 

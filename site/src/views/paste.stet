@@ -1,6 +1,6 @@
 import icons { Icon }
 import widgets/dialog
-import ./parts { tell_of_lost_picks }
+import ./picking { tell_of_lost_picks }
 import ./size_list { SizeList }
 import ../rules/pasted { Problem }
 import ../state

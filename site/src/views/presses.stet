@@ -18,8 +18,9 @@ pub fn remember(press: PointerEvent) {
   @last_press = press
 }
 
-pub view RemovingButton(children: view(), on.remove, ...button) {
-  <button on.click={if is_deliberate(event) { on.remove() }} ...>
+// Every button that removes something is one of these.
+pub view SinglePressButton(children: view(), on.press, ...button) {
+  <button on.click={if is_deliberate(event) { on.press() }} ...>
     children()
   </button>
 }

@@ -1,5 +1,5 @@
+import ./cards { Answer, Field }
 import ./numbers { NumberInput }
-import ./parts { Answer, Field }
 import ./spiral { Spiral }
 import ../state
 import ../words { say }

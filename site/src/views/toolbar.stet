@@ -1,7 +1,7 @@
 import icons { Icon }
 import locale
 import ./open_file { OpenFileButton }
-import ./presses { RemovingButton }
+import ./presses { SinglePressButton }
 import ./save_file { SaveFileButton }
 import ../state
 import ../words { say }
@@ -14,13 +14,13 @@ pub view Toolbar() {
     <button class="ghost" disabled={not state.can_redo} on.click={state.go_forward()}>
       <Icon name={icons.redo_2}/><span>{say(:redo)}</span>
     </button>
-    <RemovingButton
+    <SinglePressButton
       class="ghost"
       disabled={state.selected.wires.is_empty()}
-      on.remove={state.change_branch(branch => branch.wires.clear())}
+      on.press={state.change_branch(branch => branch.wires.clear())}
     >
       <Icon name={icons.eraser}/><span>{say(:clear_wires)}</span>
-    </RemovingButton>
+    </SinglePressButton>
     <OpenFileButton/>
     <SaveFileButton/>
     <button class="ghost" on.click={Window.print()}>

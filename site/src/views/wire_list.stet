@@ -1,9 +1,10 @@
 import icons { Icon }
 import unicode
 import extra/data_table
+import ./cards { Field }
 import ./entry_table { EntryTable, RemoveRowButton, RowKind, start_entry }
+import ./names { branch_name, branch_name_by_id }
 import ./numbers { NumberInput }
-import ./parts { Field, branch_name, name_of_branch }
 import ../rules/branch { RoutedRow }
 import ../rules/tree
 import ../rules/units { WireDiameter }
@@ -114,7 +115,7 @@ view WireCell(row: RoutedRow, field: Str) {
           <option value={branch.id}>{branch_name(branch)}</option>
         }
       </select>
-      <span class="printed-end">{name_of_branch(row.goes_to)}</span>
+      <span class="printed-end">{branch_name_by_id(row.goes_to)}</span>
     }
     else => <RemoveRowButton row_name={name} on.remove={remove_row(row.id)}/>
   }
@@ -146,8 +147,8 @@ view PassingRows() {
       match field {
         "diameter" => <Swatched diameter={run.row.diameter}>"{run.row.diameter}"</Swatched>
         "count" => "{run.row.count}"
-        "from" => "{name_of_branch(run.from)}"
-        else => "{name_of_branch(run.row.goes_to)}"
+        "from" => "{branch_name_by_id(run.from)}"
+        else => "{branch_name_by_id(run.row.goes_to)}"
       }
     }
   </data_table.Table>
