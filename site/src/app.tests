@@ -1,5 +1,4 @@
-import json
-import test_tabs { BoundingBox, BrowserTab, css, open_blank_tab, open_tab }
+import test_tabs { BoundingBox, BrowserTab, css, open_tab }
 import ./example
 import ./harnesses { branch_of, doors, like_rows, lone, one_of_each }
 import ./rules/branch { RoutedRow, Settings }
@@ -9,8 +8,8 @@ import ./rules/sleeves { Sleeve }
 import ./rules/tape { Tape }
 import ./rules/wires { WireRow }
 import ./steps {
-  answer, enter, enter_pair, name_fields, number_fields, open_harness, open_with_wires, order,
-  overview, select, table_rows,
+  answer, enter, enter_pair, kept_text, name_fields, number_fields, open_harness, open_with_wires,
+  order, overview, select, table_rows,
 }
 
 with test_tabs
@@ -50,11 +49,7 @@ test "the page fits a phone" {
 }
 
 fn open_on_phone(saved: Harness, is_spanish: Bool) -> BrowserTab {
-  tab = open_blank_tab()
-  tab.add_touch_screen()
-  tab.store(:local, "job", json.encode(saved))
-  tab.resize(390, 800)
-  tab.visit("/")
+  tab = open_harness(saved, is_phone: true)
   if is_spanish { tab.click("Español") }
   tab
 }
@@ -244,7 +239,7 @@ test "in any field, no-break spaces around an entry make no difference" {
   for field in name_fields + number_fields {
     enter(plain, field, "1")
     enter(spaced, field, "\u{a0}1\u{202f}")
-    expect spaced.stored(:local, "job") == plain.stored(:local, "job")
+    expect kept_text(spaced) == kept_text(plain)
   }
 }
 
@@ -255,9 +250,9 @@ test "in any field, printing or leaving the page does what Enter would have done
   interruption = each(Interruption.print, Interruption.reload)
   (hasty, careful) = (open_harness(one_of_each()), open_harness(one_of_each(), browser: "another"))
   for field in name_fields + number_fields {
-    before = careful.stored(:local, "job")
+    before = kept_text(careful)
     enter(careful, field, "1")
-    expect careful.stored(:local, "job") != before
+    expect kept_text(careful) != before
 
     hasty.type(field, "1")
     match interruption {
@@ -269,7 +264,7 @@ test "in any field, printing or leaving the page does what Enter would have done
       :reload => hasty.reload()
     }
 
-    expect hasty.stored(:local, "job") == careful.stored(:local, "job")
+    expect kept_text(hasty) == kept_text(careful)
   }
 }
 
@@ -422,12 +417,8 @@ test "forty branches print in full, with every row's two ends and nothing cut of
 
 test "at any width, the overview, the routes and the parts show every figure" {
   set_time_limit(240s)
-  tab = open_blank_tab()
-  tab.add_touch_screen()
   is_long = each(false, true)
-  tab.store(:local, "job", json.encode(if is_long { long_chain(9) } else { doors() }))
-  tab.visit("/")
-  if each(false, true) { tab.click("Español") }
+  tab = open_on_phone(if is_long { long_chain(9) } else { doors() }, each(false, true))
   tab.click(css(if is_long { "#branch-2" } else { "#branch-4" }))
   for width in screen_widths {
     tab.resize(width, 800)

@@ -11,10 +11,40 @@ pub fn enter(tab: BrowserTab, field: Str, text: Str) {
   tab.press_in(field, "enter")
 }
 
-pub fn open_harness(saved: Harness, browser: Str = "tab") -> BrowserTab {
+pub fn add_row(tab: BrowserTab, count: Str, diameter: Str) {
+  tab.click("Add a size")
+  row = kept(tab).trunk().wires.size
+  enter(tab, "Diameter of wire size {row}", diameter)
+  enter(tab, "Quantity of wire size {row}", count)
+}
+
+// Opens the page in a browser that has kept this text as her work.
+pub fn open_kept(text: Str, browser: Str = "tab", is_phone: Bool = false) -> BrowserTab {
   tab = open_blank_tab(browser: browser)
-  tab.store(:local, "job", json.encode(saved))
+  if is_phone {
+    tab.add_touch_screen()
+    tab.resize(390, 800)
+  }
+
+  tab.store(:local, "job", text)
   tab.visit("/")
+  tab
+}
+
+pub fn open_harness(saved: Harness, browser: Str = "tab", is_phone: Bool = false) -> BrowserTab {
+  open_kept(json.encode(saved), browser: browser, is_phone: is_phone)
+}
+
+// Opens the page with the example's size lists, and wires of just one size.
+pub fn open_with_wires(count: WireCount, diameter: WireDiameter) -> BrowserTab {
+  open_harness(lone(wires: [WireRow { id: 1, diameter, count }]))
+}
+
+// Makes the pair, which is two 6 mm wires, as someone would on a first visit.
+pub fn enter_pair() -> BrowserTab {
+  tab = open_tab("/")
+  tab.click("Clear wires")
+  add_row(tab, "2", "6")
   tab
 }
 
@@ -23,13 +53,27 @@ pub fn open_file(tab: BrowserTab, text: Str, button: Str = "Open file") {
   tab.type(button, "branch.json")
 }
 
-pub fn paste_list(tab: BrowserTab, button: Str, rows: Str) {
+// Leaves the dialog open, with the rows in it.
+pub fn start_pasting(tab: BrowserTab, button: Str, rows: Str) {
   tab.click(button)
   tab.paste("Rows from a spreadsheet", rows)
+}
+
+pub fn paste_list(tab: BrowserTab, button: Str, rows: Str) {
+  start_pasting(tab, button, rows)
   tab.click("Replace the list")
 }
 
-pub fn kept(tab: BrowserTab) -> Harness? { json.try_decode<Harness>(try tab.stored(:local, "job")) }
+pub fn kept_text(tab: BrowserTab) -> Text? { tab.stored(:local, "job") }
+
+pub fn kept(tab: BrowserTab) -> Harness {
+  json.try_decode<Harness>(kept_text(tab) else "") else panic("no harness was kept")
+}
+
+// Saves a harness as another tab would, just before this one has heard of it.
+pub fn keep_unheard(tab: BrowserTab, saved: Harness) {
+  tab.store(:local, "job", json.encode(saved), is_heard: false)
+}
 
 pub fn select(tab: BrowserTab, branch: Str) { tab.click(css("#overview td button", text: branch)) }
 
@@ -53,21 +97,6 @@ pub fn table_rows(tab: BrowserTab, within: Str, columns: Int) -> List<Text> {
 pub fn overview(tab: BrowserTab) -> List<Text> { table_rows(tab, "#overview", 8) }
 
 pub fn order(tab: BrowserTab) -> List<Text> { table_rows(tab, "#order", 3) }
-
-// Opens the page with the example's size lists, and wires of just one size.
-pub fn open_with_wires(count: WireCount, diameter: WireDiameter) -> BrowserTab {
-  open_harness(lone(wires: [WireRow { id: 1, diameter, count }]))
-}
-
-// Makes the pair, which is two 6 mm wires, as someone would on a first visit.
-pub fn enter_pair() -> BrowserTab {
-  tab = open_tab("/")
-  tab.click("Clear wires")
-  tab.click("Add a size")
-  enter(tab, "Diameter of wire size 1", "6")
-  enter(tab, "Quantity of wire size 1", "2")
-  tab
-}
 
 // These are the fields that the page has for `harnesses.one_of_each`.
 pub const name_fields: List<Text> = [

@@ -1,12 +1,12 @@
 // Files and kept work from before there were harnesses, or picks, still open.
 import json
-import test_tabs { css, open_blank_tab }
+import test_tabs { css }
 import ./harness_file {
   Refusal, expect_renumbered, expect_slips_refused, expect_strict, read, saved_door, write,
 }
 import ../example
 import ../harnesses { doors, lone, picked_doors }
-import ../steps { answer, choice, kept, open_file, open_harness, overview, select }
+import ../steps { answer, choice, kept, open_file, open_harness, open_kept, overview, select }
 
 fn older_file(form: OlderForm) -> Text { "\{\"harness_branch\":{json.encode(form)}}" }
 
@@ -70,17 +70,13 @@ test "wherever a name is deleted, left blank or added, an older file is refused 
 }
 
 test "work that the browser kept before branches had names still opens" with test_tabs {
-  tab = open_blank_tab()
-  tab.store(:local, "job", `{"wires":[{"id":1,"diameter":6,"count":2}],"fill_limit":40}`)
-  tab.visit("/")
+  tab = open_kept(`{"wires":[{"id":1,"diameter":6,"count":2}],"fill_limit":40}`)
   expect tab.count(css(".wire")) == 2 and tab.value("Fill limit") == "40"
 }
 
 test "older work that has only its wires gets the old settings, and empty size lists"
     with test_tabs {
-  tab = open_blank_tab()
-  tab.store(:local, "job", `{"wires":[{"id":1,"diameter":6,"count":2}]}`)
-  tab.visit("/")
+  tab = open_kept(`{"wires":[{"id":1,"diameter":6,"count":2}]}`)
   expect overview(tab) == ["Branch 1 | — | 2 | 12.00 mm | None fits | — | — | 5.14 m"]
   expect tab.texts(css("#estimate .figure")) == ["10.18 mm"]
   expect tab.count(css(".size-lists td input")) == 0
@@ -157,9 +153,8 @@ test "a file or kept work from before there were picks opens with every branch o
   tab.click("Replace my harness")
   expect kept(tab) == doors()
 
-  older = open_blank_tab(browser: "another")
   contents = json.parse(doors_before_picks).at("harness").json()
-  older.store(:local, "job", contents.replace(`{"branches"`, `{"stet_version":2,"branches"`))
-  older.visit("/")
+  as_kept = contents.replace(`{"branches"`, `{"stet_version":2,"branches"`)
+  older = open_kept(as_kept, browser: "another")
   expect overview(older) == overview(tab) and choice(older) == "Automatic"
 }

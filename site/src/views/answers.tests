@@ -6,7 +6,7 @@ import ../rules/grommets { Grommet }
 import ../rules/harness { Harness }
 import ../rules/wires { WireRow }
 import ../steps {
-  answer, circle, drawn_wires, enter, enter_pair, expect_apart_and_inside, kept, open_harness,
+  add_row, answer, circle, drawn_wires, enter, enter_pair, expect_apart_and_inside, open_harness,
   open_with_wires, paste_list, pick_for,
 }
 
@@ -192,12 +192,6 @@ test "I'm warned if entering the spares would lose my sleeve, whether it's picke
 const packed_again = "Entering them would pack the bundle again."
 
 fn warning(tab: BrowserTab) -> List<Text> { tab.texts(css("#spares .alert")) }
-
-fn add_row(tab: BrowserTab, count: Str, diameter: Str) {
-  tab.click("Add a size")
-  enter(tab, "Diameter of wire size {kept(tab)?.trunk().wires.size else 0}", diameter)
-  enter(tab, "Quantity of wire size {kept(tab)?.trunk().wires.size else 0}", count)
-}
 
 test "the warning follows the spares' size and the sleeve, on paper too" {
   set_time_limit(120s)

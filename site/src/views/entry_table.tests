@@ -16,9 +16,7 @@ fn type_on(tab: BrowserTab, text: Str) {
   tab.press("enter")
 }
 
-fn kept_wires(tab: BrowserTab) -> List<WireRow> {
-  (kept(tab) else panic("nothing was kept")).trunk().wires.map(row => row.wires())
-}
+fn kept_wires(tab: BrowserTab) -> List<WireRow> { kept(tab).trunk().wires.map(row => row.wires()) }
 
 test "a size that's added to 90 rows is one new row of what I type" {
   set_time_limit(120s)
@@ -97,7 +95,7 @@ test "in any list, of any length and order, a new row is in view and gets what's
     }
   }
 
-  made = kept(tab) else panic("nothing was kept")
+  made = kept(tab)
   expect made.trunk().wires[count..].map(row => row.diameter) == [4.35]
   expect made.lists.sleeves[count..].map(row => row.name) == List.filled(4, Text("NW-18"))
   expect made.lists.grommets[count..].map(row => row.name) == List.filled(4, Text("NW-18"))

@@ -4,7 +4,7 @@ import ../steps { answer, enter, open_harness, order, overview, select }
 
 with test_tabs
 
-const case_one: List<Text> = [
+const doors_order: List<Text> = [
   "Sleeve CT-07 | Ø 6.80 mm | 0.300 m",
   "Sleeve CT-13 | Ø 12.70 mm | 0.605 m",
   "Sleeve CT-15 | Ø 15.40 mm | 0.400 m",
@@ -18,11 +18,11 @@ fn warnings(tab: BrowserTab) -> List<Text> { tab.texts(css("#order .alert")) }
 test "the parts are the sum of the branches, and an empty branch adds nothing" {
   set_time_limit(120s)
   tab = open_harness(doors())
-  expect order(tab) == case_one and warnings(tab).is_empty()
+  expect order(tab) == doors_order and warnings(tab).is_empty()
   tab.click("Add a branch")
   tab.click("Grommet in use")
   enter(tab, "Tape width", "25")
-  expect order(tab) == case_one and warnings(tab).is_empty()
+  expect order(tab) == doors_order and warnings(tab).is_empty()
 }
 
 test "branches that take the same part share its line" {
@@ -52,14 +52,14 @@ test "a sleeve that's switched off isn't missed, but one that doesn't fit is" {
   tab.click("Sleeve in use")
   expect answer(tab, "#grommet")[1].ends_with("sits on 15.15 mm.")
   expect answer(tab, "#spares")[0] == "No room" and warnings(tab).is_empty()
-  expect order(tab) == case_one[..3] + ["Grommet GR-18 | 14.00–18.00 mm | 1", case_one[5]]
+  expect order(tab) == doors_order[..3] + ["Grommet GR-18 | 14.00–18.00 mm | 1", doors_order[5]]
   expect overview(tab)[0] == "Trunk | — | 46 | 14.63 mm | Not used | — | GR-18 | 6.17 m"
 
   tab.click("Sleeve in use")
-  expect order(tab) == case_one and answer(tab, "#spares")[0] == "Room for 15"
+  expect order(tab) == doors_order and answer(tab, "#spares")[0] == "Room for 15"
 
   enter(tab, "Fill limit", "20")
-  expect order(tab) == case_one[..3] + [case_one[5]]
+  expect order(tab) == doors_order[..3] + [doors_order[5]]
   expect overview(tab)[0] == "Trunk | — | 46 | 14.63 mm | None fits | — | — | 6.17 m"
   expect warnings(tab) == [
     "This list is incomplete. This branch has too many wires, or lacks a part that fits: Trunk.",
@@ -85,7 +85,7 @@ test "a branch with too many wires has no answers, and the others keep theirs" {
   total = Meters.units(
     tapes.sum(text => (Meters.read(text.replace(" m", "")) else panic("that's no length")).units)
   )
-  expect order(tab) == case_one[3..5] + ["Tape | 19 × 0.13 mm | {total} m"]
+  expect order(tab) == doors_order[3..5] + ["Tape | 19 × 0.13 mm | {total} m"]
 
   select(tab, "Mirror")
   enter(tab, "Quantity of wire size 1", "474")

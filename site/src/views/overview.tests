@@ -1,10 +1,10 @@
-import test_tabs { css, open_tab }
+import test_tabs { css }
 import ../harnesses { doors }
-import ../steps { answer, enter, kept, open_harness, overview, pick_for, select }
+import ../steps { enter, kept, open_harness, overview, pick_for, select }
 
 with test_tabs
 
-const case_one: List<Text> = [
+const doors_overview: List<Text> = [
   "Trunk | — | 46 | 14.63 mm | CT-17 | 58.9% | GR-22 | 6.17 m",
   "Left | Trunk | 21 | 10.22 mm | CT-13 | 51.7% | Not used | 2.25 m",
   "Mirror | Left | 4 | 5.41 mm | CT-07 | 45.5% | Not used | 0.67 m",
@@ -14,7 +14,7 @@ const case_one: List<Text> = [
 test "the overview has each branch under its parent, and selecting one shows it" {
   set_time_limit(120s)
   tab = open_harness(doors())
-  expect overview(tab) == case_one
+  expect overview(tab) == doors_overview
   for (name, wires, thick, figures) in [
     ("Left", 21, 1, ["10.22 mm", "CT-13", "Not used", "2.25 m"]),
     ("Right", 27, 1, ["12.33 mm", "CT-15", "Not used", "1.79 m"]),
@@ -57,7 +57,7 @@ test "a name that's still being typed stays with its branch when another is sele
   tab.type("Branch", "Driver")
   select(tab, "Right")
   expect tab.value("Branch") == "Right"
-  expect overview(tab) == case_one.map(line => line.replace("Left", "Driver"))
+  expect overview(tab) == doors_overview.map(line => line.replace("Left", "Driver"))
 }
 
 test "a branch can be moved, but isn't offered itself or one beyond it" {
@@ -75,10 +75,12 @@ test "a branch can be moved, but isn't offered itself or one beyond it" {
     "Right | Trunk | 30 | 12.57 mm | CT-15 ",
     "Mirror | Right | 4 | 5.41 mm | CT-07 ",
   ]
-  expect overview(tab)[0] == case_one[0]
-    and overview(tab)[3] == case_one[2].replace("Left", "Right")
+  expect overview(tab)[0] == doors_overview[0]
+    and overview(tab)[3] == doors_overview[2].replace("Left", "Right")
   tab.click("Undo")
-  expect overview(tab) == case_one and tab.value("Leaves from") == "2" and tab.is_disabled("Undo")
+  expect overview(tab) == doors_overview
+    and tab.value("Leaves from") == "2"
+    and tab.is_disabled("Undo")
 }
 
 test "a branch that's needed isn't removed, and the message says by which" {
@@ -112,9 +114,9 @@ test "the overview marks just the sleeves that were picked, and says if one does
   tab = open_harness(doors())
   for branch in ["Left", "Right"] { pick_for(tab, branch, "CT-17") }
   expect overview(tab) == [
-    case_one[0],
+    doors_overview[0],
     "Left | Trunk | 21 | 10.22 mm | CT-17 Picked | 28.1% | Not used | 2.25 m",
-    case_one[2],
+    doors_overview[2],
     "Right | Trunk | 27 | 12.33 mm | CT-17 Picked | 41.6% | Not used | 1.79 m",
   ]
 
@@ -125,5 +127,5 @@ test "the overview marks just the sleeves that were picked, and says if one does
 
   // It's marked even if it's the one that Automatic would choose.
   pick_for(tab, "Trunk", "CT-17")
-  expect overview(tab)[0] == case_one[0].replace("CT-17", "CT-17 Picked")
+  expect overview(tab)[0] == doors_overview[0].replace("CT-17", "CT-17 Picked")
 }

@@ -1,16 +1,12 @@
 import test_tabs { css, role }
-import ../steps { answer, enter_pair, kept, open_with_wires, paste_list }
+import ../steps { answer, enter_pair, kept, open_with_wires, paste_list, start_pasting }
 
 with test_tabs
 
 test "pasted lists take the place of the old ones, until that's undone" {
   tab = open_with_wires(2, 6)
-  tab.click("Paste sleeves")
-  tab.paste("Rows from a spreadsheet", "Big\t30\t2\nSmall\t13\t1")
-  tab.click("Replace the list")
-  tab.click("Paste grommets")
-  tab.paste("Rows from a spreadsheet", "Ring\t14\t15")
-  tab.click("Replace the list")
+  paste_list(tab, "Paste sleeves", "Big\t30\t2\nSmall\t13\t1")
+  paste_list(tab, "Paste grommets", "Ring\t14\t15")
   expect answer(tab, "#sleeve")[0] == "Small" and answer(tab, "#grommet")[0] == "Ring"
   expect tab.count(css("#sleeve-list .badge")) == 2
   tab.click("Undo")
@@ -48,8 +44,7 @@ test "pasted grommets lose their heading, keep their order for a tie, and outlas
 
 test "a stray click beside the dialog doesn't throw away the rows in it" {
   tab = open_with_wires(2, 6)
-  tab.click("Paste sleeves")
-  tab.paste("Rows from a spreadsheet", "Big\t30\t2")
+  start_pasting(tab, "Paste sleeves", "Big\t30\t2")
   tab.point_at(css("dialog"), 10.0, -40.0)
   tab.pointer_down()
   tab.pointer_up()
@@ -60,8 +55,7 @@ test "a stray click beside the dialog doesn't throw away the rows in it" {
 
 test "Escape closes the dialog, and changes nothing" {
   tab = open_with_wires(2, 6)
-  tab.click("Paste sleeves")
-  tab.paste("Rows from a spreadsheet", "Big\t30\t2")
+  start_pasting(tab, "Paste sleeves", "Big\t30\t2")
   tab.press("escape")
   expect tab.count(css("dialog")) == 0 and answer(tab, "#sleeve")[0] == "CT-13"
 }

@@ -5,13 +5,13 @@ import ../example
 import ../harnesses { doors, picked_doors, picks_of }
 import ../rules/harness_file
 import ../steps {
-  answer, choice, circle, drawn_wires, enter, kept, open_file, open_harness, order, overview,
-  paste_list, pick_for, select,
+  answer, choice, circle, drawn_wires, enter, keep_unheard, kept, open_file, open_harness, order,
+  overview, paste_list, pick_for, select,
 }
 
 with test_tabs
 
-fn kept_picks(tab: BrowserTab) -> List<Int?> { picks_of(kept(tab) else panic("nothing was kept")) }
+fn kept_picks(tab: BrowserTab) -> List<Int?> { picks_of(kept(tab)) }
 
 fn expect_sleeve(tab: BrowserTab, name: Str, fill: Str) {
   expect answer(tab, "#sleeve")[0] == name
@@ -122,7 +122,7 @@ test "a row that another tab has just removed can't be picked" {
   tab = open_harness(doors())
   var theirs = doors()
   theirs.change_lists(lists => lists.sleeves.truncate(6))
-  tab.store(:local, "job", json.encode(theirs), is_heard: false)
+  keep_unheard(tab, theirs)
   tab.type("Sleeve choice", "CT-29 · Ø 28.80 mm")
   expect kept(tab) == theirs and choice(tab) == "Automatic"
 }

@@ -1,6 +1,5 @@
 // One click or double click never removes more than the one thing that she chose.
-import json
-import test_tabs { BrowserTab, css, open_blank_tab, wait }
+import test_tabs { BrowserTab, css, wait }
 import ../harnesses { branch_of, doors, right, with_example_lists }
 import ../rules/branch { BranchId }
 import ../rules/harness { Harness }
@@ -54,16 +53,9 @@ const removers: List<Text> = [
 test "on any button that removes, a double click or a double tap does just what one click does" {
   set_time_limit(240s)
   is_phone = each(true, false)
-  tab = open_blank_tab()
-  if is_phone {
-    tab.add_touch_screen()
-    tab.resize(390, 800)
-  }
-
-  tab.store(:local, "job", json.encode(chain()))
-  tab.visit("/")
+  tab = open_harness(chain(), is_phone: is_phone)
   for button in removers {
-    var left_over = List<Harness?>()
+    var left_over = List<Harness>()
     for is_double in [false, true] {
       select(tab, "B4")
       wait(1s)

@@ -5,7 +5,7 @@ import ../example
 import ../harnesses { branch_of, doors, left, picked_doors, with_example_lists }
 import ../rules/harness { Harness }
 import ../rules/harness_file
-import ../steps { enter, kept, open_file, open_harness, overview, select }
+import ../steps { enter, keep_unheard, kept, open_file, open_harness, overview, select }
 
 with test_tabs
 
@@ -78,7 +78,7 @@ test "the question about the lists carries the warning, so I'm asked once" {
   set_time_limit(120s)
   tab = open_harness(doors())
   tab.click("Remove grommet 7")
-  before = kept(tab) else panic("nothing was kept")
+  before = kept(tab)
   open_pair(tab)
   expect is_warned(tab) and buttons(tab) == ["Keep my lists", "Use the file’s lists", "Cancel"]
   tab.press("escape")
@@ -104,7 +104,7 @@ test "an answer doesn't cover work that another tab does while I'm being asked" 
   )
   tab = open_harness(mine)
   open_pair(tab)
-  tab.store(:local, "job", json.encode(both), is_heard: false)
+  keep_unheard(tab, both)
   tab.double_click(answer)
   expect kept(tab) == both and is_warned(tab) and buttons(tab).size == 3
 }

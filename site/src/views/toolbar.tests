@@ -1,14 +1,14 @@
 import json
-import test_tabs { css, open_blank_tab, open_tab, role }
+import test_tabs { css, open_tab, role }
 import ../harnesses { doors, lone }
 import ../rules/harness { Harness }
+import ../rules/harness_file
 import ../rules/sleeves { Sleeve }
 import ../rules/wires { WireRow }
 import ../steps {
-  answer, drawn_wires, enter, kept, open_file, open_harness, open_with_wires, order, overview,
-  select,
+  answer, drawn_wires, enter, keep_unheard, kept, kept_text, open_file, open_harness, open_kept,
+  open_with_wires, order, overview, select,
 }
-import ../rules/harness_file
 
 with test_tabs
 
@@ -48,9 +48,7 @@ test "two tabs keep each other's changes, and Undo can't erase the other's" {
 }
 
 test "saved work that can't be read isn't passed off as the person's own" {
-  tab = open_blank_tab()
-  tab.store(:local, "job", `{"wires":[{"id":1,"diameter":-2,"count":3}]}`)
-  tab.visit("/")
+  tab = open_kept(`{"wires":[{"id":1,"diameter":-2,"count":3}]}`)
   expect tab.has_text(role(:alert), "so this is the example")
 }
 
@@ -93,7 +91,7 @@ test "a file with a misspelled or missing setting is refused by name, and change
   saved = hers.downloads()[0].text()
 
   tab = open_with_wires(5, 2)
-  before = tab.stored(:local, "job")
+  before = kept_text(tab)
   slips = [
     (`"fill_limit"`, `"fill_limt"`, "“fill_limt”"),
     (`"fill_limit":40,`, "", "“fill_limit”"),
@@ -102,7 +100,7 @@ test "a file with a misspelled or missing setting is refused by name, and change
   for (written, edited, name) in slips {
     open_file(tab, saved.replace(written, edited))
     expect tab.has_text(css(".toasts"), name)
-    expect tab.stored(:local, "job") == before and tab.is_disabled("Undo")
+    expect kept_text(tab) == before and tab.is_disabled("Undo")
     tab.click("Dismiss")
   }
 
@@ -222,7 +220,7 @@ test "a file is refused before any question about its lists" {
 test "lists that are edited in another tab are mine too, before the question or during it" {
   set_time_limit(120s)
   tab = open_with_wires(3, 2)
-  tab.store(:local, "job", json.encode(my_harness()), is_heard: false)
+  keep_unheard(tab, my_harness())
   open_file(tab, his_file())
   expect tab.is_visible("Keep my lists")
 
@@ -269,7 +267,9 @@ test "a saved harness opens whole in a new browser, but not with a loop or a los
     (`"goes_to":4`, `"goes_to":9`, "It leads to a branch that it doesn’t have."),
   ] {
     open_file(his, file.text().replace(written, slip))
-    expect his.has_text(css(".toasts"), reason) and kept(his) is none and his.is_disabled("Undo")
+    expect his.has_text(css(".toasts"), reason)
+      and kept_text(his) is none
+      and his.is_disabled("Undo")
     his.click("Dismiss")
   }
 
@@ -286,9 +286,7 @@ test "a harness's file asks whose lists to use, and mine then size all its branc
 }
 
 test "kept work that has a loop isn't passed off as a harness" {
-  tab = open_blank_tab()
   looped = json.encode(doors()).replace(`"Left","leaves_from":1`, `"Left","leaves_from":4`)
-  tab.store(:local, "job", looped)
-  tab.visit("/")
+  tab = open_kept(looped)
   expect tab.has_text(role(:alert), "so this is the example")
 }

@@ -1,11 +1,10 @@
-import json
 import test_tabs { css, open_tab }
 import ../example
 import ../harnesses { doors, lone }
 import ../rules/wires { WireRow }
 import ../steps {
-  Circle, circle, drawn_wires, enter, expect_apart_and_inside, kept, open_harness, open_with_wires,
-  overview, select, table_rows,
+  Circle, circle, drawn_wires, enter, expect_apart_and_inside, keep_unheard, kept, open_harness,
+  open_with_wires, overview, select, table_rows,
 }
 
 with test_tabs
@@ -149,7 +148,7 @@ test "renaming a branch changes no route, even to another's name or number" {
   tab = open_harness(doors())
   select(tab, "Right")
   enter(tab, "Branch", each("Left", "Branch 2", ""))
-  expect tab.count(css(".wire")) == 27 and kept(tab)?.trunk().wires == doors().trunk().wires
+  expect tab.count(css(".wire")) == 27 and kept(tab).trunk().wires == doors().trunk().wires
 }
 
 test "two tabs at once can't make a loop, or a route to a branch that's gone" {
@@ -160,13 +159,13 @@ test "two tabs at once can't make a loop, or a route to a branch that's gone" {
 
   // The other tab's saves are made just before this one's, and haven't been heard of yet.
   expect spare.remove_branch(5) is none
-  tab.store(:local, "job", json.encode(spare), is_heard: false)
+  keep_unheard(tab, spare)
   tab.type("Branch that wire size 1 goes to", "Branch 5")
   expect kept(tab) == spare and tab.value("Branch that wire size 1 goes to") == "2"
 
   select(tab, "Left")
   expect spare.change_branch(harnesses.right, it => it.leaves_from = harnesses.left)
-  tab.store(:local, "job", json.encode(spare), is_heard: false)
+  keep_unheard(tab, spare)
   tab.type("Leaves from", "Right")
   expect kept(tab) == spare and tab.value("Leaves from") == "1"
 }
@@ -178,7 +177,7 @@ test "an entry in a branch that another tab has just removed doesn't land in the
   tab = open_harness(spare)
   select(tab, "Branch 5")
   tab.type("Fill limit", "20")
-  tab.store(:local, "job", json.encode(doors()), is_heard: false)
+  keep_unheard(tab, doors())
   tab.press("enter")
   expect kept(tab) == doors() and tab.value("Branch") == "Trunk" and tab.value("Fill limit") == "70"
 }
