@@ -83,6 +83,24 @@ pub fn picked_doors() -> Harness {
   made
 }
 
+// A chain of branches with long names, whose rows all pass through the second.
+pub fn long_chain(count: Int) -> Harness {
+  var made = with_example_lists([branch_of(1, "", none, 100_000, [])])
+  for id in 1..count { _ = made.add_branch(id) }
+  for id in 1..=count {
+    made.change_branch(id, it => {
+      it.name = "Puerta delantera izquierda 971-120-AB/{id}"
+      it.wires = [RoutedRow { id: 1, diameter: 50, count: if id == 1 { 1 } else { 0 }, goes_to: 2 }]
+    })
+  }
+
+  made.change_lists(lists => {
+    lists.sleeves.push(Sleeve { id: 8, name: "CT-2000-PA6-BLACK", bore: 2000, wall: 20 })
+  })
+
+  made
+}
+
 pub fn picks_of(harness: Harness) -> List<Int?> {
   harness.branches.map(it => it.settings.picked_sleeve)
 }

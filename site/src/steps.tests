@@ -1,6 +1,6 @@
 // Steps that the page tests share.
 import json
-import test_tabs { BrowserTab, css, open_blank_tab, open_tab }
+import test_tabs { BoundingBox, BrowserTab, css, open_blank_tab, open_tab }
 import ./harnesses { lone }
 import ./rules/harness { Harness }
 import ./rules/units { WireDiameter }
@@ -98,20 +98,6 @@ pub fn overview(tab: BrowserTab) -> List<Text> { table_rows(tab, "#overview", 8)
 
 pub fn order(tab: BrowserTab) -> List<Text> { table_rows(tab, "#order", 3) }
 
-// These are the fields that the page has for `harnesses.one_of_each`.
-pub const name_fields: List<Text> = [
-  "Branch",
-  "Part number of sleeve 6",
-  "Part number of grommet 6",
-]
-
-pub const number_fields: List<Text> = [
-  "Diameter of wire size 1", "Quantity of wire size 1", "Factor for the area estimate",
-  "Fill limit", "Their outside Ø", "Branch length", "Tape width", "Overlap", "Tape thickness",
-  "Bore of sleeve 6", "Wall of sleeve 6", "Smallest diameter for grommet 6",
-  "Largest diameter for grommet 6",
-]
-
 pub data Circle { x: Int, y: Int, radius: Int }
 
 // Reads a circle back from the drawing, in microns.
@@ -138,3 +124,21 @@ pub fn expect_apart_and_inside(circles: [Circle], radius: Int) {
 
 // Returns a card's figure, and the sentence under it.
 pub fn answer(tab: BrowserTab, card: Str) -> List<Text> { tab.texts(css("{card} .answer > *")) }
+
+pub fn expect_inside(inner: BoundingBox, outer: BoundingBox) {
+  expect outer.x <= inner.x < inner.x + inner.width <= outer.x + outer.width
+  expect outer.y <= inner.y < inner.y + inner.height <= outer.y + outer.height
+}
+
+// The page, and each box in the lists of branches, wires and parts that could cut something off.
+pub const harness_lists =
+  "html, :is(#overview, #wires, #order) :is(.data-table, td, th, td input, .alert)"
+
+// This is as narrow as A4 and as short as US Letter, less margins of 1 cm, in CSS pixels.
+pub const sheet_width = 718
+pub const sheet_height = 980
+
+pub fn print_preview(tab: BrowserTab) {
+  tab.resize(sheet_width, sheet_height)
+  tab.set_printing(true)
+}
