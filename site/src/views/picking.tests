@@ -127,7 +127,7 @@ test "a row that another tab has just removed can't be picked" {
   expect kept(tab) == theirs and choice(tab) == "Automatic"
 }
 
-fn expect_branch(tab: BrowserTab, branch: Str, name: Str, fill: Str) {
+pub fn expect_branch(tab: BrowserTab, branch: Str, name: Str, fill: Str) {
   select(tab, branch)
   expect_sleeve(tab, name, fill)
 }
@@ -155,10 +155,10 @@ test "a pick follows its row when that's edited or sorted, and goes with it in o
   expect choice(tab) == "NW-18 · Ø 18.00 mm"
 }
 
-const four_sleeves = "CT-29\t28.8\t2\nCT-17\t18\t1\nCT-15\t15.4\t1.3\nCT-07\t6.8\t1.2"
+pub const four_sleeves = "CT-29\t28.8\t2\nCT-17\t18\t1\nCT-15\t15.4\t1.3\nCT-07\t6.8\t1.2"
 
 // Left's CT-17 and Right's CT-22 have met the four sleeves.
-fn expect_passed_on(tab: BrowserTab) {
+pub fn expect_passed_on(tab: BrowserTab) {
   expect_branch(tab, "Left", "CT-17", "25.7")
   expect choice(tab) == "CT-17 · Ø 18.00 mm"
   expect_branch(tab, "Right", "CT-15", "51.9")
@@ -266,40 +266,6 @@ test "pasting grommets leaves a pick alone, even one that has no part number" {
   paste_list(tab, "Paste grommets", "Ring\t14\t15")
   select(tab, "Left")
   expect choice(tab) == "Ø 17.20 mm" and kept_picks(tab) == [none, 5, 6, none]
-}
-
-test "picks outlast a reload and a file, and pass on if her own lists are kept" {
-  set_time_limit(240s)
-  hers = open_harness(doors())
-  pick_for(hers, "Left", "CT-17")
-  pick_for(hers, "Right", "CT-22")
-  hers.click("Save file")
-  file = hers.downloads()[0].text()
-  hers.reload()
-  expect_branch(hers, "Left", "CT-17", "28.1")
-  expect_branch(hers, "Right", "CT-22", "25.9")
-
-  fresh = open_tab("/", browser: "another")
-  open_file(fresh, file)
-  expect kept(fresh) == picked_doors() and overview(fresh) == overview(hers)
-
-  his = open_tab("/", browser: "a third")
-  paste_list(his, "Paste sleeves", four_sleeves)
-  open_file(his, file)
-  his.click("Keep my lists")
-  expect_passed_on(his)
-  open_file(his, file)
-  his.click("Use the file’s lists")
-  expect kept(his) == picked_doors() and overview(his) == overview(hers)
-}
-
-test "a file that picks a sleeve that its list lacks is refused, and changes nothing" {
-  set_time_limit(120s)
-  tab = open_harness(doors())
-  row = `{"id":6,"name":"CT-22","bore":21.80,"wall":1.60},`
-  open_file(tab, harness_file.write(picked_doors()).replace(row, ""))
-  expect tab.has_text(css(".toasts"), "It picks a sleeve that isn’t in its own list.")
-  expect kept(tab) == doors() and tab.is_disabled("Undo")
 }
 
 test "picking works in Spanish on a phone" {

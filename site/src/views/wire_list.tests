@@ -1,6 +1,6 @@
 import test_tabs { css }
 import ../harnesses { doors }
-import ../steps { enter, keep_unheard, kept, open_harness, overview, select, table_rows }
+import ../steps { enter, kept, open_harness, overview, select, table_rows }
 
 with test_tabs
 
@@ -53,37 +53,6 @@ test "renaming a branch changes no route, even to another's name or number" {
   select(tab, "Right")
   enter(tab, "Branch", each("Left", "Branch 2", ""))
   expect tab.count(css(".wire")) == 27 and kept(tab).trunk().wires == doors().trunk().wires
-}
-
-test "two tabs at once can't make a loop, or a route to a branch that's gone" {
-  set_time_limit(120s)
-  var spare = doors()
-  _ = spare.add_branch(harnesses.trunk)
-  tab = open_harness(spare)
-
-  // The other tab's saves are made just before this one's, and haven't been heard of yet.
-  expect spare.remove_branch(5) is none
-  keep_unheard(tab, spare)
-  tab.type("Branch that wire size 1 goes to", "Branch 5")
-  expect kept(tab) == spare and tab.value("Branch that wire size 1 goes to") == "2"
-
-  select(tab, "Left")
-  expect spare.change_branch(harnesses.right, it => it.leaves_from = harnesses.left)
-  keep_unheard(tab, spare)
-  tab.type("Leaves from", "Right")
-  expect kept(tab) == spare and tab.value("Leaves from") == "1"
-}
-
-test "an entry in a branch that another tab has just removed doesn't land in the trunk" {
-  set_time_limit(120s)
-  var spare = doors()
-  _ = spare.add_branch(harnesses.trunk)
-  tab = open_harness(spare)
-  select(tab, "Branch 5")
-  tab.type("Fill limit", "20")
-  keep_unheard(tab, doors())
-  tab.press("enter")
-  expect kept(tab) == doors() and tab.value("Branch") == "Trunk" and tab.value("Fill limit") == "70"
 }
 
 test "a branch whose rows were all entered elsewhere says so in one line, on paper too" {
