@@ -3,21 +3,11 @@
 // when it packs many bundles again. Page tests can't show that, since their clock stands still.
 import assert from "node:assert/strict";
 import { setTimeout as sleep } from "node:timers/promises";
+import { keepChain } from "./support/chain.mjs";
 import { withChromium } from "./support/chromium.mjs";
 
-// Makes a chain of branches from the one that the page has saved. There are enough to fill the
-// overview, so that removing one moves nothing.
-function saveChain() {
-  const harness = JSON.parse(localStorage.getItem("job"));
-  const { settings } = harness.branches[0];
-  harness.branches = Array.from({ length: 12 }, (_, index) => {
-    const wires = [1, 2, 3].map((id) => ({ id, diameter: 1, count: 1, goes_to: index + 1 }));
-    return { id: index + 1, name: "", leaves_from: index || undefined, wires, settings };
-  });
-
-  localStorage.setItem("job", JSON.stringify(harness));
-  document.body.replaceChildren();
-}
+// There are enough branches to fill the overview, so that removing one moves nothing.
+const chain = Array.from({ length: 12 }, (_, index) => Array(3).fill([1, 1, index + 1]));
 
 function countThings() {
   const { branches, lists } = JSON.parse(localStorage.getItem("job"));
@@ -47,7 +37,7 @@ await withChromium(async ({ send, run, visit }) => {
   await send("Emulation.setTouchEmulationEnabled", { enabled: true });
   await visit("index.html");
   await run(() => document.querySelector("#overview header button:last-child").click());
-  await run(saveChain);
+  await run(keepChain, chain);
   await visit("index.html");
   await run(() => document.querySelector("#branch-12").click());
 

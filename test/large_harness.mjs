@@ -3,27 +3,17 @@
 // Packing them all takes several, so this fails if any step does that. The pick leaves room for 300
 // spares, which are packed too. Pass 500 to time the largest.
 import assert from "node:assert/strict";
+import { keepChain } from "./support/chain.mjs";
 import { withChromium } from "./support/chromium.mjs";
 
 const wires = Number(process.argv[2] ?? 100);
 
-// Makes a chain of branches from the one that the page has saved. Five wires run the whole of it, and
-// no two bundles are alike.
-function saveChain(wires) {
-  const harness = JSON.parse(localStorage.getItem("job"));
-  const { settings } = harness.branches[0];
-  harness.branches = Array.from({ length: 40 }, (_, index) => {
-    const id = index + 1;
-    const rows = [[wires - 35, 1, id], [20, 1.6, id], [10, (150 + id) / 100, id]];
-    if (id === 1) rows.push([5, 2.5, 40]);
-    const own = rows.map(([count, diameter, goes_to], at) => ({ id: at + 1, diameter, count, goes_to }));
-    return { id, name: "", leaves_from: index || undefined, wires: own, settings };
-  });
-
-  harness.lists.sleeves.push({ id: 8, name: "CT-40", bore: 40, wall: 2 });
-  localStorage.setItem("job", JSON.stringify(harness));
-  document.body.replaceChildren();
-}
+// Five wires run the whole of the chain, and no two bundles are alike.
+const chain = Array.from({ length: 40 }, (_, index) => {
+  const id = index + 1;
+  const rows = [[wires - 35, 1, id], [20, 1.6, id], [10, (150 + id) / 100, id]];
+  return id === 1 ? [...rows, [5, 2.5, 40]] : rows;
+});
 
 // Clicks a control, or enters text in it, and returns how long the page takes to show the result.
 async function timeStep(selector, text) {
@@ -56,7 +46,7 @@ const steps = [
 await withChromium(async ({ run, visit }) => {
   await visit("index.html");
   await run(timeStep, "#branch-name", "Trunk");
-  await run(saveChain, wires);
+  await run(keepChain, chain, [{ id: 8, name: "CT-40", bore: 40, wall: 2 }]);
   const start = Date.now();
   await visit("index.html");
   console.log(`open: ${Date.now() - start} ms`);

@@ -1,5 +1,5 @@
 // Serves the built site, and drives a Chromium that has it open. Scripts use this for what page
-// tests can't see: colors, and the sheets of a real PDF.
+// tests can't see: real time, such as speed and taps on a busy page, real downloads, and paper.
 import { spawn } from "node:child_process";
 import { once } from "node:events";
 import fs from "node:fs";
