@@ -1,7 +1,7 @@
 // The page as a whole. Each subject has its tests in views/.
 import test_tabs { css, open_tab }
 import ./harnesses
-import ./steps { answer, enter_pair, open_harness, open_with_wires, order }
+import ./steps { answer, enter, enter_pair, open_harness, open_with_wires, order }
 
 with test_tabs
 
@@ -13,11 +13,13 @@ test "a first visit shows the example beside its estimate" {
   expect tab.count(css(".wire")) == 46
 }
 
-test "a pair of 6 mm wires gets all its answers, and its parts" {
+test "README.md's example shows every figure that it gives" {
   set_time_limit(120s)
   tab = enter_pair()
   expect tab.texts(css("#packed .figure")) == ["12.00 mm"]
   expect tab.texts(css("#estimate dd")) == ["10.18 mm", "1.82 mm too small for this packing"]
+  expect answer(tab, "#tape")
+    == ["5.14 m", "It takes 127 turns, and its 2 layers add 0.52 mm to the diameter."]
   expect answer(tab, "#sleeve")
     == ["CT-13", "Its 12.70 mm bore takes the 12.52 mm taped bundle, and is 44.6% full."]
   expect answer(tab, "#grommet")
@@ -26,11 +28,16 @@ test "a pair of 6 mm wires gets all its answers, and its parts" {
     "Room for 24",
     "Another would reach the fill limit. With them the bundle is 12.07 mm, and takes more tape.",
   ]
+  expect tab.value("Their outside Ø") == "1.30" and tab.value("Fill limit") == "70"
   expect order(tab) == [
     "Sleeve CT-13 | Ø 12.70 mm | 1.200 m",
     "Grommet GR-18 | 14.00–18.00 mm | 1",
     "Tape | 19 × 0.13 mm | 5.14 m",
   ]
+
+  enter(tab, "Fill limit", "40")
+  expect tab.texts(css("#sleeve-list .badge"))[2..4] == ["Too full · 44.6%", "Chosen · 30.3%"]
+  expect answer(tab, "#sleeve")[0] == "CT-15"
 }
 
 test "clicking and typing at random breaks nothing" {
