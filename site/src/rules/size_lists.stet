@@ -5,15 +5,26 @@ import ./sleeves { Sleeve }
 pub data SizeLists { sleeves: List<Sleeve>, grommets: List<Grommet> }
 
 // A row of either list. This is all that's needed to add, change or remove one.
+// Without `terminates`, the proofs about a harness would have to assume that these return.
 pub trait Listed: Owned + Copy {
   list_in(lists: SizeLists) -> [Self] uses nothing
+    claim terminates
+
   change_list(edit lists: SizeLists, make_change: pure fn(edit List<Self>)) uses nothing
+    claim terminates
 
   // A new part is as small as can be, so that it doesn't displace a real one until it's measured.
   unmeasured(id: Int) -> Self uses nothing
+    claim terminates
+
   row_id(self) -> Int uses nothing
+    claim terminates
+
   part_number(self) -> Str uses nothing
+    claim terminates
+
   set_part_number(edit self, number: Str) uses nothing
+    claim terminates
 }
 
 pub Sleeve is Listed {
